@@ -1,0 +1,1 @@
+// Releases the sales, conversions and purchases that carry a pension fund to a new mix.
