@@ -1,0 +1,21 @@
+import time { Date }
+import ./money { AssetId, Currency, Money, Units }
+
+// The fund's books. They're plain data, which the caller keeps from one run to the next.
+pub data Books {
+  // Settled cash in minor units, with the pension reserve in it. An overdraft is negative.
+  cash: Map<Currency, Int>,
+  // A holding changes when a trade is filled, and not when it settles.
+  holdings: Map<AssetId, Units>,
+  // Money that's owed to the fund. It can't be spent, whatever its date.
+  receivables: List<Payment> = [],
+  // Money that the fund owes. It's committed, whatever its date.
+  payables: List<Payment> = [],
+}
+
+// Money that hasn't settled yet.
+pub data Payment { reference: Text, currency: Currency, amount: Money, due: Date }
+
+pub fn Books.settled(self, currency: Currency) -> Int { @cash.get(currency) else 0 }
+
+pub fn Books.held(self, id: AssetId) -> Units { @holdings.get(id) else 0 }
