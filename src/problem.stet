@@ -10,6 +10,8 @@ pub type Problem =
   | unlisted_asset(Text)
   // An amount or a count doesn't fit in 64 bits.
   | too_large
+  // A dealing or settlement day would fall outside the years 0 to 9999.
+  | date_out_of_range
 
 pub Problem is Shown {
   fn text(self) -> Text {
@@ -20,6 +22,7 @@ pub Problem is Shown {
       :rates_not_in_francs => "the rate of CHF has to be 1"
       :unlisted_asset(asset) => "{asset} is in the books, but not in the mandate"
       :too_large => "an amount or a count doesn't fit in 64 bits"
+      :date_out_of_range => "a date would fall outside the years 0 to 9999"
     }
   }
 }

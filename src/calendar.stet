@@ -1,0 +1,75 @@
+// Business days, and the days on which an asset can be ordered, dealt and paid for.
+
+import time { Date, YearMonth }
+import ./problem { Problem }
+
+pub type BusinessDays = u16
+
+pub type Dealing =
+  // It deals on every business day, on the day of the order.
+  | daily
+  // It deals on this day of each month, where 31 means the last. An order has to be in by the
+  // cutoff, which is `notice` business days earlier.
+  | monthly(day: time.Day, notice: BusinessDays)
+
+pub data Calendar {
+  // The weekdays on which nothing deals or settles.
+  holidays: List<Date> = [],
+  // How many business days before its cutoff a monthly fund's order may go out. With 0, a batch
+  // that fails to run on the day of the cutoff costs a month.
+  lead_days: BusinessDays = 2,
+}
+
+// A chance to trade an asset. Orders go out on the business days from `opens` through `cutoff`.
+pub data Window { opens: Date, cutoff: Date, deals: Date }
+
+pub fn Calendar.is_business_day(self, date: Date) -> Bool {
+  date.weekday() <= 5 and not @holidays.has(date)
+}
+
+pub fn Calendar.days_after(self, date: Date, count: BusinessDays) -> Date {
+  var later = date
+  for _ in 0..count { later = @roll(step(later, 1), 1) }
+  later
+}
+
+fn Calendar.days_before(self, date: Date, count: BusinessDays) -> Date {
+  var earlier = date
+  for _ in 0..count { earlier = @roll(step(earlier, -1), -1) }
+  earlier
+}
+
+// Returns the first window whose cutoff hasn't passed.
+pub fn Calendar.next_window(self, dealing: Dealing, today: Date) -> Window {
+  first = @roll(today, 1)
+  :monthly(day, notice) = dealing else return Window { opens: first, cutoff: first, deals: first }
+
+  earliest = @days_after(first, notice)
+  var month = earliest.year_month()
+  while @dealing_day(month, day) < earliest {
+    month = month.plus_months(1) else fail Problem.date_out_of_range
+  }
+
+  deals = @dealing_day(month, day)
+  cutoff = @days_before(deals, notice)
+  Window { opens: @days_before(cutoff, @lead_days), cutoff, deals }
+}
+
+// A closed day moves to the next business day, or back if that would leave the month. Markets call
+// this "modified following".
+fn Calendar.dealing_day(self, month: YearMonth, day: time.Day) -> Date {
+  named = month.first_day().with_day(day)
+  following = @roll(named, 1)
+  if following.year_month() == month { following } else { @roll(named, -1) }
+}
+
+// Returns the date if it's a business day, or else the nearest one in that direction.
+fn Calendar.roll(self, date: Date, direction: Int) -> Date {
+  var rolled = date
+  while not @is_business_day(rolled) { rolled = step(rolled, direction) }
+  rolled
+}
+
+fn step(date: Date, direction: Int) -> Date {
+  date.plus_days(direction) else fail Problem.date_out_of_range
+}
