@@ -1,1 +1,26 @@
 // Releases the sales, conversions and purchases that carry a pension fund to a new mix.
+
+import ./src/books { Books }
+import ./src/desk { Desk }
+import ./src/mandate { Mandate }
+import ./src/market { Market }
+import ./src/order { Order }
+import ./src/problem { Problem }
+
+// What one run decided.
+pub data Batch {
+  // The orders to send now.
+  orders: List<Order>,
+}
+
+// Says what to send today, and adds it to the books' open orders, so that another call doesn't
+// release it again. Save the books before you send the orders. A failure changes nothing.
+export fn release(mandate: Mandate, market: Market, edit books: Books) -> Batch fails Problem {
+  var desk = Desk.new(mandate, market, books)
+  for id, _ in mandate.assets { desk.sell(id) }
+
+  batch = Batch { orders: desk.released() }
+  books.next_order_id = desk.next_id
+  books.open_orders.extend(batch.orders)
+  batch
+}

@@ -1,5 +1,6 @@
 import time { Date }
 import ./money { AssetId, Currency, Money, Units }
+import ./order { Order, OrderId }
 
 // The fund's books. They're plain data, which the caller keeps from one run to the next.
 pub data Books {
@@ -11,6 +12,9 @@ pub data Books {
   receivables: List<Payment> = [],
   // Money that the fund owes. It's committed, whatever its date.
   payables: List<Payment> = [],
+  // The part of each released order that's still to be filled.
+  open_orders: List<Order> = [],
+  next_order_id: OrderId = 1,
 }
 
 // Money that hasn't settled yet.

@@ -1,4 +1,7 @@
+import ./calendar { BusinessDays, Calendar, Dealing }
 import ./money { AssetId, BasisPoints, Currency, Money }
+
+pub type Lot = Int where it >= 1
 
 // What the trustees approved, and the terms on which it can be traded.
 pub data Mandate {
@@ -8,6 +11,7 @@ pub data Mandate {
   pension_reserve: Money,
   // The share of the mix that stays in cash. With the assets' weights, it has to make 10,000.
   cash_weight: BasisPoints = 0,
+  calendar: Calendar = Calendar {},
 }
 
 pub data Asset {
@@ -15,4 +19,11 @@ pub data Asset {
   currency: Currency,
   // Its share of the new mix.
   weight: BasisPoints,
+  dealing: Dealing = :daily,
+  // How long after its dealing day a trade is paid for.
+  settlement_days: BusinessDays = 2,
+  // Orders are for a multiple of this many units.
+  lot: Lot = 1,
+  // The least that an order may be worth, in the asset's currency.
+  min_order: Money = 0,
 }

@@ -41,6 +41,11 @@ pub fn count_for(amount: Money, price: Price) -> Units {
   narrow(i128(amount) * quote_scale / price.units)
 }
 
+// Returns the fewest whole things that are worth an amount at a price.
+pub fn count_to_reach(amount: Money, price: Price) -> Units {
+  narrow((i128(amount) * quote_scale + price.units - 1) / price.units)
+}
+
 // Returns a share of an amount, rounded down.
 pub fn share_of(amount: Money, share: BasisPoints) -> Money {
   Int(i128(amount) * share / hundred_percent)

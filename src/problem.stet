@@ -12,6 +12,10 @@ pub type Problem =
   | too_large
   // A dealing or settlement day would fall outside the years 0 to 9999.
   | date_out_of_range
+  // This open purchase isn't in its asset's currency.
+  | wrong_currency(Int)
+  // Two open orders have this id, or the books would give it out again.
+  | order_id_reused(Int)
 
 pub Problem is Shown {
   fn text(self) -> Text {
@@ -23,6 +27,8 @@ pub Problem is Shown {
       :unlisted_asset(asset) => "{asset} is in the books, but not in the mandate"
       :too_large => "an amount or a count doesn't fit in 64 bits"
       :date_out_of_range => "a date would fall outside the years 0 to 9999"
+      :wrong_currency(id) => "order {id} isn't in its asset's currency"
+      :order_id_reused(id) => "the id {id} would stand for two orders"
     }
   }
 }

@@ -5,6 +5,8 @@ import ./books { Books, Payment }
 import ./mandate { Asset, Mandate }
 import ./market { Market }
 import ./money { BasisPoints, Money, Price, Units }
+import ./order { Order, Trade }
+import /pacer { release }
 
 // A day of 2027, in which 4 January, 1 February and 1 March are Mondays.
 pub fn day(month: Int, number: Int) -> Date {
@@ -12,6 +14,12 @@ pub fn day(month: Int, number: Int) -> Date {
 }
 
 pub fn daily(currency: Str, weight: BasisPoints) -> Asset { Asset { currency, weight } }
+
+// January's window is the 20th to the 22nd, for the 29th. February's is the 17th to the 19th, for
+// the 26th.
+pub fn monthly(currency: Str, weight: BasisPoints) -> Asset {
+  Asset { currency, weight, dealing: :monthly(day: 31, notice: 5) }
+}
 
 pub fn mix(assets: [(Text, Asset)], reserve: Money = 0) -> Mandate {
   Mandate { assets: Map.of_pairs(assets), pension_reserve: reserve }
@@ -32,4 +40,22 @@ pub fn flat_market(mandate: Mandate, today: Date) -> Market {
 
 pub fn owed(currency: Str, amount: Money, due: Date) -> Payment {
   Payment { reference: "owed", currency, amount, due }
+}
+
+pub fn sell(asset: Str, units: Units) -> Trade { :sell(asset: asset, units: units) }
+
+pub fn buy(asset: Str, units: Units, currency: Str, max_cost: Money) -> Trade {
+  :buy(asset: asset, units: units, currency: currency, max_cost: max_cost)
+}
+
+// Adds an order as if it had been released on 4 January.
+pub fn open(edit books: Books, trade: Trade) {
+  id = books.next_order_id
+  books.open_orders.push(Order { id, trade, deals: day(1, 4), settles: day(1, 6) })
+  books.next_order_id += 1
+}
+
+// Runs the batch in the flat market, and returns what it released.
+pub fn trades_on(today: Date, mandate: Mandate, edit books: Books) -> List<Trade> {
+  release(mandate, flat_market(mandate, today), edit books).orders.map(order => order.trade)
 }

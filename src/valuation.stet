@@ -16,6 +16,26 @@ pub fn check_inputs(mandate: Mandate, market: Market, books: Books) {
   for id, units in books.holdings {
     if units > 0 and not mandate.assets.has(id) { fail Problem.unlisted_asset(id) }
   }
+
+  check_open_orders(mandate, books)
+}
+
+fn check_open_orders(mandate: Mandate, books: Books) {
+  var seen = Set<Int>()
+  for order in books.open_orders {
+    if seen.has(order.id) or order.id >= books.next_order_id {
+      fail Problem.order_id_reused(order.id)
+    }
+
+    seen.add(order.id)
+    match order.trade {
+      :sell(id, _) => if not mandate.assets.has(id) { fail Problem.unlisted_asset(id) }
+      :buy(id, _, currency, _) => {
+        asset = mandate.assets.get(id) else fail Problem.unlisted_asset(id)
+        if currency != asset.currency { fail Problem.wrong_currency(order.id) }
+      }
+    }
+  }
 }
 
 // Returns the Rappen that the mix shares out: all that the fund has or is owed, less what it owes

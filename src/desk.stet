@@ -1,0 +1,66 @@
+// The only place where orders are made. The rest of the library chooses what to ask for and in
+// which order, but the desk sizes each order, so that no choice can break the fund's rules.
+
+import ./books { Books }
+import ./calendar { BusinessDays, Dealing }
+import ./mandate { Mandate }
+import ./market { Market }
+import ./money { AssetId, Money }
+import ./order { Order, OrderId, Trade }
+import ./position { Position }
+import ./problem { Problem }
+import ./valuation
+
+pub type Desk {
+  pub readonly mandate: read Mandate,
+  pub readonly market: read Market,
+  pub readonly books: read Books,
+  pub readonly investable: Money,
+  // The books' open orders, and then those of this run.
+  pub readonly orders: List<Order>,
+  pub readonly next_id: OrderId,
+}
+
+pub fn Desk.new(mandate: Mandate, market: Market, books: Books) -> Desk {
+  valuation.check_inputs(mandate, market, books)
+  investable = valuation.investable(mandate, market, books)
+  Desk {
+    mandate,
+    market,
+    books,
+    investable,
+    orders: books.open_orders,
+    next_id: books.next_order_id,
+  }
+}
+
+// Returns the orders of this run.
+pub fn Desk.released(self) -> [Order] { @orders[@books.open_orders.size..] }
+
+pub fn Desk.position(self, id: AssetId) -> Position {
+  asset = @mandate.assets.get(id) else fail Problem.unlisted_asset(id)
+  Position.new(id, asset, @investable, @market, @books, @orders)
+}
+
+// Returns whether an order may go out today.
+pub fn Desk.is_open(self, dealing: Dealing) -> Bool {
+  today = @market.today
+  @mandate.calendar.is_business_day(today)
+    and @mandate.calendar.next_window(dealing, today).opens <= today
+}
+
+// Sells an asset down to its target, if it takes orders today.
+pub fn Desk.sell(edit self, id: AssetId) {
+  position = @position(id)
+  units = position.units_to_sell()
+  if units == 0 or not @is_open(position.asset.dealing) { return }
+  @place(:sell(asset: id, units: units), position.asset.dealing, position.asset.settlement_days)
+}
+
+fn Desk.place(edit self, take trade: Trade, dealing: Dealing, settlement_days: BusinessDays) {
+  deals = @mandate.calendar.next_window(dealing, @market.today).deals
+  settles = @mandate.calendar.days_after(deals, settlement_days)
+  id = @next_id
+  @next_id = id.checked_add(1) else fail Problem.too_large
+  @orders.push(Order { id, trade, deals, settles })
+}

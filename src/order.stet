@@ -1,0 +1,36 @@
+import time { Date }
+import ./money { AssetId, Currency, Money, Units }
+
+pub type OrderId = Int
+
+pub type Trade =
+  | sell(asset: AssetId, units: Units)
+  // Buy these units, and pay no more than `max_cost` for them, fees and duties included.
+  | buy(asset: AssetId, units: Units, currency: Currency, max_cost: Money)
+
+pub data Order {
+  id: OrderId,
+  trade: Trade,
+  // The day on which it should be filled.
+  deals: Date,
+  // The day on which its money should move.
+  settles: Date,
+}
+
+pub fn units_selling(orders: [Order], id: AssetId) -> i128 {
+  var total: i128 = 0
+  for order in orders {
+    if order.trade is :sell(asset, units) and asset == id { total += units }
+  }
+
+  total
+}
+
+pub fn units_buying(orders: [Order], id: AssetId) -> i128 {
+  var total: i128 = 0
+  for order in orders {
+    if order.trade is :buy(asset, units, _, _) and asset == id { total += units }
+  }
+
+  total
+}
