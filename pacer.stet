@@ -2,6 +2,7 @@
 
 import ./src/books { Books }
 import ./src/desk { Desk }
+import ./src/funding
 import ./src/mandate { Mandate }
 import ./src/market { Market }
 import ./src/order { Order }
@@ -18,6 +19,7 @@ pub data Batch {
 export fn release(mandate: Mandate, market: Market, edit books: Books) -> Batch fails Problem {
   var desk = Desk.new(mandate, market, books)
   for id, _ in mandate.assets { desk.sell(id) }
+  funding.spend(edit desk)
 
   batch = Batch { orders: desk.released() }
   books.next_order_id = desk.next_id

@@ -23,3 +23,12 @@ pub data Payment { reference: Text, currency: Currency, amount: Money, due: Date
 pub fn Books.settled(self, currency: Currency) -> Int { @cash.get(currency) else 0 }
 
 pub fn Books.held(self, id: AssetId) -> Units { @holdings.get(id) else 0 }
+
+pub fn total_in(payments: [Payment], currency: Currency) -> i128 {
+  var total: i128 = 0
+  for payment in payments {
+    if payment.currency == currency { total += payment.amount }
+  }
+
+  total
+}

@@ -1,12 +1,12 @@
 // The only place where orders are made. The rest of the library chooses what to ask for and in
 // which order, but the desk sizes each order, so that no choice can break the fund's rules.
 
-import ./books { Books }
+import ./books { Books, total_in }
 import ./calendar { BusinessDays, Dealing }
 import ./mandate { Mandate }
 import ./market { Market }
-import ./money { AssetId, Money }
-import ./order { Order, OrderId, Trade }
+import ./money { AssetId, Currency, Money, francs }
+import ./order { Order, OrderId, Trade, cash_committed }
 import ./position { Position }
 import ./problem { Problem }
 import ./valuation
@@ -42,6 +42,14 @@ pub fn Desk.position(self, id: AssetId) -> Position {
   Position.new(id, asset, @investable, @market, @books, @orders)
 }
 
+// Returns the settled cash that's neither committed nor kept for pensions. It's negative if there's
+// too little for those.
+pub fn Desk.spendable(self, currency: Currency) -> i128 {
+  reserve = if currency == francs { @mandate.pension_reserve } else { 0 }
+  committed = total_in(@books.payables, currency) + cash_committed(@orders, currency)
+  @books.settled(currency) - committed - reserve
+}
+
 // Returns whether an order may go out today.
 pub fn Desk.is_open(self, dealing: Dealing) -> Bool {
   today = @market.today
@@ -55,6 +63,17 @@ pub fn Desk.sell(edit self, id: AssetId) {
   units = position.units_to_sell()
   if units == 0 or not @is_open(position.asset.dealing) { return }
   @place(:sell(asset: id, units: units), position.asset.dealing, position.asset.settlement_days)
+}
+
+// Buys an asset up to its target, as far as the cash goes, if it takes orders today.
+pub fn Desk.buy(edit self, id: AssetId) {
+  position = @position(id)
+  asset = position.asset
+  units = position.units_within(@spendable(asset.currency))
+  if units == 0 or not @is_open(asset.dealing) { return }
+
+  trade = Trade.buy(id, units, asset.currency, position.max_cost(units))
+  @place(trade, asset.dealing, asset.settlement_days)
 }
 
 fn Desk.place(edit self, take trade: Trade, dealing: Dealing, settlement_days: BusinessDays) {

@@ -26,4 +26,6 @@ pub data Asset {
   lot: Lot = 1,
   // The least that an order may be worth, in the asset's currency.
   min_order: Money = 0,
+  // How much more than the latest price a purchase may cost, for fees, duties and a rise in price.
+  headroom: BasisPoints = 0,
 }

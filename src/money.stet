@@ -36,6 +36,11 @@ pub fn worth(count: Int, price: Price) -> Int {
   narrow((i128(count) * price.units).floor_div(quote_scale))
 }
 
+// Returns what a count of things costs at a price, rounded up.
+pub fn cost(count: Units, price: Price) -> Money {
+  narrow((i128(count) * price.units + quote_scale - 1) / quote_scale)
+}
+
 // Returns how many whole things an amount pays for at a price.
 pub fn count_for(amount: Money, price: Price) -> Units {
   narrow(i128(amount) * quote_scale / price.units)
@@ -49,4 +54,8 @@ pub fn count_to_reach(amount: Money, price: Price) -> Units {
 // Returns a share of an amount, rounded down.
 pub fn share_of(amount: Money, share: BasisPoints) -> Money {
   Int(i128(amount) * share / hundred_percent)
+}
+
+pub fn marked_up(price: Price, margin: BasisPoints) -> Price {
+  Quote.units(narrow(i128(price.units) + share_of(price.units, margin)))
 }

@@ -34,3 +34,16 @@ pub fn units_buying(orders: [Order], id: AssetId) -> i128 {
 
   total
 }
+
+// Returns the most that these orders may take of a currency.
+pub fn cash_committed(orders: [Order], currency: Currency) -> i128 {
+  var total: i128 = 0
+  for order in orders {
+    match order.trade {
+      :sell(_, _) => {}
+      :buy(_, _, paid_in, max_cost) => if paid_in == currency { total += max_cost }
+    }
+  }
+
+  total
+}

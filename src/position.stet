@@ -1,7 +1,7 @@
 import ./books { Books }
 import ./mandate { Asset }
 import ./market { Market }
-import ./money { AssetId, Money, Price, Units, count_for, count_to_reach, worth }
+import ./money { AssetId, Money, Price, Units, cost, count_for, count_to_reach, marked_up, worth }
 import ./order { Order, units_buying, units_selling }
 import ./valuation { share_in }
 
@@ -47,6 +47,24 @@ pub fn Position.units_to_sell(self) -> Units {
   if @asset.weight == 0 { return Units(excess) }
   @orderable(Units(excess))
 }
+
+// Returns the largest purchase that the asset's terms allow and that stops at the target. While a
+// sale is open there's none.
+pub fn Position.units_to_buy(self) -> Units {
+  gap = i128(count_for(@target, @price)) - @held - @buying
+  if gap <= 0 or @selling > 0 { 0 } else { @orderable(Units(gap)) }
+}
+
+// Returns as much of that purchase as a budget is sure to pay for.
+pub fn Position.units_within(self, budget: i128) -> Units {
+  wanted = @units_to_buy()
+  if budget >= @max_cost(wanted) { return wanted }
+  if budget <= 0 { 0 } else { @orderable(count_for(Money(budget), @limit_price())) }
+}
+
+pub fn Position.max_cost(self, units: Units) -> Money { cost(units, @limit_price()) }
+
+fn Position.limit_price(self) -> Price { marked_up(@price, @asset.headroom) }
 
 // Rounds down to whole lots, or to nothing if those come to less than the smallest order.
 fn Position.orderable(self, units: Units) -> Units {
