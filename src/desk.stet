@@ -38,8 +38,7 @@ pub fn Desk.new(mandate: Mandate, market: Market, books: Books) -> Desk {
 pub fn Desk.released(self) -> [Order] { @orders[@books.open_orders.size..] }
 
 pub fn Desk.position(self, id: AssetId) -> Position {
-  asset = @mandate.assets.get(id) else fail Problem.unlisted_asset(id)
-  Position.new(id, asset, @investable, @market, @books, @orders)
+  Position.new(id, @mandate.asset(id), @investable, @market, @books, @orders)
 }
 
 // Returns the settled cash that's neither committed nor kept for pensions. It's negative if there's
@@ -65,15 +64,23 @@ pub fn Desk.sell(edit self, id: AssetId) {
   @place(:sell(asset: id, units: units), position.asset.dealing, position.asset.settlement_days)
 }
 
-// Buys an asset up to its target, as far as the cash goes, if it takes orders today.
-pub fn Desk.buy(edit self, id: AssetId) {
+// Buys an asset up to its target, as far as the cash goes, if it takes orders today. It leaves
+// `keeping` of the spendable cash alone.
+pub fn Desk.buy(edit self, id: AssetId, keeping: Money) {
   position = @position(id)
   asset = position.asset
-  units = position.units_within(@spendable(asset.currency))
+  units = position.units_within(@spendable(asset.currency) - keeping)
   if units == 0 or not @is_open(asset.dealing) { return }
 
   trade = Trade.buy(id, units, asset.currency, position.max_cost(units))
   @place(trade, asset.dealing, asset.settlement_days)
+}
+
+// Converts as much of an amount as is spendable, if today is a business day.
+pub fn Desk.convert(edit self, from: Currency, to: Currency, up_to: Money) {
+  amount = min(@spendable(from), up_to)
+  if amount <= 0 or not @is_open(:daily) { return }
+  @place(Trade.convert(from, to, Money(amount)), :daily, @mandate.conversion_days)
 }
 
 fn Desk.place(edit self, take trade: Trade, dealing: Dealing, settlement_days: BusinessDays) {

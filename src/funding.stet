@@ -2,8 +2,9 @@
 
 import time { Date }
 import ./desk { Desk }
-import ./money { Money }
+import ./money { Money, narrow }
 import ./position { Position }
+import ./treasury { Treasury }
 
 // A purchase that's still to be made.
 data Need {
@@ -15,7 +16,35 @@ data Need {
 }
 
 pub fn spend(edit desk: Desk) {
-  for need in needs_by_urgency(desk) { desk.buy(need.position.id) }
+  needs = needs_by_urgency(desk)
+  var cash = Treasury.new(desk)
+  for need in needs { cash.expect_to_pay(need.position.asset.currency, need.cost) }
+
+  cover_shortfalls(edit desk, edit cash)
+  for need in needs { fund(edit desk, edit cash, need) }
+  if needs.is_empty() { cash.bring_home(desk) }
+  cash.release_conversions(edit desk, desk.mandate.min_conversion)
+}
+
+// A currency that can't meet its commitments has the first call on the others. Francs come first,
+// since theirs include the pension reserve.
+fn cover_shortfalls(edit desk: Desk, edit cash: Treasury) {
+  today = desk.market.today
+  arrival = desk.mandate.calendar.days_after(today, desk.mandate.conversion_days)
+  for currency in desk.market.currencies() {
+    shortfall = narrow(max(-desk.spendable(currency), 0))
+    cash.raise_urgently(desk, currency, shortfall - cash.count_on(currency, shortfall, arrival))
+  }
+
+  cash.release_conversions(edit desk, minimum: 0)
+}
+
+fn fund(edit desk: Desk, edit cash: Treasury, need: Need) {
+  currency = need.position.asset.currency
+  before = desk.spendable(currency)
+  desk.buy(need.position.id, cash.kept(currency))
+  missing = need.cost - narrow(before - desk.spendable(currency))
+  cash.raise(desk, currency, missing)
 }
 
 // Monthly funds come first, by cutoff, since one that misses its turn waits a month. Otherwise the

@@ -1,5 +1,6 @@
 import ./calendar { BusinessDays, Calendar, Dealing }
 import ./money { AssetId, BasisPoints, Currency, Money }
+import ./problem { Problem }
 
 pub type Lot = Int where it >= 1
 
@@ -12,6 +13,10 @@ pub data Mandate {
   // The share of the mix that stays in cash. With the assets' weights, it has to make 10,000.
   cash_weight: BasisPoints = 0,
   calendar: Calendar = Calendar {},
+  // How long a conversion takes to settle.
+  conversion_days: BusinessDays = 2,
+  // The least that a conversion may be worth, in Rappen, unless it covers a shortfall.
+  min_conversion: Money = 0,
 }
 
 pub data Asset {
@@ -28,4 +33,10 @@ pub data Asset {
   min_order: Money = 0,
   // How much more than the latest price a purchase may cost, for fees, duties and a rise in price.
   headroom: BasisPoints = 0,
+}
+
+pub fn Mandate.asset(self, id: AssetId) -> read Asset {
+  from self
+
+  @assets.get(id) else fail Problem.unlisted_asset(id)
 }

@@ -1,5 +1,5 @@
 import time { Date }
-import ./money { AssetId, Currency, Price, francs, worth }
+import ./money { AssetId, Currency, Money, Price, francs, worth }
 import ./problem { Problem }
 
 // The day of a run, and the latest prices that the caller knows.
@@ -21,4 +21,25 @@ pub fn Market.rate(self, currency: Currency) -> Price {
 // Returns what an amount is worth in Rappen, rounded down.
 pub fn Market.in_francs(self, amount: Int, currency: Currency) -> Int {
   worth(amount, @rate(currency))
+}
+
+// Returns what an amount of one currency is worth in another.
+pub fn Market.exchanged(
+  self,
+  amount: Money,
+  from: Currency,
+  to: Currency,
+  rounding: Round,
+) -> Money {
+  amount.mul_div(@rate(from).units, @rate(to).units, rounding) else fail Problem.too_large
+}
+
+// Lists the currencies that have a rate, with francs first.
+pub fn Market.currencies(self) -> List<Currency> {
+  var currencies: List<Currency> = [francs]
+  for currency, _ in @rates {
+    if currency != francs { currencies.push(currency) }
+  }
+
+  currencies
 }

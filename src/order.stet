@@ -5,6 +5,8 @@ pub type OrderId = Int
 
 pub type Trade =
   | sell(asset: AssetId, units: Units)
+  // Sell this amount of `from` for whatever it brings in `to`.
+  | convert(from: Currency, to: Currency, amount: Money)
   // Buy these units, and pay no more than `max_cost` for them, fees and duties included.
   | buy(asset: AssetId, units: Units, currency: Currency, max_cost: Money)
 
@@ -41,6 +43,7 @@ pub fn cash_committed(orders: [Order], currency: Currency) -> i128 {
   for order in orders {
     match order.trade {
       :sell(_, _) => {}
+      :convert(from, _, amount) => if from == currency { total += amount }
       :buy(_, _, paid_in, max_cost) => if paid_in == currency { total += max_cost }
     }
   }

@@ -48,6 +48,8 @@ pub fn buy(asset: Str, units: Units, currency: Str, max_cost: Money) -> Trade {
   :buy(asset: asset, units: units, currency: currency, max_cost: max_cost)
 }
 
+pub fn convert(from: Str, to: Str, amount: Money) -> Trade { Trade.convert(from, to, amount) }
+
 // Adds an order as if it had been released on 4 January.
 pub fn open(edit books: Books, trade: Trade) {
   id = books.next_order_id

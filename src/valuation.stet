@@ -17,10 +17,10 @@ pub fn check_inputs(mandate: Mandate, market: Market, books: Books) {
     if units > 0 and not mandate.assets.has(id) { fail Problem.unlisted_asset(id) }
   }
 
-  check_open_orders(mandate, books)
+  check_open_orders(mandate, market, books)
 }
 
-fn check_open_orders(mandate: Mandate, books: Books) {
+fn check_open_orders(mandate: Mandate, market: Market, books: Books) {
   var seen = Set<Int>()
   for order in books.open_orders {
     if seen.has(order.id) or order.id >= books.next_order_id {
@@ -29,10 +29,10 @@ fn check_open_orders(mandate: Mandate, books: Books) {
 
     seen.add(order.id)
     match order.trade {
-      :sell(id, _) => if not mandate.assets.has(id) { fail Problem.unlisted_asset(id) }
+      :sell(id, _) => _ = mandate.asset(id)
+      :convert(from, to, _) => _ = (market.rate(from), market.rate(to))
       :buy(id, _, currency, _) => {
-        asset = mandate.assets.get(id) else fail Problem.unlisted_asset(id)
-        if currency != asset.currency { fail Problem.wrong_currency(order.id) }
+        if currency != mandate.asset(id).currency { fail Problem.wrong_currency(order.id) }
       }
     }
   }

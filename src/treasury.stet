@@ -1,0 +1,117 @@
+// Keeps track, during one run, of which cash is spoken for and which currencies have too much.
+
+import time { Date }
+import ./desk { Desk }
+import ./inflows { Inflow }
+import ./money { Currency, Money, francs, narrow }
+
+type Purse {
+  // Settled cash that this run has set aside, though no order has committed it yet.
+  kept: i128 = 0,
+  // What will be left once every sale and purchase is done, or negative for what will be lacking.
+  surplus: i128,
+}
+
+pub type Treasury {
+  purses: Map<Currency, Purse>,
+  // Expected money that isn't late, and that nothing counts on yet, soonest first.
+  unclaimed: List<Inflow> = [],
+  // What to convert from one currency to another. It's added up so that each pair gets one order.
+  conversions: Map<(Currency, Currency), Money> = Map(),
+}
+
+pub fn Treasury.new(desk: Desk) -> Treasury {
+  var treasury = Treasury { purses: Map() }
+  for currency in desk.market.currencies() {
+    treasury.purses[currency] = Purse { surplus: desk.spendable(currency) }
+  }
+
+  // Late money is still owed, so it counts toward a surplus. But no deadline may depend on it.
+  for inflow in inflows.expected(desk).sorted_by(inflow => inflow.due) {
+    treasury.purse(inflow.currency).surplus += inflow.amount
+    if inflow.due >= desk.market.today { treasury.unclaimed.push(inflow) }
+  }
+
+  treasury
+}
+
+fn Treasury.purse(self, currency: Currency) -> edit Purse {
+  @purses.get(currency) else panic("every currency in use was checked to have a rate")
+}
+
+pub fn Treasury.kept(self, currency: Currency) -> Money { narrow(@purse(currency).kept) }
+
+fn Treasury.spare(self, desk: Desk, currency: Currency) -> Money {
+  narrow(max(desk.spendable(currency) - @purse(currency).kept, 0))
+}
+
+pub fn Treasury.expect_to_pay(edit self, currency: Currency, amount: Money) {
+  @purse(currency).surplus -= amount
+}
+
+// Claims up to `amount` of the money that's expected by a deadline, and returns how much that was.
+pub fn Treasury.count_on(edit self, currency: Currency, amount: Money, deadline: Date) -> Money {
+  var missing = amount
+  for edit inflow in @unclaimed {
+    if missing == 0 or inflow.due > deadline { break }
+    if inflow.currency != currency { continue }
+    claimed = min(inflow.amount, missing)
+    inflow.amount -= claimed
+    missing -= claimed
+  }
+
+  amount - missing
+}
+
+// Plans conversions toward a purchase. They only move a surplus to a currency that will lack it, so
+// that no money has to be changed back.
+pub fn Treasury.raise(edit self, desk: Desk, to: Currency, amount: Money) {
+  lacking = max(-@purse(to).surplus, 0)
+  _ = @draw(desk, to, narrow(min(amount, lacking)), only_surplus: true)
+}
+
+// Plans conversions for something that can't wait, even from cash that purchases were to use.
+pub fn Treasury.raise_urgently(edit self, desk: Desk, to: Currency, amount: Money) {
+  missing = @draw(desk, to, amount, only_surplus: true)
+  _ = @draw(desk, to, missing, only_surplus: false)
+}
+
+// Plans to convert all spare foreign cash to francs.
+pub fn Treasury.bring_home(edit self, desk: Desk) {
+  for from in desk.market.currencies() {
+    if from != francs { _ = @plan(desk, from, francs, @spare(desk, from)) }
+  }
+}
+
+// Releases the planned conversions that are worth at least `minimum` Rappen, and drops the others.
+pub fn Treasury.release_conversions(edit self, edit desk: Desk, minimum: Money) {
+  for (from, to), amount in replace(edit @conversions, Map()) {
+    @purse(from).kept -= amount
+    if desk.market.in_francs(amount, from) >= minimum { desk.convert(from, to, amount) }
+  }
+}
+
+// Returns how much of the amount the other currencies couldn't supply.
+fn Treasury.draw(edit self, desk: Desk, to: Currency, amount: Money, only_surplus: Bool) -> Money {
+  var missing = amount
+  for from in desk.market.currencies() {
+    if from == to or missing == 0 { continue }
+    var sold = min(@spare(desk, from), desk.market.exchanged(missing, to, from, :ceiling))
+    if only_surplus { sold = narrow(min(sold, max(@purse(from).surplus, 0))) }
+    missing -= min(@plan(desk, from, to, sold), missing)
+  }
+
+  missing
+}
+
+// Returns what the conversion should bring. Dust that would bring nothing stays where it is.
+fn Treasury.plan(edit self, desk: Desk, from: Currency, to: Currency, sold: Money) -> Money {
+  bought = desk.market.exchanged(sold, from, to, :floor)
+  if bought == 0 { return 0 }
+
+  @conversions.get_or_insert((from, to), 0) += sold
+  @purse(from).kept += sold
+  @purse(from).surplus -= sold
+  @purse(to).surplus += bought
+  bought
+}

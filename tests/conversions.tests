@@ -1,0 +1,83 @@
+import /pacer { release }
+import /src/mandate { Mandate }
+import /src/order { Order }
+import /src/samples {
+  buy, convert, daily, day, flat_market, mix, monthly, open, opening, owed, trades_on,
+}
+
+fn half_abroad() -> Mandate {
+  mix([("swiss", daily("CHF", 5000)), ("world", daily("USD", 5000))])
+}
+
+test "francs never pay for a purchase in dollars, and are converted once" {
+  var books = opening([("CHF", 8000)], [])
+  expect trades_on(day(1, 4), half_abroad(), edit books)
+    == [buy("swiss", 40, "CHF", 4000), convert("CHF", "USD", 4000)]
+
+  expect trades_on(day(1, each(4, 5, 11)), half_abroad(), edit books) == []
+}
+
+test "dollars in hand are used first, and two needs share one conversion" {
+  var mandate = mix([("bonds", daily("USD", 6000)), ("shares", daily("USD", 4000))])
+  mandate.conversion_days = 1
+  var books = opening([("EUR", 5760), ("USD", 1000)], [])
+  orders = release(mandate, flat_market(mandate, day(1, 8)), edit books).orders
+  expect orders == [
+    Order { id: 1, trade: buy("bonds", 10, "USD", 1000), deals: day(1, 8), settles: day(1, 12) },
+    Order { id: 2, trade: convert("EUR", "USD", 5760), deals: day(1, 8), settles: day(1, 11) },
+  ]
+}
+
+test "nothing is converted that would have to be changed back" {
+  mandate = mix([
+    ("hedge", monthly("USD", 0)),
+    ("property", monthly("CHF", 5000)),
+    ("world", daily("USD", 5000)),
+  ])
+
+  var books = opening([("CHF", 4000)], [("hedge", 50)])
+  expect trades_on(day(1, 4), mandate, edit books) == []
+}
+
+test "a conversion takes neither the reserve nor unsettled francs" {
+  mandate = mix([("world", daily("USD", 10_000))], reserve: 1000)
+  var books = opening([("CHF", 1500)], [])
+  books.receivables.push(owed("CHF", 9000, day(1, 5)))
+  expect trades_on(day(1, 4), mandate, edit books) == [convert("CHF", "USD", 500)]
+}
+
+test "a conversion below the minimum waits" {
+  var books = opening([("CHF", 8000)], [])
+  mandate = Mandate { ..half_abroad(), min_conversion: each(4000, 4001) }
+  trades = trades_on(day(1, 4), mandate, edit books)
+  expect trades.has(convert("CHF", "USD", 4000)) == (mandate.min_conversion == 4000)
+}
+
+test "dollars refill the reserve before they're invested, however little it lacks" {
+  var mandate = mix([("world", daily("USD", 10_000))], reserve: 1000)
+  mandate.min_conversion = 5000
+  var books = opening([("CHF", 599), ("USD", 2000)], [])
+  books.receivables.push(owed("EUR", 9000, day(3, 1)))
+  expect trades_on(day(1, 4), mandate, edit books)
+    == [convert("USD", "CHF", 502), buy("world", 14, "USD", 1400)]
+
+  expect trades_on(day(1, 5), mandate, edit books) == []
+}
+
+test "an overdraft abroad is covered, but not from the reserve" {
+  mandate = Mandate { ..mix([], reserve: 1000), cash_weight: 10_000 }
+  var books = opening([("CHF", 1100), ("USD", -500)], [])
+  expect trades_on(day(1, 4), mandate, edit books) == [convert("CHF", "USD", 100)]
+}
+
+test "foreign cash comes home once nothing is left to buy, apart from dust" {
+  mandate = Mandate { ..mix([]), cash_weight: 10_000 }
+  var books = opening([("EUR", 800), ("USD", 1)], [])
+  expect trades_on(day(1, 4), mandate, edit books) == [convert("EUR", "CHF", 800)]
+}
+
+test "an open conversion needs both of its rates" {
+  var books = opening([("CHF", 8000)], [])
+  open(edit books, each(convert("CHF", "JPY", 1), convert("JPY", "CHF", 1)))
+  expect trades_on(day(1, 4), half_abroad(), edit books) fails :no_rate("JPY")
+}
