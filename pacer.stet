@@ -7,6 +7,7 @@ import ./src/mandate { Mandate }
 import ./src/market { Market }
 import ./src/order { Order }
 import ./src/problem { Problem }
+import ./src/reports { Rejected, Report }
 
 // What one run decided.
 pub data Batch {
@@ -25,4 +26,12 @@ export fn release(mandate: Mandate, market: Market, edit books: Books) -> Batch 
   books.next_order_id = desk.next_id
   books.open_orders.extend(batch.orders)
   batch
+}
+
+// Books fills, closed orders and settlements in the order given, and passes over any report that
+// the books already have. If one is rejected, none is booked.
+export fn record(mandate: Mandate, reports: [Report], edit books: Books) fails Rejected {
+  var draft = copy books
+  for report in reports { report.book_once(mandate, edit draft) }
+  books = draft
 }

@@ -15,10 +15,24 @@ pub data Books {
   // The part of each released order that's still to be filled.
   open_orders: List<Order> = [],
   next_order_id: OrderId = 1,
+  // The reports that have been booked, by reference.
+  recorded: Map<Text, Event> = Map(),
 }
 
 // Money that hasn't settled yet.
 pub data Payment { reference: Text, currency: Currency, amount: Money, due: Date }
+
+pub type Event =
+  // Some or all of an order was dealt. `quantity` is the units, or for a conversion the amount
+  // sold. `amount` is the net proceeds, or a purchase's whole cost. That money is then owed under
+  // this report's reference.
+  | filled(order: OrderId, quantity: Units, amount: Money, due: Date)
+  // The rest of an order was canceled, was refused or has lapsed.
+  | closed(order: OrderId)
+  // Some or all of the receivable with this reference has settled, and can be spent.
+  | received(receivable: Text, amount: Money)
+  // Some or all of the payable with this reference has left the account.
+  | paid(payable: Text, amount: Money)
 
 pub fn Books.settled(self, currency: Currency) -> Int { @cash.get(currency) else 0 }
 

@@ -10,6 +10,14 @@ pub type Trade =
   // Buy these units, and pay no more than `max_cost` for them, fees and duties included.
   | buy(asset: AssetId, units: Units, currency: Currency, max_cost: Money)
 
+// Returns the number that fills count toward.
+pub fn Trade.quantity(self) -> Units {
+  match self {
+    :sell(_, units) | :buy(_, units, _, _) => units
+    :convert(_, _, amount) => amount
+  }
+}
+
 pub data Order {
   id: OrderId,
   trade: Trade,

@@ -1,0 +1,112 @@
+// Books what the brokers and the custodian report.
+
+import time { Date }
+import ./books { Books, Event, Payment }
+import ./mandate { Mandate }
+import ./money { Currency, Money, Units }
+import ./order { OrderId, Trade }
+
+pub data Report {
+  // The caller's name for this report, which no other report may have.
+  reference: Text,
+  event: Event,
+}
+
+pub table Reason   | message: Str {
+  reference_reused | "its reference already stands for something else"
+  unknown_order    | "that order isn't open"
+  unknown_payment  | "nothing is owed under that reference"
+  unlisted_asset   | "the mandate doesn't list that asset"
+  overfilled       | "it fills more than is left of the order"
+  oversold         | "it sells more than is held"
+  over_limit       | "it costs more than the order allows"
+  overpaid         | "it settles more than is owed"
+  too_large        | "a balance wouldn't fit in 64 bits"
+}
+
+// A report that contradicts the books.
+pub data Rejected { reference: Text, reason: Reason }
+
+pub Rejected is Shown {
+  fn text(self) -> Text { "can't book {@reference}: {@reason.message}" }
+}
+
+// Books a report, unless the books already have it. A failure may leave them partly changed.
+pub fn Report.book_once(self, mandate: Mandate, edit books: Books) {
+  reference = @reference
+  if books.recorded.get(reference) is some(earlier) {
+    if earlier == @event { return }
+    fail Rejected { reference, reason: :reference_reused }
+  }
+
+  apply(mandate, self, edit books) catch reason { fail Rejected { reference, reason } }
+  books.recorded[reference] = @event
+}
+
+fn apply(mandate: Mandate, report: Report, edit books: Books) {
+  reference = report.reference
+  match report.event {
+    :filled(order, quantity, amount, due) => {
+      is_taken = books.receivables.any(owed => owed.reference == reference)
+        or books.payables.any(owed => owed.reference == reference)
+      if is_taken { fail Reason.reference_reused }
+      book_fill(mandate, Fill { reference, order, quantity, amount, due }, edit books)
+    }
+    :closed(order) => _ = books.open_orders.remove(find_order(books, order))
+    :received(owed, amount) => {
+      currency = reduce(edit books.receivables, owed, amount)
+      books.cash[currency] = books.settled(currency).checked_add(amount) else fail Reason.too_large
+    }
+    :paid(owed, amount) => {
+      currency = reduce(edit books.payables, owed, amount)
+      books.cash[currency] = books.settled(currency).checked_sub(amount) else fail Reason.too_large
+    }
+  }
+}
+
+pub data Fill { reference: Text, order: OrderId, quantity: Units, amount: Money, due: Date }
+
+fn Fill.payment(self, currency: Currency, amount: Money) -> Payment {
+  Payment { reference: @reference, currency, amount, due: @due }
+}
+
+// Moves the filled part of an order into the holdings and what's owed. No cash moves yet.
+pub fn book_fill(mandate: Mandate, fill: Fill, edit books: Books) {
+  at = find_order(books, fill.order)
+  trade = books.open_orders[at].trade
+  left = Units.of(trade.quantity() - fill.quantity) else fail Reason.overfilled
+  rest = match trade {
+    :sell(id, _) => {
+      asset = mandate.assets.get(id) else fail Reason.unlisted_asset
+      books.holdings[id] = Units.of(books.held(id) - fill.quantity) else fail Reason.oversold
+      books.receivables.push(fill.payment(asset.currency, fill.amount))
+      Trade.sell(id, left)
+    }
+    :convert(from, to, _) => {
+      books.payables.push(fill.payment(from, fill.quantity))
+      books.receivables.push(fill.payment(to, fill.amount))
+      Trade.convert(from, to, left)
+    }
+    :buy(id, _, currency, max_cost) => {
+      unspent = Money.of(max_cost - fill.amount) else fail Reason.over_limit
+      books.holdings[id] = books.held(id).checked_add(fill.quantity) else fail Reason.too_large
+      books.payables.push(fill.payment(currency, fill.amount))
+      Trade.buy(id, left, currency, unspent)
+    }
+  }
+
+  if left == 0 { _ = books.open_orders.remove(at) } else { books.open_orders[at].trade = rest }
+}
+
+fn find_order(books: Books, id: OrderId) -> Size {
+  books.open_orders.find_where(order => order.id == id) else fail Reason.unknown_order
+}
+
+// Takes a settled amount off what's owed, and returns its currency.
+fn reduce(edit payments: List<Payment>, reference: Str, amount: Money) -> Currency {
+  at = payments.find_where(owed => owed.reference == reference) else fail Reason.unknown_payment
+  currency = payments[at].currency
+  left = Money.of(payments[at].amount - amount) else fail Reason.overpaid
+  if left == 0 { _ = payments.remove(at) } else { payments[at].amount = left }
+  currency
+}

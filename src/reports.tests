@@ -1,0 +1,115 @@
+import ./samples { buy, convert, daily, day, mix, open, opening, sell, trades_on }
+import /pacer { record }
+
+fn all_shares() -> Mandate {
+  mix([("bonds", daily("CHF", 0)), ("shares", daily("CHF", 10_000))])
+}
+
+// Order 1 is a sale, 2 is a purchase and 3 is a conversion.
+fn trading() -> Books {
+  var books = opening([("CHF", 1800)], [("bonds", 50)])
+  open(edit books, sell("bonds", 50))
+  open(edit books, buy("shares", 10, "CHF", 1000))
+  open(edit books, convert("CHF", "USD", 800))
+  books
+}
+
+fn report(edit books: Books, reference: Str, event: Event) {
+  record(all_shares(), [Report { reference, event }], edit books)
+}
+
+fn filled(order: OrderId, quantity: Units, amount: Money) -> Event {
+  Event.filled(order, quantity, amount, day(1, 6))
+}
+
+test "a partial sale's proceeds are spent as each part of them settles" {
+  var books = trading()
+  report(edit books, "sale", filled(1, 20, 1990))
+  expect books.held("bonds") == 30 and books.open_orders[0].trade == sell("bonds", 30)
+  expect trades_on(day(1, 6), all_shares(), edit books) == []
+
+  report(edit books, "most", Event.received("sale", 1500))
+  expect trades_on(day(1, 6), all_shares(), edit books) == [buy("shares", 15, "CHF", 1500)]
+  report(edit books, "rest", Event.received("sale", 490))
+  expect trades_on(day(1, 7), all_shares(), edit books) == [buy("shares", 4, "CHF", 400)]
+  expect books.receivables == []
+}
+
+test "a purchase's cash stays committed until it's paid, and what it saved is freed" {
+  var books = trading()
+  report(edit books, "first", filled(2, 4, 400))
+  expect books.open_orders[1].trade == buy("shares", 6, "CHF", 600)
+  expect trades_on(day(1, 5), all_shares(), edit books) == []
+
+  report(edit books, "second", filled(2, 6, 500))
+  report(edit books, "debit", Event.paid("first", 400))
+  expect books.held("shares") == 10 and books.settled("CHF") == 1400
+  expect trades_on(day(1, 6), all_shares(), edit books) == [buy("shares", 1, "CHF", 100)]
+}
+
+test "the two legs of a conversion settle apart" {
+  var books = trading()
+  report(edit books, "spot", filled(3, 800, 995))
+  report(edit books, "out", Event.paid("spot", 800))
+  expect books.settled("CHF") == 1000 and books.settled("USD") == 0
+  report(edit books, "in", Event.received("spot", 995))
+  expect books.settled("USD") == 995 and books.open_orders.size == 2
+}
+
+test "what's left of a closed order is released again" {
+  var books = trading()
+  report(edit books, "sale", filled(1, 20, 2000))
+  report(edit books, "sale lapsed", Event.closed(1))
+  report(edit books, "purchase lapsed", Event.closed(2))
+  expect trades_on(day(1, 5), all_shares(), edit books)
+    == [sell("bonds", 30), buy("shares", 10, "CHF", 1000)]
+}
+
+test "reports that are sent again are booked once" {
+  reports = [
+    Report { reference: "sale", event: filled(1, 20, 2000) },
+    Report { reference: "credit", event: Event.received("sale", 500) },
+  ]
+
+  var books = trading()
+  record(all_shares(), reports, edit books)
+  once = copy books
+  record(all_shares(), reports, edit books)
+  expect books == once and books.settled("CHF") == 2300
+}
+
+test "a report that contradicts the books stops all of them" {
+  cases: List<(Text, Event, Reason)> = [
+    ("sale", filled(1, 21, 2000), :reference_reused),
+    ("dividend", filled(1, 1, 100), :reference_reused),
+    ("bad", filled(9, 1, 100), :unknown_order),
+    ("bad", Event.closed(9), :unknown_order),
+    ("bad", filled(1, 31, 3100), :overfilled),
+    ("bad", filled(1, 30, 3000), :oversold),
+    ("bad", filled(2, 10, 1001), :over_limit),
+    ("bad", filled(4, 1, 100), :unlisted_asset),
+    ("bad", Event.received("sale", 2001), :overpaid),
+    ("bad", Event.paid("sale", 2000), :unknown_payment),
+    ("bad", Event.received("dividend", Int.max_value()), :too_large),
+  ]
+
+  (reference, event, reason) = cases[each(0..cases.size)]
+  var books = trading()
+  books.holdings["bonds"] = 49
+  open(edit books, sell("gold", 1))
+  books.receivables.push(Payment {
+    reference: "dividend",
+    currency: "CHF",
+    amount: Int.max_value(),
+    due: day(1, 6),
+  })
+
+  before = copy books
+  reports = [Report { reference: "sale", event: filled(1, 20, 2000) }, Report { reference, event }]
+  record(all_shares(), reports, edit books) catch rejected {
+    expect rejected == Rejected { reference, reason } and books == before
+    return
+  }
+
+  panic("the reports were booked")
+}
