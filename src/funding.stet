@@ -4,6 +4,7 @@ import time { Date }
 import ./desk { Desk }
 import ./money { Money, narrow }
 import ./position { Position }
+import ./problem { Problem }
 import ./treasury { Treasury }
 
 // A purchase that's still to be made.
@@ -39,11 +40,23 @@ fn cover_shortfalls(edit desk: Desk, edit cash: Treasury) {
   cash.release_conversions(edit desk, minimum: 0)
 }
 
+// Buys what it can today, and then provides for the rest before any less urgent need is served.
 fn fund(edit desk: Desk, edit cash: Treasury, need: Need) {
   currency = need.position.asset.currency
   before = desk.spendable(currency)
   desk.buy(need.position.id, cash.kept(currency))
-  missing = need.cost - narrow(before - desk.spendable(currency))
+  var missing = need.cost - narrow(before - desk.spendable(currency))
+  if need.cutoff is some(cutoff) {
+    // Money that's due on the cutoff itself may come after that day's run.
+    eve = cutoff.plus_days(-1) else fail Problem.date_out_of_range
+    missing -= cash.count_on(currency, missing, eve)
+
+    // Cash that can never reach the smallest order would hold up the other purchases for ever.
+    if cash.expects_more or need.position.units_within(cash.spare(desk, currency)) > 0 {
+      missing -= cash.keep(desk, currency, missing)
+    }
+  }
+
   cash.raise(desk, currency, missing)
 }
 

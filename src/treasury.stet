@@ -14,6 +14,7 @@ type Purse {
 
 pub type Treasury {
   purses: Map<Currency, Purse>,
+  pub readonly expects_more: Bool = false,
   // Expected money that isn't late, and that nothing counts on yet, soonest first.
   unclaimed: List<Inflow> = [],
   // What to convert from one currency to another. It's added up so that each pair gets one order.
@@ -28,6 +29,7 @@ pub fn Treasury.new(desk: Desk) -> Treasury {
 
   // Late money is still owed, so it counts toward a surplus. But no deadline may depend on it.
   for inflow in inflows.expected(desk).sorted_by(inflow => inflow.due) {
+    treasury.expects_more = true
     treasury.purse(inflow.currency).surplus += inflow.amount
     if inflow.due >= desk.market.today { treasury.unclaimed.push(inflow) }
   }
@@ -41,8 +43,15 @@ fn Treasury.purse(self, currency: Currency) -> edit Purse {
 
 pub fn Treasury.kept(self, currency: Currency) -> Money { narrow(@purse(currency).kept) }
 
-fn Treasury.spare(self, desk: Desk, currency: Currency) -> Money {
+pub fn Treasury.spare(self, desk: Desk, currency: Currency) -> Money {
   narrow(max(desk.spendable(currency) - @purse(currency).kept, 0))
+}
+
+// Sets aside up to `amount` of the spare cash, and returns how much that was.
+pub fn Treasury.keep(edit self, desk: Desk, currency: Currency, amount: Money) -> Money {
+  kept = min(@spare(desk, currency), amount)
+  @purse(currency).kept += kept
+  kept
 }
 
 pub fn Treasury.expect_to_pay(edit self, currency: Currency, amount: Money) {
