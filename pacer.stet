@@ -1,5 +1,6 @@
 // Releases the sales, conversions and purchases that carry a pension fund to a new mix.
 
+import ./src/agenda { Agenda }
 import ./src/books { Books }
 import ./src/desk { Desk }
 import ./src/funding
@@ -19,8 +20,9 @@ pub data Batch {
 // release it again. Save the books before you send the orders. A failure changes nothing.
 export fn release(mandate: Mandate, market: Market, edit books: Books) -> Batch fails Problem {
   var desk = Desk.new(mandate, market, books)
-  for id, _ in mandate.assets { desk.sell(id) }
-  funding.spend(edit desk)
+  agenda = Agenda.new(desk)
+  for position in agenda.sales { desk.sell(position.id) }
+  funding.spend(edit desk, agenda)
 
   batch = Batch { orders: desk.released() }
   books.next_order_id = desk.next_id

@@ -38,7 +38,7 @@ pub fn Desk.new(mandate: Mandate, market: Market, books: Books) -> Desk {
 pub fn Desk.released(self) -> [Order] { @orders[@books.open_orders.size..] }
 
 pub fn Desk.position(self, id: AssetId) -> Position {
-  Position.new(id, @mandate.asset(id), @investable, @market, @books, @orders)
+  Position.new(id, @mandate, @investable, @market, @books, @orders)
 }
 
 // Returns the settled cash that's neither committed nor kept for pensions. It's negative if there's

@@ -3,12 +3,13 @@
 import time { Date }
 import ./desk { Desk }
 import ./money { Currency, Money, worth }
+import ./position { Position }
 
 pub data Inflow { currency: Currency, amount: Money, due: Date }
 
 // Lists what's owed, what open orders will bring at the latest prices, and what will come of the
-// sales that are still waiting for a dealing day.
-pub fn expected(desk: Desk) -> List<Inflow> {
+// sales that are still to be released.
+pub fn expected(desk: Desk, sales: [Position]) -> List<Inflow> {
   market = desk.market
   calendar = desk.mandate.calendar
   var inflows = List<Inflow>()
@@ -26,9 +27,9 @@ pub fn expected(desk: Desk) -> List<Inflow> {
     inflows.push(Inflow { currency, amount, due: order.settles })
   }
 
-  for id, asset in desk.mandate.assets {
-    amount = worth(desk.position(id).units_to_sell(), market.price(id))
-    if amount == 0 { continue }
+  for position in sales {
+    asset = position.asset
+    amount = worth(position.units_to_sell(), position.price)
     deals = calendar.next_window(asset.dealing, market.today).deals
     due = calendar.days_after(deals, asset.settlement_days)
     inflows.push(Inflow { currency: asset.currency, amount, due })

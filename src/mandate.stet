@@ -12,6 +12,9 @@ pub data Mandate {
   pension_reserve: Money,
   // The share of the mix that stays in cash. With the assets' weights, it has to make 10,000.
   cash_weight: BasisPoints = 0,
+  // How far a holding may be from its target, as a share of that target, and be left alone. With 0,
+  // every move in prices brings new orders.
+  tolerance: BasisPoints = 0,
   calendar: Calendar = Calendar {},
   // How long a conversion takes to settle.
   conversion_days: BusinessDays = 2,

@@ -1,7 +1,9 @@
 import ./books { Books }
-import ./mandate { Asset }
+import ./mandate { Asset, Mandate }
 import ./market { Market }
-import ./money { AssetId, Money, Price, Units, cost, count_for, count_to_reach, marked_up, worth }
+import ./money {
+  AssetId, Money, Price, Units, cost, count_for, count_to_reach, marked_up, narrow, share_of, worth,
+}
 import ./order { Order, units_buying, units_selling }
 import ./valuation { share_in }
 
@@ -12,6 +14,7 @@ pub data Position {
   price: Price,
   // In the asset's own currency.
   target: Money,
+  tolerance: Money,
   held: Units,
   // The units in open orders.
   selling: i128,
@@ -20,21 +23,31 @@ pub data Position {
 
 pub fn Position.new(
   id: AssetId,
-  asset: Asset,
+  mandate: Mandate,
   investable: Money,
   market: Market,
   books: Books,
   open_orders: [Order],
 ) -> Position {
+  asset = mandate.asset(id)
+  target = share_in(market, investable, asset.weight, asset.currency)
   Position {
     id,
     asset,
     price: market.price(id),
-    target: share_in(market, investable, asset.weight, asset.currency),
+    target,
+    tolerance: share_of(target, mandate.tolerance),
     held: books.held(id),
     selling: units_selling(open_orders, id),
     buying: units_buying(open_orders, id),
   }
+}
+
+// Returns whether the holding will be within its tolerance once its open orders are filled.
+pub fn Position.is_near_target(self) -> Bool { @distance() <= @tolerance }
+
+fn Position.distance(self) -> i128 {
+  (i128(worth(narrow(@held + @buying - @selling), @price)) - @target).abs()
 }
 
 // Returns the largest sale that the asset's terms allow and that stops at the target. While a
@@ -60,6 +73,14 @@ pub fn Position.units_within(self, budget: i128) -> Units {
   wanted = @units_to_buy()
   if budget >= @max_cost(wanted) { return wanted }
   if budget <= 0 { 0 } else { @orderable(count_for(Money(budget), @limit_price())) }
+}
+
+// Returns the cost of the smallest purchase that brings the holding within its tolerance, or as
+// near as it can get.
+pub fn Position.least_useful_cost(self) -> Money {
+  units = count_to_reach(narrow(max(@distance() - @tolerance, @asset.min_order)), @price)
+  in_lots = i128(units.ceil_div(@asset.lot)) * @asset.lot
+  @max_cost(narrow(min(in_lots, @units_to_buy())))
 }
 
 pub fn Position.max_cost(self, units: Units) -> Money { cost(units, @limit_price()) }

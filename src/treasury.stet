@@ -14,22 +14,21 @@ type Purse {
 
 pub type Treasury {
   purses: Map<Currency, Purse>,
-  pub readonly expects_more: Bool = false,
+  pub readonly expects_more: Bool,
   // Expected money that isn't late, and that nothing counts on yet, soonest first.
   unclaimed: List<Inflow> = [],
   // What to convert from one currency to another. It's added up so that each pair gets one order.
   conversions: Map<(Currency, Currency), Money> = Map(),
 }
 
-pub fn Treasury.new(desk: Desk) -> Treasury {
-  var treasury = Treasury { purses: Map() }
+pub fn Treasury.new(desk: Desk, expected: [Inflow]) -> Treasury {
+  var treasury = Treasury { purses: Map(), expects_more: not expected.is_empty() }
   for currency in desk.market.currencies() {
     treasury.purses[currency] = Purse { surplus: desk.spendable(currency) }
   }
 
   // Late money is still owed, so it counts toward a surplus. But no deadline may depend on it.
-  for inflow in inflows.expected(desk).sorted_by(inflow => inflow.due) {
-    treasury.expects_more = true
+  for inflow in expected.sorted_by(inflow => inflow.due) {
     treasury.purse(inflow.currency).surplus += inflow.amount
     if inflow.due >= desk.market.today { treasury.unclaimed.push(inflow) }
   }

@@ -1,0 +1,72 @@
+// Chooses which holdings to trade, and in what order.
+
+import time { Date }
+import ./desk { Desk }
+import ./inflows { Inflow }
+import ./money { Money, francs, narrow }
+import ./position { Position }
+
+// A purchase that's still to be made.
+pub data Need {
+  position: Position,
+  cost: Money,
+  cost_in_francs: Int,
+  // A monthly fund's next cutoff.
+  cutoff: Date?,
+}
+
+// What's left to do at the start of a run, whether or not it can be done today.
+pub data Agenda {
+  sales: List<Position>,
+  // The most urgent is first.
+  needs: List<Need>,
+  inflows: List<Inflow>,
+}
+
+pub fn Agenda.new(desk: Desk) -> Agenda {
+  var overweight = List<Position>(), needs = List<Need>()
+  for id, _ in desk.mandate.assets {
+    position = desk.position(id)
+    if position.units_to_sell() > 0 { overweight.push(position) }
+    if Need.of(desk, position) is some(need) { needs.push(need) }
+  }
+
+  // Monthly funds come first, by cutoff, since one that misses its turn waits a month. Otherwise
+  // the largest gap comes first.
+  today = desk.market.today
+  needs.sort_by(need => (need.cutoff is none, need.cutoff else today, -need.cost_in_francs))
+
+  sales = overweight.filter(position => not position.is_near_target())
+  agenda = Agenda { sales, needs, inflows: inflows.expected(desk, sales) }
+  if agenda.is_funded(desk) { return agenda }
+
+  // The money that's lacking is in holdings that are a little over their targets.
+  Agenda { sales: overweight, needs, inflows: inflows.expected(desk, overweight) }
+}
+
+// Returns whether the reserve is full, and there will be enough to bring each need within its
+// tolerance.
+fn Agenda.is_funded(self, desk: Desk) -> Bool {
+  market = desk.market
+  var balance: i128 = 0
+  for currency in market.currencies() {
+    balance += market.in_francs(narrow(desk.spendable(currency)), currency)
+  }
+
+  for inflow in @inflows { balance += market.in_francs(inflow.amount, inflow.currency) }
+  for need in @needs {
+    balance -= market.in_francs(need.position.least_useful_cost(), need.position.asset.currency)
+  }
+
+  balance >= 0 and desk.spendable(francs) >= 0
+}
+
+fn Need.of(desk: Desk, position: Position) -> Need? {
+  cost = position.max_cost(position.units_to_buy())
+  if cost == 0 or position.is_near_target() { return none }
+
+  asset = position.asset
+  window = desk.mandate.calendar.next_window(asset.dealing, desk.market.today)
+  cutoff: Date? = if asset.dealing is :daily { none } else { window.cutoff }
+  Need { position, cost, cost_in_francs: desk.market.in_francs(cost, asset.currency), cutoff }
+}
