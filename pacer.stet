@@ -1,20 +1,14 @@
 // Releases the sales, conversions and purchases that carry a pension fund to a new mix.
 
 import ./src/agenda { Agenda }
+import ./src/batch { Batch }
 import ./src/books { Books }
 import ./src/desk { Desk }
 import ./src/funding
 import ./src/mandate { Mandate }
 import ./src/market { Market }
-import ./src/order { Order }
 import ./src/problem { Problem }
 import ./src/reports { Rejected, Report }
-
-// What one run decided.
-pub data Batch {
-  // The orders to send now.
-  orders: List<Order>,
-}
 
 // Says what to send today, and adds it to the books' open orders, so that another call doesn't
 // release it again. Save the books before you send the orders. A failure changes nothing.
@@ -24,7 +18,7 @@ export fn release(mandate: Mandate, market: Market, edit books: Books) -> Batch 
   for position in agenda.sales { desk.sell(position.id) }
   funding.spend(edit desk, agenda)
 
-  batch = Batch { orders: desk.released() }
+  batch = Batch.new(desk, agenda)
   books.next_order_id = desk.next_id
   books.open_orders.extend(batch.orders)
   batch

@@ -55,6 +55,12 @@ pub fn Calendar.next_window(self, dealing: Dealing, today: Date) -> Window {
   Window { opens: @days_before(cutoff, @lead_days), cutoff, deals }
 }
 
+// Returns the first day, from today on, on which an order may go out.
+pub fn Calendar.next_order_day(self, dealing: Dealing, today: Date) -> Date {
+  opens = @next_window(dealing, today).opens
+  if opens > today { opens } else { @roll(today, 1) }
+}
+
 // A closed day moves to the next business day, or back if that would leave the month. Markets call
 // this "modified following".
 fn Calendar.dealing_day(self, month: YearMonth, day: time.Day) -> Date {

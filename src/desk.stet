@@ -51,9 +51,7 @@ pub fn Desk.spendable(self, currency: Currency) -> i128 {
 
 // Returns whether an order may go out today.
 pub fn Desk.is_open(self, dealing: Dealing) -> Bool {
-  today = @market.today
-  @mandate.calendar.is_business_day(today)
-    and @mandate.calendar.next_window(dealing, today).opens <= today
+  @mandate.calendar.next_order_day(dealing, @market.today) == @market.today
 }
 
 // Sells an asset down to its target, if it takes orders today.

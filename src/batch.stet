@@ -1,0 +1,109 @@
+// What one run decided, and where that leaves the transition.
+
+import time { Date }
+import ./agenda { Agenda }
+import ./desk { Desk }
+import ./money { AssetId, Currency, Money, narrow, worth }
+import ./order { Order, OrderId }
+import ./position { Position }
+
+pub data Batch {
+  // The orders to send now.
+  orders: List<Order>,
+  status: Status,
+  holdings: Map<AssetId, Progress>,
+  // How far settled cash falls short of what's committed, and for francs of the reserve too.
+  shortfalls: Map<Currency, Money>,
+  // The references of the receivables that were due before today.
+  late_receivables: List<Text>,
+  // The orders that should have settled before today, and are still open.
+  late_orders: List<OrderId>,
+}
+
+pub type Status =
+  // Orders, money or a dealing day are still to come.
+  | under_way
+  // Each holding is as near its target as it needs to be or can get, and nothing is awaited.
+  | complete
+  // Cash is lacking, and none is on its way. Only new money, prices or terms will change that.
+  | stalled
+  // Today isn't a business day, so nothing was decided.
+  | closed
+
+// A holding's value and its target, in its own currency.
+pub data Progress { value: Money, target: Money, step: Step }
+
+pub type Step =
+  | on_target
+  | on_order
+  | awaits_cash
+  // Its next order can't go out before this day.
+  | awaits_window(Date)
+  // It's outside the tolerance, but by less than a lot or the smallest order.
+  | too_small_to_order
+
+pub fn Batch.new(desk: Desk, agenda: Agenda) -> Batch {
+  for_sale = Set.of(agenda.sales.map(position => position.id))
+  var holdings = Map<AssetId, Progress>()
+  for id, _ in desk.mandate.assets {
+    position = desk.position(id)
+    step = next_step(desk, position, for_sale.has(id))
+    holdings[id] = Progress {
+      value: worth(position.held, position.price),
+      target: position.target,
+      step,
+    }
+  }
+
+  var shortfalls = Map<Currency, Money>()
+  for currency in desk.market.currencies() {
+    spendable = desk.spendable(currency)
+    if spendable < 0 { shortfalls[currency] = narrow(-spendable) }
+  }
+
+  today = desk.market.today
+  Batch {
+    orders: desk.released(),
+    status: status(desk, agenda, is_short: not shortfalls.is_empty()),
+    holdings,
+    shortfalls,
+    late_receivables: desk.books.receivables
+      .filter(owed => owed.due < today)
+      .map(owed => owed.reference),
+    late_orders: desk.orders.filter(order => order.settles < today).map(order => order.id),
+  }
+}
+
+fn next_step(desk: Desk, position: Position, is_for_sale: Bool) -> Step {
+  is_near = position.is_near_target()
+  left = if is_for_sale {
+    position.units_to_sell()
+  } else if is_near {
+    0
+  } else {
+    position.units_to_buy()
+  }
+
+  if left > 0 {
+    dealing = position.asset.dealing
+    if desk.is_open(dealing) { return :awaits_cash }
+    return :awaits_window(desk.mandate.calendar.next_order_day(dealing, desk.market.today))
+  }
+
+  if position.selling > 0 or position.buying > 0 { return :on_order }
+  if is_near { :on_target } else { :too_small_to_order }
+}
+
+fn status(desk: Desk, agenda: Agenda, is_short: Bool) -> Status {
+  if not desk.is_open(:daily) { return :closed }
+  if not desk.orders.is_empty() or not agenda.inflows.is_empty() { return :under_way }
+
+  // A purchase that could be paid for is only waiting for its window.
+  for need in agenda.needs {
+    if need.position.units_within(desk.spendable(need.position.asset.currency)) > 0 {
+      return :under_way
+    }
+  }
+
+  if is_short or not agenda.needs.is_empty() { :stalled } else { :complete }
+}
