@@ -1,5 +1,6 @@
 // Releases the sales, conversions and purchases that carry a pension fund to a new mix.
 
+import time { Date }
 import ./src/agenda { Agenda }
 import ./src/batch { Batch }
 import ./src/books { Books }
@@ -7,6 +8,7 @@ import ./src/desk { Desk }
 import ./src/funding
 import ./src/mandate { Mandate }
 import ./src/market { Market }
+import ./src/outlook { Forecast, ForecastDay }
 import ./src/problem { Problem }
 import ./src/reports { Rejected, Report }
 
@@ -30,4 +32,36 @@ export fn record(mandate: Mandate, reports: [Report], edit books: Books) fails R
   var draft = copy books
   for report in reports { report.book_once(mandate, edit draft) }
   books = draft
+}
+
+// Says what would be released on each day through `until`, if prices stayed as they are, and every
+// order were filled without fees and paid on time. Money that's late already is taken to come on
+// `late_money_arrives`.
+export fn forecast(
+  mandate: Mandate,
+  market: Market,
+  books: Books,
+  late_money_arrives: Date,
+  until: Date,
+) -> Forecast fails Problem | Rejected {
+  var future = copy books, then = copy market, days = List<ForecastDay>()
+  while then.today <= until {
+    date = then.today
+    batch = release(mandate, then, edit future)
+    if not batch.orders.is_empty() { days.push(ForecastDay { date, orders: batch.orders }) }
+    match batch.status {
+      :complete => return Forecast { days, ending: :completes(date) }
+      :stalled => return Forecast { days, ending: :stalls(date) }
+      :under_way | :closed => {}
+    }
+
+    then.today = mandate.calendar.days_after(date, 1)
+    outlook.fill_orders(mandate, then, edit future)
+    outlook.settle(edit future, due => {
+      arrives = if due < market.today { late_money_arrives } else { due }
+      arrives <= then.today
+    })
+  }
+
+  Forecast { days, ending: :still_under_way }
 }

@@ -1,0 +1,65 @@
+// The perfect broker and custodian that a forecast assumes.
+
+import time { Date }
+import ./books { Books }
+import ./mandate { Mandate }
+import ./market { Market }
+import ./money { cost, narrow, worth }
+import ./order { Order }
+import ./reports { Fill, Rejected, book_fill }
+
+pub data Forecast {
+  // The days that have orders, starting with any that `release` would give today.
+  days: List<ForecastDay>,
+  ending: Ending,
+}
+
+// These orders aren't released, and mustn't be sent.
+pub data ForecastDay { date: Date, orders: List<Order> }
+
+pub type Ending = completes(Date) | stalls(Date) | still_under_way
+
+// Fills the open orders that deal before the market's day.
+pub fn fill_orders(mandate: Mandate, market: Market, edit books: Books) {
+  for order in books.open_orders.filter(order => order.deals < market.today) {
+    fill(mandate, market, order, edit books)
+  }
+}
+
+// Fills an order at the latest prices. A purchase that they've put beyond its limit lapses.
+fn fill(mandate: Mandate, market: Market, order: Order, edit books: Books) {
+  amount = match order.trade {
+    :sell(id, units) => worth(units, market.price(id))
+    :convert(from, to, sold) => market.exchanged(sold, from, to, :floor)
+    :buy(id, units, _, _) => cost(units, market.price(id))
+  }
+
+  if order.trade is :buy(_, _, _, max_cost) and amount > max_cost {
+    books.open_orders.retain(other => other.id != order.id)
+    return
+  }
+
+  reference = "the fill of order {order.id}"
+  whole = Fill {
+    reference,
+    order: order.id,
+    quantity: order.trade.quantity(),
+    amount,
+    due: order.settles,
+  }
+
+  book_fill(mandate, whole, edit books) catch reason { fail Rejected { reference, reason } }
+}
+
+pub fn settle(edit books: Books, has_come: fn(Date) -> Bool) {
+  for owed in books.receivables.filter(owed => has_come(owed.due)) {
+    books.cash[owed.currency] = narrow(i128(books.settled(owed.currency)) + owed.amount)
+  }
+
+  for owed in books.payables.filter(owed => has_come(owed.due)) {
+    books.cash[owed.currency] = narrow(i128(books.settled(owed.currency)) - owed.amount)
+  }
+
+  books.receivables.retain(owed => not has_come(owed.due))
+  books.payables.retain(owed => not has_come(owed.due))
+}
