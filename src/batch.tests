@@ -47,6 +47,12 @@ test "it's stalled if the money is in a holding that can't be split" {
   expect batch_on(day(1, 4), mandate, opening([], [("gold", 100)])).status == :stalled
 }
 
+test "not even the reserve is filled by a sale that would pass a target" {
+  mandate = mix([("shares", daily("CHF", 10_000))], reserve: 1000)
+  batch = batch_on(day(1, 4), mandate, opening([("CHF", 901)], [("shares", 50)]))
+  expect batch.orders == [] and batch.status == :stalled and batch.shortfalls["CHF"] == 99
+}
+
 test "shortfalls and late money are named" {
   mandate = mix([("bonds", daily("CHF", 10_000))], reserve: 1000)
   var books = opening([("CHF", 400), ("USD", -5)], [("bonds", 100)])

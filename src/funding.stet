@@ -24,7 +24,10 @@ fn cover_shortfalls(edit desk: Desk, edit cash: Treasury) {
   arrival = desk.mandate.calendar.days_after(today, desk.mandate.conversion_days)
   for currency in desk.market.currencies() {
     shortfall = narrow(max(-desk.spendable(currency), 0))
-    cash.raise_urgently(desk, currency, shortfall - cash.count_on(currency, shortfall, arrival))
+    missing = shortfall - cash.count_on(currency, shortfall, arrival)
+
+    // Without a hundredth extra, the dealer's spread would leave a new shortfall each time.
+    cash.raise_urgently(desk, currency, narrow(i128(missing) + missing.ceil_div(100)))
   }
 
   cash.release_conversions(edit desk, minimum: 0)

@@ -59,7 +59,7 @@ test "dollars refill the reserve before they're invested, however little it lack
   var books = opening([("CHF", 599), ("USD", 2000)], [])
   books.receivables.push(owed("EUR", 9000, day(3, 1)))
   expect trades_on(day(1, 4), mandate, edit books)
-    == [convert("USD", "CHF", 502), buy("world", 14, "USD", 1400)]
+    == [convert("USD", "CHF", 508), buy("world", 14, "USD", 1400)]
 
   expect trades_on(day(1, 5), mandate, edit books) == []
 }
@@ -68,6 +68,12 @@ test "an overdraft abroad is covered, but not from the reserve" {
   mandate = Mandate { ..mix([], reserve: 1000), cash_weight: 10_000 }
   var books = opening([("CHF", 1100), ("USD", -500)], [])
   expect trades_on(day(1, 4), mandate, edit books) == [convert("CHF", "USD", 100)]
+}
+
+test "even a shortfall of one cent is covered with room for the spread" {
+  mandate = Mandate { ..mix([]), cash_weight: 10_000 }
+  var books = opening([("CHF", 100), ("USD", -1)], [])
+  expect trades_on(day(1, 4), mandate, edit books) == [convert("CHF", "USD", 2)]
 }
 
 test "foreign cash comes home once nothing is left to buy, apart from dust" {

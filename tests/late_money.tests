@@ -63,7 +63,7 @@ test "dollars stand in for late francs that were to refill the reserve" {
     expect trades_on(day(1, 5), mandate, edit books) == [buy("world", 30, "USD", 3000)]
   } else {
     expect trades_on(day(1, 6), mandate, edit books)
-      == [convert("USD", "CHF", 1000), buy("world", 20, "USD", 2000)]
+      == [convert("USD", "CHF", 1010), buy("world", 19, "USD", 1900)]
   }
 }
 
