@@ -1,0 +1,74 @@
+//! A small batch program, which keeps the books and sends what the pacer releases.
+mod bank;
+pub mod fund;
+
+use bank::Bank;
+use std::error::Error;
+use stet_pacer::{forecast, record, release, Books, Ending, Status, TimeDate, Trade};
+
+/// Runs the batch once a day until the transition ends, and returns the closing books.
+pub fn run_transition(
+    hedge_fund_pays: TimeDate,
+    mut log: impl FnMut(String),
+) -> Result<Books, Box<dyn Error>> {
+    let (mandate, mut market, mut books) = (fund::mandate(), fund::market(), fund::books());
+    let mut bank = Bank::new(hedge_fund_pays);
+    let horizon = TimeDate { year: market.today.year + 1, month: 12, day: 31 };
+    let mut last_outlook = String::new();
+
+    loop {
+        let (today, tomorrow) = (market.today, day_after(market.today));
+        record(&mandate, &bank.reports(today), &mut books)?;
+        let batch = release(&mandate, &market, &mut books)?;
+
+        // A real batch saves its books here, before anything is sent.
+        for order in &batch.orders {
+            bank.send(order, &market);
+            log(format!("{today}  {}", describe(&order.trade)));
+        }
+
+        if let Status::Complete | Status::Stalled = batch.status {
+            log(format!("{today}  {:?}", batch.status));
+            return Ok(books);
+        }
+
+        let mut outlook = match forecast(&mandate, &market, &books, &tomorrow, &horizon)?.ending {
+            Ending::Completes(day) => format!("should be complete on {day}"),
+            Ending::Stalls(day) => format!("will stall on {day}"),
+            Ending::StillUnderWay => format!("won't be complete by {horizon}"),
+        };
+        if !batch.late_receivables.is_empty() {
+            outlook += &format!(" (late: {})", batch.late_receivables.join(", "));
+        }
+        if outlook != last_outlook {
+            log(format!("{today}  {outlook}"));
+            last_outlook = outlook;
+        }
+        market.today = tomorrow;
+    }
+}
+
+fn describe(trade: &Trade) -> String {
+    let money = |amount: &i64| format!("{}.{:02}", amount / 100, amount % 100);
+    match trade {
+        Trade::Sell { asset, units } => format!("sell {units} {asset}"),
+        Trade::Convert { from, to, amount } => format!("convert {from} {} to {to}", money(amount)),
+        Trade::Buy { asset, units, currency, max_cost } => {
+            format!("buy {units} {asset} for at most {currency} {}", money(max_cost))
+        }
+    }
+}
+
+fn day_after(TimeDate { year, month, day }: TimeDate) -> TimeDate {
+    let last_day = match month {
+        2 if year % 4 == 0 && (year % 100 != 0 || year % 400 == 0) => 29,
+        2 => 28,
+        4 | 6 | 9 | 11 => 30,
+        _ => 31,
+    };
+    match (month, day) {
+        (12, 31) => TimeDate { year: year + 1, month: 1, day: 1 },
+        _ if day == last_day => TimeDate { year, month: month + 1, day: 1 },
+        _ => TimeDate { year, month, day: day + 1 },
+    }
+}
