@@ -11,10 +11,35 @@ import ./src/market { Market }
 import ./src/outlook { Forecast, ForecastDay }
 import ./src/problem { Problem }
 import ./src/reports { Rejected, Report }
+import ./src/rules { cash_after, may_spend }
+import ./src/money { Currency }
 
 // Says what to send today, and adds it to the books' open orders, so that another call doesn't
 // release it again. Save the books before you send the orders. A failure changes nothing.
 export fn release(mandate: Mandate, market: Market, edit books: Books) -> Batch fails Problem {
+  // **Once only.** The orders are added to the books, where the next run counts them.
+  claim if fails { identical(books, old books) }
+  claim if succeeds { books.open_orders == (old books).open_orders + result.orders }
+  claim identical(books, Books {
+    ..old books,
+    open_orders: books.open_orders,
+    next_order_id: books.next_order_id,
+  })
+
+  // **Settled cash.** No currency that this run spends can be overdrawn, even if nothing comes in.
+  claim if succeeds {
+    every currency: Currency {
+      if may_spend(result.orders, currency) > 0 {
+        cash_after(books, books.open_orders, currency) >= 0
+      }
+    }
+  }
+
+  // **Pensions.** If it spends francs, the whole reserve is left.
+  claim if succeeds and may_spend(result.orders, "CHF") > 0 {
+    cash_after(books, books.open_orders, "CHF") >= mandate.pension_reserve
+  }
+
   var desk = Desk.new(mandate, market, books)
   agenda = Agenda.new(desk)
   for position in agenda.sales { desk.sell(position.id) }

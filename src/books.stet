@@ -1,6 +1,7 @@
 import time { Date }
 import ./money { AssetId, Currency, Money, Units }
 import ./order { Order, OrderId }
+import ./rules
 
 // The fund's books. They're plain data, which the caller keeps from one run to the next.
 pub data Books {
@@ -39,6 +40,8 @@ pub fn Books.settled(self, currency: Currency) -> Int { @cash.get(currency) else
 pub fn Books.held(self, id: AssetId) -> Units { @holdings.get(id) else 0 }
 
 pub fn total_in(payments: [Payment], currency: Currency) -> i128 {
+  claim result == rules.owed_in(payments, currency)
+
   var total: i128 = 0
   for payment in payments {
     if payment.currency == currency { total += payment.amount }

@@ -9,6 +9,7 @@ import ./money { AssetId, Currency, Money, francs }
 import ./order { Order, OrderId, Trade, cash_committed }
 import ./position { Position }
 import ./problem { Problem }
+import ./rules { cash_after, may_cost, may_spend, reserve_in }
 import ./valuation
 
 pub type Desk {
@@ -20,6 +21,12 @@ pub type Desk {
   pub readonly orders: List<Order>,
   pub readonly next_id: OrderId,
 }
+  claim @orders.size >= @books.open_orders.size
+  claim @orders[..@books.open_orders.size] == @books.open_orders
+  claim every currency: Currency {
+    may_spend(@orders, currency) == may_spend(@books.open_orders, currency)
+      or cash_after(@books, @orders, currency) >= reserve_in(@mandate, currency)
+  }
 
 pub fn Desk.new(mandate: Mandate, market: Market, books: Books) -> Desk {
   valuation.check_inputs(mandate, market, books)
@@ -44,6 +51,8 @@ pub fn Desk.position(self, id: AssetId) -> Position {
 // Returns the settled cash that's neither committed nor kept for pensions. It's negative if there's
 // too little for those.
 pub fn Desk.spendable(self, currency: Currency) -> i128 {
+  claim result == cash_after(@books, @orders, currency) - reserve_in(@mandate, currency)
+
   reserve = if currency == francs { @mandate.pension_reserve } else { 0 }
   committed = total_in(@books.payables, currency) + cash_committed(@orders, currency)
   @books.settled(currency) - committed - reserve
@@ -82,6 +91,12 @@ pub fn Desk.convert(edit self, from: Currency, to: Currency, up_to: Money) {
 }
 
 fn Desk.place(edit self, take trade: Trade, dealing: Dealing, settlement_days: BusinessDays) {
+  proved require every currency: Currency {
+    may_cost(trade, currency) == 0
+      or may_cost(trade, currency)
+        <= cash_after(@books, @orders, currency) - reserve_in(@mandate, currency)
+  }
+
   deals = @mandate.calendar.next_window(dealing, @market.today).deals
   settles = @mandate.calendar.days_after(deals, settlement_days)
   id = @next_id

@@ -1,5 +1,6 @@
 import time { Date }
 import ./money { AssetId, Currency, Money, Units }
+import ./rules
 
 pub type OrderId = Int
 
@@ -47,6 +48,8 @@ pub fn units_buying(orders: [Order], id: AssetId) -> i128 {
 
 // Returns the most that these orders may take of a currency.
 pub fn cash_committed(orders: [Order], currency: Currency) -> i128 {
+  claim result == rules.may_spend(orders, currency)
+
   var total: i128 = 0
   for order in orders {
     match order.trade {
