@@ -11,7 +11,9 @@ import ./src/market { Market }
 import ./src/outlook { Forecast, ForecastDay }
 import ./src/problem { Problem }
 import ./src/reports { Rejected, Report }
-import ./src/rules { cash_after, may_spend }
+import ./src/rules {
+  bought, cash_after, fine_target, fine_value, is_sound, may_spend, mix_value, sold,
+}
 import ./src/money { Currency }
 
 // Says what to send today, and adds it to the books' open orders, so that another call doesn't
@@ -35,9 +37,35 @@ export fn release(mandate: Mandate, market: Market, edit books: Books) -> Batch 
     }
   }
 
+  // **Settled cash.** Each purchase commits its whole price, in its asset's own currency.
+  claim if succeeds {
+    every order in result.orders { is_sound(mandate, market, order.trade) }
+  }
+
   // **Pensions.** If it spends francs, the whole reserve is left.
   claim if succeeds and may_spend(result.orders, "CHF") > 0 {
     cash_after(books, books.open_orders, "CHF") >= mandate.pension_reserve
+  }
+
+  // **Targets.** A holding that this run trades doesn't pass its target, even if every open order
+  // on that side is filled.
+  spec mix = mix_value(mandate, market, old books)
+  claim if succeeds {
+    every id, asset in mandate.assets {
+      if sold(result.orders, id) > 0 {
+        fine_value(market, books, id, -sold(books.open_orders, id))
+          >= fine_target(market, mix, asset)
+      }
+    }
+  }
+
+  claim if succeeds {
+    every id, asset in mandate.assets {
+      if bought(result.orders, id) > 0 {
+        fine_value(market, books, id, bought(books.open_orders, id))
+          <= fine_target(market, mix, asset)
+      }
+    }
   }
 
   var desk = Desk.new(mandate, market, books)

@@ -9,7 +9,9 @@ import ./money { AssetId, Currency, Money, francs }
 import ./order { Order, OrderId, Trade, cash_committed }
 import ./position { Position }
 import ./problem { Problem }
-import ./rules { cash_after, may_cost, may_spend, reserve_in }
+import ./rules {
+  bought, cash_after, fine_target, fine_value, is_sound, may_spend, mix_value, reserve_in, sold,
+}
 import ./valuation
 
 pub type Desk {
@@ -26,6 +28,20 @@ pub type Desk {
   claim every currency: Currency {
     may_spend(@orders, currency) == may_spend(@books.open_orders, currency)
       or cash_after(@books, @orders, currency) >= reserve_in(@mandate, currency)
+  }
+  claim every order in @orders[@books.open_orders.size..] {
+    is_sound(@mandate, @market, order.trade)
+  }
+  claim @investable == mix_value(@mandate, @market, @books)
+  claim every id, asset in @mandate.assets {
+    sold(@orders, id) == sold(@books.open_orders, id)
+      or fine_value(@market, @books, id, -sold(@orders, id))
+        >= fine_target(@market, @investable, asset)
+  }
+  claim every id, asset in @mandate.assets {
+    bought(@orders, id) == bought(@books.open_orders, id)
+      or fine_value(@market, @books, id, bought(@orders, id))
+        <= fine_target(@market, @investable, asset)
   }
 
 pub fn Desk.new(mandate: Mandate, market: Market, books: Books) -> Desk {
@@ -45,6 +61,11 @@ pub fn Desk.new(mandate: Mandate, market: Market, books: Books) -> Desk {
 pub fn Desk.released(self) -> [Order] { @orders[@books.open_orders.size..] }
 
 pub fn Desk.position(self, id: AssetId) -> Position {
+  claim if succeeds {
+    @mandate.assets.get(id) == result.asset
+      and result.target * rules.fine == fine_target(@market, @investable, result.asset)
+  }
+
   Position.new(id, @mandate, @investable, @market, @books, @orders)
 }
 
@@ -68,7 +89,9 @@ pub fn Desk.sell(edit self, id: AssetId) {
   position = @position(id)
   units = position.units_to_sell()
   if units == 0 or not @is_open(position.asset.dealing) { return }
-  @place(:sell(asset: id, units: units), position.asset.dealing, position.asset.settlement_days)
+  order =
+    @ticket(:sell(asset: id, units: units), position.asset.dealing, position.asset.settlement_days)
+  @orders.push(order)
 }
 
 // Buys an asset up to its target, as far as the cash goes, if it takes orders today. It leaves
@@ -80,26 +103,28 @@ pub fn Desk.buy(edit self, id: AssetId, keeping: Money) {
   if units == 0 or not @is_open(asset.dealing) { return }
 
   trade = Trade.buy(id, units, asset.currency, position.max_cost(units))
-  @place(trade, asset.dealing, asset.settlement_days)
+  order = @ticket(trade, asset.dealing, asset.settlement_days)
+  @orders.push(order)
 }
 
 // Converts as much of an amount as is spendable, if today is a business day.
 pub fn Desk.convert(edit self, from: Currency, to: Currency, up_to: Money) {
   amount = min(@spendable(from), up_to)
   if amount <= 0 or not @is_open(:daily) { return }
-  @place(Trade.convert(from, to, Money(amount)), :daily, @mandate.conversion_days)
+  order = @ticket(Trade.convert(from, to, Money(amount)), :daily, @mandate.conversion_days)
+  @orders.push(order)
 }
 
-fn Desk.place(edit self, take trade: Trade, dealing: Dealing, settlement_days: BusinessDays) {
-  proved require every currency: Currency {
-    may_cost(trade, currency) == 0
-      or may_cost(trade, currency)
-        <= cash_after(@books, @orders, currency) - reserve_in(@mandate, currency)
-  }
-
+// Gives a trade its dates and the next id.
+fn Desk.ticket(
+  edit self,
+  take trade: Trade,
+  dealing: Dealing,
+  settlement_days: BusinessDays,
+) -> Order {
   deals = @mandate.calendar.next_window(dealing, @market.today).deals
   settles = @mandate.calendar.days_after(deals, settlement_days)
   id = @next_id
   @next_id = id.checked_add(1) else fail Problem.too_large
-  @orders.push(Order { id, trade, deals, settles })
+  Order { id, trade, deals, settles }
 }

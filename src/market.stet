@@ -1,6 +1,7 @@
 import time { Date }
 import ./money { AssetId, Currency, Money, Price, francs, worth }
 import ./problem { Problem }
+import ./rules
 
 // The day of a run, and the latest prices that the caller knows.
 pub data Market {
@@ -20,6 +21,8 @@ pub fn Market.rate(self, currency: Currency) -> Price {
 
 // Returns what an amount is worth in Rappen, rounded down.
 pub fn Market.in_francs(self, amount: Int, currency: Currency) -> Int {
+  claim if succeeds { result == rules.rappen(self, amount, currency) }
+
   worth(amount, @rate(currency))
 }
 

@@ -29,6 +29,8 @@ pub data Order {
 }
 
 pub fn units_selling(orders: [Order], id: AssetId) -> i128 {
+  claim result == rules.sold(orders, id)
+
   var total: i128 = 0
   for order in orders {
     if order.trade is :sell(asset, units) and asset == id { total += units }
@@ -38,6 +40,8 @@ pub fn units_selling(orders: [Order], id: AssetId) -> i128 {
 }
 
 pub fn units_buying(orders: [Order], id: AssetId) -> i128 {
+  claim result == rules.bought(orders, id)
+
   var total: i128 = 0
   for order in orders {
     if order.trade is :buy(asset, units, _, _) and asset == id { total += units }

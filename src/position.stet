@@ -5,6 +5,7 @@ import ./money {
   AssetId, Money, Price, Units, cost, count_for, count_to_reach, marked_up, narrow, share_of, worth,
 }
 import ./order { Order, units_buying, units_selling }
+import ./rules
 import ./valuation { share_in }
 
 // One holding and its target, at the latest prices.
@@ -53,6 +54,10 @@ fn Position.distance(self) -> i128 {
 // Returns the largest sale that the asset's terms allow and that stops at the target. While a
 // purchase is open there's none, or the fund would pay to trade with itself.
 pub fn Position.units_to_sell(self) -> Units {
+  claim if succeeds and result > 0 {
+    (@held - @selling - result) * @price.units >= @target * rules.fine
+  }
+
   excess = @held - @selling - count_to_reach(@target, @price)
   if excess <= 0 or @buying > 0 { return 0 }
 
@@ -70,6 +75,10 @@ pub fn Position.units_to_buy(self) -> Units {
 
 // Returns as much of that purchase as a budget is sure to pay for.
 pub fn Position.units_within(self, budget: i128) -> Units {
+  claim if succeeds and result > 0 {
+    (@held + @buying + result) * @price.units <= @target * rules.fine
+  }
+
   wanted = @units_to_buy()
   if budget >= @max_cost(wanted) { return wanted }
   if budget <= 0 { 0 } else { @orderable(count_for(Money(budget), @limit_price())) }

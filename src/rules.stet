@@ -2,8 +2,9 @@
 // they judge.
 
 import ./books { Books, Payment }
-import ./mandate { Mandate }
-import ./money { Currency }
+import ./mandate { Asset, Mandate }
+import ./market { Market }
+import ./money { AssetId, Currency }
 import ./order { Order, Trade }
 
 // The most that some orders may take from the account in one currency.
@@ -32,4 +33,83 @@ pub spec fn cash_after(books: Books, orders: [Order], currency: Currency) -> Int
 
 pub spec fn reserve_in(mandate: Mandate, currency: Currency) -> Int {
   if currency == "CHF" { mandate.pension_reserve } else { 0 }
+}
+
+pub spec fn sold(orders: [Order], id: AssetId) -> Int {
+  orders.sum(order => sells(order.trade, id))
+}
+
+pub spec fn sells(trade: Trade, id: AssetId) -> Int {
+  if trade is :sell(asset, units) and asset == id { units } else { 0 }
+}
+
+pub spec fn bought(orders: [Order], id: AssetId) -> Int {
+  orders.sum(order => buys(order.trade, id))
+}
+
+pub spec fn buys(trade: Trade, id: AssetId) -> Int {
+  if trade is :buy(asset, units, _, _) and asset == id { units } else { 0 }
+}
+
+// Prices and rates are counted in hundred-millionths of a minor unit. A run fails if it lacks one
+// that it needs, so the zeros only give these functions a value everywhere.
+pub const fine = 100_000_000
+
+pub spec fn fine_price(market: Market, id: AssetId) -> Int {
+  if market.prices.get(id) is some(price) { price.units } else { 0 }
+}
+
+pub spec fn fine_rate(market: Market, currency: Currency) -> Int {
+  if currency == "CHF" { return fine }
+  if market.rates.get(currency) is some(rate) { rate.units } else { 0 }
+}
+
+pub spec fn rappen(market: Market, amount: Int, currency: Currency) -> Int {
+  (amount * fine_rate(market, currency)).floor_div(fine)
+}
+
+// What a holding is worth with `change` more units, in hundred-millionths of a minor unit.
+pub spec fn fine_value(market: Market, books: Books, id: AssetId, change: Int) -> Int {
+  ((books.holdings.get(id) else 0) + change) * fine_price(market, id)
+}
+
+pub spec fn rappen_held(mandate: Mandate, market: Market, books: Books) -> Int {
+  mandate.assets.entry_list().sum(entry => {
+    rappen(market, fine_value(market, books, entry.key, 0).floor_div(fine), entry.value.currency)
+  })
+}
+
+pub spec fn rappen_in_cash(market: Market, books: Books) -> Int {
+  books.cash.entry_list().sum(entry => rappen(market, entry.value, entry.key))
+}
+
+pub spec fn rappen_owed(market: Market, payments: [Payment]) -> Int {
+  payments.sum(owed => rappen(market, owed.amount, owed.currency))
+}
+
+// The fund's net worth above the reserve. Each item is rounded down to whole Rappen.
+pub spec fn mix_value(mandate: Mandate, market: Market, books: Books) -> Int {
+  assets = rappen_held(mandate, market, books)
+    + rappen_in_cash(market, books)
+    + rappen_owed(market, books.receivables)
+  max(assets - rappen_owed(market, books.payables) - mandate.pension_reserve, 0)
+}
+
+// An asset's share of the mix, rounded down to a minor unit of its currency, in hundred-millionths.
+pub spec fn fine_target(market: Market, mix: Int, asset: Asset) -> Int {
+  rate = fine_rate(market, asset.currency)
+  if rate == 0 { 0 } else { mix * asset.weight / 10_000 * fine / rate * fine }
+}
+
+// A trade in an asset is in one of the mandate's. A purchase is paid for in that asset's currency,
+// and commits at least what it costs at the latest price.
+pub spec fn is_sound(mandate: Mandate, market: Market, trade: Trade) -> Bool {
+  match trade {
+    :sell(id, _) => mandate.assets.has(id)
+    :convert(_, _, _) => true
+    :buy(id, units, currency, max_cost) => mandate.assets.get(id) is some(asset)
+      and currency == asset.currency
+      and market.prices.has(id)
+      and max_cost * fine >= units * fine_price(market, id)
+  }
 }

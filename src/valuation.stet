@@ -1,10 +1,11 @@
 // Values the fund at the latest prices, and turns the mandate's weights into amounts.
 
-import ./books { Books }
+import ./books { Books, Payment }
 import ./mandate { Mandate }
 import ./market { Market }
 import ./money { BasisPoints, Currency, Money, count_for, francs, narrow, share_of, worth }
 import ./problem { Problem }
+import ./rules
 
 // Refuses inputs that disagree, since targets worked out from them would be wrong.
 pub fn check_inputs(mandate: Mandate, market: Market, books: Books) {
@@ -41,15 +42,38 @@ fn check_open_orders(mandate: Mandate, market: Market, books: Books) {
 // Returns the Rappen that the mix shares out: all that the fund has or is owed, less what it owes
 // and the pension reserve. A fund that has less than those has nothing to invest.
 pub fn investable(mandate: Mandate, market: Market, books: Books) -> Money {
-  var total = -i128(mandate.pension_reserve)
+  claim if succeeds { result == rules.mix_value(mandate, market, books) }
+
+  has = holdings_value(mandate, market, books) + cash_value(market, books)
+  unsettled = owed_value(market, books.receivables) - owed_value(market, books.payables)
+  narrow(max(has + unsettled - mandate.pension_reserve, 0))
+}
+
+fn holdings_value(mandate: Mandate, market: Market, books: Books) -> i128 {
+  claim if succeeds { result == rules.rappen_held(mandate, market, books) }
+
+  var total: i128 = 0
   for id, asset in mandate.assets {
     total += market.in_francs(worth(books.held(id), market.price(id)), asset.currency)
   }
 
+  total
+}
+
+fn cash_value(market: Market, books: Books) -> i128 {
+  claim if succeeds { result == rules.rappen_in_cash(market, books) }
+
+  var total: i128 = 0
   for currency, amount in books.cash { total += market.in_francs(amount, currency) }
-  for owed in books.receivables { total += market.in_francs(owed.amount, owed.currency) }
-  for owed in books.payables { total -= market.in_francs(owed.amount, owed.currency) }
-  narrow(max(total, 0))
+  total
+}
+
+fn owed_value(market: Market, payments: [Payment]) -> i128 {
+  claim if succeeds { result == rules.rappen_owed(market, payments) }
+
+  var total: i128 = 0
+  for owed in payments { total += market.in_francs(owed.amount, owed.currency) }
+  total
 }
 
 // Returns a share of some Rappen in another currency, rounded down.
