@@ -12,7 +12,7 @@ import ./src/outlook { Forecast, ForecastDay }
 import ./src/problem { Problem }
 import ./src/reports { Rejected, Report }
 import ./src/rules {
-  bought, cash_after, fine_target, fine_value, is_sound, may_spend, mix_value, sold,
+  bought, fine_target, fine_value, is_sound, may_spend, mix_value, sold, uncommitted,
 }
 import ./src/money { Currency }
 
@@ -31,9 +31,7 @@ export fn release(mandate: Mandate, market: Market, edit books: Books) -> Batch 
   // **Settled cash.** No currency that this run spends can be overdrawn, even if nothing comes in.
   claim if succeeds {
     every currency: Currency {
-      if may_spend(result.orders, currency) > 0 {
-        cash_after(books, books.open_orders, currency) >= 0
-      }
+      if may_spend(result.orders, currency) > 0 { uncommitted(books, currency) >= 0 }
     }
   }
 
@@ -44,7 +42,7 @@ export fn release(mandate: Mandate, market: Market, edit books: Books) -> Batch 
 
   // **Pensions.** If it spends francs, the whole reserve is left.
   claim if succeeds and may_spend(result.orders, "CHF") > 0 {
-    cash_after(books, books.open_orders, "CHF") >= mandate.pension_reserve
+    uncommitted(books, "CHF") >= mandate.pension_reserve
   }
 
   // **Targets.** A holding that this run trades doesn't pass its target, even if every open order
@@ -82,8 +80,35 @@ export fn release(mandate: Mandate, market: Market, edit books: Books) -> Batch 
 // Books fills, closed orders and settlements in the order given, and passes over any report that
 // the books already have. If one is rejected, none is booked.
 export fn record(mandate: Mandate, reports: [Report], edit books: Books) fails Rejected {
+  // **Once only.** Each report is remembered, and those that are remembered change nothing.
+  claim if fails { identical(books, old books) }
+  claim if succeeds {
+    every report in reports { books.recorded.has(report.reference) }
+  }
+
+  claim every reference, _ in (old books).recorded { books.recorded.has(reference) }
+  claim if reports.all(report => (old books).recorded.has(report.reference)) {
+    identical(books, old books)
+  }
+
+  // **Pensions.** No fill or payment takes more than was committed for it, so what `release` left
+  // covered stays covered.
+  claim every currency: Currency {
+    uncommitted(books, currency) >= uncommitted(old books, currency)
+  }
+
   var draft = copy books
-  for report in reports { report.book_once(mandate, edit draft) }
+  for at, report in reports {
+    invariant every done in reports[..at] { draft.recorded.has(done.reference) }
+    invariant every reference, _ in books.recorded { draft.recorded.has(reference) }
+    invariant if reports.all(each => books.recorded.has(each.reference)) { identical(draft, books) }
+    invariant every currency: Currency {
+      uncommitted(draft, currency) >= uncommitted(books, currency)
+    }
+
+    report.book_once(mandate, edit draft)
+  }
+
   books = draft
 }
 

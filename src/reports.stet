@@ -5,6 +5,7 @@ import ./books { Books, Event, Payment }
 import ./mandate { Mandate }
 import ./money { Currency, Money, Units }
 import ./order { OrderId, Trade }
+import ./rules { uncommitted }
 
 pub data Report {
   // The caller's name for this report, which no other report may have.
@@ -33,6 +34,12 @@ pub Rejected is Shown {
 
 // Books a report, unless the books already have it. A failure may leave them partly changed.
 pub fn Report.book_once(self, mandate: Mandate, edit books: Books) {
+  claim if succeeds {
+    every currency: Currency {
+      uncommitted(books, currency) >= uncommitted(old books, currency)
+    }
+  }
+
   reference = @reference
   if books.recorded.get(reference) is some(earlier) {
     if earlier == @event { return }
@@ -72,6 +79,12 @@ fn Fill.payment(self, currency: Currency, amount: Money) -> Payment {
 
 // Moves the filled part of an order into the holdings and what's owed. No cash moves yet.
 pub fn book_fill(mandate: Mandate, fill: Fill, edit books: Books) {
+  claim if succeeds {
+    every currency: Currency {
+      uncommitted(books, currency) >= uncommitted(old books, currency)
+    }
+  }
+
   at = find_order(books, fill.order)
   trade = books.open_orders[at].trade
   left = Units.of(trade.quantity() - fill.quantity) else fail Reason.overfilled

@@ -31,6 +31,10 @@ pub spec fn cash_after(books: Books, orders: [Order], currency: Currency) -> Int
     - may_spend(orders, currency)
 }
 
+pub spec fn uncommitted(books: Books, currency: Currency) -> Int {
+  cash_after(books, books.open_orders, currency)
+}
+
 pub spec fn reserve_in(mandate: Mandate, currency: Currency) -> Int {
   if currency == "CHF" { mandate.pension_reserve } else { 0 }
 }
