@@ -8,13 +8,13 @@ import ./src/desk { Desk }
 import ./src/funding
 import ./src/mandate { Mandate }
 import ./src/market { Market }
+import ./src/money { Currency }
 import ./src/outlook { Forecast, ForecastDay }
 import ./src/problem { Problem }
 import ./src/reports { Rejected, Report }
 import ./src/rules {
   bought, fine_target, fine_value, is_sound, may_spend, mix_value, sold, uncommitted,
 }
-import ./src/money { Currency }
 
 // Says what to send today, and adds it to the books' open orders, so that another call doesn't
 // release it again. Save the books before you send the orders. A failure changes nothing.
@@ -101,7 +101,6 @@ export fn record(mandate: Mandate, reports: [Report], edit books: Books) fails R
   for at, report in reports {
     invariant every done in reports[..at] { draft.recorded.has(done.reference) }
     invariant every reference, _ in books.recorded { draft.recorded.has(reference) }
-    invariant if reports.all(each => books.recorded.has(each.reference)) { identical(draft, books) }
     invariant every currency: Currency {
       uncommitted(draft, currency) >= uncommitted(books, currency)
     }

@@ -23,8 +23,10 @@ pub type Desk {
   pub readonly orders: List<Order>,
   pub readonly next_id: OrderId,
 }
+  // Orders are only added.
   claim @orders.size >= @books.open_orders.size
   claim @orders[..@books.open_orders.size] == @books.open_orders
+  // **Settled cash.** **Pensions.** An account that was short already is left alone.
   claim every currency: Currency {
     may_spend(@orders, currency) == may_spend(@books.open_orders, currency)
       or cash_after(@books, @orders, currency) >= reserve_in(@mandate, currency)
@@ -32,6 +34,7 @@ pub type Desk {
   claim every order in @orders[@books.open_orders.size..] {
     is_sound(@mandate, @market, order.trade)
   }
+  // **Targets.** Prices may have moved against an earlier order, but nothing is added to it.
   claim @investable == mix_value(@mandate, @market, @books)
   claim every id, asset in @mandate.assets {
     sold(@orders, id) == sold(@books.open_orders, id)
@@ -87,10 +90,11 @@ pub fn Desk.is_open(self, dealing: Dealing) -> Bool {
 // Sells an asset down to its target, if it takes orders today.
 pub fn Desk.sell(edit self, id: AssetId) {
   position = @position(id)
+  asset = position.asset
   units = position.units_to_sell()
-  if units == 0 or not @is_open(position.asset.dealing) { return }
-  order =
-    @ticket(:sell(asset: id, units: units), position.asset.dealing, position.asset.settlement_days)
+  if units == 0 or not @is_open(asset.dealing) { return }
+
+  order = @ticket(Trade.sell(id, units), asset.dealing, asset.settlement_days)
   @orders.push(order)
 }
 
