@@ -36,6 +36,8 @@ pub data Progress { value: Money, target: Money, step: Step }
 pub type Step =
   | on_target
   | on_order
+  // Prices have moved so far that an open order would overshoot. Cancel it if you still can.
+  | order_overshoots
   | awaits_cash
   // Its next order can't go out before this day.
   | awaits_window(Date)
@@ -75,6 +77,8 @@ pub fn Batch.new(desk: Desk, agenda: Agenda) -> Batch {
 }
 
 fn next_step(desk: Desk, position: Position, is_for_sale: Bool) -> Step {
+  if position.would_overshoot() { return :order_overshoots }
+
   is_near = position.is_near_target()
   left = if is_for_sale {
     position.units_to_sell()

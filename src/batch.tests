@@ -30,6 +30,17 @@ test "each holding says what it's waiting for" {
   ]
 }
 
+test "open orders that new prices would take past their targets are pointed out" {
+  mandate = mix([("bonds", daily("CHF", 5000)), ("shares", daily("CHF", 5000))])
+  var books = opening([("CHF", 4000)], [("bonds", 60)]), market = flat_market(mandate, day(1, 4))
+  expect release(mandate, market, edit books).orders.size == 2
+
+  market.prices["bonds"] = 50
+  batch = release(mandate, market, edit books)
+  expect batch.orders == []
+    and batch.holdings.all((_, holding) => holding.step is :order_overshoots)
+}
+
 test "a transition is complete on target, and nothing is decided at a weekend" {
   mandate = mix([("property", monthly("CHF", 10_000))], reserve: 500)
   books = opening([("CHF", 500)], [("property", 10)])

@@ -47,9 +47,15 @@ pub fn Position.new(
 // Returns whether the holding will be within its tolerance once its open orders are filled.
 pub fn Position.is_near_target(self) -> Bool { @distance() <= @tolerance }
 
-fn Position.distance(self) -> i128 {
-  (i128(worth(narrow(@held + @buying - @selling), @price)) - @target).abs()
+// Returns whether its open orders would carry it past its target by more than the tolerance.
+pub fn Position.would_overshoot(self) -> Bool {
+  if @is_near_target() { return false }
+  if @value_once_filled() > @target { @buying > 0 } else { @selling > 0 }
 }
+
+fn Position.distance(self) -> i128 { (i128(@value_once_filled()) - @target).abs() }
+
+fn Position.value_once_filled(self) -> Int { worth(narrow(@held + @buying - @selling), @price) }
 
 // Returns the largest sale that the asset's terms allow and that stops at the target. While a
 // purchase is open there's none, or the fund would pay to trade with itself.
