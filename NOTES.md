@@ -1,9 +1,10 @@
 # Notes
 
 ## Open questions
-- **Is the pension reserve one amount in francs?** It's taken to be, and to lie outside the mix. Once pensions have been paid from it, it's refilled before anything more is bought.
-- **Is a target a share or an amount?** It's taken to be a share of what the fund is worth at the latest prices, less the reserve, so it moves with the prices.
-- **What if a price rises after a purchase is released?** Each purchase carries the most that it may cost, fees included. The rules on cash rest on the caller sending that as the order's limit.
+- **Which gives way, the reserve or a target?** The target holds. If the reserve can only be refilled by a sale that would pass a target, as when it lacks less than one lot, nothing is sold, and the run reports the shortfall and a stall. A small `cash_weight` leaves room for such rounding.
+- **Is the pension reserve one amount in francs?** It's taken to be, and to lie outside the mix.
+- **Is a target a share or an amount?** It's taken to be a share of what the fund is worth at the latest prices, less the reserve, so it moves with the prices. Late proceeds count at their full value until the caller writes them down.
+- **What if prices move after an order is released?** It's judged at the prices of its release, and is never recalled, though a run points out one that would now overshoot. Each purchase carries the most that it may cost, fees included. The rules on cash rest on the caller sending that as the order's limit.
 
 ## Rules that must always hold
 1. **Settled cash.** A purchase or a conversion is released only against settled, uncommitted cash in its own currency, counted in whole minor units.
@@ -11,4 +12,18 @@
 3. **Targets.** No order takes a holding past its target at the latest reported prices, counting the orders that are still open.
 4. **Once only.** Running the batch again doesn't spend the same cash twice, or book the same report twice.
 5. **Dealing days.** An order for a monthly fund is released only in time for its dealing day.
-6. **Progress.** If orders are filled and the money comes, however late, the fund reaches its new mix.
+6. **Progress.** If orders are filled and the money comes, however late, the fund reaches its new mix, or is told that lots and minimums have stalled it.
+
+## Other rules
+- Values and targets are rounded down to whole minor units, and a purchase's limit is rounded up.
+- A sale goes out as soon as its asset takes orders, even if the money isn't needed yet.
+- An asset with a weight of 0 is sold to the last unit, whatever its lot and smallest order.
+- An asset is never sold while a purchase of it is open, or bought while a sale is.
+- A holding within the tolerance is left alone. But all holdings that are over their targets are sold down if the reserve is short, or if a purchase couldn't be paid for otherwise.
+- Cash goes first to shortfalls, francs before the rest, then to monthly funds by cutoff, and then to the largest gap.
+- A shortfall is covered from other currencies, with a hundredth extra for the spread, unless money that isn't late is due as soon as a conversion would settle.
+- Cash is held back for a monthly fund, except so far as money that isn't late is due before the day of its cutoff. What's still lacking at the cutoff waits a month.
+- Money is late from the day after it was due.
+- For a purchase, a currency is converted only if it will have more than its own purchases need. Once nothing is left to buy, spare foreign cash is converted to francs.
+- One calendar serves all markets. A dealing day that's closed moves to the next business day, or back if that would leave the month.
+- A fill that costs more than its order's limit is rejected, so that somebody looks at it. To book it, raise that order's `max_cost` in the books.
