@@ -12,7 +12,7 @@
 3. **Targets.** No order takes a holding past its target at the latest reported prices, counting the orders that are still open.
 4. **Once only.** Running the batch again doesn't spend the same cash twice, or book the same report twice.
 5. **Dealing days.** An order for a monthly fund is released only in time for its dealing day.
-6. **Progress.** If orders are filled and the money comes, however late, the fund reaches its new mix, or is told that lots and minimums have stalled it.
+6. **Progress.** If orders are filled and the money comes, however late, the fund reaches its new mix, or is told that it has stalled.
 
 ## Other rules
 - Values and targets are rounded down to whole minor units, and a purchase's limit is rounded up.

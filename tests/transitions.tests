@@ -57,6 +57,12 @@ fn World.new() -> World {
     mandate.assets["rest"] = random_asset(percent_left * 100)
   }
 
+  // Some funds have their mix already, and only need to raise cash or invest it.
+  if chance(10) {
+    mandate = mix([("0", random_asset(10_000))], mandate.pension_reserve)
+    books.holdings.retain((id, _) => id == "0")
+  }
+
   mandate.tolerance = 200
   mandate.min_conversion = Sim.below(50_000)
   mandate.calendar.holidays = [day(3, 26), day(3, 29)]
