@@ -44,6 +44,17 @@ pub fn Agenda.new(desk: Desk) -> Agenda {
   Agenda { sales: overweight, needs, inflows: inflows.expected(desk, overweight) }
 }
 
+// Returns whether no order, money or dealing day is awaited. A purchase that could be paid for is
+// only waiting for its window.
+pub fn Agenda.is_idle(self, desk: Desk) -> Bool {
+  if not desk.orders.is_empty() or not @inflows.is_empty() { return false }
+  for need in @needs {
+    if need.position.units_within(desk.spendable(need.position.asset.currency)) > 0 { return false }
+  }
+
+  true
+}
+
 // Returns whether the reserve is full, and there will be enough to bring each need within its
 // tolerance.
 fn Agenda.is_funded(self, desk: Desk) -> Bool {

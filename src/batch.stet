@@ -41,15 +41,16 @@ pub type Step =
   | awaits_cash
   // Its next order can't go out before this day.
   | awaits_window(Date)
-  // It's outside the tolerance, but by less than a lot or the smallest order.
+  // It's outside the tolerance, but by less than a lot or the smallest order, with any headroom.
   | too_small_to_order
 
 pub fn Batch.new(desk: Desk, agenda: Agenda) -> Batch {
   for_sale = Set.of(agenda.sales.map(position => position.id))
+  is_idle = agenda.is_idle(desk)
   var holdings = Map<AssetId, Progress>()
   for id, _ in desk.mandate.assets {
     position = desk.position(id)
-    step = next_step(desk, position, for_sale.has(id))
+    step = next_step(desk, position, for_sale.has(id), is_idle)
     holdings[id] = Progress {
       value: worth(position.held, position.price),
       target: position.target,
@@ -76,13 +77,13 @@ pub fn Batch.new(desk: Desk, agenda: Agenda) -> Batch {
   }
 }
 
-fn next_step(desk: Desk, position: Position, is_for_sale: Bool) -> Step {
+fn next_step(desk: Desk, position: Position, is_for_sale: Bool, is_idle: Bool) -> Step {
   if position.would_overshoot() { return :order_overshoots }
 
   is_near = position.is_near_target()
   left = if is_for_sale {
     position.units_to_sell()
-  } else if is_near {
+  } else if is_near or (is_idle and position.lacks_less_than_an_order()) {
     0
   } else {
     position.units_to_buy()
@@ -100,14 +101,11 @@ fn next_step(desk: Desk, position: Position, is_for_sale: Bool) -> Step {
 
 fn status(desk: Desk, agenda: Agenda, is_short: Bool) -> Status {
   if not desk.is_open(:daily) { return :closed }
-  if not desk.orders.is_empty() or not agenda.inflows.is_empty() { return :under_way }
-
-  // A purchase that could be paid for is only waiting for its window.
+  if not agenda.is_idle(desk) { return :under_way }
+  if is_short { return :stalled }
   for need in agenda.needs {
-    if need.position.units_within(desk.spendable(need.position.asset.currency)) > 0 {
-      return :under_way
-    }
+    if not need.position.lacks_less_than_an_order() { return :stalled }
   }
 
-  if is_short or not agenda.needs.is_empty() { :stalled } else { :complete }
+  :complete
 }

@@ -90,6 +90,10 @@ pub fn Position.units_within(self, budget: i128) -> Units {
   if budget <= 0 { 0 } else { @orderable(count_for(Money(budget), @limit_price())) }
 }
 
+// Returns whether all that the holding lacks wouldn't pay for an order with its headroom. A fund
+// that has no cash to spare can't get nearer than that.
+pub fn Position.lacks_less_than_an_order(self) -> Bool { @units_within(@distance()) == 0 }
+
 // Returns the cost of the smallest purchase that brings the holding within its tolerance, or as
 // near as it can get.
 pub fn Position.least_useful_cost(self) -> Money {
