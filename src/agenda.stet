@@ -3,7 +3,7 @@
 import time { Date }
 import ./desk { Desk }
 import ./inflows { Inflow }
-import ./money { Money, francs, narrow }
+import ./money { Currency, Money, francs, narrow }
 import ./position { Position }
 
 // A purchase that's still to be made.
@@ -53,6 +53,29 @@ pub fn Agenda.is_idle(self, desk: Desk) -> Bool {
   }
 
   true
+}
+
+// Returns the most urgent purchase that the fund would stall on, if this run did nothing more.
+pub fn Agenda.stuck_need(self, desk: Desk) -> Need? {
+  if not @is_idle(desk) { return none }
+  for need in @needs {
+    if not need.position.lacks_less_than_an_order() { return need }
+  }
+
+  none
+}
+
+// Returns a currency that has no purchases of its own, and enough cash for a conversion.
+pub fn Agenda.source_for(self, desk: Desk, need: Need) -> Currency? {
+  market = desk.market
+  for from in market.currencies() {
+    if @needs.any(other => other.position.asset.currency == from) { continue }
+    spare = narrow(max(desk.spendable(from), 0))
+    is_dust = market.exchanged(spare, from, need.position.asset.currency, :floor) == 0
+    if not is_dust and market.in_francs(spare, from) >= desk.mandate.min_conversion { return from }
+  }
+
+  none
 }
 
 // Returns whether the reserve is full, and there will be enough to bring each need within its

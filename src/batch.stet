@@ -102,10 +102,5 @@ fn next_step(desk: Desk, position: Position, is_for_sale: Bool, is_idle: Bool) -
 fn status(desk: Desk, agenda: Agenda, is_short: Bool) -> Status {
   if not desk.is_open(:daily) { return :closed }
   if not agenda.is_idle(desk) { return :under_way }
-  if is_short { return :stalled }
-  for need in agenda.needs {
-    if not need.position.lacks_less_than_an_order() { return :stalled }
-  }
-
-  :complete
+  if is_short or agenda.stuck_need(desk) is not none { :stalled } else { :complete }
 }

@@ -2,7 +2,7 @@
 
 import ./agenda { Agenda, Need }
 import ./desk { Desk }
-import ./money { narrow }
+import ./money { francs, narrow }
 import ./problem { Problem }
 import ./treasury { Treasury }
 
@@ -15,6 +15,7 @@ pub fn spend(edit desk: Desk, agenda: Agenda) {
   for need in needs { fund(edit desk, edit cash, need) }
   if needs.is_empty() { cash.bring_home(desk) }
   cash.release_conversions(edit desk, desk.mandate.min_conversion)
+  avoid_stall(edit desk, agenda)
 }
 
 // A currency that can't meet its commitments has the first call on the others. Francs come first,
@@ -51,4 +52,15 @@ fn fund(edit desk: Desk, edit cash: Treasury, need: Need) {
   }
 
   cash.raise(desk, currency, missing)
+}
+
+// A purchase may lack less than the smallest conversion. Once there's nothing else to wait for,
+// that much is converted all the same.
+fn avoid_stall(edit desk: Desk, agenda: Agenda) {
+  need = agenda.stuck_need(desk) else return
+  from = agenda.source_for(desk, need) else return
+  to = need.position.asset.currency
+  lacking = desk.market.exchanged(narrow(need.cost - desk.spendable(to)), to, from, :ceiling)
+  smallest = desk.market.exchanged(desk.mandate.min_conversion, francs, from, :ceiling)
+  desk.convert(from, to, max(lacking, smallest))
 }

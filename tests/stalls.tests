@@ -6,7 +6,7 @@ import /src/mandate { Asset, Mandate }
 import /src/market { Market }
 import /src/order { Trade }
 import /src/outlook { Forecast }
-import /src/samples { buy, daily, day, flat_market, mix, monthly, opening, owed }
+import /src/samples { buy, convert, daily, day, flat_market, mix, monthly, opening, owed }
 
 // Every asset costs 100.00, and every currency is worth a franc.
 fn at_par(mandate: Mandate) -> Market {
@@ -58,4 +58,47 @@ test "a gap that would pay for a unit and its headroom is still a stall" {
   cash = each(99, 100)
   outlook = outlook_for(mandate, opening([("CHF", cash)], [("gold", 51), ("shares", 49)]))
   expect outlook.ending == if cash == 99 { :completes(day(1, 4)) } else { :stalls(day(1, 4)) }
+}
+
+// Half is in dollars, give or take a hundredth, and no less than CHF 10,000 is converted.
+fn half_abroad(reserve: Size = 0) -> Mandate {
+  Mandate {
+    ..mix([("world", daily("USD", 5000))], reserve),
+    cash_weight: 5000,
+    tolerance: 100,
+    min_conversion: 10_000_00,
+  }
+}
+
+test "the smallest conversion is made for a smaller purchase, and the rest isn't changed back" {
+  outlook = outlook_for(half_abroad(), opening([("CHF", 508_000_00)], [("world", 4920)]))
+  expect trades(outlook) == [convert("CHF", "USD", 10_000_00), buy("world", 80, "USD", 8000_00)]
+  expect outlook.ending == :completes(day(1, 7))
+}
+
+test "one currency pays if two would each convert too little" {
+  books = opening([("CHF", 7000_00), ("EUR", 505_000_00)], [("world", 4880)])
+  outlook = outlook_for(half_abroad(), books)
+  expect trades(outlook)[..2]
+    == [convert("EUR", "USD", 12_000_00), buy("world", 120, "USD", 12_000_00)]
+
+  expect outlook.ending is :completes(_)
+}
+
+test "a conversion is never rounded up out of the reserve" {
+  spare = each(9999_99, 10_000_00)
+  books = opening([("CHF", 50_000_00 + spare)], [])
+  outlook = outlook_for(half_abroad(reserve: 50_000_00), books)
+  if spare == 10_000_00 {
+    expect trades(outlook) == [convert("CHF", "USD", spare), buy("world", 50, "USD", 5000_00)]
+  } else {
+    expect trades(outlook) == [] and outlook.ending == :stalls(day(1, 4))
+  }
+}
+
+test "a conversion isn't rounded up while other money is still to come" {
+  var books = opening([("CHF", 507_000_00)], [("world", 4920)])
+  books.receivables = [owed("USD", 1000_00, day(1, 6))]
+  batch = release(half_abroad(), at_par(half_abroad()), edit books)
+  expect batch.orders == [] and batch.status == :under_way
 }
