@@ -38,7 +38,9 @@ pub fn Agenda.new(desk: Desk) -> Agenda {
 
   sales = overweight.filter(position => not position.is_near_target())
   agenda = Agenda { sales, needs, inflows: inflows.expected(desk, sales) }
-  if agenda.is_funded(desk) { return agenda }
+
+  // There may be enough cash in all, but in amounts that are too small to convert.
+  if agenda.is_funded(desk) and not agenda.would_stall(desk) { return agenda }
 
   // The money that's lacking is in holdings that are a little over their targets.
   Agenda { sales: overweight, needs, inflows: inflows.expected(desk, overweight) }
@@ -76,6 +78,10 @@ pub fn Agenda.source_for(self, desk: Desk, need: Need) -> Currency? {
   }
 
   none
+}
+
+fn Agenda.would_stall(self, desk: Desk) -> Bool {
+  @stuck_need(desk) is some(need) and @source_for(desk, need) is none
 }
 
 // Returns whether the reserve is full, and there will be enough to bring each need within its

@@ -6,7 +6,7 @@ import /src/mandate { Asset, Mandate }
 import /src/market { Market }
 import /src/order { Trade }
 import /src/outlook { Forecast }
-import /src/samples { buy, convert, daily, day, flat_market, mix, monthly, opening, owed }
+import /src/samples { buy, convert, daily, day, flat_market, mix, monthly, opening, owed, sell }
 
 // Every asset costs 100.00, and every currency is worth a franc.
 fn at_par(mandate: Mandate) -> Market {
@@ -101,4 +101,15 @@ test "a conversion isn't rounded up while other money is still to come" {
   books.receivables = [owed("USD", 1000_00, day(1, 6))]
   batch = release(half_abroad(), at_par(half_abroad()), edit books)
   expect batch.orders == [] and batch.status == :under_way
+}
+
+test "a small excess is sold if the cash is too little to convert" {
+  var mandate = mix([("swiss", daily("CHF", 7500)), ("world", daily("USD", 2500))])
+  mandate.tolerance = 500
+  mandate.min_conversion = 1000_00
+  outlook = outlook_for(mandate, opening([("CHF", 800_00)], [("swiss", 304), ("world", 88)]))
+  expect trades(outlook)
+    == [sell("swiss", 4), convert("CHF", "USD", 1200_00), buy("world", 12, "USD", 1200_00)]
+
+  expect outlook.ending == :completes(day(1, 11))
 }
