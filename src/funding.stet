@@ -60,7 +60,7 @@ fn avoid_stall(edit desk: Desk, agenda: Agenda) {
   need = agenda.stuck_need(desk) else return
   from = agenda.source_for(desk, need) else return
   to = need.position.asset.currency
-  lacking = desk.market.exchanged(narrow(need.cost - desk.spendable(to)), to, from, :ceiling)
+  lacking = desk.market.needed_for(narrow(need.cost - desk.spendable(to)), to, from)
   smallest = desk.market.exchanged(desk.mandate.min_conversion, francs, from, :ceiling)
   desk.convert(from, to, max(lacking, smallest))
 }

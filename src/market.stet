@@ -37,6 +37,12 @@ pub fn Market.exchanged(
   amount.mul_div(@rate(from).units, @rate(to).units, rounding) else fail Problem.too_large
 }
 
+// Returns how much of one currency to sell for an amount of another. It aims at two minor units or
+// more, since any spread would round one down to nothing, and it would be asked for again each day.
+pub fn Market.needed_for(self, amount: Money, to: Currency, from: Currency) -> Money {
+  @exchanged(max(amount, 2), to, from, :ceiling)
+}
+
 // Lists the currencies that have a rate, with francs first.
 pub fn Market.currencies(self) -> List<Currency> {
   var currencies: List<Currency> = [francs]

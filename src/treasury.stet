@@ -104,7 +104,7 @@ fn Treasury.draw(edit self, desk: Desk, to: Currency, amount: Money, only_surplu
   var missing = amount
   for from in desk.market.currencies() {
     if from == to or missing == 0 { continue }
-    var sold = min(@spare(desk, from), desk.market.exchanged(missing, to, from, :ceiling))
+    var sold = min(@spare(desk, from), desk.market.needed_for(missing, to, from))
     if only_surplus { sold = narrow(min(sold, max(@purse(from).surplus, 0))) }
     missing -= min(@plan(desk, from, to, sold), missing)
   }

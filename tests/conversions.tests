@@ -76,6 +76,12 @@ test "even a shortfall of one cent is covered with room for the spread" {
   expect trades_on(day(1, 4), mandate, edit books) == [convert("CHF", "USD", 2)]
 }
 
+test "a purchase that lacks one Rappen gets a conversion that the spread can't wipe out" {
+  mandate = Mandate { ..mix([("swiss", daily("CHF", 1000))]), cash_weight: 9000 }
+  var books = opening([("CHF", 99), ("USD", 1200)], [])
+  expect trades_on(day(1, 4), mandate, edit books) == [convert("USD", "CHF", 3)]
+}
+
 test "foreign cash comes home once nothing is left to buy, apart from dust" {
   mandate = Mandate { ..mix([]), cash_weight: 10_000 }
   var books = opening([("EUR", 800), ("USD", 1)], [])
