@@ -13,6 +13,8 @@ pub data Need {
   cost_in_francs: Int,
   // A monthly fund's next cutoff.
   cutoff: Date?,
+  // Whether the transition can be complete without it.
+  is_optional: Bool,
 }
 
 // What's left to do at the start of a run, whether or not it can be done today.
@@ -59,19 +61,17 @@ pub fn Agenda.is_idle(self, desk: Desk) -> Bool {
 
 // Returns the most urgent purchase that the fund would stall on, if this run did nothing more.
 pub fn Agenda.stuck_need(self, desk: Desk) -> Need? {
-  if not @is_idle(desk) { return none }
-  for need in @needs {
-    if not need.position.lacks_less_than_an_order() { return need }
-  }
-
-  none
+  if @is_idle(desk) { @needs.first_where(need => not need.is_optional) } else { none }
 }
 
-// Returns a currency that has no purchases of its own, and enough cash for a conversion.
+// Returns a currency that has enough cash for a conversion, and no purchase that it has to make.
 pub fn Agenda.source_for(self, desk: Desk, need: Need) -> Currency? {
   market = desk.market
   for from in market.currencies() {
-    if @needs.any(other => other.position.asset.currency == from) { continue }
+    if @needs.any(other => other.position.asset.currency == from and not other.is_optional) {
+      continue
+    }
+
     spare = narrow(max(desk.spendable(from), 0))
     is_dust = market.exchanged(spare, from, need.position.asset.currency, :floor) == 0
     if not is_dust and market.in_francs(spare, from) >= desk.mandate.min_conversion { return from }
@@ -108,5 +108,11 @@ fn Need.of(desk: Desk, position: Position) -> Need? {
   asset = position.asset
   window = desk.mandate.calendar.next_window(asset.dealing, desk.market.today)
   cutoff: Date? = if asset.dealing is :daily { none } else { window.cutoff }
-  Need { position, cost, cost_in_francs: desk.market.in_francs(cost, asset.currency), cutoff }
+  Need {
+    position,
+    cost,
+    cost_in_francs: desk.market.in_francs(cost, asset.currency),
+    cutoff,
+    is_optional: position.lacks_less_than_an_order(),
+  }
 }

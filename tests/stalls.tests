@@ -113,3 +113,16 @@ test "a small excess is sold if the cash is too little to convert" {
 
   expect outlook.ending == :completes(day(1, 11))
 }
+
+test "cash that lacks the headroom for its own currency's last unit goes to another's" {
+  mandate = mix([
+    ("gold", Asset { ..daily("CHF", 4000), lot: 10 }),
+    ("swiss", Asset { ..daily("CHF", 3000), headroom: 50 }),
+    ("world", daily("USD", 3000)),
+  ])
+
+  books = opening([("CHF", 100_00)], [("gold", 41), ("swiss", 29), ("world", 29)])
+  outlook = outlook_for(mandate, books)
+  expect trades(outlook) == [convert("CHF", "USD", 100_00), buy("world", 1, "USD", 100_00)]
+  expect outlook.ending == :completes(day(1, 7))
+}
