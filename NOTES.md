@@ -27,6 +27,6 @@
 - Money is late from the day after it was due.
 - For a purchase, a currency is converted only if it will have more than its own purchases need. Once nothing is left to buy, spare foreign cash is converted to francs.
 - A conversion below the smallest one waits. If the fund would otherwise stall, it's rounded up to the smallest, from one currency that has that much to spare and no purchase that it has to make. Foreign cash that's worth less than the smallest conversion stays where it is, unless a shortfall needs it.
-- A conversion for a purchase aims at no less than two minor units, so that the spread can't round it down to nothing.
+- A conversion aims at no less than two minor units, so that the spread can't round it down to nothing.
 - One calendar serves all markets. A dealing day that's closed moves to the next business day, or back if that would leave the month.
 - A fill that costs more than its order's limit is rejected, so that somebody looks at it. To book it, raise that order's `max_cost` in the books.

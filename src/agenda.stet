@@ -73,7 +73,7 @@ pub fn Agenda.source_for(self, desk: Desk, need: Need) -> Currency? {
     }
 
     spare = narrow(max(desk.spendable(from), 0))
-    is_dust = market.exchanged(spare, from, need.position.asset.currency, :floor) == 0
+    is_dust = market.is_dust(spare, from, need.position.asset.currency)
     if not is_dust and market.in_francs(spare, from) >= desk.mandate.min_conversion { return from }
   }
 

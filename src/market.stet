@@ -37,10 +37,18 @@ pub fn Market.exchanged(
   amount.mul_div(@rate(from).units, @rate(to).units, rounding) else fail Problem.too_large
 }
 
-// Returns how much of one currency to sell for an amount of another. It aims at two minor units or
-// more, since any spread would round one down to nothing, and it would be asked for again each day.
+// The fewest minor units that a conversion may aim at. Any spread would round one down to nothing,
+// and it would be asked for again each day.
+const least_proceeds = 2
+
+// Returns how much of one currency to sell for an amount of another.
 pub fn Market.needed_for(self, amount: Money, to: Currency, from: Currency) -> Money {
-  @exchanged(max(amount, 2), to, from, :ceiling)
+  @exchanged(max(amount, least_proceeds), to, from, :ceiling)
+}
+
+// Returns whether converting an amount might bring nothing.
+pub fn Market.is_dust(self, amount: Money, from: Currency, to: Currency) -> Bool {
+  @exchanged(amount, from, to, :floor) < least_proceeds
 }
 
 // Lists the currencies that have a rate, with francs first.

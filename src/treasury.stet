@@ -112,11 +112,11 @@ fn Treasury.draw(edit self, desk: Desk, to: Currency, amount: Money, only_surplu
   missing
 }
 
-// Returns what the conversion should bring. Dust that would bring nothing stays where it is.
+// Returns what the conversion should bring. Dust stays where it is.
 fn Treasury.plan(edit self, desk: Desk, from: Currency, to: Currency, sold: Money) -> Money {
-  bought = desk.market.exchanged(sold, from, to, :floor)
-  if bought == 0 { return 0 }
+  if desk.market.is_dust(sold, from, to) { return 0 }
 
+  bought = desk.market.exchanged(sold, from, to, :floor)
   @conversions.get_or_insert((from, to), 0) += sold
   @purse(from).kept += sold
   @purse(from).surplus -= sold

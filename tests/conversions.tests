@@ -82,6 +82,17 @@ test "a purchase that lacks one Rappen gets a conversion that the spread can't w
   expect trades_on(day(1, 4), mandate, edit books) == [convert("USD", "CHF", 3)]
 }
 
+test "the Rappen that's allowed for the spread isn't passed on to another currency" {
+  mandate = Mandate {
+    ..mix([("swiss", daily("CHF", 1000)), ("world", daily("USD", 1000))]),
+    cash_weight: 8000,
+  }
+
+  var books = opening([("CHF", 99), ("USD", 99), ("EUR", 700)], [])
+  expect trades_on(day(1, 4), mandate, edit books)
+    == [convert("EUR", "CHF", 2), convert("EUR", "USD", 2)]
+}
+
 test "foreign cash comes home once nothing is left to buy, apart from dust" {
   mandate = Mandate { ..mix([]), cash_weight: 10_000 }
   var books = opening([("EUR", 800), ("USD", 1)], [])
