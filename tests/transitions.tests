@@ -1,5 +1,5 @@
-// Runs generated funds through whole transitions, with moving prices and an unreliable broker. The
-// checks use their own arithmetic, and none of the library's.
+// Runs generated funds through whole transitions, with moving prices, an unreliable broker and
+// pensions to pay. The checks use their own arithmetic, and none of the library's.
 
 import sim
 import /pacer { record, release }
@@ -16,7 +16,14 @@ import /src/samples { day, flat_market, mix, opening }
 const currencies: List<Text> = ["CHF", "USD", "EUR"]
 const scale = 100_000_000
 
-type World { mandate: Mandate, market: Market, books: Books, reports_made: Size = 0 }
+type World {
+  mandate: Mandate,
+  market: Market,
+  books: Books,
+  reports_made: Size = 0,
+  // What pensions have taken from the reserve since it was last full.
+  reserve_used: Int = 0,
+}
 
 fn chance(percent: Int) -> Bool { Sim.below(100) < percent }
 
@@ -124,7 +131,7 @@ fn World.deal(edit self, trouble: Int) {
 fn World.settle(edit self, trouble: Int) {
   for owed in @books.payables.filter(owed => owed.due <= @market.today) {
     @report(Event.paid(owed.reference, owed.amount))
-    floor = if owed.currency == "CHF" { @mandate.pension_reserve } else { 0 }
+    floor = if owed.currency == "CHF" { @mandate.pension_reserve - @reserve_used } else { 0 }
     if @books.cash[owed.currency] < floor { panic("a payment overdrew, or took the reserve") }
   }
 
@@ -136,6 +143,27 @@ fn World.settle(edit self, trouble: Int) {
   }
 }
 
+// Pensions come out of what's left of the reserve, whatever orders are open.
+fn World.pay_pensions(edit self) {
+  amount = Sim.below(@mandate.pension_reserve - @reserve_used + 1)
+  @books.cash["CHF"] -= amount
+  @reserve_used += amount
+}
+
+fn World.spare(self, currency: Str) -> Int {
+  var spare = @books.cash[currency]
+  if currency == "CHF" { spare -= @mandate.pension_reserve }
+  spare -= @books.payables.filter(owed => owed.currency == currency).sum(owed => Int(owed.amount))
+  for order in @books.open_orders {
+    if order.trade is :convert(from, _, amount) and from == currency { spare -= amount }
+    if order.trade is :buy(_, _, paid_in, max_cost) and paid_in == currency { spare -= max_cost }
+  }
+
+  spare
+}
+
+fn World.is_short(self) -> Bool { currencies.any(currency => @spare(currency) < 0) }
+
 fn World.target(self, id: Str) -> Int {
   var total = -@mandate.pension_reserve
   for held, units in @books.holdings {
@@ -146,7 +174,7 @@ fn World.target(self, id: Str) -> Int {
   total += @books.receivables.sum(owed => @in_francs(owed.amount, owed.currency))
   total -= @books.payables.sum(owed => @in_francs(owed.amount, owed.currency))
   asset = @mandate.assets[id]
-  Int(i128(total) * asset.weight / 10_000 * scale / @rate(asset.currency))
+  Int(i128(max(total, 0)) * asset.weight / 10_000 * scale / @rate(asset.currency))
 }
 
 fn World.value_once_filled(self, id: Str) -> Int {
@@ -159,11 +187,27 @@ fn World.value_once_filled(self, id: Str) -> Int {
   @value(id, units)
 }
 
-fn World.could_sell(self, id: Str) -> Bool {
+fn World.smallest_order(self, id: Str) -> Int {
   asset = @mandate.assets[id]
   var units: Int = asset.lot
   while @value(id, units) < asset.min_order { units += asset.lot }
+  units
+}
+
+fn World.smallest_limit(self, id: Str) -> Int {
+  price = i128(@market.prices[id].units) * (10_000 + @mandate.assets[id].headroom) / 10_000
+  Int((price * @smallest_order(id) + scale - 1) / scale)
+}
+
+fn World.could_sell(self, id: Str) -> Bool {
+  units = if @mandate.assets[id].weight == 0 { 1 } else { @smallest_order(id) }
   @value(id, (@books.holdings.get(id) else 0) - units) >= @target(id)
+}
+
+fn World.gap(self, id: Str) -> Int { @target(id) - @value_once_filled(id) }
+
+fn World.is_near(self, id: Str) -> Bool {
+  @gap(id).abs() <= @target(id) * @mandate.tolerance / 10_000
 }
 
 fn World.gives_notice(self, id: Str, order: Order) -> Bool {
@@ -173,7 +217,7 @@ fn World.gives_notice(self, id: Str, order: Order) -> Bool {
   if open_days.first() != @market.today { return false }
   match @mandate.assets[id].dealing {
     :daily => open_days.size == 1
-    :monthly(_, notice) => notice < open_days.size <= notice + 3
+    :monthly(_, notice) => notice < open_days.size <= notice + 1 + @mandate.calendar.lead_days
   }
 }
 
@@ -187,6 +231,9 @@ fn World.is_proper(self, order: Order) -> Bool {
 
 fn World.run_day(edit self, trouble: Int) -> Batch {
   @settle(trouble)
+  if chance(trouble / 3) { @pay_pensions() }
+  if @spare("CHF") >= 0 { @reserve_used = 0 }
+
   batch = release(@mandate, @market, edit @books)
   for order in batch.orders {
     if not @is_proper(order) {
@@ -199,20 +246,25 @@ fn World.run_day(edit self, trouble: Int) -> Batch {
   batch
 }
 
+// Runs weeks of trouble, and then calm days until the transition ends.
+fn World.run_to_end(edit self, rough_days: u8) -> Status {
+  for _ in 0..rough_days % 64 {
+    @move_prices()
+    _ = @run_day(trouble: 30)
+  }
+
+  for _ in 1..365 {
+    status = @run_day(trouble: 0).status
+    if status is :complete | :stalled { return status }
+  }
+
+  panic("the transition didn't end within a calm year")
+}
+
 test "no rule is broken through weeks of trouble, and the mix is then reached" (rough_days: u8) {
   set_time_limit(120s)
   var world = World.new()
-  for _ in 0..rough_days % 64 {
-    world.move_prices()
-    _ = world.run_day(trouble: 30)
-  }
-
-  var calm_days = 0, status = Status.under_way
-  while status is :under_way | :closed {
-    status = world.run_day(trouble: 0).status
-    calm_days += 1
-    expect calm_days < 365
-  }
+  status = world.run_to_end(rough_days)
 
   // Cash may stay short only if any sale to raise it would pass a target.
   is_short = world.books.cash["CHF"] < world.mandate.pension_reserve
@@ -225,5 +277,57 @@ test "no rule is broken through weeks of trouble, and the mix is then reached" (
   for id, _ in world.mandate.assets {
     target = world.target(id)
     expect (world.value_once_filled(id) - target).abs() <= target / 50
+  }
+}
+
+// Terms under which the mix can't always be reached, and funds so small that a lot matters.
+fn World.vary_terms(edit self) {
+  @mandate.tolerance = sim.one_of([0, Sim.below(20), Sim.below(1000)])
+  @mandate.min_conversion = Sim.below(10.pow(Sim.below(10)))
+  @mandate.conversion_days = u16(Sim.below(4))
+  @mandate.calendar.lead_days = u16(Sim.below(6))
+  for id in @mandate.assets.keys() {
+    edit asset = @mandate.assets[id]
+    if chance(30) { asset.headroom = 0 }
+    if chance(50) { asset.min_order = 0 }
+    if chance(20) { asset.lot *= 100 }
+  }
+
+  smaller = sim.one_of([1, 100, 10_000])
+  @mandate.pension_reserve /= smaller
+  @mandate.min_conversion /= smaller
+  for id in @books.holdings.keys() { @books.holdings[id] /= smaller }
+  for currency in currencies { @books.cash[currency] /= smaller }
+}
+
+// The gap is rounded up, so an order that it would pay for may still pass the target by a fraction.
+fn World.has_room_to_buy(self, id: Str) -> Bool {
+  units = i128(@books.holdings.get(id) else 0) + @smallest_order(id)
+  @gap(id) >= @smallest_limit(id) and units * @market.prices[id].units <= i128(@target(id)) * scale
+}
+
+fn World.could_convert(self, from: Str, to: Str) -> Bool {
+  spare = @spare(from)
+  @in_francs(spare, from) >= @mandate.min_conversion and i128(spare) * @rate(from) >= 2 * @rate(to)
+}
+
+test "on any terms, a fund stalls only if no order would bring it nearer" (rough_days: u8) {
+  set_time_limit(120s)
+  var world = World.new()
+  world.vary_terms()
+  status = world.run_to_end(rough_days)
+
+  ids = world.mandate.assets.keys()
+  lacking = ids.filter(id => not world.is_near(id) and world.has_room_to_buy(id))
+  expect (status is :stalled) == (world.is_short() or not lacking.is_empty())
+  expect world.books.open_orders == [] and world.books.receivables == []
+  for id in ids {
+    expect not world.could_sell(id) or (status is :complete and world.is_near(id))
+  }
+
+  needed = lacking.map(id => world.mandate.assets[id].currency)
+  for at, id in lacking {
+    expect world.spare(needed[at]) < world.smallest_limit(id)
+    expect currencies.all(from => needed.has(from) or not world.could_convert(from, needed[at]))
   }
 }
