@@ -71,7 +71,7 @@ pub fn Batch.new(desk: Desk, agenda: Agenda) -> Batch {
     holdings,
     shortfalls,
     late_receivables: desk.books.receivables
-      .filter(owed => owed.due < today)
+      .filter(owed => owed.amount > 0 and owed.due < today)
       .map(owed => owed.reference),
     late_orders: desk.orders.filter(order => order.settles < today).map(order => order.id),
   }

@@ -14,6 +14,8 @@ pub fn expected(desk: Desk, sales: [Position]) -> List<Inflow> {
   calendar = desk.mandate.calendar
   var inflows = List<Inflow>()
   for owed in desk.books.receivables {
+    // Fees can take all of a sale's proceeds, and no bank reports a credit of nothing.
+    if owed.amount == 0 { continue }
     inflows.push(Inflow { currency: owed.currency, amount: owed.amount, due: owed.due })
   }
 

@@ -1,5 +1,5 @@
-import ./samples { buy, convert, daily, day, mix, open, opening, sell, trades_on }
-import /pacer { record }
+import ./samples { buy, convert, daily, day, flat_market, mix, open, opening, sell, trades_on }
+import /pacer { record, release }
 
 fn all_shares() -> Mandate {
   mix([("bonds", daily("CHF", 0)), ("shares", daily("CHF", 10_000))])
@@ -63,6 +63,14 @@ test "what's left of a closed order is released again" {
   report(edit books, "purchase lapsed", Event.closed(2))
   expect trades_on(day(1, 5), all_shares(), edit books)
     == [sell("bonds", 30), buy("shares", 10, "CHF", 1000)]
+}
+
+test "a sale that brought nothing leaves no money to wait for" {
+  var books = opening([], [("bonds", 1), ("shares", 10)])
+  open(edit books, sell("bonds", 1))
+  report(edit books, "sale", filled(1, 1, 0))
+  batch = release(all_shares(), flat_market(all_shares(), day(1, 11)), edit books)
+  expect batch.status == :complete and batch.late_receivables == []
 }
 
 test "reports that are sent again are booked once" {
