@@ -3,6 +3,7 @@
 import time { Date }
 import ./src/agenda { Agenda }
 import ./src/batch { Batch }
+import ./src/booking_rules { are_booked, cash_in, net_settled }
 import ./src/books { Books }
 import ./src/desk { Desk }
 import ./src/funding
@@ -91,6 +92,39 @@ export fn record(mandate: Mandate, reports: [Report], edit books: Books) fails R
     identical(books, old books)
   }
 
+  // **Once only.** In any mix of old, new and repeated reports, each new one has just its own
+  // effect, the first time that it comes.
+  claim if succeeds { are_booked(mandate, reports, old books, books) }
+  claim if succeeds {
+    every report in reports { books.recorded.get(report.reference) == report.event }
+  }
+
+  claim every reference: Text {
+    books.recorded.get(reference) == (old books).recorded.get(reference)
+      or (not (old books).recorded.has(reference)
+        and reports.any(report => report.reference == reference))
+  }
+
+  // A report is never rejected for being sent again.
+  claim if fails rejected {
+    any at, report in reports {
+      report.reference == rejected.reference
+        and (old books).recorded.get(report.reference) != report.event
+        and not reports[..at].has(report)
+    }
+  }
+
+  // **Settled cash.** Nothing but a new receipt adds to an account. In all, cash moves by just what
+  // the new receipts and payments say, each counted once.
+  claim if reports.all(
+    report => (old books).recorded.has(report.reference) or report.event is not :received(_, _)
+  ) {
+    every currency: Currency { cash_in(books, currency) <= cash_in(old books, currency) }
+  }
+
+  claim books.cash.values().sum() - (old books).cash.values().sum()
+    == net_settled(books) - net_settled(old books)
+
   // **Pensions.** No fill or payment takes more than was committed for it, so what `release` left
   // covered stays covered.
   claim every currency: Currency {
@@ -104,6 +138,22 @@ export fn record(mandate: Mandate, reports: [Report], edit books: Books) fails R
     invariant every currency: Currency {
       uncommitted(draft, currency) >= uncommitted(books, currency)
     }
+
+    invariant are_booked(mandate, reports[..at], books, draft)
+    invariant every done in reports[..at] { draft.recorded.get(done.reference) == done.event }
+    invariant every reference: Text {
+      draft.recorded.get(reference) == books.recorded.get(reference)
+        or (not books.recorded.has(reference) and reports.any(each => each.reference == reference))
+    }
+
+    invariant if reports.all(
+      each => books.recorded.has(each.reference) or each.event is not :received(_, _)
+    ) {
+      every currency: Currency { cash_in(draft, currency) <= cash_in(books, currency) }
+    }
+
+    invariant draft.cash.values().sum() - books.cash.values().sum()
+      == net_settled(draft) - net_settled(books)
 
     report.book_once(mandate, edit draft)
   }

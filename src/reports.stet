@@ -1,6 +1,7 @@
 // Books what the brokers and the custodian report.
 
 import time { Date }
+import ./booking_rules { cash_in, is_booked, is_filled, net_settled, takes_effect }
 import ./books { Books, Event, Payment }
 import ./mandate { Mandate }
 import ./money { Currency, Money, Units }
@@ -34,6 +35,16 @@ pub Rejected is Shown {
 
 // Books a report, unless the books already have it. A failure may leave them partly changed.
 pub fn Report.book_once(self, mandate: Mandate, edit books: Books) {
+  claim if succeeds { is_booked(mandate, self, old books, books) }
+  claim if succeeds {
+    books.cash.values().sum() - (old books).cash.values().sum()
+      == net_settled(books) - net_settled(old books)
+  }
+
+  claim if succeeds and ((old books).recorded.has(@reference) or @event is not :received(_, _)) {
+    every currency: Currency { cash_in(books, currency) <= cash_in(old books, currency) }
+  }
+
   claim if succeeds {
     every currency: Currency {
       uncommitted(books, currency) >= uncommitted(old books, currency)
@@ -51,6 +62,8 @@ pub fn Report.book_once(self, mandate: Mandate, edit books: Books) {
 }
 
 fn apply(mandate: Mandate, report: Report, edit books: Books) {
+  claim if succeeds { takes_effect(mandate, report, old books, books) }
+
   reference = report.reference
   match report.event {
     :filled(order, quantity, amount, due) => {
@@ -79,6 +92,7 @@ fn Fill.payment(self, currency: Currency, amount: Money) -> Payment {
 
 // Moves the filled part of an order into the holdings and what's owed. No cash moves yet.
 pub fn book_fill(mandate: Mandate, fill: Fill, edit books: Books) {
+  claim if succeeds { is_filled(mandate, fill, old books, books) }
   claim if succeeds {
     every currency: Currency {
       uncommitted(books, currency) >= uncommitted(old books, currency)

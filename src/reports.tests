@@ -86,6 +86,37 @@ test "reports that are sent again are booked once" {
   expect books == once and books.settled("CHF") == 2300
 }
 
+test "old, new and repeated reports are booked once, however they're mixed" (
+  picks: List<(u8, Bool)>,
+) {
+  reports = [
+    Report { reference: "sale", event: filled(1, 20, 2000) },
+    Report { reference: "credit", event: Event.received("sale", 500) },
+    Report { reference: "like credit", event: Event.received("sale", 500) },
+    Report { reference: "purchase", event: filled(2, 4, 390) },
+    Report { reference: "debit", event: Event.paid("purchase", 90) },
+    Report { reference: "spot", event: filled(3, 800, 995) },
+    Report { reference: "dollars", event: Event.received("spot", 995) },
+    Report { reference: "lapse", event: Event.closed(1) },
+  ]
+
+  var books = trading(), sent = 0, pending = List<Report>()
+  for (pick, ends_call) in picks {
+    at = min(Int(pick) % reports.size, sent)
+    sent = max(sent, at + 1)
+    pending.push(reports[at])
+    if ends_call { record(all_shares(), replace(edit pending, []), edit books) }
+  }
+
+  pending.extend(reports)
+  record(all_shares(), pending, edit books)
+  expect books.cash == Map.of_pairs([("CHF", 2710), ("USD", 995)])
+  expect books.held("bonds") == 30 and books.held("shares") == 4
+  expect books.receivables.map(owed => owed.amount) == [1000]
+  expect books.payables.map(owed => owed.amount) == [300, 800]
+  expect books.open_orders.map(order => order.trade) == [buy("shares", 6, "CHF", 610)]
+}
+
 test "a report that contradicts the books stops all of them" {
   cases: List<(Text, Event, Reason)> = [
     ("sale", filled(1, 21, 2000), :reference_reused),
