@@ -14,7 +14,8 @@ import ./src/outlook { Forecast, ForecastDay }
 import ./src/problem { Problem }
 import ./src/reports { Rejected, Report }
 import ./src/rules {
-  bought, fine_target, fine_value, is_sound, may_spend, mix_value, sold, uncommitted,
+  bought, fine_target, fine_value, has_unique_ids, is_sound, may_spend, mix_value, sold,
+  uncommitted,
 }
 
 // Says what to send today, and adds it to the books' open orders, so that another call doesn't
@@ -28,6 +29,18 @@ export fn release(mandate: Mandate, market: Market, edit books: Books) -> Batch 
     open_orders: books.open_orders,
     next_order_id: books.next_order_id,
   })
+
+  // **Once only.** Each id is new. It's taken from a counter that then moves past it, and no other
+  // open order has it.
+  claim if succeeds {
+    every at, order in result.orders { order.id == (old books).next_order_id + at }
+  }
+
+  claim if succeeds {
+    books.next_order_id == (old books).next_order_id + result.orders.size
+  }
+
+  claim if succeeds { has_unique_ids(books) }
 
   // **Settled cash.** No currency that this run spends can be overdrawn, even if nothing comes in.
   claim if succeeds {
@@ -73,7 +86,7 @@ export fn release(mandate: Mandate, market: Market, edit books: Books) -> Batch 
   funding.spend(edit desk, agenda)
 
   batch = Batch.new(desk, agenda)
-  books.next_order_id = desk.next_id
+  books.next_order_id = desk.next_id()
   books.open_orders.extend(batch.orders)
   batch
 }
@@ -104,6 +117,9 @@ export fn record(mandate: Mandate, reports: [Report], edit books: Books) fails R
       or (not (old books).recorded.has(reference)
         and reports.any(report => report.reference == reference))
   }
+
+  // The id of an order that's filled or closed isn't given out again.
+  claim books.next_order_id == (old books).next_order_id
 
   // A report is never rejected for being sent again.
   claim if fails rejected {

@@ -10,7 +10,8 @@ import ./order { Order, OrderId, Trade, cash_committed }
 import ./position { Position }
 import ./problem { Problem }
 import ./rules {
-  bought, cash_after, fine_target, fine_value, is_sound, may_spend, mix_value, reserve_in, sold,
+  bought, cash_after, fine_target, fine_value, has_unique_ids, is_sound, may_spend, mix_value,
+  reserve_in, sold,
 }
 import ./valuation
 
@@ -21,11 +22,15 @@ pub type Desk {
   pub readonly investable: Money,
   // The books' open orders, and then those of this run.
   pub readonly orders: List<Order>,
-  pub readonly next_id: OrderId,
 }
   // Orders are only added.
   claim @orders.size >= @books.open_orders.size
   claim @orders[..@books.open_orders.size] == @books.open_orders
+  // **Once only.** This run's ids carry on from the books'.
+  claim has_unique_ids(@books)
+  claim every at in @books.open_orders.size..@orders.size {
+    @orders[at].id == @books.next_order_id + at - @books.open_orders.size
+  }
   // **Settled cash.** **Pensions.** An account that was short already is left alone.
   claim every currency: Currency {
     may_spend(@orders, currency) == may_spend(@books.open_orders, currency)
@@ -50,18 +55,15 @@ pub type Desk {
 pub fn Desk.new(mandate: Mandate, market: Market, books: Books) -> Desk {
   valuation.check_inputs(mandate, market, books)
   investable = valuation.investable(mandate, market, books)
-  Desk {
-    mandate,
-    market,
-    books,
-    investable,
-    orders: books.open_orders,
-    next_id: books.next_order_id,
-  }
+  Desk { mandate, market, books, investable, orders: books.open_orders }
 }
 
 // Returns the orders of this run.
 pub fn Desk.released(self) -> [Order] { @orders[@books.open_orders.size..] }
+
+pub fn Desk.next_id(self) -> OrderId {
+  @books.next_order_id.checked_add(@released().size) else fail Problem.too_large
+}
 
 pub fn Desk.position(self, id: AssetId) -> Position {
   claim if succeeds {
@@ -120,15 +122,8 @@ pub fn Desk.convert(edit self, from: Currency, to: Currency, up_to: Money) {
 }
 
 // Gives a trade its dates and the next id.
-fn Desk.ticket(
-  edit self,
-  take trade: Trade,
-  dealing: Dealing,
-  settlement_days: BusinessDays,
-) -> Order {
+fn Desk.ticket(self, take trade: Trade, dealing: Dealing, settlement_days: BusinessDays) -> Order {
   deals = @mandate.calendar.next_window(dealing, @market.today).deals
   settles = @mandate.calendar.days_after(deals, settlement_days)
-  id = @next_id
-  @next_id = id.checked_add(1) else fail Problem.too_large
-  Order { id, trade, deals, settles }
+  Order { id: @next_id(), trade, deals, settles }
 }

@@ -117,3 +117,11 @@ pub spec fn is_sound(mandate: Mandate, market: Market, trade: Trade) -> Bool {
       and max_cost * fine >= units * fine_price(market, id)
   }
 }
+
+// No two open orders share an id, and none has one that's still to be given out.
+pub spec fn has_unique_ids(books: Books) -> Bool {
+  every at, order in books.open_orders {
+    order.id < books.next_order_id
+      and every earlier in 0..at { books.open_orders[earlier].id != order.id }
+  }
+}

@@ -22,8 +22,12 @@ pub fn check_inputs(mandate: Mandate, market: Market, books: Books) {
 }
 
 fn check_open_orders(mandate: Mandate, market: Market, books: Books) {
+  claim if succeeds { rules.has_unique_ids(books) }
+
   var seen = Set<Int>()
-  for order in books.open_orders {
+  for at, order in books.open_orders {
+    invariant every done in 0..at { seen.has(books.open_orders[done].id) }
+
     if seen.has(order.id) or order.id >= books.next_order_id {
       fail Problem.order_id_reused(order.id)
     }

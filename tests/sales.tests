@@ -72,3 +72,19 @@ test "open orders that contradict the mandate or the books are refused" {
   renumbered.next_order_id = 1
   expect trades_on(day(1, 4), mandate, edit renumbered) fails :order_id_reused(1)
 }
+
+test "ids carry on past orders that are gone, and are never shared or wrapped around" {
+  mandate = mix([("bonds", daily("CHF", 0)), ("shares", daily("CHF", 10_000))])
+  var books = opening([("CHF", 100)], [("bonds", 10)])
+  for first in [1, 3] {
+    books.open_orders.clear()
+    _ = trades_on(day(1, 4), mandate, edit books)
+    expect books.open_orders.map(order => order.id) == [first, first + 1]
+  }
+
+  books.open_orders[1].id = 3
+  expect trades_on(day(1, 4), mandate, edit books) fails :order_id_reused(3)
+  books.open_orders.clear()
+  books.next_order_id = Int.max_value() - 1
+  expect trades_on(day(1, 4), mandate, edit books) fails :too_large
+}
