@@ -5,6 +5,7 @@ import ./src/agenda { Agenda }
 import ./src/batch { Batch }
 import ./src/booking_rules { are_booked, cash_in, net_settled }
 import ./src/books { Books }
+import ./src/dealing_rules { is_timely }
 import ./src/desk { Desk }
 import ./src/funding
 import ./src/mandate { Mandate }
@@ -78,6 +79,12 @@ export fn release(mandate: Mandate, market: Market, edit books: Books) -> Batch 
           <= fine_target(market, mix, asset)
       }
     }
+  }
+
+  // **Dealing days.** An order goes out on a business day. One for a monthly fund is in time for a
+  // real dealing day, and no earlier than the lead days allow.
+  claim if succeeds {
+    every order in result.orders { is_timely(mandate, market.today, order) }
   }
 
   var desk = Desk.new(mandate, market, books)

@@ -54,6 +54,31 @@ test "a window gives exactly the notice, and no earlier one was missed" (
   expect open_days(calendar, today, calendar.dealing_day(month_before, dealing_day)) <= notice
 }
 
+test "an order may go out on just the days that are in time, and not too early" (
+  closed: List<u8>,
+  dealing_day: time.Day,
+  notice: u8,
+  lead_days: u8,
+) {
+  dates = day(1, 1).through(day(12, 31))
+  calendar = Calendar { holidays: closed.map(offset => dates[offset]), lead_days: lead_days % 32 }
+  open = dates.filter(date => date.weekday() < 6 and not calendar.holidays.has(date))
+  var order_days = Set<Date>()
+  for month in 1..=12 {
+    deals = open.find_where(date => date.month == month and date.day >= dealing_day)
+      else open.find_last_where(date => date.month <= month)
+      else continue
+
+    cutoff = deals - notice % 64
+    for at in max(cutoff - calendar.lead_days, 0)..=cutoff { order_days.add(open[at]) }
+  }
+
+  for today in dates[..180] {
+    next = calendar.next_order_day(Dealing.monthly(dealing_day, notice % 64), today)
+    expect (next == today) == order_days.has(today)
+  }
+}
+
 fn open_days(calendar: Calendar, first: Date, last: Date) -> Int {
   first.through(last).count(date => date.weekday() < 6 and not calendar.holidays.has(date))
 }

@@ -3,6 +3,8 @@
 
 import time { Date, date_of_epoch_day, epoch_day }
 import ./calendar { Calendar, Dealing }
+import ./mandate { Mandate }
+import ./order { Order }
 
 pub spec fn is_open_on(calendar: Calendar, date: Date) -> Bool {
   opaque
@@ -65,5 +67,18 @@ pub spec fn is_in_time(calendar: Calendar, dealing: Dealing, today: Date, deals:
     :monthly(day, notice) => is_dealing_day(calendar, day, deals)
       and today <= deals
       and notice <= open_days_between(calendar, today, deals) <= notice + calendar.lead_days
+  }
+}
+
+// The order may go out today, and has the dealing and settlement days that its terms give it.
+pub spec fn is_timely(mandate: Mandate, today: Date, order: Order) -> Bool {
+  opaque
+  calendar = mandate.calendar
+  match order.trade {
+    :convert(_, _, _) => is_in_time(calendar, :daily, today, order.deals)
+      and is_days_after(calendar, order.deals, mandate.conversion_days, order.settles)
+    :sell(id, _) | :buy(id, _, _, _) => mandate.assets.get(id) is some(asset)
+      and is_in_time(calendar, asset.dealing, today, order.deals)
+      and is_days_after(calendar, order.deals, asset.settlement_days, order.settles)
   }
 }

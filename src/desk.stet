@@ -3,6 +3,7 @@
 
 import ./books { Books, total_in }
 import ./calendar { BusinessDays, Dealing }
+import ./dealing_rules { is_days_after, is_in_time, is_timely }
 import ./mandate { Mandate }
 import ./market { Market }
 import ./money { AssetId, Currency, Money, francs }
@@ -38,6 +39,10 @@ pub type Desk {
   }
   claim every order in @orders[@books.open_orders.size..] {
     is_sound(@mandate, @market, order.trade)
+  }
+  // **Dealing days.**
+  claim every order in @orders[@books.open_orders.size..] {
+    is_timely(@mandate, @market.today, order)
   }
   // **Targets.** Prices may have moved against an earlier order, but nothing is added to it.
   claim @investable == mix_value(@mandate, @market, @books)
@@ -94,9 +99,9 @@ pub fn Desk.sell(edit self, id: AssetId) {
   position = @position(id)
   asset = position.asset
   units = position.units_to_sell()
-  if units == 0 or not @is_open(asset.dealing) { return }
+  if units == 0 { return }
 
-  order = @ticket(Trade.sell(id, units), asset.dealing, asset.settlement_days)
+  order = @ticket(Trade.sell(id, units), asset.dealing, asset.settlement_days) else return
   @orders.push(order)
 }
 
@@ -106,23 +111,33 @@ pub fn Desk.buy(edit self, id: AssetId, keeping: Money) {
   position = @position(id)
   asset = position.asset
   units = position.units_within(@spendable(asset.currency) - keeping)
-  if units == 0 or not @is_open(asset.dealing) { return }
+  if units == 0 { return }
 
   trade = Trade.buy(id, units, asset.currency, position.max_cost(units))
-  order = @ticket(trade, asset.dealing, asset.settlement_days)
+  order = @ticket(trade, asset.dealing, asset.settlement_days) else return
   @orders.push(order)
 }
 
 // Converts as much of an amount as is spendable, if today is a business day.
 pub fn Desk.convert(edit self, from: Currency, to: Currency, up_to: Money) {
   amount = min(@spendable(from), up_to)
-  if amount <= 0 or not @is_open(:daily) { return }
-  order = @ticket(Trade.convert(from, to, Money(amount)), :daily, @mandate.conversion_days)
+  if amount <= 0 { return }
+  order =
+    @ticket(Trade.convert(from, to, Money(amount)), :daily, @mandate.conversion_days) else return
   @orders.push(order)
 }
 
-// Gives a trade its dates and the next id.
-fn Desk.ticket(self, take trade: Trade, dealing: Dealing, settlement_days: BusinessDays) -> Order {
+// Gives a trade its dates and the next id, or returns none if it can't go out today.
+fn Desk.ticket(self, take trade: Trade, dealing: Dealing, settlement_days: BusinessDays) -> Order? {
+  claim if succeeds and result is some(order) {
+    is_in_time(@mandate.calendar, dealing, @market.today, order.deals)
+      and is_days_after(@mandate.calendar, order.deals, settlement_days, order.settles)
+      and order.trade == old trade
+      and order.id == @books.next_order_id + @orders.size - @books.open_orders.size
+  }
+
+  if not @is_open(dealing) { return none }
+
   deals = @mandate.calendar.next_window(dealing, @market.today).deals
   settles = @mandate.calendar.days_after(deals, settlement_days)
   Order { id: @next_id(), trade, deals, settles }
