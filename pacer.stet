@@ -87,6 +87,22 @@ export fn release(mandate: Mandate, market: Market, edit books: Books) -> Batch 
     every order in result.orders { is_timely(mandate, market.today, order) }
   }
 
+  // **Pensions.** A run says just what the reserve lacks.
+  claim if succeeds {
+    (result.shortfalls.get("CHF") else 0)
+      == max(mandate.pension_reserve - uncommitted(books, "CHF"), 0)
+  }
+
+  // **Progress.** The caller isn't told to stop while an order or money is awaited, or that all is
+  // well while the reserve is short.
+  claim if succeeds and result.status is :complete | :stalled {
+    books.open_orders.is_empty() and every owed in books.receivables { owed.amount == 0 }
+  }
+
+  claim if succeeds and result.status is :complete {
+    uncommitted(books, "CHF") >= mandate.pension_reserve
+  }
+
   var desk = Desk.new(mandate, market, books)
   agenda = Agenda.new(desk)
   for position in agenda.sales { desk.sell(position.id) }

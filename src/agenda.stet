@@ -26,6 +26,10 @@ pub data Agenda {
 }
 
 pub fn Agenda.new(desk: Desk) -> Agenda {
+  claim if succeeds and result.inflows.is_empty() {
+    every owed in desk.books.receivables { owed.amount == 0 }
+  }
+
   var overweight = List<Position>(), needs = List<Need>()
   for id, _ in desk.mandate.assets {
     position = desk.position(id)

@@ -6,6 +6,7 @@ import ./desk { Desk }
 import ./money { AssetId, Currency, Money, narrow, worth }
 import ./order { Order, OrderId }
 import ./position { Position }
+import ./rules { cash_after }
 
 pub data Batch {
   // The orders to send now.
@@ -45,6 +46,16 @@ pub type Step =
   | too_small_to_order
 
 pub fn Batch.new(desk: Desk, agenda: Agenda) -> Batch {
+  spec lacking = max(desk.mandate.pension_reserve - cash_after(desk.books, desk.orders, "CHF"), 0)
+  claim if succeeds {
+    result.orders == desk.released() and (result.shortfalls.get("CHF") else 0) == lacking
+  }
+
+  claim if succeeds and result.status is :complete { lacking == 0 }
+  claim if succeeds and result.status is :complete | :stalled {
+    desk.orders.is_empty() and agenda.inflows.is_empty()
+  }
+
   for_sale = Set.of(agenda.sales.map(position => position.id))
   is_idle = agenda.is_idle(desk)
   var holdings = Map<AssetId, Progress>()
@@ -59,7 +70,9 @@ pub fn Batch.new(desk: Desk, agenda: Agenda) -> Batch {
   }
 
   var shortfalls = Map<Currency, Money>()
-  for currency in desk.market.currencies() {
+  for at, currency in desk.market.currencies() {
+    invariant (shortfalls.get("CHF") else 0) == if at == 0 { 0 } else { lacking }
+
     spendable = desk.spendable(currency)
     if spendable < 0 { shortfalls[currency] = narrow(-spendable) }
   }

@@ -10,6 +10,10 @@ pub data Inflow { currency: Currency, amount: Money, due: Date }
 // Lists what's owed, what open orders will bring at the latest prices, and what will come of the
 // sales that are still to be released.
 pub fn expected(desk: Desk, sales: [Position]) -> List<Inflow> {
+  claim if succeeds and result.is_empty() {
+    every owed in desk.books.receivables { owed.amount == 0 }
+  }
+
   market = desk.market
   calendar = desk.mandate.calendar
   var inflows = List<Inflow>()

@@ -53,6 +53,8 @@ pub fn Market.is_dust(self, amount: Money, from: Currency, to: Currency) -> Bool
 
 // Lists the currencies that have a rate, with francs first.
 pub fn Market.currencies(self) -> List<Currency> {
+  claim result.first() == francs
+
   var currencies: List<Currency> = [francs]
   for currency, _ in @rates {
     if currency != francs { currencies.push(currency) }
