@@ -121,6 +121,7 @@ test "a report that contradicts the books stops all of them" {
   cases: List<(Text, Event, Reason)> = [
     ("sale", filled(1, 21, 2000), :reference_reused),
     ("dividend", filled(1, 1, 100), :reference_reused),
+    ("owed", filled(2, 1, 100), :reference_reused),
     ("bad", filled(9, 1, 100), :unknown_order),
     ("bad", Event.closed(9), :unknown_order),
     ("bad", filled(1, 31, 3100), :overfilled),
@@ -136,6 +137,7 @@ test "a report that contradicts the books stops all of them" {
   var books = trading()
   books.holdings["bonds"] = 49
   open(edit books, sell("gold", 1))
+  books.payables.push(samples.owed("CHF", 1, day(1, 6)))
   books.receivables.push(Payment {
     reference: "dividend",
     currency: "CHF",

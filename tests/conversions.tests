@@ -104,3 +104,48 @@ test "an open conversion needs both of its rates" {
   open(edit books, each(convert("CHF", "JPY", 1), convert("JPY", "CHF", 1)))
   expect trades_on(day(1, 4), half_abroad(), edit books) fails :no_rate("JPY")
 }
+
+test "gaps in different currencies are compared in francs" {
+  mandate = mix([("world", daily("USD", 4500)), ("europe", daily("EUR", 5500))])
+  var books = opening([("CHF", 1000)], [])
+  books.receivables.push(owed("CHF", 9000, day(3, 1)))
+  expect trades_on(day(1, 4), mandate, edit books) == [convert("CHF", "EUR", 1000)]
+}
+
+test "a shortfall is covered by cash that no purchase needs, if there is any" {
+  mandate = Mandate { ..mix([("world", daily("USD", 6000))], reserve: 1000), cash_weight: 4000 }
+  var books = opening([("USD", 2000), ("EUR", 2000)], [])
+  expect trades_on(day(1, 4), mandate, edit books)
+    == [convert("EUR", "CHF", 808), buy("world", 20, "USD", 2000), convert("EUR", "USD", 192)]
+}
+
+test "what two purchases lack between them is converted once" {
+  var mandate = mix([("bonds", daily("USD", 2500)), ("shares", daily("USD", 2500))])
+  mandate.cash_weight = 5000
+  var books = opening([("CHF", 9600)], [])
+  books.receivables.push(owed("USD", 8000, day(3, 1)))
+  expect trades_on(day(1, 4), mandate, edit books) == [convert("CHF", "USD", 1600)]
+}
+
+test "two purchases don't both take the same surplus" {
+  mandate = mix([
+    ("bonds", daily("USD", 3500)),
+    ("shares", daily("USD", 3500)),
+    ("swiss", daily("CHF", 3000)),
+  ])
+  var books = opening([("CHF", 4000)], [])
+  books.receivables.push(owed("EUR", 4800, day(3, 1)))
+  expect trades_on(day(1, 4), mandate, edit books)
+    == [buy("swiss", 30, "CHF", 3000), convert("CHF", "USD", 1000)]
+}
+
+test "a conversion that's rounded up is worth no less than the smallest" {
+  mandate = Mandate {
+    ..mix([("world", daily("USD", 100))]),
+    cash_weight: 9900,
+    min_conversion: 1001,
+  }
+
+  var books = opening([("EUR", 8000)], [])
+  expect trades_on(day(1, 4), mandate, edit books) == [convert("EUR", "USD", 801)]
+}

@@ -74,3 +74,14 @@ test "cash isn't held for a subscription that it can never reach" {
   var books = opening([("CHF", 2000)], [("bonds", 80)])
   expect trades_on(day(1, 11), mandate, edit books) == [buy("shares", 20, "CHF", 2000)]
 }
+
+test "dollars that are due aren't counted on for a cutoff in francs" {
+  var books = Books { ..opening([("CHF", 5000)], []), receivables: [owed("USD", 6250, day(1, 21))] }
+  expect trades_on(day(1, 11), with_property(), edit books) == [buy("shares", 10, "CHF", 1000)]
+}
+
+test "a sale that's still to be released isn't counted on before it can deal and settle" {
+  var mandate = with_property(), books = opening([("CHF", 5000)], [("bonds", 50)])
+  mandate.assets["bonds"] = each(monthly("CHF", 0), Asset { ..daily("CHF", 0), settlement_days: 9 })
+  expect trades_on(day(1, 11), mandate, edit books).last() == buy("shares", 10, "CHF", 1000)
+}

@@ -65,3 +65,11 @@ test "scarce cash goes to a monthly fund first, and then to the largest gap" {
   expect trades_on(day(1, 20), mandate, edit books)
     == [buy("property", 10, "CHF", 1000), buy("shares", 30, "CHF", 3000)]
 }
+
+test "of two monthly funds, the earlier cutoff comes before the larger gap" {
+  hedge = Asset { ..monthly("CHF", 4000), dealing: :monthly(day: 28, notice: 5) }
+  mandate = mix([("property", monthly("CHF", 6000)), ("hedge", hedge)])
+  var books = opening([("CHF", 4000)], [])
+  books.receivables.push(owed("CHF", 6000, day(3, 1)))
+  expect trades_on(day(1, 20), mandate, edit books) == [buy("hedge", 40, "CHF", 4000)]
+}

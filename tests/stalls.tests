@@ -114,6 +114,15 @@ test "a small excess is sold if the cash is too little to convert" {
   expect outlook.ending == :completes(day(1, 11))
 }
 
+test "a small excess is kept if a conversion can be rounded up" {
+  var mandate = mix([("swiss", daily("CHF", 2500)), ("world", daily("USD", 2500))])
+  mandate.cash_weight = 5000
+  mandate.tolerance = 500
+  mandate.min_conversion = 2000_00
+  outlook = outlook_for(mandate, opening([("CHF", 20_800_00)], [("swiss", 104), ("world", 88)]))
+  expect trades(outlook) == [convert("CHF", "USD", 2000_00), buy("world", 12, "USD", 1200_00)]
+}
+
 test "cash that lacks the headroom for its own currency's last unit goes to another's" {
   mandate = mix([
     ("gold", Asset { ..daily("CHF", 4000), lot: 10 }),
