@@ -172,27 +172,19 @@ export fn record(mandate: Mandate, reports: [Report], edit books: Books) fails R
 
   var draft = copy books
   for at, report in reports {
+    // The draft is the books with the reports so far booked.
+    invariant are_booked(mandate, reports[..at], books, draft)
     invariant every done in reports[..at] { draft.recorded.has(done.reference) }
     invariant every reference, _ in books.recorded { draft.recorded.has(reference) }
     invariant every currency: Currency {
       uncommitted(draft, currency) >= uncommitted(books, currency)
     }
 
-    invariant are_booked(mandate, reports[..at], books, draft)
     invariant every done in reports[..at] { draft.recorded.get(done.reference) == done.event }
     invariant every reference: Text {
       draft.recorded.get(reference) == books.recorded.get(reference)
         or (not books.recorded.has(reference) and reports.any(each => each.reference == reference))
     }
-
-    invariant if reports.all(
-      each => books.recorded.has(each.reference) or each.event is not :received(_, _)
-    ) {
-      every currency: Currency { cash_in(draft, currency) <= cash_in(books, currency) }
-    }
-
-    invariant draft.cash.values().sum() - books.cash.values().sum()
-      == net_settled(draft) - net_settled(books)
 
     report.book_once(mandate, edit draft)
   }

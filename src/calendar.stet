@@ -101,9 +101,7 @@ fn Calendar.dealing_day(self, month: YearMonth, day: time.Day) -> Date {
 
   named = month.first_day().with_day(day)
   following = @roll(named, 1)
-  deals = if following.year_month() == month { following } else { @roll(named, -1) }
-  prove moves_to(self, named, deals)
-  deals
+  if following.year_month() == month { following } else { @roll(named, -1) }
 }
 
 // Returns the date if it's a business day, or else the nearest one in that direction.

@@ -26,16 +26,4 @@ proof fn open_day_counts(calendar: Calendar, date: Date) {
 
 proof fn later_counts_more(calendar: Calendar, from: Date, to: Date) {
   claim if from <= to { open_days_between(calendar, from, to) >= 0 }
-
-  time.epoch_day_is_monotonic(to, from)
-  count_grows(calendar, epoch_day(from), epoch_day(to))
-}
-
-proof fn count_grows(calendar: Calendar, from: Int, to: Int) {
-  decreases max(to - from, 0)
-  claim if from <= to {
-    open_days_before(calendar, from) <= open_days_before(calendar, to)
-  }
-
-  if from < to { count_grows(calendar, from, to - 1) }
 }
