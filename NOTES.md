@@ -2,6 +2,8 @@
 
 ## Open questions
 - **Which gives way, the reserve or a target?** The target holds. If the reserve can only be refilled by a sale that would pass a target, as when it lacks less than one lot, nothing is sold, and the run reports the shortfall and a stall. A small `cash_weight` leaves room for such rounding.
+- **Is a fund that can't quite reach its mix complete, or stalled?** It's complete if each gap is within the tolerance, or wouldn't pay for one order with its headroom. It's stalled, even with no shortfall, if a larger gap is left because the money is in lots that can't be split, or is less than the smallest conversion. With a tolerance of 0 and no cash weight, rounding alone can cause that.
+- **May more be converted than a purchase needs?** Yes, up to the smallest conversion, if the fund would otherwise stall. What's left over stays in that currency.
 - **Is the pension reserve one amount in francs?** It's taken to be, and to lie outside the mix.
 - **Is a target a share or an amount?** It's taken to be a share of what the fund is worth at the latest prices, less the reserve, so it moves with the prices. Late proceeds count at their full value until the caller writes them down.
 - **What if prices move after an order is released?** It's judged at the prices of its release, and is never recalled, though a run points out one that would now overshoot. Each purchase carries the most that it may cost, fees included. The rules on cash rest on the caller sending that as the order's limit.
@@ -10,7 +12,7 @@
 1. **Settled cash.** A purchase or a conversion is released only against settled, uncommitted cash in its own currency, counted in whole minor units.
 2. **Pensions.** The pension reserve is never spent on investments.
 3. **Targets.** No order takes a holding past its target at the latest reported prices, counting the orders that are still open.
-4. **Once only.** Running the batch again doesn't spend the same cash twice, or book the same report twice.
+4. **Once only.** Running the batch again doesn't spend the same cash twice, book the same report twice, or give two orders the same id.
 5. **Dealing days.** An order for a monthly fund is released only in time for its dealing day.
 6. **Progress.** If orders are filled and the money comes, however late, the fund reaches its new mix, or is told that it has stalled.
 

@@ -55,14 +55,24 @@ For a real fund, set the mandate's `tolerance`, so that moving prices don't brin
 ## What's proved
 
 For every input:
-- Released purchases and conversions are covered by settled cash in their own currency, after all payables and open orders. A purchase commits at least its cost at the latest price.
-- A run that spends francs leaves the whole pension reserve on top of that, and no report that `record` accepts lowers the uncommitted cash.
-- When an order is released, it and the open orders on its side don't take the holding past its target. That includes working out the target from the books and the prices.
-- Released orders are added to the books, where the next run counts them. Booked references are remembered, and a list of reports that were all booked before changes nothing. Nor does a call that fails.
+- **Settled cash.** Released purchases and conversions are covered by settled cash in their own currency, after all payables and open orders. A purchase commits at least its cost at the latest price. A fill moves no cash: it changes its order, its holding and what's owed, by just the amounts reported. Only a receipt adds cash, in its receivable's currency, and that much comes off what's owed.
+- **Pensions.** A run that spends francs leaves the whole reserve on top of what's committed, and each run says just what the reserve lacks. No report that `record` accepts lowers the uncommitted cash.
+- **Targets.** When an order is released, it and the open orders on its side don't take the holding past its target. That includes working out the target from the books and the prices.
+- **Once only.** Released orders are added to the books, where the next run counts them. Each has an id that no open order has, from a counter that neither call moves back. In any mix of old, new and repeated reports, each new one is booked once, and a repeat changes nothing and isn't rejected. A call that fails changes nothing.
+- **Dealing days.** Orders go out only on business days. One for a monthly fund is for a real dealing day, gives the whole notice, and is no more than the lead days early. Each is dated to settle as its terms say.
+- **Progress, in part.** A run doesn't say "complete" or "stalled" while an order is open or money is owed to the fund, or "complete" while the reserve is short.
 
-The claims are on `release` and `record` in pacer.stet, in the terms of src/rules.stet.
+The claims are on `release` and `record` in pacer.stet, in the terms of src/rules.stet, booking_rules.stet and dealing_rules.stet.
 
-**Only tested:** that any order is released at all and the mix is reached, dealing days, who gets scarce cash, how much is converted, what fills and receipts add to the books, statuses, forecasts, and the Rust caller. The tests include generated funds with moving prices and an unreliable broker, and one of 2,000 assets, for which a run takes about 30 ms. Overflow is checked at run time, and gives an error. Nothing here can check that your books match the custodian's.
+**Where the proofs stop.** Each is about one call, on the books that you pass. They can't tell whether you saved the last call's books, with `recorded` and `next_order_id`, whether those match the custodian's, or whether you sent each `max_cost` as a limit. Overflow is checked at run time, and gives an error.
+
+**Only tested:**
+- That any order is released at all, no day of a window is missed, and a valid new report is accepted.
+- That a transition ends, that "complete" means the mix is reached, and that "stalled" means no order would help.
+- Who gets scarce cash, how much is converted, lots and smallest orders, shortfalls in other currencies, each holding's progress, forecasts, and the Rust caller.
+- That calls return, and don't panic.
+
+The tests run generated funds through whole transitions, with varied tolerances and smallest conversions, moving prices, an unreliable broker and pensions paid on the way. One fund has 2,000 assets, and a run takes about 30 ms.
 
 ## Layout
 
@@ -73,5 +83,6 @@ The claims are on `release` and `record` in pacer.stet, in the terms of src/rule
 | src/agenda, funding, treasury, inflows | What to trade, and who gets the cash |
 | src/desk, position, valuation, calendar | The size and dates of each order |
 | src/reports, outlook | Booking what happened, or what a forecast assumes |
+| src/rules, booking_rules, dealing_rules, proofs/ | The terms of the claims, and lemmas |
 | tests/, and beside each module | The library's tests |
 | hosts/rust/ | The Rust caller and its tests, which test/hosts.sh runs |
