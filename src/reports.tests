@@ -154,3 +154,22 @@ test "a report that contradicts the books stops all of them" {
 
   panic("the reports were booked")
 }
+
+// The caller has entered two dividends, and two fees, each pair under one reference.
+fn owed_twice(first: Str, second: Str) -> Books {
+  payments = [samples.owed(first, 5000, day(3, 15)), samples.owed(second, 5000, day(1, 15))]
+  Books { ..opening([], []), receivables: payments[..], payables: payments[..] }
+}
+
+test "a settlement that could be in either of two currencies is rejected" {
+  var books = owed_twice("USD", "CHF")
+  event = each(Event.received("owed", 5000), Event.paid("owed", 5000))
+  expect report(edit books, "settled", event) fails Rejected { reference: "settled", .. }
+}
+
+test "payments in one currency may share a reference, and settle in turn" {
+  var books = owed_twice("CHF", "CHF")
+  report(edit books, "credit", Event.received("owed", 5000))
+  expect books.settled("CHF") == 5000
+  expect books.receivables.map(owed => owed.due) == [day(1, 15)]
+}
