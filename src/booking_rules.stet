@@ -47,7 +47,7 @@ pub spec fn takes_effect(mandate: Mandate, report: Report, before: Books, after:
     :received(reference, amount) => {
       at = before.receivables.find_where(owed => owed.reference == reference) else return false
       is_settled(before.receivables, after.receivables, at, amount)
-        and moves_cash(before, after, before.receivables[at].currency, amount)
+        and moves_cash_for(before, after, before.receivables, reference, amount)
         and identical(after, Books {
           ..before,
           cash: after.cash,
@@ -58,7 +58,7 @@ pub spec fn takes_effect(mandate: Mandate, report: Report, before: Books, after:
     :paid(reference, amount) => {
       at = before.payables.find_where(owed => owed.reference == reference) else return false
       is_settled(before.payables, after.payables, at, amount)
-        and moves_cash(before, after, before.payables[at].currency, -amount)
+        and moves_cash_for(before, after, before.payables, reference, -amount)
         and identical(after, Books {
           ..before,
           cash: after.cash,
@@ -125,6 +125,19 @@ pub spec fn is_settled(before: [Payment], after: [Payment], at: Int, amount: Int
   rest = after.get(at) else return false
   rest.amount == whole.amount - amount
     and after == before.with_item_at(at, Payment { ..whole, amount: rest.amount })
+}
+
+// The cash moves in the right currency, whichever payment with this reference the report meant.
+spec fn moves_cash_for(
+  before: Books,
+  after: Books,
+  payments: [Payment],
+  reference: Text,
+  change: Int,
+) -> Bool {
+  every owed in payments {
+    if owed.reference == reference { moves_cash(before, after, owed.currency, change) }
+  }
 }
 
 spec fn moves_cash(before: Books, after: Books, currency: Currency, change: Int) -> Bool {
