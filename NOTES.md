@@ -32,3 +32,4 @@
 - A conversion aims at no less than two minor units, so that the spread can't round it down to nothing.
 - One calendar serves all markets. A dealing day that's closed moves to the next business day, or back if that would leave the month.
 - A fill that costs more than its order's limit is rejected, so that somebody looks at it. To book it, raise that order's `max_cost` in the books.
+- Payments that the caller enters may share a reference, and are then settled in turn. If they're in different currencies, a settlement of that reference is rejected.

@@ -18,6 +18,7 @@ pub table Reason   | message: Str {
   reference_reused | "its reference already stands for something else"
   unknown_order    | "that order isn't open"
   unknown_payment  | "nothing is owed under that reference"
+  unclear_currency | "that reference stands for payments in several currencies"
   unlisted_asset   | "the mandate doesn't list that asset"
   overfilled       | "it fills more than is left of the order"
   oversold         | "it sells more than is held"
@@ -133,6 +134,10 @@ fn find_order(books: Books, id: OrderId) -> Size {
 fn reduce(edit payments: List<Payment>, reference: Str, amount: Money) -> Currency {
   at = payments.find_where(owed => owed.reference == reference) else fail Reason.unknown_payment
   currency = payments[at].currency
+  if payments.any(owed => owed.reference == reference and owed.currency != currency) {
+    fail Reason.unclear_currency
+  }
+
   left = Money.of(payments[at].amount - amount) else fail Reason.overpaid
   if left == 0 { _ = payments.remove(at) } else { payments[at].amount = left }
   currency

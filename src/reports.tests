@@ -164,7 +164,7 @@ fn owed_twice(first: Str, second: Str) -> Books {
 test "a settlement that could be in either of two currencies is rejected" {
   var books = owed_twice("USD", "CHF")
   event = each(Event.received("owed", 5000), Event.paid("owed", 5000))
-  expect report(edit books, "settled", event) fails Rejected { reference: "settled", .. }
+  expect report(edit books, "settled", event) fails Rejected { reason: :unclear_currency, .. }
 }
 
 test "payments in one currency may share a reference, and settle in turn" {
