@@ -1,5 +1,5 @@
 import /pacer { release }
-import /src/mandate { Mandate }
+import /src/mandate { Asset, Mandate }
 import /src/order { Order }
 import /src/samples {
   buy, convert, daily, day, flat_market, mix, monthly, open, opening, owed, trades_on,
@@ -37,6 +37,14 @@ test "nothing is converted that would have to be changed back" {
 
   var books = opening([("CHF", 4000)], [("hedge", 50)])
   expect trades_on(day(1, 4), mandate, edit books) == []
+}
+
+test "nothing is converted for the rest of a purchase, if that won't be bought" {
+  (tolerance, min_order) = each((4000, 0), (0, 4001))
+  world = Asset { ..daily("USD", 10_000), min_order }
+  mandate = Mandate { ..mix([("world", world)]), tolerance }
+  var books = opening([("CHF", 3200), ("USD", 6000)], [])
+  expect trades_on(day(1, 4), mandate, edit books) == [buy("world", 60, "USD", 6000)]
 }
 
 test "a conversion takes neither the reserve nor unsettled francs" {
