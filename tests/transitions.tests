@@ -177,15 +177,17 @@ fn World.target(self, id: Str) -> Int {
   Int(i128(max(total, 0)) * asset.weight / 10_000 * scale / @rate(asset.currency))
 }
 
-fn World.value_once_filled(self, id: Str) -> Int {
+fn World.units_once_filled(self, id: Str) -> Int {
   var units: Int = @books.holdings.get(id) else 0
   for order in @books.open_orders {
     if order.trade is :sell(asset, sold) and asset == id { units -= sold }
     if order.trade is :buy(asset, bought, _, _) and asset == id { units += bought }
   }
 
-  @value(id, units)
+  units
 }
+
+fn World.value_once_filled(self, id: Str) -> Int { @value(id, @units_once_filled(id)) }
 
 fn World.smallest_order(self, id: Str) -> Int {
   asset = @mandate.assets[id]
@@ -221,11 +223,26 @@ fn World.gives_notice(self, id: Str, order: Order) -> Bool {
   }
 }
 
+// Returns whether another order for it would be made, given the cash.
+fn World.is_still_to_buy(self, id: Str) -> Bool {
+  units = i128(@units_once_filled(id)) + @smallest_order(id)
+  not @is_near(id) and units * @market.prices[id].units <= i128(@target(id)) * scale
+}
+
+fn World.has_purchase_in(self, currency: Str) -> Bool {
+  @mandate.assets.any((id, asset) => asset.currency == currency and @is_still_to_buy(id))
+}
+
+// Foreign cash that has no use would only be changed back.
+fn World.has_use_for(self, currency: Str) -> Bool {
+  currency == "CHF" or @spare(currency) < 0 or @has_purchase_in(currency)
+}
+
 fn World.is_proper(self, order: Order) -> Bool {
   match order.trade {
     :sell(id, _) => @value_once_filled(id) >= @target(id) and @gives_notice(id, order)
     :buy(id, _, _, _) => @value_once_filled(id) <= @target(id) and @gives_notice(id, order)
-    :convert(from, to, amount) => from != to and amount > 0
+    :convert(from, to, amount) => from != to and amount > 0 and @has_use_for(to)
   }
 }
 
@@ -237,7 +254,7 @@ fn World.run_day(edit self, trouble: Int) -> Batch {
   batch = release(@mandate, @market, edit @books)
   for order in batch.orders {
     if not @is_proper(order) {
-      panic("an order passes its target, or is outside its window")
+      panic("an order passes its target, is outside its window, or buys a currency that has no use")
     }
   }
 
