@@ -105,7 +105,7 @@ fn Agenda.is_funded(self, desk: Desk) -> Bool {
   balance >= 0 and desk.spendable(francs) >= 0
 }
 
-fn Need.of(desk: Desk, position: Position) -> Need? {
+pub fn Need.of(desk: Desk, position: Position) -> Need? {
   cost = position.max_cost(position.units_to_buy())
   if cost == 0 or position.is_near_target() { return none }
 

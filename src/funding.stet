@@ -40,6 +40,13 @@ fn fund(edit desk: Desk, edit cash: Treasury, need: Need) {
   before = desk.spendable(currency)
   desk.buy(need.position.id, cash.kept(currency))
   var missing = need.cost - narrow(before - desk.spendable(currency))
+
+  // The rest may be within the tolerance or less than the smallest order, and never be bought.
+  if Need.of(desk, desk.position(need.position.id)) is none {
+    cash.expect_to_save(currency, missing)
+    return
+  }
+
   if need.cutoff is some(cutoff) {
     // Money that's due on the cutoff itself may come after that day's run.
     eve = cutoff.plus_days(-1) else fail Problem.date_out_of_range

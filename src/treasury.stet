@@ -57,6 +57,10 @@ pub fn Treasury.expect_to_pay(edit self, currency: Currency, amount: Money) {
   @purse(currency).surplus -= amount
 }
 
+pub fn Treasury.expect_to_save(edit self, currency: Currency, amount: Money) {
+  @purse(currency).surplus += amount
+}
+
 // Claims up to `amount` of the money that's expected by a deadline, and returns how much that was.
 pub fn Treasury.count_on(edit self, currency: Currency, amount: Money, deadline: Date) -> Money {
   var missing = amount

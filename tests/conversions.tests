@@ -47,6 +47,18 @@ test "nothing is converted for the rest of a purchase, if that won't be bought" 
   expect trades_on(day(1, 4), mandate, edit books) == [buy("world", 60, "USD", 6000)]
 }
 
+test "the rest that won't be bought doesn't add to the next purchase's conversion" {
+  mandate = Mandate {
+    ..mix([("bonds", daily("USD", 6000)), ("shares", daily("USD", 4000))]),
+    tolerance: 1000,
+  }
+
+  var books = opening([("CHF", 2000), ("USD", 5500)], [])
+  books.receivables.push(owed("USD", 2000, day(3, 1)))
+  expect trades_on(day(1, 4), mandate, edit books)
+    == [buy("bonds", 55, "USD", 5500), convert("CHF", "USD", 1600)]
+}
+
 test "a conversion takes neither the reserve nor unsettled francs" {
   mandate = mix([("world", daily("USD", 10_000))], reserve: 1000)
   var books = opening([("CHF", 1500)], [])
