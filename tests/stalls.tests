@@ -135,3 +135,11 @@ test "cash that lacks the headroom for its own currency's last unit goes to anot
   expect trades(outlook) == [convert("CHF", "USD", 100_00), buy("world", 1, "USD", 100_00)]
   expect outlook.ending == :completes(day(1, 7))
 }
+
+test "a last unit that's too small to convert for doesn't keep the other dollars abroad" {
+  swiss = Asset { ..daily("CHF", 5000), headroom: 50 }
+  mandate = Mandate { ..mix([("swiss", swiss)]), cash_weight: 5000, min_conversion: 10_000_00 }
+  outlook = outlook_for(mandate, opening([("USD", 1_000_100_00)], [("swiss", 9999)]))
+  expect trades(outlook) == [convert("USD", "CHF", 1_000_100_00), buy("swiss", 1, "CHF", 100_50)]
+  expect outlook.ending == :completes(day(1, 7))
+}
