@@ -317,6 +317,24 @@ fn World.vary_terms(edit self) {
   for currency in currencies { @books.cash[currency] /= smaller }
 }
 
+// Leaves one holding about an order short of its target, and puts the rest of the fund in cash.
+fn World.skip_to_last_order(edit self) {
+  id = sim.one_of(@mandate.assets.keys())
+  @mandate.assets.retain((other, _) => other == id)
+  @mandate.assets[id].weight = 5000
+  @mandate.cash_weight = 5000
+  units = @books.holdings.get(id) else 0
+  @books.holdings = Map.of_pairs([(id, units)])
+
+  room = @value(id, @smallest_order(id)) + Sim.below(@smallest_limit(id) / 50 + 1)
+  total = 2 * @in_francs(@value(id, units) + room, @mandate.assets[id].currency)
+  cash = total - @in_francs(@value(id, units), @mandate.assets[id].currency)
+  kept_in = sim.one_of(currencies)
+  for currency in currencies { @books.cash[currency] = 0 }
+  @books.cash["CHF"] = @mandate.pension_reserve
+  @books.cash[kept_in] += Int(i128(cash) * scale / @rate(kept_in))
+}
+
 // The gap is rounded up, so an order that it would pay for may still pass the target by a fraction.
 fn World.has_room_to_buy(self, id: Str) -> Bool {
   units = i128(@books.holdings.get(id) else 0) + @smallest_order(id)
@@ -332,7 +350,9 @@ test "on any terms, a fund stalls only if no order would bring it nearer" (rough
   set_time_limit(120s)
   var world = World.new()
   world.vary_terms()
-  status = world.run_to_end(rough_days)
+  is_nearly_done = chance(20)
+  if is_nearly_done { world.skip_to_last_order() }
+  status = world.run_to_end(if is_nearly_done { 0 } else { rough_days })
 
   ids = world.mandate.assets.keys()
   lacking = ids.filter(id => not world.is_near(id) and world.has_room_to_buy(id))
@@ -340,6 +360,10 @@ test "on any terms, a fund stalls only if no order would bring it nearer" (rough
   expect world.books.open_orders == [] and world.books.receivables == []
   for id in ids {
     expect not world.could_sell(id) or (status is :complete and world.is_near(id))
+  }
+
+  if status is :complete {
+    expect currencies.all(from => world.has_use_for(from) or not world.could_convert(from, "CHF"))
   }
 
   needed = lacking.map(id => world.mandate.assets[id].currency)
