@@ -27,7 +27,7 @@
 - A shortfall is covered from other currencies, with a hundredth extra for the spread, unless money that isn't late is due as soon as a conversion would settle.
 - Cash is held back for a monthly fund, except so far as money that isn't late is due before the day of its cutoff. What's still lacking at the cutoff waits a month.
 - Money is late from the day after it was due. A receivable of nothing is never awaited or late.
-- For a purchase, a currency is converted only if it will have more than its own purchases need. Once nothing is left to buy, spare foreign cash is converted to francs.
+- For a purchase, a currency is converted only if it will have more than its own purchases need. Once no purchase keeps the transition from being complete, foreign cash that none needs is converted to francs.
 - If a purchase leaves a rest that's within the tolerance or too small to order, no cash is converted or held back for that rest.
 - A conversion below the smallest one waits. If the fund would otherwise stall, it's rounded up to the smallest, from one currency that has that much to spare and no purchase that it has to make. Foreign cash that's worth less than the smallest conversion stays where it is, unless a shortfall needs it.
 - A conversion aims at no less than two minor units, so that the spread can't round it down to nothing.

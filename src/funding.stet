@@ -13,8 +13,12 @@ pub fn spend(edit desk: Desk, agenda: Agenda) {
 
   cover_shortfalls(edit desk, edit cash)
   for need in needs { fund(edit desk, edit cash, need) }
-  if needs.is_empty() { cash.bring_home(desk) }
   cash.release_conversions(edit desk, desk.mandate.min_conversion)
+  if needs.all(need => need.is_optional) {
+    cash.bring_home(desk)
+    cash.release_conversions(edit desk, desk.mandate.min_conversion)
+  }
+
   avoid_stall(edit desk, agenda)
 }
 

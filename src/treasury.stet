@@ -46,6 +46,11 @@ pub fn Treasury.spare(self, desk: Desk, currency: Currency) -> Money {
   narrow(max(desk.spendable(currency) - @purse(currency).kept, 0))
 }
 
+// Returns the spare cash that the currency's own purchases won't need.
+fn Treasury.unneeded(self, desk: Desk, currency: Currency) -> Money {
+  narrow(min(@spare(desk, currency), max(@purse(currency).surplus, 0)))
+}
+
 // Sets aside up to `amount` of the spare cash, and returns how much that was.
 pub fn Treasury.keep(edit self, desk: Desk, currency: Currency, amount: Money) -> Money {
   kept = min(@spare(desk, currency), amount)
@@ -88,10 +93,10 @@ pub fn Treasury.raise_urgently(edit self, desk: Desk, to: Currency, amount: Mone
   _ = @draw(desk, to, missing, only_surplus: false)
 }
 
-// Plans to convert all spare foreign cash to francs.
+// Plans to convert to francs all the foreign cash that no purchase needs.
 pub fn Treasury.bring_home(edit self, desk: Desk) {
   for from in desk.market.currencies() {
-    if from != francs { _ = @plan(desk, from, francs, @spare(desk, from)) }
+    if from != francs { _ = @plan(desk, from, francs, @unneeded(desk, from)) }
   }
 }
 
@@ -99,7 +104,12 @@ pub fn Treasury.bring_home(edit self, desk: Desk) {
 pub fn Treasury.release_conversions(edit self, edit desk: Desk, minimum: Money) {
   for (from, to), amount in replace(edit @conversions, Map()) {
     @purse(from).kept -= amount
-    if desk.market.in_francs(amount, from) >= minimum { desk.convert(from, to, amount) }
+    if desk.market.in_francs(amount, from) >= minimum {
+      desk.convert(from, to, amount)
+    } else {
+      @purse(from).surplus += amount
+      @purse(to).surplus -= desk.market.exchanged(amount, from, to, :floor)
+    }
   }
 }
 
@@ -108,8 +118,8 @@ fn Treasury.draw(edit self, desk: Desk, to: Currency, amount: Money, only_surplu
   var missing = amount
   for from in desk.market.currencies() {
     if from == to or missing == 0 { continue }
-    var sold = min(@spare(desk, from), desk.market.needed_for(missing, to, from))
-    if only_surplus { sold = narrow(min(sold, max(@purse(from).surplus, 0))) }
+    available = if only_surplus { @unneeded(desk, from) } else { @spare(desk, from) }
+    sold = min(available, desk.market.needed_for(missing, to, from))
     missing -= min(@plan(desk, from, to, sold), missing)
   }
 

@@ -143,3 +143,10 @@ test "a last unit that's too small to convert for doesn't keep the other dollars
   expect trades(outlook) == [convert("USD", "CHF", 1_000_100_00), buy("swiss", 1, "CHF", 100_50)]
   expect outlook.ending == :completes(day(1, 7))
 }
+
+test "euros aren't split into two conversions that are each too small to make" {
+  world = Asset { ..daily("USD", 5000), headroom: 50 }
+  mandate = Mandate { ..mix([("world", world)]), cash_weight: 5000, min_conversion: 150_00 }
+  outlook = outlook_for(mandate, opening([("EUR", 200_00)], []))
+  expect trades(outlook) == [convert("EUR", "CHF", 200_00)]
+}
