@@ -1,7 +1,13 @@
 // Funds in which a single minor unit matters, such as those that count bonds by their face value.
 
-import /pacer { forecast }
-import /src/mandate { Mandate }
+import sim
+import /pacer { forecast, release }
+import /src/batch { Batch }
+import /src/books { Books }
+import /src/mandate { Asset, Mandate }
+import /src/market { Market }
+import /src/money { Quote }
+import /src/outlook
 import /src/samples { daily, day, flat_market, mix, opening }
 
 test "dollar bonds at par aren't bought and sold in turn for ever" {
@@ -13,4 +19,61 @@ test "dollar bonds at par aren't bought and sold in turn for ever" {
 
   books = opening([("CHF", 2_000_000_00)], [("a", 79_177_108), ("b", 45_116_371)])
   expect forecast(mandate, market, books, day(1, 5), day(12, 31)).ending is :completes(_)
+}
+
+const currencies: List<Text> = ["CHF", "USD", "JPY"]
+const scale = 100_000_000
+
+type Fund { mandate: Mandate, market: Market, books: Books }
+
+// A few minor units, or up to a hundred million.
+fn some_money() -> Int { Sim.below(sim.one_of([4, 100, 100_000_000])) }
+
+// A price or a rate that's 1, just under 1, or up to 3.
+fn near_one() -> Quote {
+  Quote.units(sim.one_of([scale, scale - 1 - Sim.below(10_000), 10_000 + Sim.below(3 * scale)]))
+}
+
+fn Fund.new() -> Fund {
+  var mandate = mix([], reserve: some_money()), books = opening([], [])
+  var market = flat_market(mandate, day(1, 4))
+  mandate.cash_weight = sim.one_of([0, 100])
+  mandate.tolerance = sim.one_of([0, 500])
+  mandate.min_conversion = some_money() / 100
+
+  var weight_left = 10_000 - mandate.cash_weight
+  for number in reverse 0..1 + Sim.below(3) {
+    weight = if number == 0 { weight_left } else { sim.one_of([0, Sim.below(weight_left + 1)]) }
+    weight_left -= weight
+    mandate.assets["{number}"] = Asset { currency: sim.one_of(currencies), weight }
+    market.prices["{number}"] = near_one()
+    books.holdings["{number}"] = some_money()
+  }
+
+  for currency in currencies {
+    books.cash[currency] = some_money() * sim.one_of([1, -1])
+    if currency != "CHF" { market.rates[currency] = near_one() }
+  }
+
+  Fund { mandate, market, books }
+}
+
+// Runs the batch, and then lets a day pass as a forecast would.
+fn Fund.run_day(edit self) -> Batch {
+  batch = release(@mandate, @market, edit @books)
+  @market.today = @mandate.calendar.days_after(@market.today, 1)
+  outlook.fill_orders(@mandate, @market, edit @books)
+  outlook.settle(edit @books, due => due <= @market.today)
+  batch
+}
+
+// No trade gains anything, so a target that rose could only undo a sale.
+test "at steady prices, no target ever rises" (days: u8) {
+  var fund = Fund.new()
+  var before = fund.run_day()
+  for _ in 0..=days % 16 {
+    after = fund.run_day()
+    expect after.holdings.all((id, holding) => holding.target <= before.holdings[id].target)
+    before = after
+  }
 }
