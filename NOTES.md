@@ -17,7 +17,7 @@
 6. **Progress.** If orders are filled and the money comes, however late, the fund reaches its new mix, or is told that it has stalled.
 
 ## Other rules
-- Values and targets are rounded down to whole minor units, and a purchase's limit is rounded up.
+- Values and targets are rounded down to whole minor units, and a purchase's limit is rounded up. The fund's worth is rounded to Rappen once, after it's added up, so that money changing places moves no target.
 - A sale goes out as soon as its asset takes orders, even if the money isn't needed yet.
 - An asset with a weight of 0 is sold to the last unit, whatever its lot and smallest order.
 - An asset is never sold while a purchase of it is open, or bought while a sale is.

@@ -1,5 +1,5 @@
 import time { Date }
-import ./money { AssetId, Currency, Money, Price, francs, worth }
+import ./money { AssetId, Currency, Money, Price, francs, narrow, quote_scale, worth }
 import ./problem { Problem }
 import ./rules
 
@@ -21,9 +21,20 @@ pub fn Market.rate(self, currency: Currency) -> Price {
 
 // Returns what an amount is worth in Rappen, rounded down.
 pub fn Market.in_francs(self, amount: Int, currency: Currency) -> Int {
-  claim if succeeds { result == rules.rappen(self, amount, currency) }
+  claim if succeeds {
+    result == rules.fine_rappen(self, amount, currency).floor_div(rules.fine)
+  }
 
   worth(amount, @rate(currency))
+}
+
+// Returns just what an amount is worth, in hundred-millionths of a Rappen.
+pub fn Market.in_fine_rappen(self, amount: Int, currency: Currency) -> i128 {
+  claim if succeeds { result == rules.fine_rappen(self, amount, currency) }
+
+  exact = i128(amount) * @rate(currency).units
+  _ = narrow(exact / quote_scale)  // Larger ones could overflow when they're added up.
+  exact
 }
 
 // Returns what an amount of one currency is worth in another.

@@ -68,8 +68,8 @@ pub spec fn fine_rate(market: Market, currency: Currency) -> Int {
   if market.rates.get(currency) is some(rate) { rate.units } else { 0 }
 }
 
-pub spec fn rappen(market: Market, amount: Int, currency: Currency) -> Int {
-  (amount * fine_rate(market, currency)).floor_div(fine)
+pub spec fn fine_rappen(market: Market, amount: Int, currency: Currency) -> Int {
+  amount * fine_rate(market, currency)
 }
 
 // What a holding is worth with `change` more units, in hundred-millionths of a minor unit.
@@ -77,26 +77,31 @@ pub spec fn fine_value(market: Market, books: Books, id: AssetId, change: Int) -
   ((books.holdings.get(id) else 0) + change) * fine_price(market, id)
 }
 
-pub spec fn rappen_held(mandate: Mandate, market: Market, books: Books) -> Int {
+pub spec fn fine_held(mandate: Mandate, market: Market, books: Books) -> Int {
   mandate.assets.entry_list().sum(entry => {
-    rappen(market, fine_value(market, books, entry.key, 0).floor_div(fine), entry.value.currency)
+    fine_rappen(
+      market,
+      fine_value(market, books, entry.key, 0).floor_div(fine),
+      entry.value.currency,
+    )
   })
 }
 
-pub spec fn rappen_in_cash(market: Market, books: Books) -> Int {
-  books.cash.entry_list().sum(entry => rappen(market, entry.value, entry.key))
+pub spec fn fine_in_cash(market: Market, books: Books) -> Int {
+  books.cash.entry_list().sum(entry => fine_rappen(market, entry.value, entry.key))
 }
 
-pub spec fn rappen_owed(market: Market, payments: [Payment]) -> Int {
-  payments.sum(owed => rappen(market, owed.amount, owed.currency))
+pub spec fn fine_owed(market: Market, payments: [Payment]) -> Int {
+  payments.sum(owed => fine_rappen(market, owed.amount, owed.currency))
 }
 
-// The fund's net worth above the reserve. Each item is rounded down to whole Rappen.
+// The fund's net worth above the reserve. Each holding is rounded down to a minor unit of its
+// currency, and the total to whole Rappen.
 pub spec fn mix_value(mandate: Mandate, market: Market, books: Books) -> Int {
-  assets = rappen_held(mandate, market, books)
-    + rappen_in_cash(market, books)
-    + rappen_owed(market, books.receivables)
-  max(assets - rappen_owed(market, books.payables) - mandate.pension_reserve, 0)
+  assets = fine_held(mandate, market, books)
+    + fine_in_cash(market, books)
+    + fine_owed(market, books.receivables)
+  max((assets - fine_owed(market, books.payables)).floor_div(fine) - mandate.pension_reserve, 0)
 }
 
 // An asset's share of the mix, rounded down to a minor unit of its currency, in hundred-millionths.

@@ -3,7 +3,9 @@
 import ./books { Books, Payment }
 import ./mandate { Mandate }
 import ./market { Market }
-import ./money { BasisPoints, Currency, Money, count_for, francs, narrow, share_of, worth }
+import ./money {
+  BasisPoints, Currency, Money, count_for, francs, narrow, quote_scale, share_of, worth,
+}
 import ./problem { Problem }
 import ./rules
 
@@ -50,33 +52,35 @@ pub fn investable(mandate: Mandate, market: Market, books: Books) -> Money {
 
   has = holdings_value(mandate, market, books) + cash_value(market, books)
   unsettled = owed_value(market, books.receivables) - owed_value(market, books.payables)
-  narrow(max(has + unsettled - mandate.pension_reserve, 0))
+
+  // Only the total is rounded, or the targets would move whenever foreign money changed places.
+  narrow(max((has + unsettled).floor_div(quote_scale) - mandate.pension_reserve, 0))
 }
 
 fn holdings_value(mandate: Mandate, market: Market, books: Books) -> i128 {
-  claim if succeeds { result == rules.rappen_held(mandate, market, books) }
+  claim if succeeds { result == rules.fine_held(mandate, market, books) }
 
   var total: i128 = 0
   for id, asset in mandate.assets {
-    total += market.in_francs(worth(books.held(id), market.price(id)), asset.currency)
+    total += market.in_fine_rappen(worth(books.held(id), market.price(id)), asset.currency)
   }
 
   total
 }
 
 fn cash_value(market: Market, books: Books) -> i128 {
-  claim if succeeds { result == rules.rappen_in_cash(market, books) }
+  claim if succeeds { result == rules.fine_in_cash(market, books) }
 
   var total: i128 = 0
-  for currency, amount in books.cash { total += market.in_francs(amount, currency) }
+  for currency, amount in books.cash { total += market.in_fine_rappen(amount, currency) }
   total
 }
 
 fn owed_value(market: Market, payments: [Payment]) -> i128 {
-  claim if succeeds { result == rules.rappen_owed(market, payments) }
+  claim if succeeds { result == rules.fine_owed(market, payments) }
 
   var total: i128 = 0
-  for owed in payments { total += market.in_francs(owed.amount, owed.currency) }
+  for owed in payments { total += market.in_fine_rappen(owed.amount, owed.currency) }
   total
 }
 

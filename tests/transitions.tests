@@ -165,16 +165,17 @@ fn World.spare(self, currency: Str) -> Int {
 fn World.is_short(self) -> Bool { currencies.any(currency => @spare(currency) < 0) }
 
 fn World.target(self, id: Str) -> Int {
-  var total = -@mandate.pension_reserve
+  var exact: i128 = 0
   for held, units in @books.holdings {
-    total += @in_francs(@value(held, units), @mandate.assets[held].currency)
+    exact += i128(@value(held, units)) * @rate(@mandate.assets[held].currency)
   }
 
-  for currency, amount in @books.cash { total += @in_francs(amount, currency) }
-  total += @books.receivables.sum(owed => @in_francs(owed.amount, owed.currency))
-  total -= @books.payables.sum(owed => @in_francs(owed.amount, owed.currency))
+  for currency, amount in @books.cash { exact += i128(amount) * @rate(currency) }
+  for owed in @books.receivables { exact += i128(owed.amount) * @rate(owed.currency) }
+  for owed in @books.payables { exact -= i128(owed.amount) * @rate(owed.currency) }
+  total = exact.floor_div(scale) - @mandate.pension_reserve
   asset = @mandate.assets[id]
-  Int(i128(max(total, 0)) * asset.weight / 10_000 * scale / @rate(asset.currency))
+  Int(max(total, 0) * asset.weight / 10_000 * scale / @rate(asset.currency))
 }
 
 fn World.units_once_filled(self, id: Str) -> Int {
