@@ -21,6 +21,15 @@ test "dollar bonds at par aren't bought and sold in turn for ever" {
   expect forecast(mandate, market, books, day(1, 5), day(12, 31)).ending is :completes(_)
 }
 
+test "a reserve that lacks one Rappen doesn't sell a unit a day for nothing" {
+  mandate = mix([("bonds", daily("CHF", 10_000))], reserve: 1000_00)
+  var market = flat_market(mandate, day(1, 4))
+  market.prices["bonds"] = 0.9999
+
+  books = opening([("CHF", 500_00)], [("bonds", 123_456_789)])
+  expect forecast(mandate, market, books, day(1, 5), day(12, 31)).ending == :stalls(day(1, 6))
+}
+
 const currencies: List<Text> = ["CHF", "USD", "JPY"]
 const scale = 100_000_000
 
