@@ -15,7 +15,7 @@ import ./src/outlook { Forecast, ForecastDay }
 import ./src/problem { Problem }
 import ./src/reports { Rejected, Report }
 import ./src/rules {
-  bought, fine_target, fine_value, has_unique_ids, is_sound, may_spend, mix_value, sold,
+  bought, fine_target, fine_value, has_unique_ids, is_sound, is_worth_ordering, may_spend, mix_value, sold,
   uncommitted,
 }
 
@@ -79,6 +79,11 @@ export fn release(mandate: Mandate, market: Market, edit books: Books) -> Batch 
           <= fine_target(market, mix, asset)
       }
     }
+  }
+
+  // **Progress.** No order is too small for its asset's terms, or gives units away for nothing.
+  claim if succeeds {
+    every order in result.orders { is_worth_ordering(mandate, market, order.trade) }
   }
 
   // **Dealing days.** An order goes out on a business day. One for a monthly fund is in time for a

@@ -11,7 +11,7 @@ import ./order { Order, OrderId, Trade, cash_committed }
 import ./position { Position }
 import ./problem { Problem }
 import ./rules {
-  bought, cash_after, fine_target, fine_value, has_unique_ids, is_sound, may_spend, mix_value,
+  bought, cash_after, fine_target, fine_value, has_unique_ids, is_sound, is_worth_ordering, may_spend, mix_value,
   reserve_in, sold,
 }
 import ./valuation
@@ -39,6 +39,10 @@ pub type Desk {
   }
   claim every order in @orders[@books.open_orders.size..] {
     is_sound(@mandate, @market, order.trade)
+  }
+  // **Progress.**
+  claim every order in @orders[@books.open_orders.size..] {
+    is_worth_ordering(@mandate, @market, order.trade)
   }
   // **Dealing days.**
   claim every order in @orders[@books.open_orders.size..] {

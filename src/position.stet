@@ -108,6 +108,8 @@ fn Position.limit_price(self) -> Price { marked_up(@price, @asset.headroom) }
 
 // Rounds down to whole lots, or to nothing if those come to less than the smallest order.
 fn Position.orderable(self, units: Units) -> Units {
+  claim if succeeds and result > 0 { rules.meets_terms(@asset, result, @price.units) }
+
   whole = units - units % @asset.lot
   if worth(whole, @price) < @asset.min_order { 0 } else { whole }
 }

@@ -123,6 +123,20 @@ pub spec fn is_sound(mandate: Mandate, market: Market, trade: Trade) -> Bool {
   }
 }
 
+// An order for an asset that stays in the mix is in whole lots. It's worth its smallest order, and
+// never less than a minor unit.
+pub spec fn is_worth_ordering(mandate: Mandate, market: Market, trade: Trade) -> Bool {
+  match trade {
+    :convert(_, _, _) => true
+    :sell(id, units) | :buy(id, units, _, _) => mandate.assets.get(id) is some(asset)
+      and (asset.weight == 0 or meets_terms(asset, units, fine_price(market, id)))
+  }
+}
+
+pub spec fn meets_terms(asset: Asset, units: Int, price: Int) -> Bool {
+  units % asset.lot == 0 and units * price >= max(asset.min_order, 1) * fine
+}
+
 // No two open orders share an id, and none has one that's still to be given out.
 pub spec fn has_unique_ids(books: Books) -> Bool {
   every at, order in books.open_orders {

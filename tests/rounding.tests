@@ -2,7 +2,7 @@
 
 import sim
 import /pacer { forecast, release }
-import /src/batch { Batch }
+import /src/batch { Batch, Status }
 import /src/books { Books }
 import /src/mandate { Asset, Mandate }
 import /src/market { Market }
@@ -74,6 +74,20 @@ fn Fund.run_day(edit self) -> Batch {
   outlook.fill_orders(@mandate, @market, edit @books)
   outlook.settle(edit @books, due => due <= @market.today)
   batch
+}
+
+fn Fund.run_to_end(edit self) -> Status {
+  for _ in 0..100 {
+    status = @run_day().status
+    if status is :complete | :stalled { return status }
+  }
+
+  :under_way
+}
+
+test "at steady prices, every transition ends" (_seed: u8) {
+  var fund = Fund.new()
+  expect fund.run_to_end() is :complete | :stalled
 }
 
 // No trade gains anything, so a target that rose could only undo a sale.
