@@ -19,7 +19,7 @@
 ## Other rules
 - Values and targets are rounded down to whole minor units, and a purchase's limit is rounded up. The fund's worth is rounded to Rappen once, after it's added up, so that money changing places moves no target.
 - A sale goes out as soon as its asset takes orders, even if the money isn't needed yet.
-- An asset with a weight of 0 is sold to the last unit, whatever its lot and smallest order.
+- An asset with a weight of 0 is sold to the last unit, whatever its lot and smallest order. No other order for an asset is worth less than one minor unit.
 - An asset is never sold while a purchase of it is open, or bought while a sale is.
 - A holding within the tolerance is left alone. But all holdings that are over their targets are sold down if the reserve is short, or if a purchase couldn't be paid for otherwise.
 - A purchase always commits its whole headroom. A gap that's too small to pay for an order with its headroom is bought if there's cash to spare, and otherwise doesn't keep the transition from being complete.

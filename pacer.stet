@@ -15,8 +15,8 @@ import ./src/outlook { Forecast, ForecastDay }
 import ./src/problem { Problem }
 import ./src/reports { Rejected, Report }
 import ./src/rules {
-  bought, fine_target, fine_value, has_unique_ids, is_sound, is_worth_ordering, may_spend, mix_value, sold,
-  uncommitted,
+  bought, fine_target, fine_value, has_unique_ids, is_sound, is_worth_ordering, may_spend,
+  mix_value, sold, uncommitted,
 }
 
 // Says what to send today, and adds it to the books' open orders, so that another call doesn't

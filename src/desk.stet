@@ -11,8 +11,8 @@ import ./order { Order, OrderId, Trade, cash_committed }
 import ./position { Position }
 import ./problem { Problem }
 import ./rules {
-  bought, cash_after, fine_target, fine_value, has_unique_ids, is_sound, is_worth_ordering, may_spend, mix_value,
-  reserve_in, sold,
+  bought, cash_after, fine_target, fine_value, has_unique_ids, is_sound, is_worth_ordering,
+  may_spend, mix_value, reserve_in, sold,
 }
 import ./valuation
 

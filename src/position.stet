@@ -106,10 +106,11 @@ pub fn Position.max_cost(self, units: Units) -> Money { cost(units, @limit_price
 
 fn Position.limit_price(self) -> Price { marked_up(@price, @asset.headroom) }
 
-// Rounds down to whole lots, or to nothing if those come to less than the smallest order.
+// Rounds down to whole lots, or to nothing if those come to less than the smallest order. A sale
+// that's worth less than a minor unit would bring nothing, and be asked for again each day.
 fn Position.orderable(self, units: Units) -> Units {
   claim if succeeds and result > 0 { rules.meets_terms(@asset, result, @price.units) }
 
   whole = units - units % @asset.lot
-  if worth(whole, @price) < @asset.min_order { 0 } else { whole }
+  if worth(whole, @price) < max(@asset.min_order, 1) { 0 } else { whole }
 }
