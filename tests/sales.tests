@@ -34,6 +34,16 @@ test "an asset that leaves the mix is sold to the last unit" {
   expect trades_on(day(1, 4), mandate, edit books) == [sell("bonds", 17)]
 }
 
+test "an asset that leaves the mix is sold even if it's worth less than a Rappen" {
+  mandate = mix([("defaulted", daily("CHF", 0)), ("shares", daily("CHF", 10_000))])
+  var books = opening([], [("defaulted", 1_000_000), ("shares", 100)])
+  var market = flat_market(mandate, day(1, 4))
+  market.prices["defaulted"] = 0.00000001
+  batch = release(mandate, market, edit books)
+  expect batch.orders.map(order => order.trade) == [sell("defaulted", 1_000_000)]
+  expect batch.status == :under_way and batch.holdings["defaulted"].step == :on_order
+}
+
 test "a monthly fund is sold only in its window" {
   mandate = mix([("property", monthly("CHF", 0)), ("shares", daily("CHF", 10_000))])
   var books = opening([], [("property", 10)])
