@@ -15,8 +15,8 @@ import ./src/outlook { Forecast, ForecastDay }
 import ./src/problem { Problem }
 import ./src/reports { Rejected, Report }
 import ./src/rules {
-  bought, fine_target, fine_value, has_unique_ids, is_sound, is_worth_ordering, may_spend,
-  mix_value, sold, uncommitted,
+  bought, fine_target, fine_value, has_sold_off, has_unique_ids, is_sound, is_worth_ordering,
+  may_spend, mix_value, sold, uncommitted,
 }
 
 // Says what to send today, and adds it to the books' open orders, so that another call doesn't
@@ -107,6 +107,9 @@ export fn release(mandate: Mandate, market: Market, edit books: Books) -> Batch 
   claim if succeeds and result.status is :complete {
     uncommitted(books, "CHF") >= mandate.pension_reserve
   }
+
+  // **Progress.** The caller isn't told to stop while the fund holds what it was to sell off.
+  claim if succeeds and result.status is :complete | :stalled { has_sold_off(mandate, books) }
 
   var desk = Desk.new(mandate, market, books)
   agenda = Agenda.new(desk)

@@ -5,6 +5,7 @@ import ./desk { Desk }
 import ./inflows { Inflow }
 import ./money { Currency, Money, francs, narrow }
 import ./position { Position }
+import ./rules { has_sold_off }
 
 // A purchase that's still to be made.
 pub data Need {
@@ -28,6 +29,10 @@ pub data Agenda {
 pub fn Agenda.new(desk: Desk) -> Agenda {
   claim if succeeds and result.inflows.is_empty() {
     every owed in desk.books.receivables { owed.amount == 0 }
+  }
+
+  claim if succeeds and result.inflows.is_empty() and desk.orders.is_empty() {
+    has_sold_off(desk.mandate, desk.books)
   }
 
   var overweight = List<Position>(), needs = List<Need>()

@@ -11,7 +11,7 @@ pub data Inflow { currency: Currency, amount: Money, due: Date }
 // sales that are still to be released.
 pub fn expected(desk: Desk, sales: [Position]) -> List<Inflow> {
   claim if succeeds and result.is_empty() {
-    every owed in desk.books.receivables { owed.amount == 0 }
+    sales.is_empty() and every owed in desk.books.receivables { owed.amount == 0 }
   }
 
   market = desk.market

@@ -137,6 +137,13 @@ pub spec fn meets_terms(asset: Asset, units: Int, price: Int) -> Bool {
   units % asset.lot == 0 and units * price >= max(asset.min_order, 1) * fine
 }
 
+// Not one unit is held of any asset that leaves the mix.
+pub spec fn has_sold_off(mandate: Mandate, books: Books) -> Bool {
+  every id, asset in mandate.assets {
+    if asset.weight == 0 { (books.holdings.get(id) else 0) == 0 }
+  }
+}
+
 // No two open orders share an id, and none has one that's still to be given out.
 pub spec fn has_unique_ids(books: Books) -> Bool {
   every at, order in books.open_orders {
