@@ -36,7 +36,14 @@ pub fn Agenda.new(desk: Desk) -> Agenda {
   }
 
   var overweight = List<Position>(), needs = List<Need>()
-  for id, _ in desk.mandate.assets {
+  ids = desk.mandate.assets.keys()
+  for at, id in ids {
+    invariant if desk.orders.is_empty() and overweight.all(position => position.asset.weight > 0) {
+      every done in ids[..at] {
+        if desk.mandate.assets[done].weight == 0 { desk.books.held(done) == 0 }
+      }
+    }
+
     position = desk.position(id)
     if position.units_to_sell() > 0 { overweight.push(position) }
     if Need.of(desk, position) is some(need) { needs.push(need) }
@@ -47,7 +54,14 @@ pub fn Agenda.new(desk: Desk) -> Agenda {
   today = desk.market.today
   needs.sort_by(need => (need.cutoff is none, need.cutoff else today, -need.cost_in_francs))
 
-  sales = overweight.filter(position => not position.is_near_target())
+  // What leaves the mix may be worth so little that it counts as on target.
+  sales = overweight.filter(position => position.asset.weight == 0 or not position.is_near_target())
+  prove if sales.is_empty() {
+    every position in overweight { position.asset.weight > 0 }
+  }
+
+  prove every id, _ in desk.mandate.assets { ids.has(id) }
+  prove if sales.is_empty() and desk.orders.is_empty() { has_sold_off(desk.mandate, desk.books) }
   agenda = Agenda { sales, needs, inflows: inflows.expected(desk, sales) }
 
   // There may be enough cash in all, but in amounts that are too small to convert.

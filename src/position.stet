@@ -64,6 +64,10 @@ pub fn Position.units_to_sell(self) -> Units {
     (@held - @selling - result) * @price.units >= @target * rules.fine
   }
 
+  claim if succeeds and @asset.weight == 0 and @target == 0 and @buying == 0 {
+    result >= @held - @selling
+  }
+
   excess = @held - @selling - count_to_reach(@target, @price)
   if excess <= 0 or @buying > 0 { return 0 }
 
