@@ -34,3 +34,8 @@ test "small excesses are sold to refill the reserve" {
   books.receivables.push(owed("CHF", 400, day(3, 1)))
   expect trades_on(day(1, 4), quarters(reserve: 400), edit books) == [sell("a", 4)]
 }
+
+test "small excesses are sold for an overdraft abroad, if the spare cash is only dust" {
+  var books = opening([("CHF", 1), ("USD", -1)], [("a", 104), ("b", 96), ("c", 100), ("d", 100)])
+  expect trades_on(day(1, 4), quarters(), edit books) == [sell("a", 4)]
+}
