@@ -90,6 +90,32 @@ test "at steady prices, every transition ends" (_seed: u8) {
   expect fund.run_to_end() is :complete | :stalled
 }
 
+// Returns whether some holding is over its target by a sale that would bring something.
+fn Fund.could_sell(edit self) -> Bool {
+  @run_day().holdings.any((id, holding) => {
+    price = i128(@market.prices[id].units)
+    excess = ((@books.holdings[id] * price - i128(holding.target) * scale) / price) * price
+    excess >= scale
+  })
+}
+
+test "a fund that's on its mix stalls only if it has nothing to sell, however little it lacks" (
+  _seed: u8,
+) {
+  var fund = Fund.new()
+  _ = fund.run_to_end()
+
+  // Prices move within the tolerance, and the bank books a few minor units.
+  for id in fund.market.prices.keys() {
+    fund.market.prices[id] = Quote.units(fund.market.prices[id].units * (99 + Sim.below(3)) / 100)
+  }
+
+  fund.books.payables = []
+  for currency in currencies { fund.books.cash[currency] = Sim.below(7) - 3 }
+  fund.books.cash["CHF"] += fund.mandate.pension_reserve
+  if fund.run_to_end() is :stalled { expect not fund.could_sell() }
+}
+
 // No trade gains anything, so a target that rose could only undo a sale.
 test "at steady prices, no target ever rises" (days: u8) {
   var fund = Fund.new()
