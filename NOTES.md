@@ -21,7 +21,7 @@
 - A sale goes out as soon as its asset takes orders, even if the money isn't needed yet.
 - An asset with a weight of 0 is sold to the last unit, whatever its lot and smallest order. No other order for an asset is worth less than one minor unit.
 - An asset is never sold while a purchase of it is open, or bought while a sale is.
-- A holding within the tolerance is left alone. But all holdings that are over their targets are sold down if the reserve is short, or if a purchase couldn't be paid for otherwise.
+- A holding within the tolerance is left alone. But all holdings that are over their targets are sold down if the reserve is short, or if an overdraft or a purchase couldn't be paid for otherwise.
 - A purchase always commits its whole headroom. A gap that's too small to pay for an order with its headroom is bought if there's cash to spare, and otherwise doesn't keep the transition from being complete.
 - Cash goes first to shortfalls, francs before the rest, then to monthly funds by cutoff, and then to the largest gap.
 - A shortfall is covered from other currencies, with a hundredth extra for the spread, unless money that isn't late is due as soon as a conversion would settle.

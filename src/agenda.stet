@@ -104,7 +104,18 @@ pub fn Agenda.source_for(self, desk: Desk, need: Need) -> Currency? {
 }
 
 fn Agenda.would_stall(self, desk: Desk) -> Bool {
+  if @is_idle(desk) and has_stuck_shortfall(desk) { return true }
   @stuck_need(desk) is some(need) and @source_for(desk, need) is none
+}
+
+// Returns whether some currency is short, and the others have only dust to spare.
+fn has_stuck_shortfall(desk: Desk) -> Bool {
+  market = desk.market
+  currencies = market.currencies()
+  currencies.any(to => {
+    desk.spendable(to) < 0
+      and currencies.all(from => market.is_dust(narrow(max(desk.spendable(from), 0)), from, to))
+  })
 }
 
 // Returns whether the reserve is full, and there will be enough to bring each need within its
