@@ -48,9 +48,15 @@ On each business day:
 2. **`release`** with the latest prices. It returns the orders, each holding's progress, any shortfall or late money, and whether the transition is complete or stalled.
 3. **Save the books, and then send the orders,** with each purchase's `max_cost` as its limit. After a crash, the books' `open_orders` and their ids say what should have gone out.
 
-**`forecast`** gives the remaining orders day by day and the date of completion, for a day on which you expect late money. It changes nothing.
+**`forecast`** gives the remaining orders day by day and the date of completion, for a day on which you expect late money. It changes nothing. Today's orders come from the books as they are, so money that isn't recorded yet is spent tomorrow at the earliest.
 
-For a real fund, set the mandate's `tolerance`, so that moving prices don't bring new orders for ever, and each asset's `headroom`, so that its limit leaves room for fees. `cargo doc` describes every field, and NOTES.md has the rules in detail.
+For a real fund, set these four, which are 0 by default:
+- The mandate's `tolerance`, so that moving prices don't bring new orders for ever.
+- A small `cash_weight`, so that fees and rounding don't leave the reserve short.
+- Each asset's `headroom`, so that its limit leaves room for fees.
+- Each asset's `min_order`, well above the broker's fee, so that no sale is all fee.
+
+`cargo doc` describes every field, and NOTES.md has the rules in detail.
 
 ## What's proved
 
@@ -60,7 +66,8 @@ For every input:
 - **Targets.** When an order is released, it and the open orders on its side don't take the holding past its target. That includes working out the target from the books and the prices.
 - **Once only.** Released orders are added to the books, where the next run counts them. Each has an id that no open order has, from a counter that neither call moves back. In any mix of old, new and repeated reports, each new one is booked once, and a repeat changes nothing and isn't rejected. A call that fails changes nothing.
 - **Dealing days.** Orders go out only on business days. One for a monthly fund is for a real dealing day, gives the whole notice, and is no more than the lead days early. Each is dated to settle as its terms say.
-- **Progress, in part.** A run doesn't say "complete" or "stalled" while an order is open or money is owed to the fund, or "complete" while the reserve is short.
+- **Order sizes.** An order for an asset that stays in the mix is in whole lots, and is worth at least its smallest order and at least one minor unit.
+- **Progress, in part.** A run doesn't say "complete" or "stalled" while an order is open, money is owed to the fund or an asset with a weight of 0 is still held. Nor does it say "complete" while the reserve is short.
 
 The claims are on `release` and `record` in pacer.stet, in the terms of src/rules.stet, booking_rules.stet and dealing_rules.stet.
 
@@ -68,11 +75,11 @@ The claims are on `release` and `record` in pacer.stet, in the terms of src/rule
 
 **Only tested:**
 - That any order is released at all, no day of a window is missed, and a valid new report is accepted.
-- That a transition ends, that "complete" means the mix is reached, and that "stalled" means no order would help.
-- Who gets scarce cash, how much is converted, lots and smallest orders, shortfalls in other currencies, each holding's progress, forecasts, and the Rust caller.
+- That a transition ends, and that "complete" and "stalled" otherwise mean what NOTES.md says. A complete fund can still lack almost one smallest order of each asset.
+- Who gets scarce cash, how much is converted and to which currency, that a purchase's limit is no higher than its headroom allows, shortfalls in other currencies, each holding's progress, forecasts, and the Rust caller.
 - That calls return, and don't panic.
 
-The tests run generated funds through whole transitions, with varied tolerances and smallest conversions, moving prices, an unreliable broker and pensions paid on the way. One fund has 2,000 assets, and a run takes about 30 ms.
+The tests run generated funds through whole transitions, with varied tolerances and smallest conversions, moving prices, an unreliable broker and pensions paid on the way. Others have prices and amounts of a few minor units. One fund has 2,000 assets, and a run takes about 40 ms. That time grows with the square of the number of assets.
 
 ## Layout
 

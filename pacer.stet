@@ -202,7 +202,7 @@ export fn record(mandate: Mandate, reports: [Report], edit books: Books) fails R
 
 // Says what would be released on each day through `until`, if prices stayed as they are, and every
 // order were filled without fees and paid on time. Money that's late already is taken to come on
-// `late_money_arrives`.
+// `late_money_arrives`. Today's run sees only the books, so no new money is spent before tomorrow.
 export fn forecast(
   mandate: Mandate,
   market: Market,

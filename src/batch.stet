@@ -26,8 +26,8 @@ pub type Status =
   | under_way
   // Each holding is as near its target as it needs to be or can get, and nothing is awaited.
   | complete
-  // Cash is lacking in some currency, none is on its way, and no sale or conversion can raise it.
-  // Only new money, prices or terms will change that.
+  // Cash is lacking in some currency, none is on its way, and neither a sale nor another
+  // currency's spare cash can raise it. Only new money, prices or terms will change that.
   | stalled
   // Today isn't a business day, so nothing was decided.
   | closed
