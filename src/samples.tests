@@ -6,7 +6,11 @@ import ./mandate { Asset, Mandate }
 import ./market { Market }
 import ./money { BasisPoints, Money, Price, Units }
 import ./order { Order, Trade }
-import /pacer { release }
+import ./outlook { Forecast }
+import /pacer { forecast, release }
+
+// A million francs or dollars, in minor units.
+pub const million = 1_000_000_00
 
 // A day of 2027, in which 4 January, 1 February and 1 March are Mondays.
 pub fn day(month: Int, number: Int) -> Date {
@@ -38,6 +42,14 @@ pub fn flat_market(mandate: Mandate, today: Date) -> Market {
   market
 }
 
+// Every asset costs 100.00, and every currency is worth a franc.
+pub fn at_par(mandate: Mandate, today: Date) -> Market {
+  var market = flat_market(mandate, today)
+  for id, _ in mandate.assets { market.prices[id] = 100_00 }
+  for currency in market.rates.keys() { market.rates[currency] = 1 }
+  market
+}
+
 pub fn owed(currency: Str, amount: Money, due: Date) -> Payment {
   Payment { reference: "owed", currency, amount, due }
 }
@@ -60,4 +72,13 @@ pub fn open(edit books: Books, trade: Trade) {
 // Runs the batch in the flat market, and returns what it released.
 pub fn trades_on(today: Date, mandate: Mandate, edit books: Books) -> List<Trade> {
   release(mandate, flat_market(mandate, today), edit books).orders.map(order => order.trade)
+}
+
+// Forecasts the rest of the year at par. Money that's late comes on 1 June.
+pub fn outlook_from(today: Date, mandate: Mandate, books: Books) -> Forecast {
+  forecast(mandate, at_par(mandate, today), books, day(6, 1), day(12, 31))
+}
+
+pub fn schedule(outlook: Forecast) -> List<(Date, Trade)> {
+  outlook.days.flat_map(entry => entry.orders.map(order => (entry.date, order.trade)))
 }

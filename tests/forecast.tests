@@ -1,14 +1,7 @@
-import time { Date }
 import /pacer { forecast }
 import /src/books { Books }
-import /src/order { Trade }
-import /src/outlook { Forecast }
 import /src/samples {
-  buy, convert, daily, day, flat_market, mix, monthly, open, opening, owed, sell,
-}
-
-fn schedule(outlook: Forecast) -> List<(Date, Trade)> {
-  outlook.days.flat_map(entry => entry.orders.map(order => (entry.date, order.trade)))
+  buy, convert, daily, day, flat_market, mix, monthly, open, opening, owed, schedule, sell,
 }
 
 test "a sale, a conversion and a purchase each wait for the one before to settle" {

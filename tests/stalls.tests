@@ -1,23 +1,16 @@
 // A fund is only told that it has stalled if the cash that it needs can't be had.
 
-import /pacer { forecast, release }
+import /pacer { release }
 import /src/books { Books }
 import /src/mandate { Asset, Mandate }
-import /src/market { Market }
 import /src/order { Trade }
 import /src/outlook { Forecast }
-import /src/samples { buy, convert, daily, day, flat_market, mix, monthly, opening, owed, sell }
-
-// Every asset costs 100.00, and every currency is worth a franc.
-fn at_par(mandate: Mandate) -> Market {
-  var market = flat_market(mandate, day(1, 4))
-  for id, _ in mandate.assets { market.prices[id] = 100_00 }
-  for currency in market.rates.keys() { market.rates[currency] = 1 }
-  market
+import /src/samples {
+  at_par, buy, convert, daily, day, mix, monthly, opening, outlook_from, owed, sell,
 }
 
 fn outlook_for(mandate: Mandate, books: Books) -> Forecast {
-  forecast(mandate, at_par(mandate), books, day(1, 5), day(12, 31))
+  outlook_from(day(1, 4), mandate, books)
 }
 
 fn trades(outlook: Forecast) -> List<Trade> {
@@ -36,7 +29,7 @@ test "a fund that lacks only the headroom on its last unit is complete" {
 test "that last unit is too small to order, unless cash for it is there or on its way" {
   shares = Asset { ..each(daily("CHF", 10_000), monthly("CHF", 10_000)), headroom: 50 }
   mandate = mix([("shares", shares)])
-  market = Market { ..at_par(mandate), today: day(1, 20) }
+  market = at_par(mandate, day(1, 20))
   var books = opening([("CHF", 100_49)], [("shares", 9999)])
   ended = release(mandate, market, edit books)
   expect ended.status == :complete and ended.holdings["shares"].step == :too_small_to_order
@@ -99,7 +92,7 @@ test "a conversion is never rounded up out of the reserve" {
 test "a conversion isn't rounded up while other money is still to come" {
   var books = opening([("CHF", 507_000_00)], [("world", 4920)])
   books.receivables = [owed("USD", 1000_00, day(1, 6))]
-  batch = release(half_abroad(), at_par(half_abroad()), edit books)
+  batch = release(half_abroad(), at_par(half_abroad(), day(1, 4)), edit books)
   expect batch.orders == [] and batch.status == :under_way
 }
 
