@@ -1,0 +1,89 @@
+// Generated funds that start from cash, which comes in installments. There's just enough for the
+// mix, and the smallest orders are large beside it.
+
+import sim
+import time { Date }
+import /pacer { release }
+import /src/batch { Batch }
+import /src/books { Books }
+import /src/mandate { Asset, Mandate }
+import /src/market { Market }
+import /src/outlook
+import /src/samples { daily, day, flat_market, million, mix, opening, owed }
+
+const currencies: List<Text> = ["CHF", "CHF", "USD", "EUR"]
+const total = 20 * million
+
+type Fund { mandate: Mandate, market: Market, books: Books }
+
+// Splits a number into positive parts.
+fn split(whole: Int, count: Int) -> List<Int> {
+  var parts = List<Int>(), left = whole
+  for to_follow in reverse 1..count {
+    part_size = 1 + Sim.below(left - to_follow)
+    parts.push(part_size)
+    left -= part_size
+  }
+
+  parts + [left]
+}
+
+// Its target is always enough for its smallest order.
+fn some_asset(percent: Int) -> Asset {
+  var asset = daily(sim.one_of(currencies), percent * 100)
+  asset.lot = sim.one_of([1, 100])
+  asset.min_order = Sim.below(total * percent / 100 * 3 / 4)
+  if Sim.below(3) == 0 { asset.dealing = :monthly(day: 1 + Sim.below(31), notice: 5) }
+  asset
+}
+
+fn some_day_after(date: Date) -> Date {
+  date.plus_days(Sim.below(sim.one_of([15, 90]))) else panic("the calendar ended")
+}
+
+fn Fund.new(assets: [Asset]) -> Fund {
+  var mandate = mix([]), books = opening([], [])
+  for number, asset in assets { mandate.assets["{number}"] = asset }
+  mandate.conversion_days = u16(Sim.below(4))
+  mandate.calendar.lead_days = u16(Sim.below(4))
+
+  market = flat_market(mandate, some_day_after(day(1, 4)))
+  for number, share in split(1000, 2 + Sim.below(4)) {
+    currency = sim.one_of(currencies)
+    amount = market.exchanged(total * share / 1000, "CHF", currency, :floor)
+    due = if number == 0 { market.today } else { some_day_after(market.today) }
+    books.receivables.push(owed(currency, amount, due))
+  }
+
+  Fund { mandate, market, books }
+}
+
+// Books the money that's due, runs the batch, and has its orders filled.
+fn Fund.run_day(edit self) -> Batch {
+  outlook.settle(edit @books, due => due <= @market.today)
+  batch = release(@mandate, @market, edit @books)
+  @market.today = @mandate.calendar.days_after(@market.today, 1)
+  outlook.fill_orders(@mandate, @market, edit @books)
+  batch
+}
+
+fn Fund.run_to_end(edit self) -> Batch {
+  for _ in 0..250 {
+    batch = @run_day()
+    if batch.status is :complete | :stalled { return batch }
+  }
+
+  panic("the transition didn't end within a year")
+}
+
+test "however its money comes, a fund that can pay for its mix reaches it" (_seed: u8) {
+  set_time_limit(120s)
+  var fund = Fund.new(split(100, 1 + Sim.below(4)).map(percent => some_asset(percent)))
+  fund.mandate.tolerance = sim.one_of([0, 200])
+  for id, holding in fund.run_to_end().holdings {
+    // Rounding may cost one lot more than the part of a lot that can't be bought.
+    lot = fund.mandate.assets[id].lot * 100
+    tolerance = holding.target * fund.mandate.tolerance / 10_000
+    expect holding.target - holding.value < 2 * lot + tolerance
+  }
+}
