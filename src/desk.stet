@@ -6,7 +6,7 @@ import ./calendar { BusinessDays, Dealing }
 import ./dealing_rules { is_days_after, is_in_time, is_timely }
 import ./mandate { Mandate }
 import ./market { Market }
-import ./money { AssetId, Currency, Money, francs }
+import ./money { AssetId, Currency, Money, Units, francs }
 import ./order { Order, OrderId, Trade, cash_committed }
 import ./position { Position }
 import ./problem { Problem }
@@ -109,12 +109,11 @@ pub fn Desk.sell(edit self, id: AssetId) {
   @orders.push(order)
 }
 
-// Buys an asset up to its target, as far as the cash goes, if it takes orders today. It leaves
-// `keeping` of the spendable cash alone.
-pub fn Desk.buy(edit self, id: AssetId, keeping: Money) {
+// Buys as many of some units as the target and the cash allow, if the asset takes orders today.
+pub fn Desk.buy(edit self, id: AssetId, up_to: Units) {
   position = @position(id)
   asset = position.asset
-  units = position.units_within(@spendable(asset.currency) - keeping)
+  units = position.orderable(min(position.units_within(@spendable(asset.currency)), up_to))
   if units == 0 { return }
 
   trade = Trade.buy(id, units, asset.currency, position.max_cost(units))

@@ -2,24 +2,34 @@
 
 import ./agenda { Agenda, Need }
 import ./desk { Desk }
-import ./money { francs, narrow }
+import ./money { Units, francs, narrow }
+import ./position { Position }
 import ./problem { Problem }
 import ./treasury { Treasury }
 
 pub fn spend(edit desk: Desk, agenda: Agenda) {
+  share_out(edit desk, agenda, may_wait: true)
+
+  // With no order or money awaited, a purchase that waited would wait for ever.
+  if desk.orders.is_empty() and agenda.inflows.is_empty() {
+    share_out(edit desk, agenda, may_wait: false)
+  }
+
+  avoid_stall(edit desk, agenda)
+}
+
+fn share_out(edit desk: Desk, agenda: Agenda, may_wait: Bool) {
   needs = agenda.needs
   var cash = Treasury.new(desk, agenda.inflows)
   for need in needs { cash.expect_to_pay(need.position.asset.currency, need.cost) }
 
   cover_shortfalls(edit desk, edit cash)
-  for need in needs { fund(edit desk, edit cash, need) }
+  for need in needs { fund(edit desk, edit cash, need, may_wait) }
   cash.release_conversions(edit desk, desk.mandate.min_conversion)
   if needs.all(need => need.is_optional) {
     cash.bring_home(desk)
     cash.release_conversions(edit desk, desk.mandate.min_conversion)
   }
-
-  avoid_stall(edit desk, agenda)
 }
 
 // A currency that can't meet its commitments has the first call on the others. Francs come first,
@@ -39,10 +49,10 @@ fn cover_shortfalls(edit desk: Desk, edit cash: Treasury) {
 }
 
 // Buys what it can today, and then provides for the rest before any less urgent need is served.
-fn fund(edit desk: Desk, edit cash: Treasury, need: Need) {
+fn fund(edit desk: Desk, edit cash: Treasury, need: Need, may_wait: Bool) {
   currency = need.position.asset.currency
   before = desk.spendable(currency)
-  desk.buy(need.position.id, cash.kept(currency))
+  desk.buy(need.position.id, paced(desk, cash, need.position, may_wait))
   var missing = need.cost - narrow(before - desk.spendable(currency))
 
   // The rest may be within the tolerance or less than the smallest order, and never be bought.
@@ -63,6 +73,17 @@ fn fund(edit desk: Desk, edit cash: Treasury, need: Need) {
   }
 
   cash.raise(desk, currency, missing)
+}
+
+// Returns how much to buy with the spare cash. That's less than it covers if the rest would be
+// stranded, and enough money is to come to be worth waiting for.
+fn paced(desk: Desk, cash: Treasury, position: Position, may_wait: Bool) -> Units {
+  currency = position.asset.currency
+  covered = position.units_within(cash.spare(desk, currency))
+  if not may_wait or not position.would_strand_rest(covered) { return covered }
+
+  rest = position.max_cost(position.units_to_buy() - covered)
+  if 2 * cash.to_come(desk, currency) < rest { covered } else { position.units_leaving_rest() }
 }
 
 // A purchase may lack less than the smallest conversion. Once there's nothing else to wait for,

@@ -94,6 +94,20 @@ pub fn Position.units_within(self, budget: i128) -> Units {
   if budget <= 0 { 0 } else { @orderable(count_for(Money(budget), @limit_price())) }
 }
 
+// Returns whether buying just these units would leave the holding outside its tolerance, with a
+// rest that's worth less than twice the smallest order. That's a margin for prices and headroom.
+pub fn Position.would_strand_rest(self, units: Units) -> Bool {
+  rest = @units_to_buy() - units
+  if units == 0 or rest == 0 or worth(rest, @price) / 2 >= @asset.min_order { return false }
+  not Position { ..self, buying: @buying + units }.is_near_target()
+}
+
+// Returns the largest purchase that leaves a rest worth twice the smallest order.
+pub fn Position.units_leaving_rest(self) -> Units {
+  rest = count_to_reach(narrow(2 * i128(@asset.min_order)), @price)
+  @orderable(max(@units_to_buy() - rest, 0))
+}
+
 // Returns whether all that the holding lacks wouldn't pay for an order with its headroom. A fund
 // that has no cash to spare can't get nearer than that.
 pub fn Position.lacks_less_than_an_order(self) -> Bool { @units_within(@distance()) == 0 }
@@ -112,7 +126,7 @@ fn Position.limit_price(self) -> Price { marked_up(@price, @asset.headroom) }
 
 // Rounds down to whole lots, or to nothing if those come to less than the smallest order. A sale
 // that's worth less than a minor unit would bring nothing, and be asked for again each day.
-fn Position.orderable(self, units: Units) -> Units {
+pub fn Position.orderable(self, units: Units) -> Units {
   claim if succeeds and result > 0 { rules.meets_terms(@asset, result, @price.units) }
 
   whole = units - units % @asset.lot

@@ -8,6 +8,8 @@ import ./money { Currency, Money, francs, narrow }
 type Purse {
   // Settled cash that this run has set aside, though no order has committed it yet.
   kept: i128 = 0,
+  // The money that's still to come, late or not.
+  expected: i128 = 0,
   // What will be left once every sale and purchase is done, or negative for what will be lacking.
   surplus: i128,
 }
@@ -29,6 +31,7 @@ pub fn Treasury.new(desk: Desk, expected: [Inflow]) -> Treasury {
 
   // Late money is still owed, so it counts toward a surplus. But no deadline may depend on it.
   for inflow in expected.sorted_by(inflow => inflow.due) {
+    treasury.purse(inflow.currency).expected += inflow.amount
     treasury.purse(inflow.currency).surplus += inflow.amount
     if inflow.due >= desk.market.today { treasury.unclaimed.push(inflow) }
   }
@@ -40,8 +43,6 @@ fn Treasury.purse(self, currency: Currency) -> edit Purse {
   @purses.get(currency) else panic("every currency in use was checked to have a rate")
 }
 
-pub fn Treasury.kept(self, currency: Currency) -> Money { narrow(@purse(currency).kept) }
-
 pub fn Treasury.spare(self, desk: Desk, currency: Currency) -> Money {
   narrow(max(desk.spendable(currency) - @purse(currency).kept, 0))
 }
@@ -49,6 +50,34 @@ pub fn Treasury.spare(self, desk: Desk, currency: Currency) -> Money {
 // Returns the spare cash that the currency's own purchases won't need.
 fn Treasury.unneeded(self, desk: Desk, currency: Currency) -> Money {
   narrow(min(@spare(desk, currency), max(@purse(currency).surplus, 0)))
+}
+
+// Returns all the money that's still to come, and the cash that could be converted, in `to`.
+pub fn Treasury.to_come(self, desk: Desk, to: Currency) -> i128 {
+  var total: i128 = @convertible(desk, to)
+  for from, purse in @purses {
+    total += desk.market.exchanged(narrow(purse.expected), from, to, :floor)
+  }
+
+  total
+}
+
+// Returns what `raise` could bring in, by conversions that are large enough to be released.
+fn Treasury.convertible(self, desk: Desk, to: Currency) -> Money {
+  market = desk.market
+  var lacking = narrow(max(-@purse(to).surplus, 0)), total = 0
+  for from in market.currencies() {
+    if from == to or lacking == 0 { continue }
+    sold = min(@unneeded(desk, from), market.needed_for(lacking, to, from))
+    if market.is_dust(sold, from, to) { continue }
+
+    bought = min(market.exchanged(sold, from, to, :floor), lacking)
+    lacking -= bought
+    planned = @conversions.get((from, to)) else 0
+    if market.in_francs(planned + sold, from) >= desk.mandate.min_conversion { total += bought }
+  }
+
+  total
 }
 
 // Sets aside up to `amount` of the spare cash, and returns how much that was.

@@ -40,10 +40,12 @@ test "nothing is converted that would have to be changed back" {
 }
 
 test "nothing is converted for the rest of a purchase, if that won't be bought" {
+  // The francs would pay for less than half of the rest, so it isn't waited for.
   (tolerance, min_order) = each((4000, 0), (0, 4001))
-  world = Asset { ..daily("USD", 10_000), min_order }
-  mandate = Mandate { ..mix([("world", world)]), tolerance }
-  var books = opening([("CHF", 3200), ("USD", 6000)], [])
+  world = Asset { ..daily("USD", 5000), min_order }
+  gold = Asset { ..daily("CHF", 5000), lot: 100 }
+  mandate = Mandate { ..mix([("world", world), ("gold", gold)]), tolerance }
+  var books = opening([("CHF", 1500), ("USD", 6000)], [("gold", 97)])
   expect trades_on(day(1, 4), mandate, edit books) == [buy("world", 60, "USD", 6000)]
 }
 

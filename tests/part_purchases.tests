@@ -1,10 +1,14 @@
 // A purchase that the cash covers only in part mustn't leave a rest that can never be ordered.
 
 import time { Date }
+import /pacer { release }
 import /src/books { Books }
 import /src/mandate { Asset, Mandate }
 import /src/money { Money }
-import /src/samples { buy, daily, day, million, mix, opening, outlook_from, owed, schedule }
+import /src/order { Trade }
+import /src/samples {
+  at_par, buy, convert, daily, day, million, mix, opening, outlook_from, owed, schedule,
+}
 
 // Its smallest order is 5 million.
 fn large(currency: Str, weight: Int) -> Asset {
@@ -17,9 +21,106 @@ fn awaiting(cash: Money, amount: Money, due: Date) -> Books {
   Books { ..opening([("CHF", cash)], []), receivables: [owed("CHF", amount, due)] }
 }
 
+fn first_trades(mandate: Mandate, take books: Books) -> List<Trade> {
+  release(mandate, at_par(mandate, day(1, 11)), edit books).orders.map(order => order.trade)
+}
+
+fn bought(units: Int, currency: Str = "CHF") -> Trade {
+  buy("fund", units, currency, units * 100_00)
+}
+
 test "a purchase waits a day for the rest of its cash, and is then made whole" {
   books = awaiting(5_100_000_00, 4_900_000_00, day(1, 12))
   outlook = outlook_from(day(1, 11), all_in("CHF"), books)
-  expect schedule(outlook) == [(day(1, 12), buy("fund", 100_000, "CHF", 10 * million))]
+  expect schedule(outlook) == [(day(1, 12), bought(100_000))]
   expect outlook.ending == :completes(day(1, 13))
+}
+
+test "a purchase that waits is under way, and awaits cash" {
+  var books = awaiting(5_100_000_00, 4_900_000_00, day(1, each(8, 12)))
+  batch = release(all_in("CHF"), at_par(all_in("CHF"), day(1, 11)), edit books)
+  expect batch.orders == [] and batch.status == :under_way
+  expect batch.holdings["fund"].step == :awaits_cash
+}
+
+test "the most is bought that leaves twice the smallest order" {
+  books = awaiting(14 * million, 3 * million, day(6, 1))
+  expect schedule(outlook_from(day(1, 11), all_in("CHF"), books))
+    == [(day(1, 11), bought(70_000)), (day(6, 1), bought(100_000))]
+}
+
+test "that rest is measured at the latest price, and the purchase is in whole lots" {
+  (lot, min_order, units) =
+    each((1, 5 * million, 70_000), (1, 5 * million + 1, 69_999), (3000, 5 * million, 66_000))
+  mandate = mix([("fund", Asset { ..daily("CHF", 10_000), lot, min_order, headroom: 100 })])
+  expect first_trades(mandate, awaiting(14 * million, 3 * million, day(6, 1)))
+    == [buy("fund", units, "CHF", units * 101_00)]
+}
+
+test "a rest within the tolerance isn't waited for" {
+  mandate = Mandate { ..all_in("CHF"), tolerance: 200 }
+  (cash, orders) = each((9_900_000_00, 1), (9_800_000_00, 1), (9_799_900_00, 0))
+  expect first_trades(mandate, awaiting(cash, 10 * million - cash, day(6, 1)))
+    == List.filled(orders, bought(cash / 100_00))
+}
+
+test "a rest that's only due to the headroom isn't waited for" {
+  mandate = mix([("fund", Asset { ..large("CHF", 10_000), headroom: 50 })])
+  expect first_trades(mandate, awaiting(10 * million, 1000_00, day(6, 1)))
+    == [buy("fund", 99_502, "CHF", 99_502 * 100_50)]
+}
+
+// The fund's target is 10 million, and what's neither cash nor owed is in a lot that can't be
+// split.
+fn beside_gold(currency: Str) -> Mandate {
+  mix([("fund", large(currency, 5000)), ("gold", Asset { ..daily("CHF", 5000), lot: 1_000_000 })])
+}
+
+test "it waits only if the money to come, in any currency, would pay for half of the rest" {
+  short = each(0, 1)
+  var books = opening([("CHF", 6 * million + short)], [("gold", 120_000)])
+  books.receivables = [owed(each("CHF", "USD"), 2 * million - short, day(6, 1))]
+  expect first_trades(beside_gold("CHF"), books) == List.filled(short, bought(60_000))
+}
+
+test "a purchase waits for a conversion" {
+  books = opening([("USD", 5_100_000_00), ("CHF", 4_900_000_00)], [])
+  expect schedule(outlook_from(day(1, 11), all_in("USD"), books))
+    == [(day(1, 11), convert("CHF", "USD", 4_900_000_00)), (day(1, 13), bought(100_000, "USD"))]
+}
+
+test "it doesn't wait for cash that's too little to convert" {
+  mandate = Mandate { ..all_in("USD"), min_conversion: 3 * million + 1 }
+  cash = each(7 * million, 14 * million)
+  expect first_trades(mandate, opening([("USD", cash), ("CHF", 3 * million)], []))
+    == [bought(cash / 100_00, "USD")]
+}
+
+test "it doesn't wait for cash that another currency's purchase needs" {
+  var mandate = beside_gold("USD")
+  mandate.assets["gold"].weight = 3000
+  mandate.assets["swiss"] = daily("CHF", 2000)
+  books = opening([("USD", 6 * million), ("CHF", 4 * million)], [("gold", 100_000)])
+  expect first_trades(mandate, books)
+    == [bought(60_000, "USD"), buy("swiss", 40_000, "CHF", 4 * million)]
+}
+
+test "it doesn't wait if no order or money would be awaited" {
+  // The francs could pay for one conversion, but are split into two that are each too small.
+  var mandate = mix([
+    ("fund", large("USD", 4000)),
+    ("europe", Asset { ..daily("EUR", 3100), headroom: 100 }),
+    ("bonds", Asset { ..daily("USD", 2900), lot: 72_500 }),
+  ])
+
+  mandate.min_conversion = 10_250_000_00
+  expect first_trades(mandate, opening([("USD", 7 * million), ("CHF", 18 * million)], []))
+    == [bought(70_000, "USD")]
+}
+
+test "other purchases use the cash that's left" {
+  mandate = mix([("fund", large("CHF", 7500)), ("shares", daily("CHF", 2500))])
+  outlook = outlook_from(day(1, 11), mandate, awaiting(6 * million, 6 * million, day(6, 1)))
+  expect schedule(outlook)
+    == [(day(1, 11), buy("shares", 30_000, "CHF", 3 * million)), (day(6, 1), bought(90_000))]
 }
