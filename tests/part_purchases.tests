@@ -124,3 +124,27 @@ test "other purchases use the cash that's left" {
   expect schedule(outlook)
     == [(day(1, 11), buy("shares", 30_000, "CHF", 3 * million)), (day(6, 1), bought(90_000))]
 }
+
+// The fund lacks 6 million and the shares 4, but 1.5 million of that is in excess bonds.
+fn short_of_its_mix(bonds: Asset) -> (Mandate, Books) {
+  mandate = mix([("fund", large("CHF", 600)), ("shares", daily("CHF", 5000)), ("bonds", bonds)])
+  var books = awaiting(5_100_000_00, 3_400_000_00, day(1, 12))
+  books.holdings = Map.of_pairs([("shares", 460_000), ("bonds", 455_000)])
+  (Mandate { ..mandate, tolerance: 400 }, books)
+}
+
+test "it doesn't wait if the other purchases would leave it too little for any order" {
+  (mandate, books) = short_of_its_mix(large("CHF", 4400))
+  outlook = outlook_from(day(1, 11), mandate, books)
+  expect schedule(outlook)
+    == [(day(1, 11), bought(51_000)), (day(1, 12), buy("shares", 34_000, "CHF", 3_400_000_00))]
+
+  expect outlook.ending == :completes(day(1, 13))
+}
+
+test "it waits if a sale could make up for what they take" {
+  (mandate, books) = short_of_its_mix(daily("CHF", 4400))
+  outlook = outlook_from(day(1, 11), mandate, books)
+  expect schedule(outlook).last() == (day(1, 14), bought(60_000))
+  expect outlook.ending == :completes(day(1, 15))
+}
