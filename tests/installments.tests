@@ -87,3 +87,20 @@ test "however its money comes, a fund that can pay for its mix reaches it" (_see
     expect holding.target - holding.value < 2 * lot + tolerance
   }
 }
+
+test "a purchase that could be made at once isn't lost by waiting, though money is lacking" (
+  _seed: u8,
+) {
+  set_time_limit(120s)
+  first = Asset { ..daily("CHF", 5000), min_order: Sim.below(total * 3 / 4) }
+  others =
+    split(49, 1 + Sim.below(2)).map(percent => Asset { ..some_asset(percent), dealing: :daily })
+  var fund = Fund.new([first] + others + [Asset { ..daily("CHF", 100), lot: total }])
+
+  // The last asset is over its target, by a lot that can't be split.
+  fund.books.holdings["{others.size + 1}"] = Sim.below(total / 100)
+  outlook.settle(edit fund.books, due => due <= fund.market.today)
+  could_buy = fund.books.settled("CHF") >= first.min_order + 100
+  holding = fund.run_to_end().holdings["0"]
+  expect holding.value > 0 or not could_buy or holding.target < first.min_order + 100
+}
