@@ -3,7 +3,7 @@
 import time { Date }
 import ./desk { Desk }
 import ./inflows { Inflow }
-import ./money { Currency, Money, francs, narrow }
+import ./money { Currency, Money, francs, narrow, worth }
 import ./position { Position }
 import ./rules { has_sold_off }
 
@@ -24,6 +24,9 @@ pub data Agenda {
   // The most urgent is first.
   needs: List<Need>,
   inflows: List<Inflow>,
+  // The Rappen that all the needs would leave at the latest prices, if every excess were sold. It's
+  // negative if money that they need is in holdings that are too little over their targets to sell.
+  margin: i128,
 }
 
 pub fn Agenda.new(desk: Desk) -> Agenda {
@@ -62,13 +65,15 @@ pub fn Agenda.new(desk: Desk) -> Agenda {
 
   prove every id, _ in desk.mandate.assets { ids.has(id) }
   prove if sales.is_empty() and desk.orders.is_empty() { has_sold_off(desk.mandate, desk.books) }
-  agenda = Agenda { sales, needs, inflows: inflows.expected(desk, sales) }
+  all_inflows = inflows.expected(desk, overweight)
+  margin = funds(desk, all_inflows) - needs.sum(need => i128(need.value_in_francs(desk)))
+  agenda = Agenda { sales, needs, inflows: inflows.expected(desk, sales), margin }
 
   // There may be enough cash in all, but in amounts that are too small to convert.
   if agenda.is_funded(desk) and not agenda.would_stall(desk) { return agenda }
 
   // The money that's lacking is in holdings that are a little over their targets.
-  Agenda { sales: overweight, needs, inflows: inflows.expected(desk, overweight) }
+  Agenda { sales: overweight, needs, inflows: all_inflows, margin }
 }
 
 // Returns whether no order, money or dealing day is awaited. A purchase that could be paid for is
@@ -122,17 +127,28 @@ fn has_stuck_shortfall(desk: Desk) -> Bool {
 // tolerance.
 fn Agenda.is_funded(self, desk: Desk) -> Bool {
   market = desk.market
-  var balance: i128 = 0
-  for currency in market.currencies() {
-    balance += market.in_francs(narrow(desk.spendable(currency)), currency)
-  }
-
-  for inflow in @inflows { balance += market.in_francs(inflow.amount, inflow.currency) }
+  var balance = funds(desk, @inflows)
   for need in @needs {
     balance -= market.in_francs(need.position.least_useful_cost(), need.position.asset.currency)
   }
 
   balance >= 0 and desk.spendable(francs) >= 0
+}
+
+// Returns the Rappen that there will be to spend, once some money has come.
+fn funds(desk: Desk, expected: [Inflow]) -> i128 {
+  market = desk.market
+  var total: i128 = 0
+  for currency in market.currencies() {
+    total += market.in_francs(narrow(desk.spendable(currency)), currency)
+  }
+
+  for inflow in expected { total += market.in_francs(inflow.amount, inflow.currency) }
+  total
+}
+
+fn Need.value_in_francs(self, desk: Desk) -> Int {
+  desk.market.in_francs(worth(@position.units_to_buy(), @position.price), @position.asset.currency)
 }
 
 pub fn Need.of(desk: Desk, position: Position) -> Need? {

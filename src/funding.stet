@@ -2,8 +2,8 @@
 
 import ./agenda { Agenda, Need }
 import ./desk { Desk }
-import ./money { Units, francs, narrow }
-import ./position { Position }
+import ./money { francs, narrow }
+import ./pacing { Pacing }
 import ./problem { Problem }
 import ./treasury { Treasury }
 
@@ -20,11 +20,12 @@ pub fn spend(edit desk: Desk, agenda: Agenda) {
 
 fn share_out(edit desk: Desk, agenda: Agenda, may_wait: Bool) {
   needs = agenda.needs
+  pacing = Pacing { may_wait, margin: agenda.margin }
   var cash = Treasury.new(desk, agenda.inflows)
   for need in needs { cash.expect_to_pay(need.position.asset.currency, need.cost) }
 
   cover_shortfalls(edit desk, edit cash)
-  for need in needs { fund(edit desk, edit cash, need, may_wait) }
+  for need in needs { fund(edit desk, edit cash, pacing, need) }
   cash.release_conversions(edit desk, desk.mandate.min_conversion)
   if needs.all(need => need.is_optional) {
     cash.bring_home(desk)
@@ -49,10 +50,10 @@ fn cover_shortfalls(edit desk: Desk, edit cash: Treasury) {
 }
 
 // Buys what it can today, and then provides for the rest before any less urgent need is served.
-fn fund(edit desk: Desk, edit cash: Treasury, need: Need, may_wait: Bool) {
+fn fund(edit desk: Desk, edit cash: Treasury, pacing: Pacing, need: Need) {
   currency = need.position.asset.currency
   before = desk.spendable(currency)
-  desk.buy(need.position.id, paced(desk, cash, need.position, may_wait))
+  desk.buy(need.position.id, pacing.units(desk, cash, need.position))
   var missing = need.cost - narrow(before - desk.spendable(currency))
 
   // The rest may be within the tolerance or less than the smallest order, and never be bought.
@@ -73,17 +74,6 @@ fn fund(edit desk: Desk, edit cash: Treasury, need: Need, may_wait: Bool) {
   }
 
   cash.raise(desk, currency, missing)
-}
-
-// Returns how much to buy with the spare cash. That's less than it covers if the rest would be
-// stranded, and enough money is to come to be worth waiting for.
-fn paced(desk: Desk, cash: Treasury, position: Position, may_wait: Bool) -> Units {
-  currency = position.asset.currency
-  covered = position.units_within(cash.spare(desk, currency))
-  if not may_wait or not position.would_strand_rest(covered) { return covered }
-
-  rest = position.max_cost(position.units_to_buy() - covered)
-  if 2 * cash.to_come(desk, currency) < rest { covered } else { position.units_leaving_rest() }
 }
 
 // A purchase may lack less than the smallest conversion. Once there's nothing else to wait for,

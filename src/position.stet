@@ -99,7 +99,11 @@ pub fn Position.units_within(self, budget: i128) -> Units {
 pub fn Position.would_strand_rest(self, units: Units) -> Bool {
   rest = @units_to_buy() - units
   if units == 0 or rest == 0 or worth(rest, @price) / 2 >= @asset.min_order { return false }
-  not Position { ..self, buying: @buying + units }.is_near_target()
+  not @after_buying(units).is_near_target()
+}
+
+pub fn Position.after_buying(self, units: Units) -> Position {
+  Position { ..self, buying: @buying + units }
 }
 
 // Returns the largest purchase that leaves a rest worth twice the smallest order.

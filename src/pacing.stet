@@ -1,0 +1,33 @@
+// Holds back a purchase that the cash covers only in part, so that its rest can still be ordered.
+
+import ./desk { Desk }
+import ./money { Money, Units, francs, narrow, worth }
+import ./position { Position }
+import ./treasury { Treasury }
+
+pub data Pacing {
+  may_wait: Bool,
+  // The agenda's `margin`.
+  margin: i128,
+}
+
+// Returns how much to buy with the spare cash.
+pub fn Pacing.units(self, desk: Desk, cash: Treasury, position: Position) -> Units {
+  currency = position.asset.currency
+  covered = position.units_within(cash.spare(desk, currency))
+  if not @may_wait or not position.would_strand_rest(covered) { return covered }
+
+  rest = position.max_cost(position.units_to_buy() - covered)
+  if 2 * cash.to_come(desk, currency) < rest { return covered }
+
+  fewer = position.units_leaving_rest()
+  if @could_be_served_last(desk, position.after_buying(fewer)) { fewer } else { covered }
+}
+
+// Other purchases may take the cash while this one waits. Returns whether they'd leave it enough
+// for an order.
+fn Pacing.could_be_served_last(self, desk: Desk, position: Position) -> Bool {
+  margin = desk.market.exchanged(narrow(@margin.abs()), francs, position.asset.currency, :floor)
+  own = i128(worth(position.units_to_buy(), position.price))
+  position.units_within(if @margin < 0 { own - margin } else { own + margin }) > 0
+}
