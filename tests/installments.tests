@@ -5,9 +5,11 @@ import sim
 import time { Date }
 import /pacer { release }
 import /src/batch { Batch }
-import /src/books { Books }
+import /src/books { Books, total_in }
 import /src/mandate { Asset, Mandate }
 import /src/market { Market }
+import /src/money { narrow }
+import /src/order { cash_committed }
 import /src/outlook
 import /src/samples { daily, day, flat_market, million, mix, opening, owed }
 
@@ -103,4 +105,32 @@ test "a purchase that could be made at once isn't lost by waiting, though money 
   could_buy = fund.books.settled("CHF") >= first.min_order + 100
   holding = fund.run_to_end().holdings["0"]
   expect holding.value > 0 or not could_buy or holding.target < first.min_order + 100
+}
+
+// Returns the francs that this run didn't spend on a purchase.
+fn Fund.francs_passed_over(self, batch: Batch) -> Int {
+  converted = batch.orders.sum(order => {
+    if order.trade is :convert("CHF", _, amount) { Int(amount) } else { 0 }
+  })
+
+  spent = total_in(@books.payables, "CHF") + cash_committed(@books.open_orders, "CHF")
+  narrow(@books.settled("CHF") - spent + converted)
+}
+
+test "shares go without francs only for a monthly order that goes out by its cutoff" (_seed: u8) {
+  set_time_limit(120s)
+  percent = 1 + Sim.below(99)
+  property = Asset { ..some_asset(percent), dealing: :monthly(day: 1 + Sim.below(31), notice: 5) }
+  var fund = Fund.new([property, daily("CHF", 10_000 - percent * 100)])
+  var promised_by: Date? = none
+  while fund.market.today < day(7, 1) {
+    cutoff = fund.mandate.calendar.next_window(property.dealing, fund.market.today).cutoff
+    expect (promised_by else cutoff) == cutoff
+
+    batch = fund.run_day()
+    if batch.orders.any(order => order.trade is :buy("0", _, _, _)) { promised_by = none }
+    if batch.holdings["1"].step is :awaits_cash and fund.francs_passed_over(batch) >= 100 {
+      promised_by = cutoff
+    }
+  }
 }
