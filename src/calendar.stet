@@ -48,7 +48,7 @@ pub fn Calendar.days_after(self, date: Date, count: BusinessDays) -> Date {
   later
 }
 
-fn Calendar.days_before(self, date: Date, count: BusinessDays) -> Date {
+pub fn Calendar.days_before(self, date: Date, count: BusinessDays) -> Date {
   claim if succeeds { open_days_between(self, result, date) == count }
 
   var earlier = date

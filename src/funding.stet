@@ -1,9 +1,11 @@
 // Shares out the settled cash, when there isn't enough for every purchase.
 
+import time { Date }
 import ./agenda { Agenda, Need }
 import ./desk { Desk }
-import ./money { francs, narrow }
+import ./money { Currency, Money, francs, narrow }
 import ./pacing { Pacing }
+import ./position { Position }
 import ./problem { Problem }
 import ./treasury { Treasury }
 
@@ -25,7 +27,12 @@ fn share_out(edit desk: Desk, agenda: Agenda, may_wait: Bool) {
   for need in needs { cash.expect_to_pay(need.position.asset.currency, need.cost) }
 
   cover_shortfalls(edit desk, edit cash)
-  for need in needs { fund(edit desk, edit cash, pacing, need) }
+  var deferred = List<(Currency, Money)>()
+  for need in needs {
+    deferred.push((need.position.asset.currency, fund(edit desk, edit cash, pacing, need)))
+  }
+
+  for (currency, amount) in deferred { cash.raise(desk, currency, amount) }
   cash.release_conversions(edit desk, desk.mandate.min_conversion)
   if needs.all(need => need.is_optional) {
     cash.bring_home(desk)
@@ -50,30 +57,58 @@ fn cover_shortfalls(edit desk: Desk, edit cash: Treasury) {
 }
 
 // Buys what it can today, and then provides for the rest before any less urgent need is served.
-fn fund(edit desk: Desk, edit cash: Treasury, pacing: Pacing, need: Need) {
+// Returns the part that a monthly fund can't use yet, which comes after every other purchase.
+fn fund(edit desk: Desk, edit cash: Treasury, pacing: Pacing, need: Need) -> Money {
   currency = need.position.asset.currency
   before = desk.spendable(currency)
   desk.buy(need.position.id, pacing.units(desk, cash, need.position))
-  var missing = need.cost - narrow(before - desk.spendable(currency))
+  missing = need.cost - narrow(before - desk.spendable(currency))
 
   // The rest may be within the tolerance or less than the smallest order, and never be bought.
-  if Need.of(desk, desk.position(need.position.id)) is none {
+  rest = Need.of(desk, desk.position(need.position.id)) else {
     cash.expect_to_save(currency, missing)
-    return
+    return 0
   }
 
   if need.cutoff is some(cutoff) {
-    // Money that's due on the cutoff itself may come after that day's run.
-    eve = cutoff.plus_days(-1) else fail Problem.date_out_of_range
-    missing -= cash.count_on(currency, missing, eve)
-
-    // Cash that can never reach the smallest order would hold up the other purchases for ever.
-    if cash.expects_more or need.position.units_within(cash.spare(desk, currency)) > 0 {
-      missing -= cash.keep(desk, currency, missing)
-    }
+    return missing - provide_by(desk, edit cash, pacing, rest.position, missing, cutoff)
   }
 
   cash.raise(desk, currency, missing)
+  0
+}
+
+// Holds and converts up to `cost` for a monthly fund, if an order would then go out by its cutoff.
+// Returns how much of the cost it took on.
+fn provide_by(
+  desk: Desk,
+  edit cash: Treasury,
+  pacing: Pacing,
+  position: Position,
+  cost: Money,
+  cutoff: Date,
+) -> Money {
+  currency = position.asset.currency
+  calendar = desk.mandate.calendar
+
+  // Money that's due on the cutoff itself may come after that day's run.
+  eve = cutoff.plus_days(-1) else fail Problem.date_out_of_range
+  convert_by = calendar.days_before(calendar.days_before(cutoff, 1), desk.mandate.conversion_days)
+  can_convert = desk.market.today <= convert_by
+  var in_time = cash.due_by(currency, eve)
+  if can_convert { in_time += cash.convertible_by(desk, currency, convert_by) }
+
+  units = pacing.units(desk, cash, position, arrived: in_time)
+  if units == 0 { return 0 }
+
+  is_held_back = units < position.units_within(cash.spare(desk, currency) + in_time)
+  wanted = if is_held_back { position.max_cost(units) } else { cost }
+  var missing = wanted - cash.count_on(currency, wanted, eve)
+  missing -= cash.keep(desk, currency, missing)
+  if not can_convert { return wanted - missing }
+
+  cash.raise_by(desk, currency, missing, convert_by)
+  wanted
 }
 
 // A purchase may lack less than the smallest conversion. Once there's nothing else to wait for,

@@ -1,7 +1,7 @@
 // Holds back a purchase that the cash covers only in part, so that its rest can still be ordered.
 
 import ./desk { Desk }
-import ./money { Money, Units, francs, narrow, worth }
+import ./money { Units, francs, narrow, worth }
 import ./position { Position }
 import ./treasury { Treasury }
 
@@ -11,14 +11,20 @@ pub data Pacing {
   margin: i128,
 }
 
-// Returns how much to buy with the spare cash.
-pub fn Pacing.units(self, desk: Desk, cash: Treasury, position: Position) -> Units {
+// Returns how much to buy with the spare cash, once `arrived` of the money to come is added to it.
+pub fn Pacing.units(
+  self,
+  desk: Desk,
+  cash: Treasury,
+  position: Position,
+  arrived: i128 = 0,
+) -> Units {
   currency = position.asset.currency
-  covered = position.units_within(cash.spare(desk, currency))
+  covered = position.units_within(cash.spare(desk, currency) + arrived)
   if not @may_wait or not position.would_strand_rest(covered) { return covered }
 
   rest = position.max_cost(position.units_to_buy() - covered)
-  if 2 * cash.to_come(desk, currency) < rest { return covered }
+  if 2 * (cash.to_come(desk, currency) - arrived) < rest { return covered }
 
   fewer = position.units_leaving_rest()
   if @could_be_served_last(desk, position.after_buying(fewer)) { fewer } else { covered }

@@ -4,6 +4,7 @@ import time { Date }
 import ./desk { Desk }
 import ./inflows { Inflow }
 import ./money { Currency, Money, francs, narrow }
+import ./problem { Problem }
 
 type Purse {
   // Settled cash that this run has set aside, though no order has committed it yet.
@@ -16,7 +17,6 @@ type Purse {
 
 pub type Treasury {
   purses: Map<Currency, Purse>,
-  pub readonly expects_more: Bool,
   // Expected money that isn't late, and that nothing counts on yet, soonest first.
   unclaimed: List<Inflow> = [],
   // What to convert from one currency to another. It's added up so that each pair gets one order.
@@ -24,7 +24,7 @@ pub type Treasury {
 }
 
 pub fn Treasury.new(desk: Desk, expected: [Inflow]) -> Treasury {
-  var treasury = Treasury { purses: Map(), expects_more: not expected.is_empty() }
+  var treasury = Treasury { purses: Map() }
   for currency in desk.market.currencies() {
     treasury.purses[currency] = Purse { surplus: desk.spendable(currency) }
   }
@@ -49,12 +49,19 @@ pub fn Treasury.spare(self, desk: Desk, currency: Currency) -> Money {
 
 // Returns the spare cash that the currency's own purchases won't need.
 fn Treasury.unneeded(self, desk: Desk, currency: Currency) -> Money {
-  narrow(min(@spare(desk, currency), max(@purse(currency).surplus, 0)))
+  @within_surplus(currency, @spare(desk, currency))
 }
+
+fn Treasury.within_surplus(self, currency: Currency, amount: i128) -> Money {
+  narrow(min(amount, max(@purse(currency).surplus, 0)))
+}
+
+// Returns what the currency's purchases will lack, once all of its own money has come.
+fn Treasury.lacking(self, currency: Currency) -> i128 { max(-@purse(currency).surplus, 0) }
 
 // Returns all the money that's still to come, and the cash that could be converted, in `to`.
 pub fn Treasury.to_come(self, desk: Desk, to: Currency) -> i128 {
-  var total: i128 = @convertible(desk, to)
+  var total: i128 = @convertible(desk, to, from => @unneeded(desk, from))
   for from, purse in @purses {
     total += desk.market.exchanged(narrow(purse.expected), from, to, :floor)
   }
@@ -62,13 +69,32 @@ pub fn Treasury.to_come(self, desk: Desk, to: Currency) -> i128 {
   total
 }
 
+// Returns the money that's expected by a deadline, and that nothing counts on yet.
+pub fn Treasury.due_by(self, currency: Currency, deadline: Date) -> i128 {
+  @unclaimed.sum(inflow => {
+    if inflow.currency == currency and inflow.due <= deadline { i128(inflow.amount) } else { 0 }
+  })
+}
+
+// Returns what could be converted by a deadline, from the cash in hand and what's due until then.
+pub fn Treasury.convertible_by(self, desk: Desk, to: Currency, deadline: Date) -> Money {
+  @convertible(desk, to, from => {
+    @within_surplus(from, @spare(desk, from) + @due_by(from, deadline))
+  })
+}
+
 // Returns what `raise` could bring in, by conversions that are large enough to be released.
-fn Treasury.convertible(self, desk: Desk, to: Currency) -> Money {
+fn Treasury.convertible(
+  self,
+  desk: Desk,
+  to: Currency,
+  available: fn(Currency) -> Money fails Problem,
+) -> Money {
   market = desk.market
-  var lacking = narrow(max(-@purse(to).surplus, 0)), total = 0
+  var lacking = narrow(@lacking(to)), total = 0
   for from in market.currencies() {
     if from == to or lacking == 0 { continue }
-    sold = min(@unneeded(desk, from), market.needed_for(lacking, to, from))
+    sold = min(available(from), market.needed_for(lacking, to, from))
     if market.is_dust(sold, from, to) { continue }
 
     bought = min(market.exchanged(sold, from, to, :floor), lacking)
@@ -112,8 +138,18 @@ pub fn Treasury.count_on(edit self, currency: Currency, amount: Money, deadline:
 // Plans conversions toward a purchase. They only move a surplus to a currency that will lack it, so
 // that no money has to be changed back.
 pub fn Treasury.raise(edit self, desk: Desk, to: Currency, amount: Money) {
-  lacking = max(-@purse(to).surplus, 0)
-  _ = @draw(desk, to, narrow(min(amount, lacking)), only_surplus: true)
+  _ = @draw(desk, to, narrow(min(amount, @lacking(to))), only_surplus: true)
+}
+
+// Does as `raise` does, and for the rest counts on money that can be converted by a deadline.
+pub fn Treasury.raise_by(edit self, desk: Desk, to: Currency, amount: Money, deadline: Date) {
+  market = desk.market
+  var missing = @draw(desk, to, narrow(min(amount, @lacking(to))), only_surplus: true)
+  for from in market.currencies() {
+    if from == to or missing == 0 { continue }
+    wanted = @within_surplus(from, market.needed_for(missing, to, from))
+    missing -= min(market.exchanged(@count_on(from, wanted, deadline), from, to, :floor), missing)
+  }
 }
 
 // Plans conversions for something that can't wait, even from cash that purchases were to use.

@@ -4,7 +4,9 @@ import /src/books { Books }
 import /src/mandate { Asset, Mandate }
 import /src/money { Money }
 import /src/order { Trade }
-import /src/samples { buy, daily, day, million, mix, opening, outlook_from, owed, schedule }
+import /src/samples {
+  buy, convert, daily, day, million, mix, opening, outlook_from, owed, schedule,
+}
 
 // Property and shares have half each. January's window is from the 20th to the 22nd.
 fn halves(currency: Str, min_order: Money) -> Mandate {
@@ -24,6 +26,10 @@ fn january(first_run: Int, mandate: Mandate, books: Books) -> List<(Int, Trade)>
 
 fn shares(units: Int) -> Trade { buy("shares", units, "CHF", units * 100_00) }
 
+fn property(units: Int, currency: Str = "CHF") -> Trade {
+  buy("property", units, currency, units * 100_00)
+}
+
 test "cash isn't held for a monthly fund that can't reach its smallest order by the cutoff" {
   expect january(11, halves("CHF", 5 * million), awaiting_june(4 * million, 16 * million))
     == [(11, shares(40_000))]
@@ -32,4 +38,83 @@ test "cash isn't held for a monthly fund that can't reach its smallest order by 
 test "cash isn't converted for a monthly fund if it would come too late" {
   expect january(22, halves("USD", 0), awaiting_june(4 * million, 16 * million))
     == [(22, shares(40_000))]
+}
+
+test "cash is held if money that's due before the cutoff makes up the smallest order" {
+  var books = awaiting_june(million, 18 * million)
+  due = each(8, 18, 21, 22)
+  books.receivables.push(owed("CHF", million, day(1, due)))
+  trades = january(11, halves("CHF", 2 * million), books)
+  match due {
+    18 => expect trades == [(20, property(20_000))]
+    21 => expect trades == [(21, property(20_000))]
+    else => expect trades[0] == (11, shares(10_000))
+  }
+}
+
+test "cash is converted ahead of other purchases only if it settles before the cutoff" {
+  (first_run, days) = each((19, 2), (20, 2), (21, 0), (22, 0), (15, 4), (15, 5))
+  mandate = Mandate { ..halves("USD", 0), conversion_days: u16(days) }
+  is_in_time = [(19, 2), (21, 0), (15, 4)].has((first_run, days))
+  expect january(first_run, mandate, awaiting_june(4 * million, 16 * million))[0].1
+    == if is_in_time { convert("CHF", "USD", 4 * million) } else { shares(40_000) }
+}
+
+test "foreign money counts if it can be converted before the cutoff" {
+  var books = awaiting_june(4 * million, 35 * million)
+  due = each(19, 20)
+  books.receivables.push(owed("USD", million, day(1, due)))
+  trades = january(11, halves("CHF", 5 * million), books)
+  if due == 19 {
+    expect trades == [(19, convert("USD", "CHF", million)), (21, property(50_000))]
+  } else {
+    expect trades[0] == (11, shares(40_000))
+  }
+}
+
+test "foreign cash doesn't count if it's too little to convert" {
+  mandate = Mandate { ..halves("CHF", 5 * million), min_conversion: million + each(0, 1) }
+  var books = awaiting_june(4 * million, 35 * million)
+  books.cash["USD"] = million
+  expect january(11, mandate, books).has((11, shares(40_000))) == (mandate.min_conversion > million)
+}
+
+test "two monthly funds don't count on the same foreign money" {
+  var mandate = halves("CHF", 3 * million)
+  mandate.assets["hedge"] = Asset { ..mandate.assets["property"], currency: "EUR", weight: 3000 }
+  mandate.assets["property"].weight = 2000
+  var books = opening([("CHF", 2 * million)], [])
+  books.receivables = [owed("USD", 4 * million, day(1, 15)), owed("USD", 94 * million, day(6, 1))]
+  expect january(11, mandate, books)[0] == (11, shares(20_000))
+}
+
+test "cash isn't held for an order that would wait so as not to strand its rest" {
+  expect january(11, halves("CHF", 5 * million), awaiting_june(6 * million, 14 * million))
+    == [(11, shares(60_000))]
+}
+
+test "only what an order would take is held, if it's to leave a rest" {
+  expect january(11, halves("CHF", 5 * million), awaiting_june(14 * million, 20 * million))
+    == [(11, shares(70_000)), (20, property(70_000))]
+}
+
+test "cash is held for a part purchase if too little would come after it to wait for" {
+  var mandate = halves("CHF", 5 * million), books = opening([("CHF", 3 * million)], [])
+  mandate.assets["shares"].weight = 500
+  mandate.assets["gold"] = Asset { ..daily("CHF", 4500), lot: 1_000_000 }
+  books.holdings["gold"] = 140_000
+  books.receivables = [owed("CHF", 3 * million, day(1, 18))]
+  expect january(11, mandate, books) == [(20, property(60_000))]
+}
+
+test "what the other purchases leave is still converted for it" {
+  expect january(22, halves("USD", 0), awaiting_june(14 * million, 6 * million))
+    == [(22, shares(100_000)), (22, convert("CHF", "USD", 4 * million))]
+}
+
+test "a conversion that would come too late isn't put first, though cash in hand makes an order" {
+  var mandate = halves("USD", 0), books = awaiting_june(4 * million, 15 * million)
+  mandate.conversion_days = 9
+  books.cash["USD"] = million
+  expect january(11, mandate, books) == [(11, shares(40_000)), (20, property(10_000, "USD"))]
 }
