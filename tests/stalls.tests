@@ -1,6 +1,7 @@
 // A fund is only told that it has stalled if the cash that it needs can't be had.
 
 import /pacer { release }
+import /src/batch { Batch }
 import /src/books { Books }
 import /src/mandate { Asset, Mandate }
 import /src/order { Trade }
@@ -142,4 +143,27 @@ test "euros aren't split into two conversions that are each too small to make" {
   mandate = Mandate { ..mix([("world", world)]), cash_weight: 5000, min_conversion: 150_00 }
   outlook = outlook_for(mandate, opening([("EUR", 200_00)], []))
   expect trades(outlook) == [convert("EUR", "CHF", 200_00)]
+}
+
+// The mix is a million, so a ten-thousandth of it is one share.
+fn gold_and_shares(today: Int, shares: Int) -> Batch {
+  mandate = mix([
+    ("gold", Asset { ..daily("CHF", 5000), lot: 10 }),
+    ("shares", Asset { ..daily("CHF", 5000), dealing: :monthly(day: 29, notice: 5) }),
+  ])
+
+  var books = opening([], [("gold", 10_000 - shares), ("shares", shares)])
+  release(mandate, at_par(mandate, day(1, today)), edit books)
+}
+
+test "a fund that lacks a ten-thousandth of its mix is complete" {
+  batch = gold_and_shares(today: each(11, 20), shares: 4999)
+  expect batch.orders == [] and batch.status == :complete
+  expect batch.holdings["shares"].step == :too_small_to_order
+}
+
+test "a fund that lacks more is stalled, and awaits cash and not its window" {
+  batch = gold_and_shares(today: each(11, 20), shares: 4998)
+  expect batch.orders == [] and batch.status == :stalled
+  expect batch.holdings["shares"].step == :awaits_cash
 }
