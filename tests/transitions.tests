@@ -164,7 +164,7 @@ fn World.spare(self, currency: Str) -> Int {
 
 fn World.is_short(self) -> Bool { currencies.any(currency => @spare(currency) < 0) }
 
-fn World.target(self, id: Str) -> Int {
+fn World.mix_value(self) -> i128 {
   var exact: i128 = 0
   for held, units in @books.holdings {
     exact += i128(@value(held, units)) * @rate(@mandate.assets[held].currency)
@@ -173,9 +173,12 @@ fn World.target(self, id: Str) -> Int {
   for currency, amount in @books.cash { exact += i128(amount) * @rate(currency) }
   for owed in @books.receivables { exact += i128(owed.amount) * @rate(owed.currency) }
   for owed in @books.payables { exact -= i128(owed.amount) * @rate(owed.currency) }
-  total = exact.floor_div(scale) - @mandate.pension_reserve
+  max(exact.floor_div(scale) - @mandate.pension_reserve, 0)
+}
+
+fn World.target(self, id: Str) -> Int {
   asset = @mandate.assets[id]
-  Int(max(total, 0) * asset.weight / 10_000 * scale / @rate(asset.currency))
+  Int(@mix_value() * asset.weight / 10_000 * scale / @rate(asset.currency))
 }
 
 fn World.units_once_filled(self, id: Str) -> Int {
@@ -256,6 +259,15 @@ fn World.run_day(edit self, trouble: Int) -> Batch {
   for order in batch.orders {
     if not @is_proper(order) {
       panic("an order passes its target, is outside its window, or buys a currency that has no use")
+    }
+  }
+
+  if batch.status is :complete | :stalled {
+    for _, holding in batch.holdings {
+      if holding.step is :awaits_window(_) { panic("a fund that has ended awaits a window") }
+      if holding.step is :awaits_cash and batch.status is :complete {
+        panic("a complete fund awaits cash")
+      }
     }
   }
 
@@ -357,7 +369,8 @@ test "on any terms, a fund stalls only if no order would bring it nearer" (rough
 
   ids = world.mandate.assets.keys()
   lacking = ids.filter(id => not world.is_near(id) and world.has_room_to_buy(id))
-  expect (status is :stalled) == (world.is_short() or not lacking.is_empty())
+  gaps = lacking.sum(id => i128(world.gap(id)) * world.rate(world.mandate.assets[id].currency))
+  expect (status is :stalled) == (world.is_short() or gaps * 10_000 > world.mix_value() * scale)
   expect world.books.open_orders == [] and world.books.receivables == []
   for id in ids {
     expect not world.could_sell(id) or (status is :complete and world.is_near(id))
@@ -372,4 +385,17 @@ test "on any terms, a fund stalls only if no order would bring it nearer" (rough
     expect world.spare(needed[at]) < world.smallest_limit(id)
     expect currencies.all(from => needed.has(from) or not world.could_convert(from, needed[at]))
   }
+}
+
+test "on the default terms, a large fund never stalls for rounding" (_seed: u8) {
+  set_time_limit(120s)
+  var world = World.new()
+  world.mandate.tolerance = 0
+  world.mandate.min_conversion = 0
+  for id in world.mandate.assets.keys() {
+    edit asset = world.mandate.assets[id]
+    asset = Asset { ..asset, lot: 1, min_order: 0, headroom: 0 }
+  }
+
+  expect world.run_to_end(rough_days: 0) is :complete or world.is_short()
 }
