@@ -3,7 +3,7 @@
 import time { Date }
 import ./desk { Desk }
 import ./inflows { Inflow }
-import ./money { Currency, Money, francs, narrow, worth }
+import ./money { Currency, Money, francs, narrow, quote_scale, worth }
 import ./position { Position }
 import ./rules { has_sold_off }
 
@@ -90,6 +90,18 @@ pub fn Agenda.is_idle(self, desk: Desk) -> Bool {
 // Returns the most urgent purchase that the fund would stall on, if this run did nothing more.
 pub fn Agenda.stuck_need(self, desk: Desk) -> Need? {
   if @is_idle(desk) { @needs.first_where(need => not need.is_optional) } else { none }
+}
+
+// Returns whether the gaps that have to be closed come to more than a ten-thousandth of the mix.
+pub fn Agenda.lacks_more_than_rounding(self, desk: Desk) -> Bool {
+  var gaps: i128 = 0
+  for need in @needs {
+    if need.is_optional { continue }
+    position = need.position
+    gaps += desk.market.in_fine_rappen(narrow(position.distance()), position.asset.currency)
+  }
+
+  gaps > i128(desk.investable) * quote_scale / 10_000
 }
 
 // Returns a currency that has enough cash for a conversion, and no purchase that it has to make.

@@ -24,7 +24,8 @@ pub data Batch {
 pub type Status =
   // Orders, money or a dealing day are still to come.
   | under_way
-  // Each holding is as near its target as it needs to be or can get, and nothing is awaited.
+  // Each holding is as near its target as it needs to be or can get, and nothing is awaited. Gaps
+  // that there's no cash for may add up to a ten-thousandth of the mix.
   | complete
   // Cash is lacking in some currency, none is on its way, and neither a sale nor another
   // currency's spare cash can raise it. Only new money, prices or terms will change that.
@@ -44,6 +45,7 @@ pub type Step =
   // Its next order can't go out before this day.
   | awaits_window(Date)
   // It's outside the tolerance, but by less than a lot or the smallest order, with any headroom.
+  // Or the fund is complete, and this is one of the small gaps that there's no cash for.
   | too_small_to_order
 
 pub fn Batch.new(desk: Desk, agenda: Agenda) -> Batch {
@@ -57,19 +59,6 @@ pub fn Batch.new(desk: Desk, agenda: Agenda) -> Batch {
     desk.orders.is_empty() and agenda.inflows.is_empty()
   }
 
-  for_sale = Set.of(agenda.sales.map(position => position.id))
-  is_idle = agenda.is_idle(desk)
-  var holdings = Map<AssetId, Progress>()
-  for id, _ in desk.mandate.assets {
-    position = desk.position(id)
-    step = next_step(desk, position, for_sale.has(id), is_idle)
-    holdings[id] = Progress {
-      value: worth(position.held, position.price),
-      target: position.target,
-      step,
-    }
-  }
-
   var shortfalls = Map<Currency, Money>()
   for at, currency in desk.market.currencies() {
     invariant (shortfalls.get("CHF") else 0) == if at == 0 { 0 } else { lacking }
@@ -78,10 +67,24 @@ pub fn Batch.new(desk: Desk, agenda: Agenda) -> Batch {
     if spendable < 0 { shortfalls[currency] = narrow(-spendable) }
   }
 
+  status = status_of(desk, agenda, is_short: not shortfalls.is_empty())
+  for_sale = Set.of(agenda.sales.map(position => position.id))
+  is_idle = agenda.is_idle(desk)
+  var holdings = Map<AssetId, Progress>()
+  for id, _ in desk.mandate.assets {
+    position = desk.position(id)
+    step = next_step(desk, position, for_sale.has(id), is_idle, status)
+    holdings[id] = Progress {
+      value: worth(position.held, position.price),
+      target: position.target,
+      step,
+    }
+  }
+
   today = desk.market.today
   Batch {
     orders: desk.released(),
-    status: status(desk, agenda, is_short: not shortfalls.is_empty()),
+    status,
     holdings,
     shortfalls,
     late_receivables: desk.books.receivables
@@ -91,13 +94,19 @@ pub fn Batch.new(desk: Desk, agenda: Agenda) -> Batch {
   }
 }
 
-fn next_step(desk: Desk, position: Position, is_for_sale: Bool, is_idle: Bool) -> Step {
+fn next_step(
+  desk: Desk,
+  position: Position,
+  is_for_sale: Bool,
+  is_idle: Bool,
+  status: Status,
+) -> Step {
   if position.would_overshoot() { return :order_overshoots }
 
   is_near = position.is_near_target()
   left = if is_for_sale {
     position.units_to_sell()
-  } else if is_near or (is_idle and position.lacks_less_than_an_order()) {
+  } else if is_near or status is :complete or (is_idle and position.lacks_less_than_an_order()) {
     0
   } else {
     position.units_to_buy()
@@ -105,7 +114,7 @@ fn next_step(desk: Desk, position: Position, is_for_sale: Bool, is_idle: Bool) -
 
   if left > 0 {
     dealing = position.asset.dealing
-    if desk.is_open(dealing) { return :awaits_cash }
+    if status is :stalled or desk.is_open(dealing) { return :awaits_cash }
     return :awaits_window(desk.mandate.calendar.next_order_day(dealing, desk.market.today))
   }
 
@@ -113,8 +122,8 @@ fn next_step(desk: Desk, position: Position, is_for_sale: Bool, is_idle: Bool) -
   if is_near { :on_target } else { :too_small_to_order }
 }
 
-fn status(desk: Desk, agenda: Agenda, is_short: Bool) -> Status {
+fn status_of(desk: Desk, agenda: Agenda, is_short: Bool) -> Status {
   if not desk.is_open(:daily) { return :closed }
   if not agenda.is_idle(desk) { return :under_way }
-  if is_short or agenda.stuck_need(desk) is not none { :stalled } else { :complete }
+  if is_short or agenda.lacks_more_than_rounding(desk) { :stalled } else { :complete }
 }

@@ -53,7 +53,7 @@ pub fn Position.would_overshoot(self) -> Bool {
   if @value_once_filled() > @target { @buying > 0 } else { @selling > 0 }
 }
 
-fn Position.distance(self) -> i128 { (i128(@value_once_filled()) - @target).abs() }
+pub fn Position.distance(self) -> i128 { (i128(@value_once_filled()) - @target).abs() }
 
 fn Position.value_once_filled(self) -> Int { worth(narrow(@held + @buying - @selling), @price) }
 

@@ -1,13 +1,13 @@
 // A fund is only told that it has stalled if the cash that it needs can't be had.
 
 import /pacer { release }
-import /src/batch { Batch }
+import /src/batch { Batch, Status }
 import /src/books { Books }
 import /src/mandate { Asset, Mandate }
 import /src/order { Trade }
 import /src/outlook { Forecast }
 import /src/samples {
-  at_par, buy, convert, daily, day, mix, monthly, opening, outlook_from, owed, sell,
+  at_par, buy, convert, daily, day, flat_market, mix, monthly, opening, outlook_from, owed, sell,
 }
 
 fn outlook_for(mandate: Mandate, books: Books) -> Forecast {
@@ -166,4 +166,26 @@ test "a fund that lacks more is stalled, and awaits cash and not its window" {
   batch = gold_and_shares(today: each(11, 20), shares: 4998)
   expect batch.orders == [] and batch.status == :stalled
   expect batch.holdings["shares"].step == :awaits_cash
+}
+
+test "the gaps are valued in francs, and added up" {
+  mandate = mix([
+    ("gold", Asset { ..daily("CHF", 5000), lot: 1000 }),
+    ("europe", daily("EUR", 2500)),
+    ("world", daily("USD", 2500)),
+  ])
+
+  // The mix is 10 million Rappen. Four units of europe are worth 500, and six of world 480.
+  (europe, status) = each((4, Status.complete), (5, Status.stalled))
+  var market = flat_market(mandate, day(1, 11))
+  market.prices["gold"] = 5
+  gold = (5_000_000 + europe * 125 + 480) / 5
+  var books = opening([], [("gold", gold), ("europe", 20_000 - europe), ("world", 31_250 - 6)])
+  expect release(mandate, market, edit books).status == status
+}
+
+test "a fund with a shortfall in any currency isn't complete, however little it lacks" {
+  mandate = mix([("shares", daily("CHF", 10_000))])
+  var books = opening([(each("CHF", "USD"), -1)], [("shares", 10_000)])
+  expect release(mandate, at_par(mandate, day(1, 11)), edit books).status == :stalled
 }
