@@ -2,7 +2,8 @@ import /pacer { release }
 import /src/mandate { Asset, Mandate }
 import /src/order { Order }
 import /src/samples {
-  buy, convert, daily, day, flat_market, mix, monthly, open, opening, owed, trades_on,
+  buy, convert, daily, day, flat_market, million, mix, monthly, open, opening, outlook_from, owed,
+  schedule, trades_on,
 }
 
 fn half_abroad() -> Mandate {
@@ -170,4 +171,18 @@ test "a conversion that's rounded up is worth no less than the smallest" {
 
   var books = opening([("EUR", 8000)], [])
   expect trades_on(day(1, 4), mandate, edit books) == [convert("EUR", "USD", 801)]
+}
+
+test "dollars that a last purchase needs aren't brought home while it waits for its headroom" {
+  world = Asset { ..daily("USD", 5000), min_order: million, headroom: 50 }
+  mandate = Mandate { ..mix([("world", world)]), cash_weight: 5000 }
+  books = opening([("CHF", 10 * million), ("USD", million)], [("world", 90_000)])
+  outlook = outlook_from(day(1, 11), mandate, books)
+  expect schedule(outlook) == [
+    (day(1, 11), convert("CHF", "USD", 5000_00)),
+    (day(1, 13), buy("world", 10_000, "USD", 1_005_000_00)),
+    (day(1, 14), convert("USD", "CHF", 5000_00)),
+  ]
+
+  expect outlook.ending is :completes(_)
 }

@@ -134,3 +134,24 @@ test "shares go without francs only for a monthly order that goes out by its cut
     }
   }
 }
+
+test "foreign cash isn't changed away while a purchase still needs it" (_seed: u8) {
+  set_time_limit(120s)
+  currency = sim.one_of(["USD", "EUR"])
+  var fund = Fund.new([Asset { ..some_asset(50), currency, headroom: 1 + Sim.below(200) }])
+  fund.mandate.cash_weight = 5000
+
+  // It may be a last order, whose gap doesn't pay for its headroom.
+  target = fund.market.exchanged(total / 2, "CHF", currency, :floor)
+  edit asset = fund.mandate.assets["0"]
+  if Sim.below(2) == 0 { asset.min_order = target - target / 1000 }
+
+  var has_changed_away = false
+  while fund.market.today < day(7, 1) {
+    trades = fund.run_day().orders.map(order => order.trade)
+    expect not (has_changed_away
+      and trades.any(trade => trade is :convert(_, to, _) and to == currency))
+    has_changed_away =
+      has_changed_away or trades.any(trade => trade is :convert(from, _, _) and from == currency)
+  }
+}
