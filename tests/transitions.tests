@@ -195,7 +195,8 @@ fn World.value_once_filled(self, id: Str) -> Int { @value(id, @units_once_filled
 
 fn World.smallest_order(self, id: Str) -> Int {
   asset = @mandate.assets[id]
-  var units: Int = asset.lot
+  lots = i128(asset.min_order) * scale / @market.prices[id].units / asset.lot
+  var units = Int(max(lots, 1)) * asset.lot
   while @value(id, units) < asset.min_order { units += asset.lot }
   units
 }
@@ -330,6 +331,13 @@ fn World.vary_terms(edit self) {
   for currency in currencies { @books.cash[currency] /= smaller }
 }
 
+// Makes the smallest orders so large that purchases are often held back.
+fn World.raise_smallest_orders(edit self) {
+  for id in @mandate.assets.keys() {
+    @mandate.assets[id].min_order = Sim.below(@target(id) / 2 + 1)
+  }
+}
+
 // Leaves one holding about an order short of its target, and puts the rest of the fund in cash.
 fn World.skip_to_last_order(edit self) {
   id = sim.one_of(@mandate.assets.keys())
@@ -364,7 +372,12 @@ test "on any terms, a fund stalls only if no order would bring it nearer" (rough
   var world = World.new()
   world.vary_terms()
   is_nearly_done = chance(20)
-  if is_nearly_done { world.skip_to_last_order() }
+  if is_nearly_done {
+    world.skip_to_last_order()
+  } else if chance(50) {
+    world.raise_smallest_orders()
+  }
+
   status = world.run_to_end(if is_nearly_done { 0 } else { rough_days })
 
   ids = world.mandate.assets.keys()
