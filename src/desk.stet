@@ -113,8 +113,11 @@ pub fn Desk.sell(edit self, id: AssetId) {
 pub fn Desk.buy(edit self, id: AssetId, up_to: Units) {
   position = @position(id)
   asset = position.asset
-  units = position.orderable(min(position.units_within(@spendable(asset.currency)), up_to))
+  covered = position.units_within(@spendable(asset.currency))
+  units = position.orderable(min(covered, up_to))
   if units == 0 { return }
+  prove position.max_cost(covered) <= @spendable(asset.currency)
+  prove position.max_cost(units) <= position.max_cost(covered)
 
   trade = Trade.buy(id, units, asset.currency, position.max_cost(units))
   order = @ticket(trade, asset.dealing, asset.settlement_days) else return
