@@ -16,7 +16,7 @@ import ./src/problem { Problem }
 import ./src/reports { Rejected, Report }
 import ./src/rules {
   bought, fine_target, fine_value, has_sold_off, has_unique_ids, is_sound, is_worth_ordering,
-  may_spend, mix_value, sold, uncommitted,
+  may_spend, mix_value, reserve_in, sold, uncommitted,
 }
 
 // Says what to send today, and adds it to the books' open orders, so that another call doesn't
@@ -99,13 +99,15 @@ export fn release(mandate: Mandate, market: Market, edit books: Books) -> Batch 
   }
 
   // **Progress.** The caller isn't told to stop while an order or money is awaited, or that all is
-  // well while the reserve is short.
+  // well while the reserve or any other account is short.
   claim if succeeds and result.status is :complete | :stalled {
     books.open_orders.is_empty() and every owed in books.receivables { owed.amount == 0 }
   }
 
   claim if succeeds and result.status is :complete {
-    uncommitted(books, "CHF") >= mandate.pension_reserve
+    every currency: Currency {
+      uncommitted(books, currency) >= reserve_in(mandate, currency)
+    }
   }
 
   // **Progress.** The caller isn't told to stop while the fund holds what it was to sell off.

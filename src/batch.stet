@@ -6,7 +6,7 @@ import ./desk { Desk }
 import ./money { AssetId, Currency, Money, narrow, worth }
 import ./order { Order, OrderId }
 import ./position { Position }
-import ./rules { cash_after }
+import ./rules { cash_after, has_rate, reserve_in }
 
 pub data Batch {
   // The orders to send now.
@@ -54,14 +54,25 @@ pub fn Batch.new(desk: Desk, agenda: Agenda) -> Batch {
     result.orders == desk.released() and (result.shortfalls.get("CHF") else 0) == lacking
   }
 
-  claim if succeeds and result.status is :complete { lacking == 0 }
+  claim if succeeds and result.status is :complete {
+    every currency: Currency {
+      cash_after(desk.books, desk.orders, currency) >= reserve_in(desk.mandate, currency)
+    }
+  }
+
   claim if succeeds and result.status is :complete | :stalled {
     desk.orders.is_empty() and agenda.inflows.is_empty()
   }
 
   var shortfalls = Map<Currency, Money>()
-  for at, currency in desk.market.currencies() {
+  currencies = desk.market.currencies()
+  for at, currency in currencies {
     invariant (shortfalls.get("CHF") else 0) == if at == 0 { 0 } else { lacking }
+    invariant if shortfalls.is_empty() {
+      every done in currencies[..at] {
+        cash_after(desk.books, desk.orders, done) >= reserve_in(desk.mandate, done)
+      }
+    }
 
     spendable = desk.spendable(currency)
     if spendable < 0 { shortfalls[currency] = narrow(-spendable) }

@@ -44,6 +44,10 @@ pub type Desk {
   claim every order in @orders[@books.open_orders.size..] {
     is_worth_ordering(@mandate, @market, order.trade)
   }
+  // A run only looks for shortfalls in the currencies that have a rate, since no other has one.
+  claim every currency: Currency {
+    rules.has_rate(@market, currency) or rules.uncommitted(@books, currency) == 0
+  }
   // **Dealing days.**
   claim every order in @orders[@books.open_orders.size..] {
     is_timely(@mandate, @market.today, order)

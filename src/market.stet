@@ -65,6 +65,9 @@ pub fn Market.is_dust(self, amount: Money, from: Currency, to: Currency) -> Bool
 // Lists the currencies that have a rate, with francs first.
 pub fn Market.currencies(self) -> List<Currency> {
   claim result.first() == francs
+  claim every currency: Currency {
+    if rules.has_rate(self, currency) { result.has(currency) }
+  }
 
   var currencies: List<Currency> = [francs]
   for currency, _ in @rates {

@@ -68,6 +68,10 @@ pub spec fn fine_rate(market: Market, currency: Currency) -> Int {
   if market.rates.get(currency) is some(rate) { rate.units } else { 0 }
 }
 
+pub spec fn has_rate(market: Market, currency: Currency) -> Bool {
+  currency == "CHF" or market.rates.has(currency)
+}
+
 pub spec fn fine_rappen(market: Market, amount: Int, currency: Currency) -> Int {
   amount * fine_rate(market, currency)
 }

@@ -25,6 +25,13 @@ pub fn check_inputs(mandate: Mandate, market: Market, books: Books) {
 
 fn check_open_orders(mandate: Mandate, market: Market, books: Books) {
   claim if succeeds { rules.has_unique_ids(books) }
+  claim if succeeds {
+    every currency: Currency {
+      rules.has_rate(market, currency)
+        or rules.may_spend(books.open_orders, currency) == 0
+        or any _, asset in mandate.assets { asset.currency == currency }
+    }
+  }
 
   var seen = Set<Int>()
   for at, order in books.open_orders {
@@ -59,6 +66,9 @@ pub fn investable(mandate: Mandate, market: Market, books: Books) -> Money {
 
 fn holdings_value(mandate: Mandate, market: Market, books: Books) -> i128 {
   claim if succeeds { result == rules.fine_held(mandate, market, books) }
+  claim if succeeds {
+    every _, asset in mandate.assets { rules.has_rate(market, asset.currency) }
+  }
 
   var total: i128 = 0
   for id, asset in mandate.assets {
@@ -70,6 +80,9 @@ fn holdings_value(mandate: Mandate, market: Market, books: Books) -> i128 {
 
 fn cash_value(market: Market, books: Books) -> i128 {
   claim if succeeds { result == rules.fine_in_cash(market, books) }
+  claim if succeeds {
+    every currency, _ in books.cash { rules.has_rate(market, currency) }
+  }
 
   var total: i128 = 0
   for currency, amount in books.cash { total += market.in_fine_rappen(amount, currency) }
@@ -78,6 +91,11 @@ fn cash_value(market: Market, books: Books) -> i128 {
 
 fn owed_value(market: Market, payments: [Payment]) -> i128 {
   claim if succeeds { result == rules.fine_owed(market, payments) }
+  claim if succeeds {
+    every currency: Currency {
+      rules.has_rate(market, currency) or rules.owed_in(payments, currency) == 0
+    }
+  }
 
   var total: i128 = 0
   for owed in payments { total += market.in_fine_rappen(owed.amount, owed.currency) }
