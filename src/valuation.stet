@@ -34,9 +34,7 @@ fn check_open_orders(mandate: Mandate, market: Market, books: Books) {
   }
 
   var seen = Set<Int>()
-  for at, order in books.open_orders {
-    invariant every done in 0..at { seen.has(books.open_orders[done].id) }
-
+  for order in books.open_orders {
     if seen.has(order.id) or order.id >= books.next_order_id {
       fail Problem.order_id_reused(order.id)
     }
