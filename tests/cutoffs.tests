@@ -118,3 +118,18 @@ test "a conversion that would come too late isn't put first, though cash in hand
   books.cash["USD"] = million
   expect january(11, mandate, books) == [(11, shares(40_000)), (20, property(10_000, "USD"))]
 }
+
+test "that conversion is still made from what the other purchases leave" {
+  var mandate = halves("USD", 0), books = awaiting_june(14 * million, 5 * million)
+  mandate.conversion_days = 9
+  books.cash["USD"] = million
+  expect january(11, mandate, books)[..2]
+    == [(11, shares(100_000)), (11, convert("CHF", "USD", 4 * million))]
+}
+
+test "cash that's short of one more lot is held too, since the price may fall" {
+  var mandate = halves("CHF", 0)
+  mandate.assets["property"].lot = 30_000
+  expect january(11, mandate, awaiting_june(5 * million, 15 * million))
+    == [(20, property(30_000)), (20, shares(20_000))]
+}

@@ -96,6 +96,13 @@ test "it doesn't wait for cash that's too little to convert" {
     == [bought(cash / 100_00, "USD")]
 }
 
+test "it waits for cash that's converted together with another purchase's" {
+  var mandate = mix([("first", large("USD", 6250)), ("fund", large("USD", 3750))])
+  mandate.min_conversion = million
+  expect first_trades(mandate, opening([("USD", 5_100_000_00), ("CHF", 10_900_000_00)], []))
+    == [convert("CHF", "USD", 10_900_000_00)]
+}
+
 test "it doesn't wait for cash that another currency's purchase needs" {
   var mandate = beside_gold("USD")
   mandate.assets["gold"].weight = 3000
