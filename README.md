@@ -58,6 +58,13 @@ For a real fund, set these four, which are 0 by default:
 
 `cargo doc` describes every field, and NOTES.md has the rules in detail.
 
+## Limits
+- **The reserve can stay short,** since no sale passes a target to refill it. That happens if it lacks less than a lot, or while large proceeds are late, because those count toward the targets.
+- **A transition may not end if fees take all that a sale brings.** The mandate carries no fees, so a sale for the reserve is then repeated every day.
+- **A spread can be paid twice.** A holding within its tolerance isn't bought further, so foreign cash that was on its way for it is changed back.
+- **A fund can stall though an order would help,** if two currencies could only pay for a purchase together. It also stalls if more than a ten-thousandth of its mix is lacking, and that money is in holdings or amounts that are too small to sell or convert.
+- **A complete fund can lack almost one smallest order of each asset,** and a ten-thousandth of its mix besides. A purchase waits for the rest of its cash to avoid that, but only if enough is still to come.
+
 ## What's proved
 
 For every input:
@@ -67,7 +74,7 @@ For every input:
 - **Once only.** Released orders are added to the books, where the next run counts them. Each has an id that no open order has, from a counter that neither call moves back. In any mix of old, new and repeated reports, each new one is booked once, and a repeat changes nothing and isn't rejected. A call that fails changes nothing.
 - **Dealing days.** Orders go out only on business days. One for a monthly fund is for a real dealing day, gives the whole notice, and is no more than the lead days early. Each is dated to settle as its terms say.
 - **Order sizes.** An order for an asset that stays in the mix is in whole lots, and is worth at least its smallest order and at least one minor unit.
-- **Progress, in part.** A run doesn't say "complete" or "stalled" while an order is open, money is owed to the fund or an asset with a weight of 0 is still held. Nor does it say "complete" while the reserve is short.
+- **Progress, in part.** A run doesn't say "complete" or "stalled" while an order is open, money is owed to the fund or an asset with a weight of 0 is still held. Nor does it say "complete" while the reserve or the account in any currency is short.
 
 The claims are on `release` and `record` in pacer.stet, in the terms of src/rules.stet, booking_rules.stet and dealing_rules.stet.
 
@@ -75,11 +82,12 @@ The claims are on `release` and `record` in pacer.stet, in the terms of src/rule
 
 **Only tested:**
 - That any order is released at all, no day of a window is missed, and a valid new report is accepted.
-- That a transition ends, and that "complete" and "stalled" otherwise mean what NOTES.md says. A complete fund can still lack almost one smallest order of each asset.
-- Who gets scarce cash, how much is converted and to which currency, that a purchase's limit is no higher than its headroom allows, shortfalls in other currencies, each holding's progress, forecasts, and the Rust caller.
+- That a transition ends, and that "complete" and "stalled" otherwise mean what NOTES.md says.
+- When a purchase is held back, that this doesn't keep it from ever being made, and when a monthly fund has first call on cash.
+- Who gets scarce cash, how much is converted and to which currency, that a purchase's limit is no higher than its headroom allows, the size of shortfalls in other currencies, each holding's progress, forecasts, and the Rust caller.
 - That calls return, and don't panic.
 
-The tests run generated funds through whole transitions, with varied tolerances and smallest conversions, moving prices, an unreliable broker and pensions paid on the way. Others have prices and amounts of a few minor units. One fund has 2,000 assets, and a run takes about 40 ms. That time grows with the square of the number of assets.
+The tests run generated funds through whole transitions, with varied tolerances and smallest conversions, moving prices, an unreliable broker and pensions paid on the way. Others have large smallest orders and money that comes in installments, or prices and amounts of a few minor units. One fund has 2,000 assets, and a run takes about 40 ms. That time grows with the square of the number of assets.
 
 ## Layout
 
@@ -87,7 +95,7 @@ The tests run generated funds through whole transitions, with varied tolerances 
 |-|-|
 | pacer.stet | The three calls |
 | src/mandate, books, order, market, batch | What goes in and comes out |
-| src/agenda, funding, treasury, inflows | What to trade, and who gets the cash |
+| src/agenda, funding, pacing, treasury, inflows | What to trade, and who gets the cash |
 | src/desk, position, valuation, calendar | The size and dates of each order |
 | src/reports, outlook | Booking what happened, or what a forecast assumes |
 | src/rules, booking_rules, dealing_rules, proofs/ | The terms of the claims, and lemmas |

@@ -6,8 +6,9 @@ import ./position { Position }
 import ./treasury { Treasury }
 
 pub data Pacing {
+  // It's false if nothing would be awaited after this run.
   may_wait: Bool,
-  // The agenda's `margin`.
+  // The Rappen that all the purchases would leave, or negative for what they'd lack.
   margin: i128,
 }
 
