@@ -3,7 +3,7 @@
 import time { Date }
 import ./src/agenda { Agenda }
 import ./src/batch { Batch }
-import ./src/booking_rules { are_booked, cash_in, net_settled }
+import ./src/booking_rules { are_booked, cash_in, net_settled, pension_cost }
 import ./src/books { Books }
 import ./src/dealing_rules { is_timely }
 import ./src/desk { Desk }
@@ -124,8 +124,8 @@ export fn release(mandate: Mandate, market: Market, edit books: Books) -> Batch 
   batch
 }
 
-// Books fills, closed orders and settlements in the order given, and passes over any report that
-// the books already have. If one is rejected, none is booked.
+// Books fills, closed orders, settlements and pensions in the order given, and passes over any
+// report that the books already have. If one is rejected, none is booked.
 export fn record(mandate: Mandate, reports: [Report], edit books: Books) fails Rejected {
   // **Once only.** Each report is remembered, and those that are remembered change nothing.
   claim if fails { identical(books, old books) }
@@ -175,9 +175,17 @@ export fn record(mandate: Mandate, reports: [Report], edit books: Books) fails R
     == net_settled(books) - net_settled(old books)
 
   // **Pensions.** No fill or payment takes more than was committed for it, so what `release` left
-  // covered stays covered.
+  // covered stays covered. Only a new report of a pension lowers the uncommitted cash, and by no
+  // more than comes off the schedule.
   claim every currency: Currency {
-    uncommitted(books, currency) >= uncommitted(old books, currency)
+    uncommitted(books, currency)
+      >= uncommitted(old books, currency) - pension_cost(old books, books, currency)
+  }
+
+  claim if reports.all(
+    report => (old books).recorded.has(report.reference) or report.event is not :pension_paid(_, _)
+  ) {
+    books.pensions == (old books).pensions
   }
 
   var draft = copy books
@@ -187,7 +195,8 @@ export fn record(mandate: Mandate, reports: [Report], edit books: Books) fails R
     invariant every done in reports[..at] { draft.recorded.has(done.reference) }
     invariant every reference, _ in books.recorded { draft.recorded.has(reference) }
     invariant every currency: Currency {
-      uncommitted(draft, currency) >= uncommitted(books, currency)
+      uncommitted(draft, currency)
+        >= uncommitted(books, currency) - pension_cost(books, draft, currency)
     }
 
     invariant every done in reports[..at] { draft.recorded.get(done.reference) == done.event }

@@ -1,7 +1,7 @@
 // What each report does to the books, for the claims on `record`. Like rules.stet, it calls none of
 // the code that it judges.
 
-import ./books { Books, Event, Payment }
+import ./books { Books, Event, Payment, Pension }
 import ./mandate { Mandate }
 import ./money { AssetId, Currency }
 import ./order { Order, Trade }
@@ -66,6 +66,17 @@ pub spec fn takes_effect(mandate: Mandate, report: Report, before: Books, after:
           recorded: after.recorded,
         })
     }
+    :pension_paid(reference, amount) => {
+      at = before.pensions.find_where(pension => pension.reference == reference) else return false
+      is_paid_out(before.pensions, after.pensions, at, amount)
+        and moves_cash(before, after, "CHF", -amount)
+        and identical(after, Books {
+          ..before,
+          cash: after.cash,
+          pensions: after.pensions,
+          recorded: after.recorded,
+        })
+    }
   }
 }
 
@@ -91,6 +102,7 @@ pub spec fn is_filled(mandate: Mandate, fill: Fill, before: Books, after: Books)
 
   is_owed
     and identical(after.cash, before.cash)
+    and after.pensions == before.pensions
     and leaves_rest_open(before.open_orders, after.open_orders, at, fill)
 }
 
@@ -126,6 +138,22 @@ pub spec fn is_settled(before: [Payment], after: [Payment], at: Int, amount: Int
   rest.amount == whole.amount - amount
     and after == before.with_item_at(at, Payment { ..whole, amount: rest.amount })
 }
+
+// The amount comes off one pension, which leaves the schedule once nothing is left of it.
+spec fn is_paid_out(before: [Pension], after: [Pension], at: Int, amount: Int) -> Bool {
+  whole = before.get(at) else return false
+  if whole.amount == amount { return after == before.without(at) }
+  rest = after.get(at) else return false
+  rest.amount == whole.amount - amount
+    and after == before.with_item_at(at, Pension { ..whole, amount: rest.amount })
+}
+
+// What the pensions that came off the schedule have cost in one currency.
+pub spec fn pension_cost(before: Books, after: Books, currency: Currency) -> Int {
+  if currency == "CHF" { scheduled(before.pensions) - scheduled(after.pensions) } else { 0 }
+}
+
+spec fn scheduled(pensions: [Pension]) -> Int { pensions.sum(pension => pension.amount) }
 
 // The cash moves in the right currency, whichever payment with this reference the report meant.
 spec fn moves_cash_for(
@@ -165,7 +193,7 @@ pub spec fn net_settled(books: Books) -> Int {
 spec fn cash_flow(event: Event) -> Int {
   match event {
     :received(_, amount) => amount
-    :paid(_, amount) => -amount
+    :paid(_, amount) | :pension_paid(_, amount) => -amount
     :filled(_, _, _, _) | :closed(_) => 0
   }
 }

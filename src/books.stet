@@ -18,10 +18,15 @@ pub data Books {
   next_order_id: OrderId = 1,
   // The reports that have been booked, by reference.
   recorded: Map<Text, Event> = Map(),
+  // The schedule of pensions that are still to be paid, in any order.
+  pensions: List<Pension> = [],
 }
 
 // Money that hasn't settled yet.
 pub data Payment { reference: Text, currency: Currency, amount: Money, due: Date }
+
+// A payment of Rappen. It's made on its due date, or if that's closed, on the business day before.
+pub data Pension { reference: Text, amount: Money, due: Date }
 
 pub type Event =
   // Some or all of an order was dealt. `quantity` is the units, or for a conversion the amount
@@ -34,6 +39,8 @@ pub type Event =
   | received(receivable: Text, amount: Money)
   // Some or all of the payable with this reference has left the account.
   | paid(payable: Text, amount: Money)
+  // Some or all of the scheduled pension with this reference has left the account.
+  | pension_paid(pension: Text, amount: Money)
 
 pub fn Books.settled(self, currency: Currency) -> Int { @cash.get(currency) else 0 }
 

@@ -1,10 +1,10 @@
 // Books what the brokers and the custodian report.
 
 import time { Date }
-import ./booking_rules { cash_in, is_booked, is_filled, net_settled, takes_effect }
-import ./books { Books, Event, Payment }
+import ./booking_rules { cash_in, is_booked, is_filled, net_settled, pension_cost, takes_effect }
+import ./books { Books, Event, Payment, Pension }
 import ./mandate { Mandate }
-import ./money { Currency, Money, Units }
+import ./money { Currency, Money, Units, francs }
 import ./order { OrderId, Trade }
 import ./rules { uncommitted }
 
@@ -48,8 +48,14 @@ pub fn Report.book_once(self, mandate: Mandate, edit books: Books) {
 
   claim if succeeds {
     every currency: Currency {
-      uncommitted(books, currency) >= uncommitted(old books, currency)
+      uncommitted(books, currency)
+        >= uncommitted(old books, currency) - pension_cost(old books, books, currency)
     }
+  }
+
+  claim if succeeds
+      and ((old books).recorded.has(@reference) or @event is not :pension_paid(_, _)) {
+    books.pensions == (old books).pensions
   }
 
   reference = @reference
@@ -81,6 +87,10 @@ fn apply(mandate: Mandate, report: Report, edit books: Books) {
     :paid(owed, amount) => {
       currency = reduce(edit books.payables, owed, amount)
       books.cash[currency] = books.settled(currency).checked_sub(amount) else fail Reason.too_large
+    }
+    :pension_paid(pension, amount) => {
+      reduce_pension(edit books.pensions, pension, amount)
+      books.cash[francs] = books.settled(francs).checked_sub(amount) else fail Reason.too_large
     }
   }
 }
@@ -141,4 +151,10 @@ fn reduce(edit payments: List<Payment>, reference: Str, amount: Money) -> Curren
   left = Money.of(payments[at].amount - amount) else fail Reason.overpaid
   if left == 0 { _ = payments.remove(at) } else { payments[at].amount = left }
   currency
+}
+
+fn reduce_pension(edit pensions: List<Pension>, reference: Str, amount: Money) {
+  at = pensions.find_where(each => each.reference == reference) else fail Reason.unknown_payment
+  left = Money.of(pensions[at].amount - amount) else fail Reason.overpaid
+  if left == 0 { _ = pensions.remove(at) } else { pensions[at].amount = left }
 }

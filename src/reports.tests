@@ -1,4 +1,6 @@
-import ./samples { buy, convert, daily, day, flat_market, mix, open, opening, sell, trades_on }
+import ./samples {
+  buy, convert, daily, day, flat_market, million, mix, open, opening, sell, trades_on,
+}
 import /pacer { record, release }
 
 fn all_shares() -> Mandate {
@@ -172,4 +174,57 @@ test "payments in one currency may share a reference, and settle in turn" {
   report(edit books, "credit", Event.received("owed", 5000))
   expect books.settled("CHF") == 5000
   expect books.receivables.map(owed => owed.due) == [day(1, 15)]
+}
+
+fn june(amount: Money) -> Pension { Pension { reference: "june", amount, due: day(6, 25) } }
+
+test "a pension is paid in parts, even out of view and from the reserve" {
+  mandate = Mandate { ..all_shares(), pension_reserve: 3 * million }
+  var books = Books { ..opening([("CHF", 3 * million)], []), pensions: [june(2 * million)] }
+  most = Report { reference: "most", event: Event.pension_paid("june", 1_500_000_00) }
+  record(mandate, [most], edit books)
+  expect books.settled("CHF") == 1_500_000_00 and books.pensions == [june(500_000_00)]
+
+  before = copy books
+  record(mandate, [most], edit books)
+  expect books == before
+  expect report(edit books, "more", Event.pension_paid("june", 600_000_00)) fails Rejected {
+    reason: :overpaid,
+    ..,
+  }
+
+  expect report(edit books, "july", Event.pension_paid("july", 1)) fails Rejected {
+    reason: :unknown_payment,
+    ..,
+  }
+
+  expect books == before
+
+  report(edit books, "rest", Event.pension_paid("june", 500_000_00))
+  expect books.settled("CHF") == million and books.pensions == []
+}
+
+test "pensions may share a reference, and are paid in turn" {
+  var books = Books { ..opening([], []), pensions: [june(100), june(300)] }
+  expect report(edit books, "both", Event.pension_paid("june", 400)) fails Rejected {
+    reason: :overpaid,
+    ..,
+  }
+
+  report(edit books, "first", Event.pension_paid("june", 100))
+  expect books.settled("CHF") == -100 and books.pensions == [june(300)]
+}
+
+test "a pension isn't paid as a payable, nor a payable as a pension" {
+  var books = Books { ..owed_twice("CHF", "CHF"), pensions: [june(100)] }
+  event = each(Event.paid("june", 100), Event.pension_paid("owed", 100))
+  expect report(edit books, "debit", event) fails Rejected { reason: :unknown_payment, .. }
+}
+
+test "a pension that would overflow the account is rejected" {
+  var books = Books { ..opening([("CHF", -2)], []), pensions: [june(Int.max_value())] }
+  expect report(edit books, "debit", Event.pension_paid("june", Int.max_value())) fails Rejected {
+    reason: :too_large,
+    ..,
+  }
 }

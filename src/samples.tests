@@ -1,7 +1,7 @@
 // Small funds for the tests to start from.
 
 import time { Date }
-import ./books { Books, Payment }
+import ./books { Books, Payment, Pension }
 import ./mandate { Asset, Mandate }
 import ./market { Market }
 import ./money { BasisPoints, Money, Price, Units }
@@ -53,6 +53,8 @@ pub fn at_par(mandate: Mandate, today: Date) -> Market {
 pub fn owed(currency: Str, amount: Money, due: Date) -> Payment {
   Payment { reference: "owed", currency, amount, due }
 }
+
+pub fn pension(amount: Money, due: Date) -> Pension { Pension { reference: "{due}", amount, due } }
 
 pub fn sell(asset: Str, units: Units) -> Trade { :sell(asset: asset, units: units) }
 
