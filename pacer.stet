@@ -10,8 +10,8 @@ import ./src/desk { Desk }
 import ./src/funding
 import ./src/mandate { Mandate }
 import ./src/market { Market }
-import ./src/money { Currency }
-import ./src/outlook { Forecast, ForecastDay }
+import ./src/money { Currency, francs }
+import ./src/outlook { Balance, Forecast, ForecastDay }
 import ./src/problem { Problem }
 import ./src/reports { Rejected, Report }
 import ./src/rules {
@@ -214,6 +214,7 @@ export fn record(mandate: Mandate, reports: [Report], edit books: Books) fails R
 // Says what would be released on each day through `until`, if prices stayed as they are, and every
 // order were filled without fees and paid on time. Money that's late already is taken to come on
 // `late_money_arrives`. Today's run sees only the books, so no new money is spent before tomorrow.
+// Each pension is paid before the run on its pay day, or if it's due already, before the next one.
 export fn forecast(
   mandate: Mandate,
   market: Market,
@@ -222,13 +223,17 @@ export fn forecast(
   until: Date,
 ) -> Forecast fails Problem | Rejected {
   var future = copy books, then = copy market, days = List<ForecastDay>()
+  var lowest_francs = Balance { date: market.today, amount: books.settled(francs) }
   while then.today <= until {
     date = then.today
+    amount = future.settled(francs)
+    if amount < lowest_francs.amount { lowest_francs = Balance { date, amount } }
+
     batch = release(mandate, then, edit future)
     if not batch.orders.is_empty() { days.push(ForecastDay { date, orders: batch.orders }) }
     match batch.status {
-      :complete => return Forecast { days, ending: :completes(date) }
-      :stalled => return Forecast { days, ending: :stalls(date) }
+      :complete => return Forecast { days, ending: :completes(date), lowest_francs }
+      :stalled => return Forecast { days, ending: :stalls(date), lowest_francs }
       :under_way | :closed => {}
     }
 
@@ -238,7 +243,9 @@ export fn forecast(
       arrives = if due < market.today { late_money_arrives } else { due }
       arrives <= then.today
     })
+
+    outlook.pay_pensions(mandate, then.today, edit future)
   }
 
-  Forecast { days, ending: :still_under_way }
+  Forecast { days, ending: :still_under_way, lowest_francs }
 }

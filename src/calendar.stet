@@ -62,6 +62,9 @@ pub fn Calendar.days_before(self, date: Date, count: BusinessDays) -> Date {
   earlier
 }
 
+// Returns the day on which a pension is paid: its due date, or the last business day before that.
+pub fn Calendar.pay_day(self, due: Date) -> Date { @roll(due, -1) }
+
 // Returns the first window whose cutoff hasn't passed.
 pub fn Calendar.next_window(self, dealing: Dealing, today: Date) -> Window {
   claim if succeeds { is_open_on(self, result.deals) }

@@ -7,6 +7,11 @@ test "counting business days skips weekends and holidays" {
   expect easter().days_after(day(3, 24), 2) == day(3, 30)
 }
 
+test "a pension that's due on a closed day is paid on the business day before" {
+  expect easter().pay_day(day(3, each(25, 26, 27, 28, 29))) == day(3, 25)
+  expect easter().pay_day(day(3, 30)) == day(3, 30)
+}
+
 test "a daily asset deals today, or on the next business day" {
   expect easter().next_window(:daily, day(3, 25)).deals == day(3, 25)
   expect easter().next_window(:daily, day(3, 26)).opens == day(3, 30)

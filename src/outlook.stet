@@ -1,10 +1,10 @@
 // The perfect broker and custodian that a forecast assumes.
 
 import time { Date }
-import ./books { Books }
+import ./books { Books, Pension }
 import ./mandate { Mandate }
 import ./market { Market }
-import ./money { cost, narrow, worth }
+import ./money { cost, francs, narrow, worth }
 import ./order { Order }
 import ./reports { Fill, Rejected, book_fill }
 
@@ -12,7 +12,12 @@ pub data Forecast {
   // The days that have orders, starting with any that `release` would give today.
   days: List<ForecastDay>,
   ending: Ending,
+  // The fewest settled francs at any run, and the first day with so few.
+  lowest_francs: Balance,
 }
+
+// The Rappen in the account, with the reserve and whatever is committed.
+pub data Balance { date: Date, amount: Int }
 
 // These orders aren't released, and mustn't be sent.
 pub data ForecastDay { date: Date, orders: List<Order> }
@@ -62,4 +67,18 @@ pub fn settle(edit books: Books, has_come: fn(Date) -> Bool) {
 
   books.receivables.retain(owed => not has_come(owed.due))
   books.payables.retain(owed => not has_come(owed.due))
+}
+
+// Pays the pensions whose pay day has come.
+pub fn pay_pensions(mandate: Mandate, today: Date, edit books: Books) {
+  var unpaid = List<Pension>()
+  for pension in replace(edit books.pensions, []) {
+    if pension.amount > 0 and mandate.calendar.pay_day(pension.due) <= today {
+      books.cash[francs] = narrow(i128(books.settled(francs)) - pension.amount)
+    } else {
+      unpaid.push(pension)
+    }
+  }
+
+  books.pensions = unpaid
 }

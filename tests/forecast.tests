@@ -1,7 +1,9 @@
 import /pacer { forecast }
 import /src/books { Books }
+import /src/mandate { Mandate }
+import /src/outlook { Balance }
 import /src/samples {
-  buy, convert, daily, day, flat_market, mix, monthly, open, opening, owed, schedule, sell,
+  buy, convert, daily, day, flat_market, mix, monthly, open, opening, owed, pension, schedule, sell,
 }
 
 test "a sale, a conversion and a purchase each wait for the one before to settle" {
@@ -43,4 +45,29 @@ test "a fund that can't fill its reserve sells everything, and stalls" {
   outlook = forecast(mandate, flat_market(mandate, day(1, 4)), books, day(1, 5), day(12, 31))
   expect schedule(outlook) == [(day(1, 4), sell("shares", 10))]
   expect outlook.ending == :stalls(day(1, 6))
+}
+
+// It keeps its francs, and is under way until 100 more come on 1 February.
+fn all_in_cash() -> (Mandate, Books) {
+  books = Books { ..opening([("CHF", 1000)], []), receivables: [owed("CHF", 100, day(2, 1))] }
+  (Mandate { ..mix([]), cash_weight: 10_000 }, books)
+}
+
+test "a pension is paid before the run on its pay day, or the next if it's due already" {
+  (due, paid) = each((25, 25), (24, 22), (12, 12), (11, 12), (4, 12))
+  (mandate, start) = all_in_cash()
+  books = Books { ..start, pensions: [pension(300, day(1, due))] }
+  outlook = forecast(mandate, flat_market(mandate, day(1, 11)), books, day(1, 12), day(12, 31))
+  expect outlook.lowest_francs == Balance { date: day(1, paid), amount: 700 }
+  expect outlook.ending == :completes(day(2, 1))
+}
+
+test "the lowest balance is the first of its kind, and only runs count" {
+  (mandate, start) = all_in_cash()
+  pensions = [pension(100, day(2, 1)), pension(300, day(1, 25)), pension(500, day(2, 2))]
+  books = Books { ..start, pensions: pensions[..] }
+  (until, date, amount) =
+    each((day(12, 31), 25, 700), (day(1, 22), 11, 1000), (day(1, 10), 11, 1000))
+  outlook = forecast(mandate, flat_market(mandate, day(1, 11)), books, day(1, 12), until)
+  expect outlook.lowest_francs == Balance { date: day(1, date), amount }
 }
