@@ -130,7 +130,7 @@ fn has_stuck_shortfall(desk: Desk) -> Bool {
   market = desk.market
   currencies = market.currencies()
   currencies.any(to => {
-    desk.spendable(to) < 0
+    desk.above_reserve(to) < 0
       and currencies.all(from => market.is_dust(narrow(max(desk.spendable(from), 0)), from, to))
   })
 }
@@ -144,7 +144,7 @@ fn Agenda.is_funded(self, desk: Desk) -> Bool {
     balance -= market.in_francs(need.position.least_useful_cost(), need.position.asset.currency)
   }
 
-  balance >= 0 and desk.spendable(francs) >= 0
+  balance >= 0 and desk.above_reserve(francs) >= 0
 }
 
 // Returns the Rappen that there will be to spend, once some money has come.
@@ -152,7 +152,7 @@ fn funds(desk: Desk, expected: [Inflow]) -> i128 {
   market = desk.market
   var total: i128 = 0
   for currency in market.currencies() {
-    total += market.in_francs(narrow(desk.spendable(currency)), currency)
+    total += market.in_francs(narrow(desk.after_pensions(currency)), currency)
   }
 
   for inflow in expected { total += market.in_francs(inflow.amount, inflow.currency) }

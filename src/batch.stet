@@ -74,8 +74,8 @@ pub fn Batch.new(desk: Desk, agenda: Agenda) -> Batch {
       }
     }
 
-    spendable = desk.spendable(currency)
-    if spendable < 0 { shortfalls[currency] = narrow(-spendable) }
+    balance = desk.above_reserve(currency)
+    if balance < 0 { shortfalls[currency] = narrow(-balance) }
   }
 
   status = status_of(desk, agenda, is_short: not shortfalls.is_empty())

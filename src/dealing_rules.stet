@@ -27,6 +27,14 @@ pub spec fn open_days_between(calendar: Calendar, from: Date, to: Date) -> Int {
   open_days_before(calendar, epoch_day(to)) - open_days_before(calendar, epoch_day(from))
 }
 
+// The last business day through this one. Both are counted as `epoch_day` does.
+pub spec fn last_open_day(calendar: Calendar, day: Int) -> Int {
+  decreases day - first_day
+
+  if day <= first_day or is_open_on(calendar, date_of_epoch_day(day)) { return day }
+  last_open_day(calendar, day - 1)
+}
+
 // `to` is the business day that comes `count` business days after `from`.
 pub spec fn is_days_after(calendar: Calendar, from: Date, count: Int, to: Date) -> Bool {
   from <= to and is_open_on(calendar, to) and open_days_between(calendar, from, to) == count

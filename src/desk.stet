@@ -8,6 +8,7 @@ import ./mandate { Mandate }
 import ./market { Market }
 import ./money { AssetId, Currency, Money, Units, francs }
 import ./order { Order, OrderId, Trade, cash_committed }
+import ./pensions { Schedule }
 import ./position { Position }
 import ./problem { Problem }
 import ./rules {
@@ -21,6 +22,7 @@ pub type Desk {
   pub readonly market: read Market,
   pub readonly books: read Books,
   pub readonly investable: Money,
+  pub readonly schedule: Schedule,
   // The books' open orders, and then those of this run.
   pub readonly orders: List<Order>,
 }
@@ -68,7 +70,8 @@ pub type Desk {
 pub fn Desk.new(mandate: Mandate, market: Market, books: Books) -> Desk {
   valuation.check_inputs(mandate, market, books)
   investable = valuation.investable(mandate, market, books)
-  Desk { mandate, market, books, investable, orders: books.open_orders }
+  schedule = Schedule.new(mandate, market.today, books)
+  Desk { mandate, market, books, investable, schedule, orders: books.open_orders }
 }
 
 // Returns the orders of this run.
@@ -87,14 +90,24 @@ pub fn Desk.position(self, id: AssetId) -> Position {
   Position.new(id, @mandate, @investable, @market, @books, @orders)
 }
 
-// Returns the settled cash that's neither committed nor kept for pensions. It's negative if there's
-// too little for those.
-pub fn Desk.spendable(self, currency: Currency) -> i128 {
+// Returns the settled cash that's neither committed nor in the reserve, or negative for a
+// shortfall.
+pub fn Desk.above_reserve(self, currency: Currency) -> i128 {
   claim result == cash_after(@books, @orders, currency) - reserve_in(@mandate, currency)
 
   reserve = if currency == francs { @mandate.pension_reserve } else { 0 }
   committed = total_in(@books.payables, currency) + cash_committed(@orders, currency)
   @books.settled(currency) - committed - reserve
+}
+
+// Returns how much of that no pay day needs. It's negative if there's a shortfall or a deficit.
+pub fn Desk.spendable(self, currency: Currency) -> i128 {
+  @above_reserve(currency) - if currency == francs { @schedule.kept } else { 0 }
+}
+
+// Returns what would be left of that cash after all the pensions in view, if nothing came in.
+pub fn Desk.after_pensions(self, currency: Currency) -> i128 {
+  @above_reserve(currency) - if currency == francs { @schedule.total } else { 0 }
 }
 
 // Returns whether an order may go out today.

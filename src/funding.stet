@@ -46,7 +46,7 @@ fn cover_shortfalls(edit desk: Desk, edit cash: Treasury) {
   today = desk.market.today
   arrival = desk.mandate.calendar.days_after(today, desk.mandate.conversion_days)
   for currency in desk.market.currencies() {
-    shortfall = narrow(max(-desk.spendable(currency), 0))
+    shortfall = narrow(max(-desk.above_reserve(currency), 0))
     missing = shortfall - cash.count_on(currency, shortfall, arrival)
 
     // Without a hundredth extra, the dealer's spread would leave a new shortfall each time.

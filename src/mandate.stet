@@ -3,6 +3,7 @@ import ./money { AssetId, BasisPoints, Currency, Money }
 import ./problem { Problem }
 
 pub type Lot = Int where it >= 1
+pub type CalendarDays = Int where it >= 0
 
 // What the trustees approved, and the terms on which it can be traded.
 pub data Mandate {
@@ -20,6 +21,8 @@ pub data Mandate {
   conversion_days: BusinessDays = 2,
   // The least that a conversion may be worth, in Rappen, unless it covers a shortfall.
   min_conversion: Money = 0,
+  // How far off a pension's pay day may be, and be planned for.
+  look_ahead_days: CalendarDays = 90,
 }
 
 pub data Asset {

@@ -6,6 +6,7 @@ import ./mandate { Asset, Mandate }
 import ./market { Market }
 import ./money { AssetId, Currency }
 import ./order { Order, Trade }
+import ./pension_rules
 
 // The most that some orders may take from the account in one currency.
 pub spec fn may_spend(orders: [Order], currency: Currency) -> Int {
@@ -99,13 +100,14 @@ pub spec fn fine_owed(market: Market, payments: [Payment]) -> Int {
   payments.sum(owed => fine_rappen(market, owed.amount, owed.currency))
 }
 
-// The fund's net worth above the reserve. Each holding is rounded down to a minor unit of its
-// currency, and the total to whole Rappen.
+// The fund's net worth above the reserve and the pensions in view. Each holding is rounded down to
+// a minor unit of its currency, and the total to whole Rappen.
 pub spec fn mix_value(mandate: Mandate, market: Market, books: Books) -> Int {
   assets = fine_held(mandate, market, books)
     + fine_in_cash(market, books)
     + fine_owed(market, books.receivables)
-  max((assets - fine_owed(market, books.payables)).floor_div(fine) - mandate.pension_reserve, 0)
+  kept_out = mandate.pension_reserve + pension_rules.in_view(mandate, market.today, books.pensions)
+  max((assets - fine_owed(market, books.payables)).floor_div(fine) - kept_out, 0)
 }
 
 // An asset's share of the mix, rounded down to a minor unit of its currency, in hundred-millionths.

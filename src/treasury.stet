@@ -11,7 +11,7 @@ type Purse {
   kept: i128 = 0,
   // The money that's still to come, late or not.
   expected: i128 = 0,
-  // What will be left once every sale and purchase is done, or negative for what will be lacking.
+  // What will be left after every sale, purchase and pension in view. It's negative for a lack.
   surplus: i128,
 }
 
@@ -26,7 +26,7 @@ pub type Treasury {
 pub fn Treasury.new(desk: Desk, expected: [Inflow]) -> Treasury {
   var treasury = Treasury { purses: Map() }
   for currency in desk.market.currencies() {
-    treasury.purses[currency] = Purse { surplus: desk.spendable(currency) }
+    treasury.purses[currency] = Purse { surplus: desk.after_pensions(currency) }
   }
 
   // Late money is still owed, so it counts toward a surplus. But no deadline may depend on it.

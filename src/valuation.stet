@@ -6,6 +6,7 @@ import ./market { Market }
 import ./money {
   BasisPoints, Currency, Money, count_for, francs, narrow, quote_scale, share_of, worth,
 }
+import ./pensions
 import ./problem { Problem }
 import ./rules
 
@@ -50,16 +51,17 @@ fn check_open_orders(mandate: Mandate, market: Market, books: Books) {
   }
 }
 
-// Returns the Rappen that the mix shares out: all that the fund has or is owed, less what it owes
-// and the pension reserve. A fund that has less than those has nothing to invest.
+// Returns the Rappen that the mix shares out: all that the fund has or is owed, less what it owes,
+// the reserve and the pensions in view. A fund that has less than those has nothing to invest.
 pub fn investable(mandate: Mandate, market: Market, books: Books) -> Money {
   claim if succeeds { result == rules.mix_value(mandate, market, books) }
 
   has = holdings_value(mandate, market, books) + cash_value(market, books)
   unsettled = owed_value(market, books.receivables) - owed_value(market, books.payables)
+  in_view = pensions.total_in_view(mandate, market.today, books.pensions)
 
   // Only the total is rounded, or the targets would move whenever foreign money changed places.
-  narrow(max((has + unsettled).floor_div(quote_scale) - mandate.pension_reserve, 0))
+  narrow(max((has + unsettled).floor_div(quote_scale) - mandate.pension_reserve - in_view, 0))
 }
 
 fn holdings_value(mandate: Mandate, market: Market, books: Books) -> i128 {

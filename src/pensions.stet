@@ -1,0 +1,85 @@
+// Works out which pensions are in view, and what their pay days need.
+
+import time { Date }
+import ./books { Books, Payment, Pension }
+import ./mandate { Mandate }
+import ./money { Money, francs }
+
+pub data PayDay {
+  date: Date,
+  // All the pensions through this day.
+  paid: i128,
+  // The francs that are owed to the fund, aren't late and are due before this day.
+  received: i128,
+}
+
+// The pensions in view, as one run sees them.
+pub data Schedule {
+  // The soonest is first.
+  pay_days: List<PayDay>,
+  total: i128,
+  // The francs that have to stay in hand above the reserve, so that no pay day has a deficit.
+  kept: i128,
+}
+
+pub fn Schedule.new(mandate: Mandate, today: Date, books: Books) -> Schedule {
+  payouts = in_view(mandate, today, books.pensions)
+  var dates = List<Date>()
+  for payout in payouts { dates.push_unique(payout.pay_day) }
+  dates.sort()
+
+  var pay_days = List<PayDay>(), kept: i128 = 0
+  for date in dates {
+    paid = paid_through(payouts, date)
+    received = owed_before(books.receivables, today, date)
+    pay_days.push(PayDay { date, paid, received })
+    kept = max(kept, paid - received)
+  }
+
+  Schedule { pay_days, total: total_in_view(mandate, today, books.pensions), kept }
+}
+
+pub fn total_in_view(mandate: Mandate, today: Date, pensions: [Pension]) -> i128 {
+  var total: i128 = 0
+  for pension in pensions {
+    if pay_day_in_view(mandate, today, pension) is not none { total += pension.amount }
+  }
+
+  total
+}
+
+data Payout { pay_day: Date, amount: Money }
+
+fn in_view(mandate: Mandate, today: Date, pensions: [Pension]) -> List<Payout> {
+  var payouts = List<Payout>()
+  for pension in pensions {
+    pay_day = pay_day_in_view(mandate, today, pension) else continue
+    payouts.push(Payout { pay_day, amount: pension.amount })
+  }
+
+  payouts
+}
+
+fn pay_day_in_view(mandate: Mandate, today: Date, pension: Pension) -> Date? {
+  if pension.amount == 0 { return none }
+  pay_day = mandate.calendar.pay_day(pension.due)
+  if pay_day.day_number() - today.day_number() <= mandate.look_ahead_days { pay_day } else { none }
+}
+
+fn paid_through(payouts: [Payout], date: Date) -> i128 {
+  var total: i128 = 0
+  for payout in payouts {
+    if payout.pay_day <= date { total += payout.amount }
+  }
+
+  total
+}
+
+fn owed_before(receivables: [Payment], today: Date, date: Date) -> i128 {
+  var total: i128 = 0
+  for owed in receivables {
+    if owed.currency == francs and today <= owed.due < date { total += owed.amount }
+  }
+
+  total
+}

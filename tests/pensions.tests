@@ -1,0 +1,146 @@
+// Pensions that fall due during a transition.
+
+import time { Date }
+import /pacer { record, release }
+import /src/batch { Batch }
+import /src/books { Books, Event, Payment, Pension }
+import /src/mandate { Asset, Mandate }
+import /src/money { Money }
+import /src/order { Trade }
+import /src/outlook { Balance }
+import /src/reports { Report }
+import /src/samples {
+  at_par, buy, convert, daily, day, million, mix, open, opening, outlook_from, owed, pension,
+  schedule, sell,
+}
+
+fn all_in(currency: Str) -> Mandate { mix([("shares", daily(currency, 10_000))], 3 * million) }
+
+fn books_with(cash: Money, receivables: [Payment], pensions: [Pension]) -> Books {
+  Books { ..opening([("CHF", cash)], []), receivables, pensions }
+}
+
+fn shares(units: Int, currency: Str = "CHF") -> Trade {
+  buy("shares", units, currency, units * 100_00)
+}
+
+fn run_on(today: Date, mandate: Mandate, edit books: Books) -> Batch {
+  release(mandate, at_par(mandate, today), edit books)
+}
+
+fn first_trades(mandate: Mandate, take books: Books) -> List<Trade> {
+  run_on(day(1, 11), mandate, edit books).orders.map(order => order.trade)
+}
+
+fn report(mandate: Mandate, event: Event, edit books: Books) {
+  record(mandate, [Report { reference: "report {books.recorded.size}", event }], edit books)
+}
+
+// Runs the batch on each business day from 11 January until the transition ends. Money and pensions
+// are recorded before the run on their day, and orders are filled after it.
+fn runs(mandate: Mandate, take books: Books) -> Map<Date, Batch> {
+  var batches = Map<Date, Batch>(), today = day(1, 11)
+  while today < day(12, 31) {
+    tomorrow = mandate.calendar.days_after(today, 1)
+    outlook.settle(edit books, due => due <= today)
+    for payment in books.pensions.filter(payment => payment.due < tomorrow) {
+      report(mandate, Event.pension_paid(payment.reference, payment.amount), edit books)
+    }
+
+    batches[today] = run_on(today, mandate, edit books)
+    if batches[today].status is :complete | :stalled { return batches }
+    today = tomorrow
+    outlook.fill_orders(mandate, at_par(mandate, today), edit books)
+  }
+
+  panic("the transition didn't end within the year")
+}
+
+fn trades(batches: Map<Date, Batch>) -> List<(Date, Trade)> {
+  batches.keys().flat_map(date => batches[date].orders.map(order => (date, order.trade)))
+}
+
+test "cash is kept for the pensions in view, and they aren't awaited" {
+  expect all_in("CHF").look_ahead_days == 90
+  mandate = Mandate { ..all_in("CHF"), look_ahead_days: each(90, 14) }
+  pensions = [pension(2 * million, day(1, 25)), pension(2 * million, day(6, 25))]
+  books = books_with(12 * million, [], pensions)
+  batches = runs(mandate, books)
+  expect trades(batches) == [(day(1, 11), shares(70_000))]
+  expect batches[day(1, 12)].status == :complete
+  expect batches.all((_, batch) => batch.shortfalls.is_empty())
+  expect first_trades(Mandate { ..mandate, look_ahead_days: 13 }, books) == [shares(90_000)]
+}
+
+test "it's the pay day that has to be in view, and it may be past" {
+  (due, look_ahead_days, units) = each(
+    (day(1, 24), 11, 70_000),
+    (day(1, 24), 10, 90_000),
+    (day(1, 4), 0, 70_000),
+    (day(12, 31), Int.max_value(), 70_000),
+  )
+
+  books = books_with(12 * million, [], [pension(2 * million, due)])
+  expect first_trades(Mandate { ..all_in("CHF"), look_ahead_days }, books) == [shares(units)]
+}
+
+test "no cash is kept for a pension if money is owed before its pay day" {
+  (arrives, due) = each((22, 25), (25, 25), (22, 24))
+  receivables = [owed("CHF", 2 * million, day(1, arrives))]
+  books = books_with(12 * million, receivables, [pension(2 * million, day(1, due))])
+  expect trades(runs(all_in("CHF"), books))
+    == if (arrives, due) == (22, 25) {
+      [(day(1, 11), shares(90_000))]
+    } else {
+      [(day(1, 11), shares(70_000)), (day(1, arrives), shares(20_000))]
+    }
+}
+
+test "late money, foreign money and an unfilled sale free no cash" {
+  var mandate = all_in("CHF")
+  var books = books_with(12 * million, [], [pension(2 * million, day(1, 25))])
+  match each(0..3) {
+    0 => books.receivables = [owed("CHF", 2 * million, day(1, 8))]
+    1 => books.receivables = [owed("USD", 2 * million, day(1, 12))]
+    else => {
+      mandate.assets["bonds"] = daily("CHF", 0)
+      books.holdings["bonds"] = 20_000
+    }
+  }
+
+  expect first_trades(mandate, books).last() == shares(70_000)
+}
+
+test "the pay day that needs most decides what's kept" {
+  receivables = [owed("CHF", 3 * million, day(2, 1)), owed("CHF", 10 * million, day(6, 1))]
+  pensions = [3, 1, 2].map(month => pension(2 * million, day(month, 25)))
+  books = books_with(12 * million, receivables, pensions)
+  batches = runs(all_in("CHF"), books)
+  expect trades(batches) == [(day(1, 11), shares(60_000)), (day(6, 1), shares(100_000))]
+
+  forecast = outlook_from(day(1, 11), all_in("CHF"), books)
+  expect schedule(forecast) == trades(batches) and forecast.ending == :completes(day(6, 2))
+  expect forecast.lowest_francs == Balance { date: day(3, 25), amount: 3 * million }
+}
+
+test "francs that a pay day needs aren't converted, even for an overdraft" {
+  var books = books_with(
+    6 * million,
+    [owed("CHF", 9 * million, day(6, 1))],
+    [pension(2 * million, day(1, 25))],
+  )
+
+  books.cash["USD"] = each(0, -2 * million)
+  expect first_trades(all_in("USD"), books) == [convert("CHF", "USD", million)]
+}
+
+test "a small excess is sold if pensions leave too little for a purchase" {
+  mandate = Mandate {
+    ..mix([("bonds", daily("CHF", 9000)), ("shares", daily("CHF", 1000))], 3 * million),
+    tolerance: 500,
+  }
+
+  var books = books_with(5 * million, [], [pension(19 * million / 10, day(1, 25))])
+  books.holdings = Map.of_pairs([("bonds", 92_000), ("shares", 7000)])
+  expect first_trades(mandate, books) == [sell("bonds", 2000), shares(1000)]
+}
