@@ -3,7 +3,7 @@
 import time { Date }
 import ./agenda { Agenda }
 import ./desk { Desk }
-import ./money { AssetId, Currency, Money, narrow, worth }
+import ./money { AssetId, Currency, Money, francs, narrow, worth }
 import ./order { Order, OrderId }
 import ./position { Position }
 import ./rules { cash_after, has_rate, reserve_in }
@@ -15,11 +15,17 @@ pub data Batch {
   holdings: Map<AssetId, Progress>,
   // How far settled cash falls short of what's committed, and for francs of the reserve too.
   shortfalls: Map<Currency, Money>,
+  // The pay days in view that have a deficit after these orders, soonest first.
+  deficits: List<Deficit>,
   // The references of the receivables that were due before today.
   late_receivables: List<Text>,
   // The orders that should have settled before today, and are still open.
   late_orders: List<OrderId>,
 }
+
+// The Rappen that the reserve would lack once the pensions through this day are paid, counting the
+// francs that are owed before it and aren't late. Unfilled orders add nothing.
+pub data Deficit { pay_day: Date, amount: Money }
 
 pub type Status =
   // Orders, money or a dealing day are still to come.
@@ -27,8 +33,8 @@ pub type Status =
   // Each holding is as near its target as it needs to be or can get, and nothing is awaited. Gaps
   // that there's no cash for may add up to a ten-thousandth of the mix.
   | complete
-  // Cash is lacking in some currency, none is on its way, and neither a sale nor another
-  // currency's spare cash can raise it. Only new money, prices or terms will change that.
+  // Cash is lacking in some currency or for a pay day, none is on its way, and neither a sale nor
+  // another currency's spare cash can raise it. Only new money, prices or terms will change that.
   | stalled
   // Today isn't a business day, so nothing was decided.
   | closed
@@ -78,7 +84,8 @@ pub fn Batch.new(desk: Desk, agenda: Agenda) -> Batch {
     if balance < 0 { shortfalls[currency] = narrow(-balance) }
   }
 
-  status = status_of(desk, agenda, is_short: not shortfalls.is_empty())
+  deficits = deficits_of(desk)
+  status = status_of(desk, agenda, is_short: not (shortfalls.is_empty() and deficits.is_empty()))
   for_sale = Set.of(agenda.sales.map(position => position.id))
   is_idle = agenda.is_idle(desk)
   var holdings = Map<AssetId, Progress>()
@@ -98,11 +105,25 @@ pub fn Batch.new(desk: Desk, agenda: Agenda) -> Batch {
     status,
     holdings,
     shortfalls,
+    deficits,
     late_receivables: desk.books.receivables
       .filter(owed => owed.amount > 0 and owed.due < today)
       .map(owed => owed.reference),
     late_orders: desk.orders.filter(order => order.settles < today).map(order => order.id),
   }
+}
+
+fn deficits_of(desk: Desk) -> List<Deficit> {
+  balance = desk.above_reserve(francs)
+  var deficits = List<Deficit>()
+  for pay_day in desk.schedule.pay_days {
+    lacking = pay_day.paid - pay_day.received - balance
+    if lacking > 0 {
+      deficits.push(Deficit { pay_day: pay_day.date, amount: narrow(lacking) })
+    }
+  }
+
+  deficits
 }
 
 fn next_step(

@@ -2,7 +2,7 @@
 
 import time { Date }
 import /pacer { record, release }
-import /src/batch { Batch }
+import /src/batch { Batch, Deficit }
 import /src/books { Books, Event, Payment, Pension }
 import /src/mandate { Asset, Mandate }
 import /src/money { Money }
@@ -68,7 +68,7 @@ test "cash is kept for the pensions in view, and they aren't awaited" {
   batches = runs(mandate, books)
   expect trades(batches) == [(day(1, 11), shares(70_000))]
   expect batches[day(1, 12)].status == :complete
-  expect batches.all((_, batch) => batch.shortfalls.is_empty())
+  expect batches.all((_, batch) => batch.shortfalls.is_empty() and batch.deficits == [])
   expect first_trades(Mandate { ..mandate, look_ahead_days: 13 }, books) == [shares(90_000)]
 }
 
@@ -117,6 +117,7 @@ test "the pay day that needs most decides what's kept" {
   books = books_with(12 * million, receivables, pensions)
   batches = runs(all_in("CHF"), books)
   expect trades(batches) == [(day(1, 11), shares(60_000)), (day(6, 1), shares(100_000))]
+  expect batches.all((_, batch) => batch.deficits == [])
 
   forecast = outlook_from(day(1, 11), all_in("CHF"), books)
   expect schedule(forecast) == trades(batches) and forecast.ending == :completes(day(6, 2))
@@ -143,4 +144,57 @@ test "a small excess is sold if pensions leave too little for a purchase" {
   var books = books_with(5 * million, [], [pension(19 * million / 10, day(1, 25))])
   books.holdings = Map.of_pairs([("bonds", 92_000), ("shares", 7000)])
   expect first_trades(mandate, books) == [sell("bonds", 2000), shares(1000)]
+}
+
+fn deficit(pay_day: Date, amount: Money) -> Deficit { Deficit { pay_day, amount } }
+
+test "money that doesn't come leaves a deficit, and then a shortfall once the pension is paid" {
+  mandate = all_in("CHF")
+  payment = pension(2 * million, day(1, 25))
+  var books = books_with(12 * million, [owed("CHF", 2 * million, day(1, 22))], [payment])
+  _ = run_on(day(1, 11), mandate, edit books)
+  outlook.fill_orders(mandate, at_par(mandate, day(1, 12)), edit books)
+  outlook.settle(edit books, due => due < day(1, 22))
+  expect run_on(day(1, 22), mandate, edit books).deficits == []
+
+  unpaid = run_on(day(1, 25), mandate, edit books)
+  expect unpaid.orders == [] and unpaid.shortfalls.is_empty() and unpaid.status == :under_way
+  expect unpaid.deficits == [deficit(day(1, 25), 2 * million)]
+
+  report(mandate, Event.pension_paid(payment.reference, 2 * million), edit books)
+  paid = run_on(day(1, 25), mandate, edit books)
+  expect paid.shortfalls == Map.of_pairs([("CHF", 2 * million)]) and paid.deficits == []
+}
+
+test "each pay day with a deficit is listed once, in order, and includes a shortfall" {
+  pensions = [
+    pension(900, day(3, 25)),
+    pension(500, day(2, 25)),
+    pension(0, day(1, 15)),
+    pension(200, day(1, 24)),
+    pension(100, day(1, 22)),
+    pension(50, day(1, 4)),
+    pension(5000, day(6, 25)),
+  ]
+
+  var books = books_with(3 * million - 10, [owed("CHF", 1000, day(2, 1))], pensions)
+  batch = run_on(day(1, each(10, 11)), all_in("CHF"), edit books)
+  expect batch.shortfalls["CHF"] == 10
+  expect batch.deficits
+    == [deficit(day(1, 4), 60), deficit(day(1, 22), 360), deficit(day(3, 25), 760)]
+}
+
+// Bonds and shares are on their targets, until a pension of 200,000 comes off the mix.
+fn balanced(lot: Int = 1) -> (Mandate, Books) {
+  half = Asset { ..daily("CHF", 5000), lot }
+  var books = books_with(3 * million, [], [pension(200_000_00, day(1, 25))])
+  books.holdings = Map.of_pairs([("bonds", 50_000), ("shares", 50_000)])
+  (Mandate { ..mix([("bonds", half), ("shares", half)], 3 * million), tolerance: 500 }, books)
+}
+
+test "a fund is stalled if only passing a target would cure its deficit" {
+  (mandate, books) = balanced(lot: 10_000)
+  batch = runs(mandate, books)[day(1, 11)]
+  expect batch.orders == [] and batch.status == :stalled and batch.shortfalls.is_empty()
+  expect batch.deficits == [deficit(day(1, 25), 200_000_00)]
 }
