@@ -69,8 +69,10 @@ pub fn Agenda.new(desk: Desk) -> Agenda {
   margin = funds(desk, all_inflows) - needs.sum(need => i128(need.value_in_francs(desk)))
   agenda = Agenda { sales, needs, inflows: inflows.expected(desk, sales), margin }
 
-  // There may be enough cash in all, but in amounts that are too small to convert.
-  if agenda.is_funded(desk) and not agenda.would_stall(desk) { return agenda }
+  // There may be enough cash in all, but too late for a pay day, or in amounts that are too small
+  // to convert.
+  is_in_time = inflows.uncovered(desk, agenda.inflows) == 0
+  if agenda.is_funded(desk) and is_in_time and not agenda.would_stall(desk) { return agenda }
 
   // The money that's lacking is in holdings that are a little over their targets.
   Agenda { sales: overweight, needs, inflows: all_inflows, margin }

@@ -1,6 +1,7 @@
 // The only place where orders are made. The rest of the library chooses what to ask for and in
 // which order, but the desk sizes each order, so that no choice can break the fund's rules.
 
+import time { Date }
 import ./books { Books, total_in }
 import ./calendar { BusinessDays, Dealing }
 import ./dealing_rules { is_days_after, is_in_time, is_timely }
@@ -113,6 +114,11 @@ pub fn Desk.after_pensions(self, currency: Currency) -> i128 {
 // Returns whether an order may go out today.
 pub fn Desk.is_open(self, dealing: Dealing) -> Bool {
   @mandate.calendar.next_order_day(dealing, @market.today) == @market.today
+}
+
+// Returns the day on which a conversion that's released today would settle.
+pub fn Desk.conversion_settles(self) -> Date {
+  @mandate.calendar.days_after(@market.today, @mandate.conversion_days)
 }
 
 // Sells an asset down to its target, if it takes orders today.

@@ -3,6 +3,7 @@
 import time { Date }
 import ./agenda { Agenda, Need }
 import ./desk { Desk }
+import ./inflows
 import ./money { Currency, Money, francs, narrow }
 import ./pacing { Pacing }
 import ./position { Position }
@@ -26,7 +27,10 @@ fn share_out(edit desk: Desk, agenda: Agenda, may_wait: Bool) {
   var cash = Treasury.new(desk, agenda.inflows)
   for need in needs { cash.expect_to_pay(need.position.asset.currency, need.cost) }
 
-  cover_shortfalls(edit desk, edit cash)
+  cover_shortfalls(desk, edit cash)
+  cover_deficits(desk, edit cash, agenda)
+  cash.release_conversions(edit desk, minimum: 0)
+
   var deferred = List<(Currency, Money)>()
   for need in needs {
     deferred.push((need.position.asset.currency, fund(edit desk, edit cash, pacing, need)))
@@ -42,19 +46,23 @@ fn share_out(edit desk: Desk, agenda: Agenda, may_wait: Bool) {
 
 // A currency that can't meet its commitments has the first call on the others. Francs come first,
 // since theirs include the pension reserve.
-fn cover_shortfalls(edit desk: Desk, edit cash: Treasury) {
-  today = desk.market.today
-  arrival = desk.mandate.calendar.days_after(today, desk.mandate.conversion_days)
+fn cover_shortfalls(desk: Desk, edit cash: Treasury) {
+  arrival = desk.conversion_settles()
   for currency in desk.market.currencies() {
     shortfall = narrow(max(-desk.above_reserve(currency), 0))
     missing = shortfall - cash.count_on(currency, shortfall, arrival)
-
-    // Without a hundredth extra, the dealer's spread would leave a new shortfall each time.
-    cash.raise_urgently(desk, currency, narrow(i128(missing) + missing.ceil_div(100)))
+    cash.raise_urgently(desk, currency, with_spread(missing))
   }
-
-  cash.release_conversions(edit desk, minimum: 0)
 }
+
+// A deficit includes any shortfall of francs, so what's converted for that counts toward it.
+fn cover_deficits(desk: Desk, edit cash: Treasury, agenda: Agenda) {
+  missing = max(inflows.uncovered(desk, agenda.inflows) - cash.planned_into(desk, francs), 0)
+  cash.raise_urgently(desk, francs, with_spread(missing))
+}
+
+// Without a hundredth extra, the dealer's spread would leave a new lack each time.
+fn with_spread(amount: Money) -> Money { narrow(i128(amount) + amount.ceil_div(100)) }
 
 // Buys what it can today, and then provides for the rest before any less urgent need is served.
 // Returns the part that a monthly fund can't use yet, which comes after every other purchase.

@@ -2,7 +2,7 @@
 
 import time { Date }
 import ./desk { Desk }
-import ./money { Currency, Money, worth }
+import ./money { Currency, Money, francs, narrow, worth }
 import ./position { Position }
 
 pub data Inflow { currency: Currency, amount: Money, due: Date }
@@ -42,4 +42,23 @@ pub fn expected(desk: Desk, sales: [Position]) -> List<Inflow> {
   }
 
   inflows
+}
+
+// Returns the Rappen that have to be raised for deficits, beyond those that come in time. Francs
+// that come as soon as a new conversion would are in time, since nothing could be done sooner.
+pub fn uncovered(desk: Desk, inflows: [Inflow]) -> Money {
+  arrival = desk.conversion_settles()
+  balance = desk.above_reserve(francs)
+  var most: i128 = 0
+  for pay_day in desk.schedule.pay_days {
+    in_time = inflows.sum(inflow => {
+      is_in_time = inflow.due < pay_day.date or inflow.due <= arrival
+      is_counted = inflow.currency == francs and inflow.due >= desk.market.today and is_in_time
+      if is_counted { i128(inflow.amount) } else { 0 }
+    })
+
+    most = max(most, pay_day.paid - in_time - balance)
+  }
+
+  narrow(most)
 }

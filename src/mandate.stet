@@ -19,7 +19,7 @@ pub data Mandate {
   calendar: Calendar = Calendar {},
   // How long a conversion takes to settle.
   conversion_days: BusinessDays = 2,
-  // The least that a conversion may be worth, in Rappen, unless it covers a shortfall.
+  // The least that a conversion may be worth, in Rappen, unless it covers a shortfall or a deficit.
   min_conversion: Money = 0,
   // How far off a pension's pay day may be, and be planned for.
   look_ahead_days: CalendarDays = 90,

@@ -165,6 +165,16 @@ pub fn Treasury.bring_home(edit self, desk: Desk) {
   }
 }
 
+// Returns what the planned conversions should bring in a currency.
+pub fn Treasury.planned_into(self, desk: Desk, currency: Currency) -> Money {
+  var total: i128 = 0
+  for (from, to), amount in @conversions {
+    if to == currency { total += desk.market.exchanged(amount, from, to, :floor) }
+  }
+
+  narrow(total)
+}
+
 // Releases the planned conversions that are worth at least `minimum` Rappen, and drops the others.
 pub fn Treasury.release_conversions(edit self, edit desk: Desk, minimum: Money) {
   for (from, to), amount in replace(edit @conversions, Map()) {

@@ -198,3 +198,93 @@ test "a fund is stalled if only passing a target would cure its deficit" {
   expect batch.orders == [] and batch.status == :stalled and batch.shortfalls.is_empty()
   expect batch.deficits == [deficit(day(1, 25), 200_000_00)]
 }
+
+test "holdings within their tolerance are sold to their targets for a deficit" {
+  (mandate, books) = balanced()
+  batches = runs(mandate, books)
+  expect trades(batches) == [(day(1, 11), sell("bonds", 1000)), (day(1, 11), sell("shares", 1000))]
+  expect batches[day(1, 11)].deficits == [deficit(day(1, 25), 200_000_00)]
+  expect batches[day(1, 12)].deficits == [] and batches[day(1, 12)].status == :under_way
+  expect batches[day(1, 13)].status == :complete
+}
+
+test "they're left alone if a sale that's still to be released will come in time" {
+  (start, opening_books) = balanced()
+  var mandate = copy start, books = copy opening_books
+
+  // It's ordered on the 13th and deals on the 20th, so its money is due on the 22nd or the 25th.
+  days = each(2, 3)
+  mandate.assets["hedge"] = Asset {
+    ..daily("CHF", 0),
+    dealing: :monthly(day: 20, notice: 3),
+    settlement_days: u16(days),
+  }
+
+  books.holdings = Map.of_pairs([("bonds", 51_000), ("shares", 49_000), ("hedge", 2000)])
+  expect first_trades(mandate, books) == if days == 2 { [] } else { [sell("bonds", 1000)] }
+}
+
+fn with_dollars(due: Date) -> Books {
+  var books = books_with(3 * million, [], [pension(2 * million, due)])
+  books.cash["USD"] = 10 * million
+  books
+}
+
+test "dollars are converted for a deficit once, and before they're invested" {
+  mandate = all_in("USD")
+  due = day(1, each(25, 12))
+  var books = with_dollars(due)
+  expect trades(runs(mandate, books)) == [
+    (day(1, 11), convert("USD", "CHF", 2_020_000_00)),
+    (day(1, 11), shares(79_800, "USD")),
+    (day(1, 13), convert("CHF", "USD", 20_000_00)),
+    (day(1, 15), shares(200, "USD")),
+  ]
+
+  expect runs(mandate, books).values().last()?.status == :complete
+  expect run_on(day(1, 11), mandate, edit books).deficits == [deficit(due, 2 * million)]
+  expect run_on(day(1, 11), mandate, edit books).orders == []
+}
+
+test "francs are in time if they're due before the pay day, or as soon as a conversion" {
+  (arrives, due) = each((22, 25), (25, 25), (13, 12), (14, 12), (11, 11), (8, 25))
+  var books = with_dollars(day(1, due))
+  books.receivables = [owed("CHF", 2 * million, day(1, arrives))]
+  is_in_time = [22, 13, 11].has(arrives)
+  expect first_trades(all_in("USD"), books)[0]
+    == if is_in_time { shares(100_000, "USD") } else { convert("USD", "CHF", 2_020_000_00) }
+}
+
+test "only what the sales won't bring is converted, however little that is" {
+  mandate = Mandate {
+    ..mix([("bonds", daily("CHF", 5000)), ("shares", daily("USD", 5000))], 3 * million),
+    tolerance: 1000,
+    min_conversion: 10 * million,
+  }
+
+  var books = with_dollars(day(1, 25))
+  books.holdings["bonds"] = 100_000
+  expect first_trades(mandate, books)
+    == [sell("bonds", 10_000), convert("USD", "CHF", 1_010_000_00), shares(89_900, "USD")]
+}
+
+test "what's converted for a shortfall of francs isn't converted again for the deficit" {
+  var books = with_dollars(day(1, 25))
+  books.cash["CHF"] = 2 * million
+  expect first_trades(all_in("USD"), books)[0] == convert("USD", "CHF", 1_010_000_00 + 2_009_900_00)
+}
+
+test "a shortfall in any currency comes before a deficit" {
+  var books = with_dollars(day(1, 25))
+  books.cash["EUR"] = -9 * million
+  books.receivables = [owed("USD", 5 * million, day(6, 1))]
+  expect first_trades(all_in("USD"), books)
+    == [convert("USD", "EUR", 9_090_000_00), convert("USD", "CHF", 910_000_00)]
+}
+
+test "a pension that comes into view can force a sale of what was just bought" {
+  mandate = Mandate { ..all_in("CHF"), look_ahead_days: 13 }
+  books = books_with(12 * million, [], [pension(2 * million, day(1, 25))])
+  expect trades(runs(mandate, books))
+    == [(day(1, 11), shares(90_000)), (day(1, 12), sell("shares", 20_000))]
+}
