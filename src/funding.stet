@@ -57,8 +57,10 @@ fn cover_shortfalls(desk: Desk, edit cash: Treasury) {
 
 // A deficit includes any shortfall of francs, so what's converted for that counts toward it.
 fn cover_deficits(desk: Desk, edit cash: Treasury, agenda: Agenda) {
-  missing = max(inflows.uncovered(desk, agenda.inflows) - cash.planned_into(desk, francs), 0)
+  for_shortfall = cash.planned_into(desk, francs)
+  missing = max(inflows.uncovered(desk, agenda.inflows) - for_shortfall, 0)
   cash.raise_urgently(desk, francs, with_spread(missing))
+  cash.leave_for_pensions(desk, raised: cash.planned_into(desk, francs) - for_shortfall)
 }
 
 // Without a hundredth extra, the dealer's spread would leave a new lack each time.

@@ -5,7 +5,13 @@ import ./desk { Desk }
 import ./money { Currency, Money, francs, narrow, worth }
 import ./position { Position }
 
-pub data Inflow { currency: Currency, amount: Money, due: Date }
+pub data Inflow {
+  currency: Currency,
+  amount: Money,
+  due: Date,
+  // Whether it's a receivable, and so doesn't depend on an order being filled.
+  is_owed: Bool = false,
+}
 
 // Lists what's owed, what open orders will bring at the latest prices, and what will come of the
 // sales that are still to be released.
@@ -20,7 +26,12 @@ pub fn expected(desk: Desk, sales: [Position]) -> List<Inflow> {
   for owed in desk.books.receivables {
     // Fees can take all of a sale's proceeds, and no bank reports a credit of nothing.
     if owed.amount == 0 { continue }
-    inflows.push(Inflow { currency: owed.currency, amount: owed.amount, due: owed.due })
+    inflows.push(Inflow {
+      currency: owed.currency,
+      amount: owed.amount,
+      due: owed.due,
+      is_owed: true,
+    })
   }
 
   for order in desk.orders {

@@ -9,7 +9,7 @@ import ./problem { Problem }
 type Purse {
   // Settled cash that this run has set aside, though no order has committed it yet.
   kept: i128 = 0,
-  // The money that's still to come, late or not.
+  // The money that's still to come, late or not, and that no pension needs.
   expected: i128 = 0,
   // What will be left after every sale, purchase and pension in view. It's negative for a lack.
   surplus: i128,
@@ -127,6 +127,35 @@ pub fn Treasury.count_on(edit self, currency: Currency, amount: Money, deadline:
   for edit inflow in @unclaimed {
     if missing == 0 or inflow.due > deadline { break }
     if inflow.currency != currency { continue }
+    claimed = min(inflow.amount, missing)
+    inflow.amount -= claimed
+    missing -= claimed
+  }
+
+  amount - missing
+}
+
+// Takes the francs that pensions need out of the money to come. Each pay day has the last francs
+// that are owed before it, which leaves the earlier ones for cutoffs. What those, the cash in hand
+// and the francs just `raised` don't cover will be kept from the first that come.
+pub fn Treasury.leave_for_pensions(edit self, desk: Desk, raised: Money) {
+  last = desk.schedule.pay_days.last() else return
+  var done: i128 = 0, claimed: i128 = 0
+  for pay_day in desk.schedule.pay_days {
+    claimed += @count_on_last_owed(narrow(pay_day.paid - done), pay_day.date)
+    done = pay_day.paid
+  }
+
+  missing = narrow(max(done - claimed - max(desk.above_reserve(francs), 0) - raised, 0))
+  claimed += @count_on(francs, missing, max(last.date, desk.conversion_settles()))
+  @purse(francs).expected -= claimed
+}
+
+// Claims up to `amount` of the francs that are owed before a day, and returns how much that was.
+fn Treasury.count_on_last_owed(edit self, amount: Money, pay_day: Date) -> Money {
+  var missing = amount
+  for edit inflow in reverse @unclaimed {
+    if not inflow.is_owed or inflow.currency != francs or inflow.due >= pay_day { continue }
     claimed = min(inflow.amount, missing)
     inflow.amount -= claimed
     missing -= claimed

@@ -5,7 +5,7 @@ import /src/mandate { Asset, Mandate }
 import /src/money { Money }
 import /src/order { Trade }
 import /src/samples {
-  buy, convert, daily, day, million, mix, opening, outlook_from, owed, schedule,
+  buy, convert, daily, day, million, mix, opening, outlook_from, owed, pension, schedule,
 }
 
 // Property and shares have half each. January's window is from the 20th to the 22nd.
@@ -132,4 +132,55 @@ test "cash that's short of one more lot is held too, since the price may fall" {
   mandate.assets["property"].lot = 30_000
   expect january(11, mandate, awaiting_june(5 * million, 15 * million))
     == [(20, property(30_000)), (20, shares(20_000))]
+}
+
+// A million above the reserve, and a million that's owed on 18 January, make the smallest order.
+fn just_enough() -> (Mandate, Books) {
+  var books = awaiting_june(4 * million, 19 * million)
+  books.receivables.push(owed("CHF", million, day(1, 18)))
+  (Mandate { ..halves("CHF", 2 * million), pension_reserve: 3 * million }, books)
+}
+
+test "francs that a pension needs don't count toward a cutoff" {
+  (mandate, books) = just_enough()
+  expect january(11, mandate, books) == [(20, property(20_000))]
+  expect january(11, mandate, Books { ..books, pensions: [pension(million, day(1, 25))] })
+    == [(11, shares(10_000))]
+}
+
+test "they do count if later francs, or cash that's kept, will pay the pension" {
+  (mandate, start) = just_enough()
+  var books = copy start
+  if each(true, false) {
+    books.receivables.push(owed("CHF", million, day(2, 10)))
+    books.pensions = [pension(million, day(2, 25))]
+  } else {
+    books.cash["CHF"] += million
+    books.pensions = [pension(million, day(1, each(15, 18)))]
+  }
+
+  expect january(11, mandate, books) == [(20, property(20_000))]
+}
+
+test "a sale's proceeds don't count toward a cutoff if they're to cure a deficit" {
+  var mandate = halves("USD", 2 * million), books = awaiting_june(0, 19 * million)
+  mandate.assets["shares"].currency = "USD"
+  mandate.assets["bonds"] = daily("CHF", 0)
+  books.holdings["bonds"] = 10_000
+  books.cash["USD"] = million
+  expect january(11, mandate, books).last() == (20, property(20_000, "USD"))
+
+  books.pensions = [pension(million, day(1, each(12, 25)))]
+  expect january(11, mandate, books)[1..] == [(11, buy("shares", 10_000, "USD", million))]
+}
+
+test "francs count toward a cutoff if dollars were converted for the pension" {
+  var mandate = halves("CHF", million), books = awaiting_june(0, 19 * million)
+  mandate.assets["shares"].currency = "USD"
+  books.receivables[0].currency = "USD"
+  books.receivables.push(owed("CHF", million / 2, day(1, 18)))
+  books.cash["USD"] = 1_510_000_00
+  books.pensions = [pension(million, day(1, 18))]
+  expect january(11, mandate, books)[..2]
+    == [(11, convert("USD", "CHF", 1_010_000_00)), (11, convert("USD", "CHF", million / 2))]
 }

@@ -288,3 +288,20 @@ test "a pension that comes into view can force a sale of what was just bought" {
   expect trades(runs(mandate, books))
     == [(day(1, 11), shares(90_000)), (day(1, 12), sell("shares", 20_000))]
 }
+
+test "a purchase isn't held back for francs that a pension needs" {
+  mandate = mix(
+    [
+      ("gold", Asset { ..daily("CHF", 5000), lot: 1_000_000 }),
+      ("shares", Asset { ..daily("CHF", 5000), min_order: 2 * million }),
+    ],
+    3 * million,
+  )
+
+  // The shares' target is 10 million, and the cash covers 9.
+  (arrives, units) = each((million, 90_000), (2 * million, 60_000))
+  receivables = [owed("CHF", arrives, day(1, 18))]
+  var books = books_with(12 * million, receivables, [pension(million, day(1, 25))])
+  books.holdings["gold"] = (12 * million - arrives) / 100_00
+  expect first_trades(mandate, books) == [shares(units)]
+}
