@@ -7,7 +7,7 @@ import /src/money { Quote }
 import /src/problem { Problem }
 import /src/reports { Rejected }
 import /src/samples {
-  buy, convert, daily, day, flat_market, mix, monthly, open, opening, owed, sell,
+  buy, convert, daily, day, flat_market, mix, monthly, open, opening, owed, pension, sell,
 }
 
 fn positive() -> Int {
@@ -37,6 +37,11 @@ test "extreme numbers are planned for, or refused as too large" (is_overdrawn: B
   open(edit books, sell("bonds", min(positive(), books.held("bonds"))))
   open(edit books, buy("property", positive(), "USD", positive()))
   open(edit books, convert("EUR", "USD", positive()))
+
+  if each(false, true) {
+    mandate.look_ahead_days = positive()
+    books.pensions = [pension(positive(), day(1, 20)), pension(positive(), day(1, 25))]
+  }
 
   _ = forecast(mandate, market, books, day(1, 21), day(1, 22)) catch failure {
     expect failure is Problem(:too_large) | Rejected { reason: :too_large, .. }

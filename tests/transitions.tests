@@ -2,9 +2,10 @@
 // pensions to pay. The checks use their own arithmetic, and none of the library's.
 
 import sim
+import time { Date }
 import /pacer { record, release }
-import /src/batch { Batch, Status }
-import /src/books { Books, Event }
+import /src/batch { Batch, Deficit, Status }
+import /src/books { Books, Event, Pension }
 import /src/calendar { Dealing }
 import /src/mandate { Asset, Mandate }
 import /src/market { Market }
@@ -83,6 +84,21 @@ fn World.new() -> World {
   World { mandate, market, books }
 }
 
+fn World.day_in(self, days: Int) -> Date {
+  @market.today.plus_days(days) else panic("the calendar ended")
+}
+
+// Some are overdue or out of view, and together they may be more than the fund has.
+fn World.schedule_pensions(edit self) {
+  @mandate.look_ahead_days = sim.one_of([90, Sim.below(10), Sim.below(120)])
+  largest = Int(@mix_value()) / sim.one_of([2, 30, 1000])
+  for number in 0..1 + Sim.below(6) {
+    amount = if chance(10) { 0 } else { Sim.below(largest + 1) }
+    due = @day_in(Sim.below(sim.one_of([20, 130])) - 5)
+    @books.pensions.push(Pension { reference: "pension {number}", amount, due })
+  }
+}
+
 fn World.move_prices(edit self) {
   for id in @market.prices.keys() { @market.prices[id] = moved(@market.prices[id]) }
   for currency in @market.rates.keys() { @market.rates[currency] = moved(@market.rates[currency]) }
@@ -145,9 +161,90 @@ fn World.settle(edit self, trouble: Int) {
 
 // Pensions come out of what's left of the reserve, whatever orders are open.
 fn World.pay_pensions(edit self) {
-  amount = Sim.below(@mandate.pension_reserve - @reserve_used + 1)
+  amount = Sim.below(max(@mandate.pension_reserve - @reserve_used, 0) + 1)
   @books.cash["CHF"] -= amount
   @reserve_used += amount
+}
+
+fn World.is_open_on(self, date: Date) -> Bool {
+  date.weekday() < 6 and not @mandate.calendar.holidays.has(date)
+}
+
+fn World.pay_day(self, pension: Pension) -> Date {
+  var date = pension.due
+  while not @is_open_on(date) { date = date.plus_days(-1) else panic("the calendar ended") }
+  date
+}
+
+// Scheduled pensions are paid whatever the account holds, but may be reported late or in parts.
+fn World.pay_scheduled(edit self, trouble: Int) {
+  for pension in @books.pensions.filter(pension => @pay_day(pension) <= @market.today) {
+    if chance(trouble) { continue }
+    amount = if chance(trouble) { pension.amount / 2 } else { pension.amount }
+    @report(Event.pension_paid(pension.reference, amount))
+    @reserve_used += min(amount, max(-@spare("CHF"), 0))
+  }
+}
+
+fn World.in_view(self) -> List<Pension> {
+  horizon = @day_in(@mandate.look_ahead_days)
+  @books.pensions.filter(pension => pension.amount > 0 and @pay_day(pension) <= horizon)
+}
+
+// Returns the francs above the reserve on a day, with those that are owed before another.
+fn World.francs_on(self, date: Date, owed_before: Date) -> Int {
+  var francs = @spare("CHF")
+  for owed in @books.receivables {
+    if owed.currency == "CHF" and @market.today <= owed.due < owed_before { francs += owed.amount }
+  }
+
+  francs - @books.pensions.filter(each => @pay_day(each) <= date).sum(each => Int(each.amount))
+}
+
+fn World.deficits(self) -> List<Deficit> {
+  var deficits = List<Deficit>()
+  for pay_day in Set.of(@in_view().map(pension => @pay_day(pension))).keys().sorted() {
+    francs = @francs_on(pay_day, owed_before: pay_day)
+    if francs < 0 { deficits.push(Deficit { pay_day, amount: -francs }) }
+  }
+
+  deficits
+}
+
+// Returns whether neither what's owed nor the open orders will bring enough in time for a deficit.
+fn World.lacks_francs_in_time(self) -> Bool {
+  open_days = @day_in(1).through(@day_in(14)).filter(date => @is_open_on(date))
+  arrival = ([@market.today] + open_days)[@mandate.conversion_days]
+  day_after = arrival.plus_days(1) else panic("the calendar ended")
+  for deficit in @deficits() {
+    too_late = max(deficit.pay_day, day_after)
+    var francs = @francs_on(deficit.pay_day, owed_before: too_late)
+    for order in @books.open_orders.filter(order => @market.today <= order.settles < too_late) {
+      if order.trade is :convert(from, "CHF", amount) { francs += @in_francs(amount, from) }
+      if order.trade is :sell(id, units) and @mandate.assets[id].currency == "CHF" {
+        francs += @value(id, units)
+      }
+    }
+
+    if francs < 0 { return true }
+  }
+
+  false
+}
+
+// Returns whether a deficit could be met by a conversion or a sale today. A monthly fund's sale in
+// francs may be counted on before it's released.
+fn World.neglects_deficit(self) -> Bool {
+  if not @is_open_on(@market.today) or not @lacks_francs_in_time() { return false }
+  unsold = @mandate.assets.filter((id, _) => @could_sell_more(id)).values()
+  if unsold.any(asset => asset.currency == "CHF" and asset.dealing is not :daily) { return false }
+  unsold.any(asset => asset.dealing is :daily)
+    or currencies.any(from => from != "CHF" and @in_francs(@spare(from), from) >= 2)
+}
+
+fn World.could_sell_more(self, id: Str) -> Bool {
+  is_buying = @books.open_orders.any(order => order.trade is :buy(asset, _, _, _) and asset == id)
+  not is_buying and @value(id, @units_once_filled(id) - @smallest_order(id)) >= @target(id)
 }
 
 fn World.spare(self, currency: Str) -> Int {
@@ -162,7 +259,14 @@ fn World.spare(self, currency: Str) -> Int {
   spare
 }
 
-fn World.is_short(self) -> Bool { currencies.any(currency => @spare(currency) < 0) }
+// Once nothing is awaited, every pension in view has to be paid from the cash in hand.
+fn World.spare_at_end(self, currency: Str) -> Int {
+  @spare(currency) - if currency == "CHF" { @total_in_view() } else { 0 }
+}
+
+fn World.total_in_view(self) -> Int { @in_view().sum(pension => Int(pension.amount)) }
+
+fn World.is_short(self) -> Bool { currencies.any(currency => @spare_at_end(currency) < 0) }
 
 fn World.mix_value(self) -> i128 {
   var exact: i128 = 0
@@ -173,7 +277,7 @@ fn World.mix_value(self) -> i128 {
   for currency, amount in @books.cash { exact += i128(amount) * @rate(currency) }
   for owed in @books.receivables { exact += i128(owed.amount) * @rate(owed.currency) }
   for owed in @books.payables { exact -= i128(owed.amount) * @rate(owed.currency) }
-  max(exact.floor_div(scale) - @mandate.pension_reserve, 0)
+  max(exact.floor_div(scale) - @mandate.pension_reserve - @total_in_view(), 0)
 }
 
 fn World.target(self, id: Str) -> Int {
@@ -253,6 +357,7 @@ fn World.is_proper(self, order: Order) -> Bool {
 
 fn World.run_day(edit self, trouble: Int) -> Batch {
   @settle(trouble)
+  @pay_scheduled(trouble)
   if chance(trouble / 3) { @pay_pensions() }
   if @spare("CHF") >= 0 { @reserve_used = 0 }
 
@@ -262,6 +367,13 @@ fn World.run_day(edit self, trouble: Int) -> Batch {
       panic("an order passes its target, is outside its window, or buys a currency that has no use")
     }
   }
+
+  spends_francs =
+    batch.orders.any(order => { order.trade is :buy(_, _, "CHF", _) | :convert("CHF", _, _) })
+
+  if batch.deficits != @deficits() { panic("the deficits are wrong") }
+  if spends_francs and batch.deficits != [] { panic("francs were spent that a pension needs") }
+  if @neglects_deficit() { panic("cash that a deficit needs wasn't raised") }
 
   if batch.status is :complete | :stalled {
     for _, holding in batch.holdings {
@@ -273,20 +385,21 @@ fn World.run_day(edit self, trouble: Int) -> Batch {
   }
 
   @deal(trouble)
-  @market.today = @market.today.plus_days(1) else panic("the calendar ended")
   batch
 }
 
-// Runs weeks of trouble, and then calm days until the transition ends.
+// Runs weeks of trouble, and then calm days until the transition ends. It stays on that day.
 fn World.run_to_end(edit self, rough_days: u8) -> Status {
   for _ in 0..rough_days % 64 {
     @move_prices()
     _ = @run_day(trouble: 30)
+    @market.today = @day_in(1)
   }
 
   for _ in 1..365 {
     status = @run_day(trouble: 0).status
     if status is :complete | :stalled { return status }
+    @market.today = @day_in(1)
   }
 
   panic("the transition didn't end within a calm year")
@@ -295,10 +408,12 @@ fn World.run_to_end(edit self, rough_days: u8) -> Status {
 test "no rule is broken through weeks of trouble, and the mix is then reached" (rough_days: u8) {
   set_time_limit(120s)
   var world = World.new()
+  has_pensions = each(false, true)
+  if has_pensions { world.schedule_pensions() }
   status = world.run_to_end(rough_days)
 
   // Cash may stay short only if any sale to raise it would pass a target.
-  is_short = world.books.cash["CHF"] < world.mandate.pension_reserve
+  is_short = world.books.cash["CHF"] < world.mandate.pension_reserve + world.total_in_view()
     or world.books.cash.any((_, amount) => amount < 0)
   expect (status is :stalled) == is_short
   if is_short {
@@ -306,8 +421,10 @@ test "no rule is broken through weeks of trouble, and the mix is then reached" (
   }
 
   for id, _ in world.mandate.assets {
-    target = world.target(id)
-    expect (world.value_once_filled(id) - target).abs() <= target / 50
+    // Pensions can take so much of the fund that its tolerance is less than an order.
+    distance = world.gap(id).abs()
+    expect distance <= world.target(id) / 50
+      or (has_pensions and distance <= world.smallest_limit(id))
   }
 }
 
@@ -363,7 +480,7 @@ fn World.has_room_to_buy(self, id: Str) -> Bool {
 }
 
 fn World.could_convert(self, from: Str, to: Str) -> Bool {
-  spare = @spare(from)
+  spare = @spare_at_end(from)
   @in_francs(spare, from) >= @mandate.min_conversion and i128(spare) * @rate(from) >= 2 * @rate(to)
 }
 
@@ -378,6 +495,7 @@ test "on any terms, a fund stalls only if no order would bring it nearer" (rough
     world.raise_smallest_orders()
   }
 
+  if each(false, true) { world.schedule_pensions() }
   status = world.run_to_end(if is_nearly_done { 0 } else { rough_days })
 
   ids = world.mandate.assets.keys()
@@ -395,7 +513,7 @@ test "on any terms, a fund stalls only if no order would bring it nearer" (rough
 
   needed = lacking.map(id => world.mandate.assets[id].currency)
   for at, id in lacking {
-    expect world.spare(needed[at]) < world.smallest_limit(id)
+    expect world.spare_at_end(needed[at]) < world.smallest_limit(id)
     expect currencies.all(from => needed.has(from) or not world.could_convert(from, needed[at]))
   }
 }
