@@ -11,7 +11,7 @@ import /src/market { Market }
 import /src/money { narrow }
 import /src/order { cash_committed }
 import /src/outlook
-import /src/samples { daily, day, flat_market, million, mix, opening, owed }
+import /src/samples { daily, day, flat_market, million, mix, opening, owed, pension }
 
 const currencies: List<Text> = ["CHF", "CHF", "USD", "EUR"]
 const total = 20 * million
@@ -60,9 +60,19 @@ fn Fund.new(assets: [Asset]) -> Fund {
   Fund { mandate, market, books }
 }
 
+// Adds pensions that are all in view, and the francs to pay them, which may come too late.
+fn Fund.schedule_pensions(edit self) {
+  for _ in 0..1 + Sim.below(3) {
+    amount = 1 + Sim.below(total / 4)
+    @books.pensions.push(pension(amount, some_day_after(@market.today)))
+    @books.receivables.push(owed("CHF", amount, some_day_after(@market.today)))
+  }
+}
+
 // Books the money that's due, runs the batch, and has its orders filled.
 fn Fund.run_day(edit self) -> Batch {
   outlook.settle(edit @books, due => due <= @market.today)
+  outlook.pay_pensions(@mandate, @market.today, edit @books)
   batch = release(@mandate, @market, edit @books)
   @market.today = @mandate.calendar.days_after(@market.today, 1)
   outlook.fill_orders(@mandate, @market, edit @books)
@@ -82,6 +92,7 @@ test "however its money comes, a fund that can pay for its mix reaches it" (_see
   set_time_limit(120s)
   var fund = Fund.new(split(100, 1 + Sim.below(4)).map(percent => some_asset(percent)))
   fund.mandate.tolerance = sim.one_of([0, 200])
+  if each(false, true) { fund.schedule_pensions() }
   for id, holding in fund.run_to_end().holdings {
     // Rounding may cost one lot more than the part of a lot that can't be bought.
     lot = fund.mandate.assets[id].lot * 100
@@ -107,14 +118,27 @@ test "a purchase that could be made at once isn't lost by waiting, though money 
   expect holding.value > 0 or not could_buy or holding.target < first.min_order + 100
 }
 
-// Returns the francs that this run didn't spend on a purchase.
-fn Fund.francs_passed_over(self, batch: Batch) -> Int {
+// Returns the francs that the run on this day didn't spend on a purchase, or keep for pensions.
+fn Fund.francs_passed_over(self, today: Date, batch: Batch) -> Int {
   converted = batch.orders.sum(order => {
     if order.trade is :convert("CHF", _, amount) { Int(amount) } else { 0 }
   })
 
   spent = total_in(@books.payables, "CHF") + cash_committed(@books.open_orders, "CHF")
-  narrow(@books.settled("CHF") - spent + converted)
+  narrow(@books.settled("CHF") - spent + converted - @kept_for_pensions(today))
+}
+
+// That run's orders have been filled since, so what they'll bring is left out.
+fn Fund.kept_for_pensions(self, today: Date) -> Int {
+  var kept = 0
+  for date in today.through(day(12, 31)).filter(date => date.weekday() < 6) {
+    next = @mandate.calendar.days_after(date, 1)
+    paid = @books.pensions.filter(each => each.due < next).sum(each => Int(each.amount))
+    received = @books.receivables.filter(each => each.reference == "owed" and each.due < date)
+    kept = max(kept, paid - narrow(total_in(received, "CHF")))
+  }
+
+  kept
 }
 
 test "shares go without francs only for a monthly order that goes out by its cutoff" (_seed: u8) {
@@ -122,14 +146,16 @@ test "shares go without francs only for a monthly order that goes out by its cut
   percent = 1 + Sim.below(99)
   property = Asset { ..some_asset(percent), dealing: :monthly(day: 1 + Sim.below(31), notice: 5) }
   var fund = Fund.new([property, daily("CHF", 10_000 - percent * 100)])
+  if each(false, true) { fund.schedule_pensions() }
   var promised_by: Date? = none
   while fund.market.today < day(7, 1) {
-    cutoff = fund.mandate.calendar.next_window(property.dealing, fund.market.today).cutoff
+    today = fund.market.today
+    cutoff = fund.mandate.calendar.next_window(property.dealing, today).cutoff
     expect (promised_by else cutoff) == cutoff
 
     batch = fund.run_day()
     if batch.orders.any(order => order.trade is :buy("0", _, _, _)) { promised_by = none }
-    if batch.holdings["1"].step is :awaits_cash and fund.francs_passed_over(batch) >= 100 {
+    if batch.holdings["1"].step is :awaits_cash and fund.francs_passed_over(today, batch) >= 100 {
       promised_by = cutoff
     }
   }
@@ -154,4 +180,20 @@ test "foreign cash isn't changed away while a purchase still needs it" (_seed: u
     has_changed_away =
       has_changed_away or trades.any(trade => trade is :convert(from, _, _) and from == currency)
   }
+}
+
+test "if the money comes on time, a fund with no deficit never draws on its reserve" (_seed: u8) {
+  set_time_limit(120s)
+  var fund = Fund.new(split(100, 1 + Sim.below(4)).map(percent => some_asset(percent)))
+  fund.schedule_pensions()
+  fund.mandate.pension_reserve = million
+  fund.books.cash["CHF"] = million + Sim.below(total / 2)
+  var is_safe = false
+  while fund.market.today < day(8, 1) {
+    batch = fund.run_day()
+    expect not is_safe or (fund.books.settled("CHF") >= million and batch.deficits == [])
+    is_safe = is_safe or (batch.deficits == [] and batch.shortfalls.is_empty())
+  }
+
+  expect is_safe and fund.books.pensions == []
 }
