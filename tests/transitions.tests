@@ -244,7 +244,8 @@ fn World.neglects_deficit(self) -> Bool {
 
 fn World.could_sell_more(self, id: Str) -> Bool {
   is_buying = @books.open_orders.any(order => order.trade is :buy(asset, _, _, _) and asset == id)
-  not is_buying and @value(id, @units_once_filled(id) - @smallest_order(id)) >= @target(id)
+  units = if @mandate.assets[id].weight == 0 { 1 } else { @smallest_order(id) }
+  not is_buying and @value(id, @units_once_filled(id) - units) >= @target(id)
 }
 
 fn World.spare(self, currency: Str) -> Int {
