@@ -416,16 +416,19 @@ test "no rule is broken through weeks of trouble, and the mix is then reached" (
   // Cash may stay short only if any sale to raise it would pass a target.
   is_short = world.books.cash["CHF"] < world.mandate.pension_reserve + world.total_in_view()
     or world.books.cash.any((_, amount) => amount < 0)
-  expect (status is :stalled) == is_short
-  if is_short {
+
+  // Pensions can take so much of the fund that its tolerance is less than an order.
+  lacks_cash = has_pensions and world.lacks_more_than_rounding()
+  expect (status is :stalled) == (is_short or lacks_cash)
+  if status is :stalled {
     expect not world.mandate.assets.keys().any(id => world.could_sell(id))
   }
 
   for id, _ in world.mandate.assets {
-    // Pensions can take so much of the fund that its tolerance is less than an order.
-    distance = world.gap(id).abs()
-    expect distance <= world.target(id) / 50
-      or (has_pensions and distance <= world.smallest_limit(id))
+    gap = world.gap(id)
+    expect gap.abs() <= world.target(id) / 50
+      or (has_pensions and gap.abs() <= world.smallest_limit(id))
+      or (lacks_cash and gap > 0)
   }
 }
 
@@ -480,6 +483,15 @@ fn World.has_room_to_buy(self, id: Str) -> Bool {
   @gap(id) >= @smallest_limit(id) and units * @market.prices[id].units <= i128(@target(id)) * scale
 }
 
+fn World.lacking(self) -> List<Text> {
+  @mandate.assets.keys().filter(id => not @is_near(id) and @has_room_to_buy(id))
+}
+
+fn World.lacks_more_than_rounding(self) -> Bool {
+  gaps = @lacking().sum(id => i128(@gap(id)) * @rate(@mandate.assets[id].currency))
+  gaps * 10_000 > @mix_value() * scale
+}
+
 fn World.could_convert(self, from: Str, to: Str) -> Bool {
   spare = @spare_at_end(from)
   @in_francs(spare, from) >= @mandate.min_conversion and i128(spare) * @rate(from) >= 2 * @rate(to)
@@ -500,9 +512,8 @@ test "on any terms, a fund stalls only if no order would bring it nearer" (rough
   status = world.run_to_end(if is_nearly_done { 0 } else { rough_days })
 
   ids = world.mandate.assets.keys()
-  lacking = ids.filter(id => not world.is_near(id) and world.has_room_to_buy(id))
-  gaps = lacking.sum(id => i128(world.gap(id)) * world.rate(world.mandate.assets[id].currency))
-  expect (status is :stalled) == (world.is_short() or gaps * 10_000 > world.mix_value() * scale)
+  lacking = world.lacking()
+  expect (status is :stalled) == (world.is_short() or world.lacks_more_than_rounding())
   expect world.books.open_orders == [] and world.books.receivables == []
   for id in ids {
     expect not world.could_sell(id) or (status is :complete and world.is_near(id))
