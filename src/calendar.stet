@@ -4,7 +4,7 @@ part proofs/calendar
 
 import time { Date, YearMonth, epoch_day }
 import ./dealing_rules {
-  is_days_after, is_dealing_day, is_in_time, is_open_on, moves_to, open_days_before,
+  is_days_after, is_dealing_day, is_in_time, is_open_on, last_open_day, moves_to, open_days_before,
   open_days_between,
 }
 import ./problem { Problem }
@@ -63,7 +63,11 @@ pub fn Calendar.days_before(self, date: Date, count: BusinessDays) -> Date {
 }
 
 // Returns the day on which a pension is paid: its due date, or the last business day before that.
-pub fn Calendar.pay_day(self, due: Date) -> Date { @roll(due, -1) }
+pub fn Calendar.pay_day(self, due: Date) -> Date {
+  claim if succeeds { epoch_day(result) == last_open_day(self, epoch_day(due)) }
+
+  @roll(due, -1)
+}
 
 // Returns the first window whose cutoff hasn't passed.
 pub fn Calendar.next_window(self, dealing: Dealing, today: Date) -> Window {
@@ -115,14 +119,22 @@ fn Calendar.roll(self, date: Date, direction: Int) -> Date {
   }
 
   claim if succeeds and is_open_on(self, date) { result == date }
+  claim if succeeds and direction == -1 {
+    epoch_day(result) == last_open_day(self, epoch_day(date))
+  }
 
   var rolled = date
   while not @is_business_day(rolled) {
     invariant passes_no_open_day(self, date, direction, rolled)
+    invariant if direction == -1 {
+      last_open_day(self, epoch_day(rolled)) == last_open_day(self, epoch_day(date))
+    }
 
+    proof time.epoch_day_round_trip(rolled)
     rolled = step(rolled, direction)
   }
 
+  proof time.epoch_day_round_trip(rolled)
   rolled
 }
 

@@ -35,6 +35,7 @@ pub type Desk {
   claim every at in @books.open_orders.size..@orders.size {
     @orders[at].id == @books.next_order_id + at - @books.open_orders.size
   }
+  claim @schedule.kept >= 0
   // **Settled cash.** **Pensions.** An account that was short already is left alone.
   claim every currency: Currency {
     may_spend(@orders, currency) == may_spend(@books.open_orders, currency)

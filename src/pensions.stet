@@ -1,9 +1,10 @@
 // Works out which pensions are in view, and what their pay days need.
 
-import time { Date }
+import time { Date, epoch_day }
 import ./books { Books, Payment, Pension }
 import ./mandate { Mandate }
 import ./money { Money, francs }
+import ./pension_rules { is_in_view, pay_day_of }
 
 pub data PayDay {
   date: Date,
@@ -23,6 +24,8 @@ pub data Schedule {
 }
 
 pub fn Schedule.new(mandate: Mandate, today: Date, books: Books) -> Schedule {
+  claim if succeeds { result.kept >= 0 }
+
   payouts = in_view(mandate, today, books.pensions)
   var dates = List<Date>()
   for payout in payouts { dates.push_unique(payout.pay_day) }
@@ -40,6 +43,8 @@ pub fn Schedule.new(mandate: Mandate, today: Date, books: Books) -> Schedule {
 }
 
 pub fn total_in_view(mandate: Mandate, today: Date, pensions: [Pension]) -> i128 {
+  claim if succeeds { result == pension_rules.in_view(mandate, today, pensions) }
+
   var total: i128 = 0
   for pension in pensions {
     if pay_day_in_view(mandate, today, pension) is not none { total += pension.amount }
@@ -61,6 +66,9 @@ fn in_view(mandate: Mandate, today: Date, pensions: [Pension]) -> List<Payout> {
 }
 
 fn pay_day_in_view(mandate: Mandate, today: Date, pension: Pension) -> Date? {
+  claim if succeeds { (result is not none) == is_in_view(mandate, today, pension) }
+  claim if succeeds and result is some(date) { epoch_day(date) == pay_day_of(mandate, pension) }
+
   if pension.amount == 0 { return none }
   pay_day = mandate.calendar.pay_day(pension.due)
   if pay_day.day_number() - today.day_number() <= mandate.look_ahead_days { pay_day } else { none }
