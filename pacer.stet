@@ -12,6 +12,7 @@ import ./src/mandate { Mandate }
 import ./src/market { Market }
 import ./src/money { Currency, francs }
 import ./src/outlook { Balance, Forecast, ForecastDay }
+import ./src/pension_rules { lists_deficits }
 import ./src/problem { Problem }
 import ./src/reports { Rejected, Report }
 import ./src/rules {
@@ -58,6 +59,16 @@ export fn release(mandate: Mandate, market: Market, edit books: Books) -> Batch 
   // **Pensions.** If it spends francs, the whole reserve is left.
   claim if succeeds and may_spend(result.orders, "CHF") > 0 {
     uncommitted(books, "CHF") >= mandate.pension_reserve
+  }
+
+  // **Pensions.** It lists just the deficits that its orders leave. If it spends francs, or says
+  // that the transition is complete, there are none.
+  claim if succeeds {
+    lists_deficits(mandate, market.today, old books, uncommitted(books, "CHF"), result.deficits)
+  }
+
+  claim if succeeds and (may_spend(result.orders, "CHF") > 0 or result.status is :complete) {
+    result.deficits.is_empty()
   }
 
   // **Targets.** A holding that this run trades doesn't pass its target, even if every open order

@@ -1,10 +1,11 @@
 // What one run decided, and where that leaves the transition.
 
-import time { Date }
+import time { Date, epoch_day }
 import ./agenda { Agenda }
 import ./desk { Desk }
 import ./money { AssetId, Currency, Money, francs, narrow, worth }
 import ./order { Order, OrderId }
+import ./pension_rules { lists_deficits }
 import ./position { Position }
 import ./rules { cash_after, has_rate, reserve_in }
 
@@ -60,6 +61,11 @@ pub fn Batch.new(desk: Desk, agenda: Agenda) -> Batch {
     result.orders == desk.released() and (result.shortfalls.get("CHF") else 0) == lacking
   }
 
+  claim if succeeds { lists_deficits_of(desk, result.deficits) }
+  claim if succeeds and (keeps_enough(desk) or result.status is :complete) {
+    result.deficits.is_empty()
+  }
+
   claim if succeeds and result.status is :complete {
     every currency: Currency {
       cash_after(desk.books, desk.orders, currency) >= reserve_in(desk.mandate, currency)
@@ -113,10 +119,28 @@ pub fn Batch.new(desk: Desk, agenda: Agenda) -> Batch {
   }
 }
 
+spec fn keeps_enough(desk: Desk) -> Bool {
+  cash_after(desk.books, desk.orders, "CHF") >= desk.mandate.pension_reserve + desk.schedule.kept
+}
+
+spec fn lists_deficits_of(desk: Desk, deficits: [Deficit]) -> Bool {
+  francs_left = cash_after(desk.books, desk.orders, "CHF")
+  lists_deficits(desk.mandate, desk.market.today, desk.books, francs_left, deficits)
+}
+
 fn deficits_of(desk: Desk) -> List<Deficit> {
+  claim if succeeds { lists_deficits_of(desk, result) }
+  claim if succeeds and keeps_enough(desk) { result.is_empty() }
+
   balance = desk.above_reserve(francs)
   var deficits = List<Deficit>()
-  for pay_day in desk.schedule.pay_days {
+  for at, pay_day in desk.schedule.pay_days {
+    invariant every done in desk.schedule.pay_days[..at] {
+      if done.paid - done.received > balance {
+        any listed in deficits { listed.pay_day == done.date }
+      }
+    }
+
     lacking = pay_day.paid - pay_day.received - balance
     if lacking > 0 {
       deficits.push(Deficit { pay_day: pay_day.date, amount: narrow(lacking) })

@@ -35,7 +35,10 @@ pub type Desk {
   claim every at in @books.open_orders.size..@orders.size {
     @orders[at].id == @books.next_order_id + at - @books.open_orders.size
   }
-  claim @schedule.kept >= 0
+  // **Pensions.** Francs are only spent if what the pay days need is left.
+  claim @schedule.kept >= 0 and @schedule.is_true_to(@mandate, @market.today, @books)
+  claim may_spend(@orders, "CHF") == may_spend(@books.open_orders, "CHF")
+    or cash_after(@books, @orders, "CHF") >= @mandate.pension_reserve + @schedule.kept
   // **Settled cash.** **Pensions.** An account that was short already is left alone.
   claim every currency: Currency {
     may_spend(@orders, currency) == may_spend(@books.open_orders, currency)

@@ -4,7 +4,7 @@ import time { Date, epoch_day }
 import ./books { Books, Payment, Pension }
 import ./mandate { Mandate }
 import ./money { Money, francs }
-import ./pension_rules { is_in_view, pay_day_of }
+import ./pension_rules { is_in_view, is_pay_day, needed_for, pay_day_of }
 
 pub data PayDay {
   date: Date,
@@ -23,18 +23,42 @@ pub data Schedule {
   kept: i128,
 }
 
+// It has just the pay days in view, says what each needs, and keeps enough for them all.
+pub spec fn Schedule.is_true_to(self, mandate: Mandate, today: Date, books: Books) -> Bool {
+  opaque
+  every entry in @pay_days {
+    is_pay_day(mandate, today, books.pensions, epoch_day(entry.date))
+      and entry.paid - entry.received == needed_for(mandate, today, books, epoch_day(entry.date))
+      and entry.paid - entry.received <= @kept
+  }
+    and every pension in books.pensions {
+      if is_in_view(mandate, today, pension) {
+        any entry in @pay_days { epoch_day(entry.date) == pay_day_of(mandate, pension) }
+      }
+    }
+}
+
 pub fn Schedule.new(mandate: Mandate, today: Date, books: Books) -> Schedule {
-  claim if succeeds { result.kept >= 0 }
+  claim if succeeds {
+    result.kept >= 0 and result.is_true_to(mandate, today, books)
+  }
 
   payouts = in_view(mandate, today, books.pensions)
-  var dates = List<Date>()
-  for payout in payouts { dates.push_unique(payout.pay_day) }
-  dates.sort()
-
+  dates = dates_of(payouts)
   var pay_days = List<PayDay>(), kept: i128 = 0
-  for date in dates {
+  for at, date in dates {
+    invariant pay_days.size == at and kept >= 0
+    invariant every done, entry in pay_days {
+      entry.date == dates[done]
+        and entry.paid - entry.received == needed_for(mandate, today, books, epoch_day(entry.date))
+        and entry.paid - entry.received <= kept
+    }
+
+    prove is_pay_day(mandate, today, books.pensions, epoch_day(date))
     paid = paid_through(payouts, date)
     received = owed_before(books.receivables, today, date)
+    prove epoch_day(date) <= epoch_day(today) + mandate.look_ahead_days
+    prove paid - received == needed_for(mandate, today, books, epoch_day(date))
     pay_days.push(PayDay { date, paid, received })
     kept = max(kept, paid - received)
   }
@@ -56,6 +80,28 @@ pub fn total_in_view(mandate: Mandate, today: Date, pensions: [Pension]) -> i128
 data Payout { pay_day: Date, amount: Money }
 
 fn in_view(mandate: Mandate, today: Date, pensions: [Pension]) -> List<Payout> {
+  claim if succeeds {
+    every payout in result {
+      is_pay_day(mandate, today, pensions, epoch_day(payout.pay_day))
+    }
+  }
+
+  claim if succeeds {
+    every pension in pensions {
+      if is_in_view(mandate, today, pension) {
+        any payout in result { epoch_day(payout.pay_day) == pay_day_of(mandate, pension) }
+      }
+    }
+  }
+
+  claim if succeeds {
+    every day: Int {
+      if day <= epoch_day(today) + mandate.look_ahead_days {
+        total_through(result, day) == pension_rules.paid_through(mandate, pensions, day)
+      }
+    }
+  }
+
   var payouts = List<Payout>()
   for pension in pensions {
     pay_day = pay_day_in_view(mandate, today, pension) else continue
@@ -74,7 +120,25 @@ fn pay_day_in_view(mandate: Mandate, today: Date, pension: Pension) -> Date? {
   if pay_day.day_number() - today.day_number() <= mandate.look_ahead_days { pay_day } else { none }
 }
 
+fn dates_of(payouts: [Payout]) -> List<Date> {
+  claim every payout in payouts { result.has(payout.pay_day) }
+  claim every date in result {
+    any payout in payouts { payout.pay_day == date }
+  }
+
+  var dates = List<Date>()
+  for payout in payouts { dates.push_unique(payout.pay_day) }
+  dates.sort()
+  dates
+}
+
+spec fn total_through(payouts: [Payout], day: Int) -> Int {
+  payouts.sum(payout => if epoch_day(payout.pay_day) <= day { payout.amount } else { 0 })
+}
+
 fn paid_through(payouts: [Payout], date: Date) -> i128 {
+  claim result == total_through(payouts, epoch_day(date))
+
   var total: i128 = 0
   for payout in payouts {
     if payout.pay_day <= date { total += payout.amount }
@@ -84,6 +148,8 @@ fn paid_through(payouts: [Payout], date: Date) -> i128 {
 }
 
 fn owed_before(receivables: [Payment], today: Date, date: Date) -> i128 {
+  claim result == pension_rules.owed_before(receivables, today, epoch_day(date))
+
   var total: i128 = 0
   for owed in receivables {
     if owed.currency == francs and today <= owed.due < date { total += owed.amount }
