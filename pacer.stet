@@ -12,7 +12,7 @@ import ./src/mandate { Mandate }
 import ./src/market { Market }
 import ./src/money { Currency, francs }
 import ./src/outlook { Balance, Forecast, ForecastDay }
-import ./src/pension_rules { lists_deficits }
+import ./src/pension_rules { due_in_look_ahead, lists_deficits }
 import ./src/problem { Problem }
 import ./src/reports { Rejected, Report }
 import ./src/rules {
@@ -69,6 +69,20 @@ export fn release(mandate: Mandate, market: Market, edit books: Books) -> Batch 
 
   claim if succeeds and (may_spend(result.orders, "CHF") > 0 or result.status is :complete) {
     result.deficits.is_empty()
+  }
+
+  // **Pensions.** The caller isn't told that all is well while pensions would eat into the reserve.
+  claim if succeeds and result.status is :complete {
+    uncommitted(books, "CHF")
+      >= mandate.pension_reserve + due_in_look_ahead(mandate, market.today, books.pensions)
+  } by {
+    pension_rules.none_listed_covers_all(
+      mandate,
+      market.today,
+      old books,
+      uncommitted(books, "CHF"),
+      result.deficits,
+    )
   }
 
   // **Targets.** A holding that this run trades doesn't pass its target, even if every open order

@@ -30,6 +30,7 @@ pub spec fn open_days_between(calendar: Calendar, from: Date, to: Date) -> Int {
 // The last business day through this one. Both are counted as `epoch_day` does.
 pub spec fn last_open_day(calendar: Calendar, day: Int) -> Int {
   decreases day - first_day
+  claim result <= day
 
   if day <= first_day or is_open_on(calendar, date_of_epoch_day(day)) { return day }
   last_open_day(calendar, day - 1)

@@ -1,6 +1,8 @@
 // The terms in which the rules on scheduled pensions are claimed. Like rules.stet, it calls none of
 // the code that it judges. A day that's an Int is counted as `epoch_day` does.
 
+part proofs/pension_rules
+
 import time { Date, epoch_day }
 import ./batch { Deficit }
 import ./books { Books, Payment, Pension }
@@ -68,4 +70,10 @@ pub spec fn lists_deficits(
         any listed in deficits { epoch_day(listed.pay_day) == day }
       }
     }
+}
+
+// It goes by due dates, so that a slip in pay days can't hide a pension.
+pub spec fn due_in_look_ahead(mandate: Mandate, today: Date, pensions: [Pension]) -> Int {
+  horizon = epoch_day(today) + mandate.look_ahead_days
+  pensions.sum(pension => if epoch_day(pension.due) <= horizon { pension.amount } else { 0 })
 }
