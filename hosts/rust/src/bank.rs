@@ -1,6 +1,6 @@
 //! A stand-in for the brokers and the custodian. It fills large sales in parts, and may pay the
-//! hedge fund's proceeds late.
-use stet_pacer::{Event, Market, Order, Quote, Report, TimeDate, Trade};
+//! hedge fund's proceeds late. It pays the pensions by standing order.
+use stet_pacer::{Event, Market, Order, Pension, Quote, Report, TimeDate, Trade};
 
 const LARGEST_FILL: i64 = 200_000;
 
@@ -13,6 +13,13 @@ pub struct Bank {
 impl Bank {
     pub fn new(hedge_fund_pays: TimeDate) -> Bank {
         Bank { hedge_fund_pays, pending: Vec::new() }
+    }
+
+    pub fn schedule(&mut self, pension: &Pension) {
+        let event =
+            Event::PensionPaid { pension: pension.reference.clone(), amount: pension.amount };
+        let report = Report { reference: format!("{} debit", pension.reference), event };
+        self.pending.push((pay_day(pension.due), report));
     }
 
     pub fn send(&mut self, order: &Order, market: &Market) {
@@ -62,6 +69,17 @@ impl Bank {
             self.pending.drain(..).partition(|(day, _)| *day <= today);
         self.pending = later;
         ready.into_iter().map(|(_, report)| report).collect()
+    }
+}
+
+/// Moves a day at a weekend back to Friday. This fund has no holidays, and pays late in the month.
+fn pay_day(due: TimeDate) -> TimeDate {
+    // This is Zeller's congruence, in which Saturday is 0.
+    let (year, month) =
+        if due.month < 3 { (due.year - 1, due.month + 12) } else { (due.year, due.month) };
+    match (due.day + 13 * (month + 1) / 5 + year + year / 4 - year / 100 + year / 400) % 7 {
+        weekend @ (0 | 1) => TimeDate { day: due.day - 1 - weekend, ..due },
+        _ => due,
     }
 }
 

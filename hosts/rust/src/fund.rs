@@ -1,5 +1,5 @@
 //! A made-up pension fund of about CHF 200 million, which is moving out of bonds and a hedge fund.
-use stet_pacer::{Asset, Books, Dealing, Mandate, Market, Quote, TimeDate};
+use stet_pacer::{Asset, Books, Dealing, Mandate, Market, Pension, Quote, TimeDate};
 
 /// A million francs or dollars, in minor units.
 pub const MILLION: i64 = 100_000_000;
@@ -30,10 +30,17 @@ pub fn mandate() -> Mandate {
 }
 
 pub fn books() -> Books {
-    Books::with_defaults(
-        [("CHF".into(), 5 * MILLION)].into(),
-        [("hedge fund".into(), 40_000), ("swiss bonds".into(), 1_400_000)].into(),
-    )
+    let pension = |month| {
+        let due = TimeDate { year: 2027, month, day: 25 };
+        Pension { reference: format!("pensions of {due}"), amount: MILLION, due }
+    };
+    Books {
+        pensions: (1..=12).map(pension).collect(),
+        ..Books::with_defaults(
+            [("CHF".into(), 5 * MILLION)].into(),
+            [("hedge fund".into(), 40_000), ("swiss bonds".into(), 1_400_000)].into(),
+        )
+    }
 }
 
 pub fn market() -> Market {

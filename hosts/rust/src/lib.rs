@@ -4,21 +4,33 @@ pub mod fund;
 
 use bank::Bank;
 use std::error::Error;
-use stet_pacer::{forecast, record, release, Books, Ending, Status, TimeDate, Trade};
+use stet_pacer::{forecast, record, release, Books, Ending, Event, Status, TimeDate, Trade};
 
 /// Runs the batch once a day until the transition ends, and returns the closing books.
 pub fn run_transition(
+    mut books: Books,
     hedge_fund_pays: TimeDate,
     mut log: impl FnMut(String),
 ) -> Result<Books, Box<dyn Error>> {
-    let (mandate, mut market, mut books) = (fund::mandate(), fund::market(), fund::books());
+    let (mandate, mut market) = (fund::mandate(), fund::market());
     let mut bank = Bank::new(hedge_fund_pays);
+    for pension in &books.pensions {
+        bank.schedule(pension);
+    }
     let horizon = TimeDate { year: market.today.year + 1, month: 12, day: 31 };
     let mut last_outlook = String::new();
 
     loop {
         let (today, tomorrow) = (market.today, day_after(market.today));
-        record(&mandate, &bank.reports(today), &mut books)?;
+        let reports = bank.reports(today);
+        record(&mandate, &reports, &mut books)?;
+        for report in &reports {
+            if let Event::PensionPaid { pension, amount } = &report.event {
+                let (paid, left) = (money(amount), money(&books.cash["CHF"]));
+                log(format!("{today}  paid CHF {paid} in {pension}, which leaves CHF {left}"));
+            }
+        }
+
         let batch = release(&mandate, &market, &mut books)?;
 
         // A real batch saves its books here, before anything is sent.
@@ -32,13 +44,22 @@ pub fn run_transition(
             return Ok(books);
         }
 
-        let mut outlook = match forecast(&mandate, &market, &books, &tomorrow, &horizon)?.ending {
+        let future = forecast(&mandate, &market, &books, &tomorrow, &horizon)?;
+        let mut outlook = match future.ending {
             Ending::Completes(day) => format!("should be complete on {day}"),
             Ending::Stalls(day) => format!("will stall on {day}"),
             Ending::StillUnderWay => format!("won't be complete by {horizon}"),
         };
         if !batch.late_receivables.is_empty() {
             outlook += &format!(" (late: {})", batch.late_receivables.join(", "));
+        }
+        for deficit in &batch.deficits {
+            outlook +=
+                &format!(" (deficit: CHF {} on {})", money(&deficit.amount), deficit.pay_day);
+        }
+        let lowest = future.lowest_francs;
+        if lowest.amount < mandate.pension_reserve {
+            outlook += &format!(" (down to CHF {} on {})", money(&lowest.amount), lowest.date);
         }
         if outlook != last_outlook {
             log(format!("{today}  {outlook}"));
@@ -48,8 +69,12 @@ pub fn run_transition(
     }
 }
 
+fn money(amount: &i64) -> String {
+    let sign = if *amount < 0 { "-" } else { "" };
+    format!("{sign}{}.{:02}", (amount / 100).abs(), (amount % 100).abs())
+}
+
 fn describe(trade: &Trade) -> String {
-    let money = |amount: &i64| format!("{}.{:02}", amount / 100, amount % 100);
     match trade {
         Trade::Sell { asset, units } => format!("sell {units} {asset}"),
         Trade::Convert { from, to, amount } => format!("convert {from} {} to {to}", money(amount)),

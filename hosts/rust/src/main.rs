@@ -2,6 +2,7 @@
 use stet_pacer::TimeDate;
 
 fn main() -> Result<(), Box<dyn std::error::Error>> {
-    batch::run_transition(TimeDate { year: 2027, month: 2, day: 24 }, |line| println!("{line}"))?;
+    let hedge_fund_pays = TimeDate { year: 2027, month: 2, day: 24 };
+    batch::run_transition(batch::fund::books(), hedge_fund_pays, |line| println!("{line}"))?;
     Ok(())
 }

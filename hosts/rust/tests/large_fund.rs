@@ -1,8 +1,7 @@
 use stet_pacer::*;
 
 /// CHF 50 billion moves out of 1,000 assets and into 1,000 others, in five currencies.
-#[test]
-fn a_large_fund_reaches_its_new_mix() {
+fn reaches_its_new_mix(pensions: Vec<Pension>) {
     let rates = [("CHF", "1"), ("EUR", "0.94"), ("GBP", "1.11"), ("JPY", "0.58"), ("USD", "0.88")];
     let today = TimeDate { year: 2027, month: 1, day: 4 };
     let mut market = Market {
@@ -12,7 +11,7 @@ fn a_large_fund_reaches_its_new_mix() {
     };
     let mut mandate =
         Mandate { tolerance: 100, ..Mandate::with_defaults([].into(), 20_000_000_000) };
-    let mut books = Books::with_defaults([].into(), [].into());
+    let mut books = Books { pensions, ..Books::with_defaults([].into(), [].into()) };
     for number in 0..2000 {
         let (id, is_new) = (format!("CH{number:010}"), number >= 1000);
         let currency = if is_new { rates[number % 5].0 } else { "CHF" };
@@ -35,4 +34,19 @@ fn a_large_fund_reaches_its_new_mix() {
     let batch = release(&mandate, &market, &mut books).unwrap();
     println!("release: {:?}", started.elapsed());
     assert_eq!(batch.orders, outlook.days[0].orders);
+}
+
+#[test]
+fn a_large_fund_reaches_its_new_mix() {
+    reaches_its_new_mix(Vec::new());
+}
+
+#[test]
+fn it_does_so_with_100_000_pensions_on_its_schedule() {
+    let pension = |number: i64| Pension {
+        reference: format!("pension {number}"),
+        amount: 300_000,
+        due: TimeDate { year: 2027, month: 2 + number % 11, day: 1 + number % 28 },
+    };
+    reaches_its_new_mix((0..100_000).map(pension).collect());
 }

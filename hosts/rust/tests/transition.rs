@@ -1,10 +1,15 @@
 use batch::{fund, run_transition};
 use stet_pacer::{Books, TimeDate};
 
-fn paid_in_february(day: i64) -> (Books, Vec<String>) {
+fn run(books: Books, month: i64, day: i64) -> (Books, Vec<String>) {
     let mut log = Vec::new();
-    let books = run_transition(TimeDate { year: 2027, month: 2, day }, |line| log.push(line));
+    let books = run_transition(books, TimeDate { year: 2027, month, day }, |line| log.push(line));
     (books.unwrap(), log)
+}
+
+/// Runs the fund with an empty schedule.
+fn paid_in_february(day: i64) -> (Books, Vec<String>) {
+    run(Books { pensions: Vec::new(), ..fund::books() }, 2, day)
 }
 
 #[test]
@@ -33,4 +38,22 @@ fn late_proceeds_reach_the_same_mix_a_month_later() {
         .unwrap()
         .starts_with("2027-02-24"));
     assert_eq!(books.holdings, paid_in_february(12).0.holdings);
+}
+
+#[test]
+fn pensions_are_paid_on_the_way_and_never_from_the_reserve() {
+    for (month, day, paid_on) in [
+        (2, 12, &["2027-01-25", "2027-02-25"][..]),
+        (4, 6, &["2027-01-25", "2027-02-25", "2027-03-25", "2027-04-23"]),
+    ] {
+        let (books, log) = run(fund::books(), month, day);
+        assert!(log.last().unwrap().ends_with("Complete"));
+        let payments = Vec::from_iter(log.iter().filter(|line| line.contains("paid CHF")));
+        assert_eq!(Vec::from_iter(payments.iter().map(|line| &line[..10])), paid_on);
+        assert_eq!(books.pensions.len(), 12 - paid_on.len());
+        for line in payments {
+            let left: i64 = line.rsplit(' ').next().unwrap().replace('.', "").parse().unwrap();
+            assert!(left >= fund::mandate().pension_reserve, "{line}");
+        }
+    }
 }
