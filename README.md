@@ -1,6 +1,6 @@
 # Portfolio Transition Pacer
 
-A library for Rust that says what a Swiss pension fund should sell, convert or buy next on its way to a new mix. It waits for cash to settle, meets the cutoffs of funds that trade monthly, keeps the pension reserve, and replans when proceeds are late. It has no state and no clock: your program keeps the `Books`, a plain struct, and each run plans afresh from them.
+A library for Rust that says what a Swiss pension fund should sell, convert or buy next on its way to a new mix. It waits for cash to settle, meets the cutoffs of funds that trade monthly, keeps the pension reserve, plans for the pensions that fall due on the way, and replans when proceeds are late. It has no state and no clock: your program keeps the `Books`, a plain struct, and each run plans afresh from them.
 
 ## Build and try it
 
@@ -8,7 +8,7 @@ A library for Rust that says what a Swiss pension fund should sell, convert or b
     cargo run --offline --manifest-path hosts/rust/Cargo.toml
     cargo test --offline --manifest-path hosts/rust/Cargo.toml
 
-The first line writes the crate, which you add as `stet_pacer = { path = "dist/rust" }`. The second runs a small batch program through a transition in which a hedge fund pays late.
+The first line writes the crate, which you add as `stet_pacer = { path = "dist/rust" }`. The second runs a small batch program through a transition in which pensions are paid each month and a hedge fund pays late.
 
 ## Use it
 
@@ -43,12 +43,14 @@ fn main() -> Result<(), Box<dyn std::error::Error>> {
 }
 ```
 
+Enter the pensions that are coming in the books' `pensions`. Runs plan for those whose pay day is within the mandate's `look_ahead_days`, which is 90 by default.
+
 On each business day:
-1. **`record`** the fills, closed orders and settlements since the last run. Put anything else, such as pensions paid or dividends, straight into the books.
-2. **`release`** with the latest prices. It returns the orders, each holding's progress, any shortfall or late money, and whether the transition is complete or stalled.
+1. **`record`** the fills, closed orders, settlements and scheduled pensions paid (`Event::PensionPaid`) since the last run. Put anything else, such as dividends, straight into the books.
+2. **`release`** with the latest prices. It returns the orders, each holding's progress, any shortfall or late money, the pay days that have a deficit, and whether the transition is complete or stalled.
 3. **Save the books, and then send the orders,** with each purchase's `max_cost` as its limit. After a crash, the books' `open_orders` and their ids say what should have gone out.
 
-**`forecast`** gives the remaining orders day by day and the date of completion, for a day on which you expect late money. It changes nothing. Today's orders come from the books as they are, so money that isn't recorded yet is spent tomorrow at the earliest.
+**`forecast`** gives the remaining orders day by day, the date of completion and the lowest balance of francs until then, for a day on which you expect late money. It changes nothing. Today's orders come from the books as they are, so money that isn't recorded yet is spent tomorrow at the earliest.
 
 For a real fund, set these four, which are 0 by default:
 - The mandate's `tolerance`, so that moving prices don't bring new orders for ever.
@@ -60,6 +62,8 @@ For a real fund, set these four, which are 0 by default:
 
 ## Limits
 - **The reserve can stay short,** since no sale passes a target to refill it. That happens if it lacks less than a lot, or while large proceeds are late, because those count toward the targets.
+- **A deficit can remain where only passing a target would cure it,** for the same reasons. It also remains if what's sold for it can't deal and settle before the pay day.
+- **A pension that comes into view can force a sale of what was just bought.** It comes off the mix only then, and a fund that was complete is under way again. If pensions come into view faster than those sales settle, the fund stays under way until the schedule runs out. A longer look-ahead or a `cash_weight` helps.
 - **A transition may not end if fees take all that a sale brings.** The mandate carries no fees, so a sale for the reserve is then repeated every day.
 - **A spread can be paid twice.** A holding within its tolerance isn't bought further, so foreign cash that was on its way for it is changed back.
 - **A fund can stall though an order would help,** if two currencies could only pay for a purchase together. It also stalls if more than a ten-thousandth of its mix is lacking, and that money is in holdings or amounts that are too small to sell or convert.
@@ -69,14 +73,15 @@ For a real fund, set these four, which are 0 by default:
 
 For every input:
 - **Settled cash.** Released purchases and conversions are covered by settled cash in their own currency, after all payables and open orders. A purchase commits at least its cost at the latest price. A fill moves no cash: it changes its order, its holding and what's owed, by just the amounts reported. Only a receipt adds cash, in its receivable's currency, and that much comes off what's owed.
-- **Pensions.** A run that spends francs leaves the whole reserve on top of what's committed, and each run says just what the reserve lacks. No report that `record` accepts lowers the uncommitted cash.
-- **Targets.** When an order is released, it and the open orders on its side don't take the holding past its target. That includes working out the target from the books and the prices.
+- **Pensions.** A run that spends francs leaves the whole reserve on top of what's committed, and each run says just what the reserve lacks. Only a new report of a pension lowers the uncommitted cash, and it takes the same amount off the francs and that pension.
+- **Deficits.** Each run lists the pay days in view that have a deficit after its orders, with the right amounts, and no others. That includes working out pay days and which are in view. A run that spends francs leaves no deficit.
+- **Targets.** When an order is released, it and the open orders on its side don't take the holding past its target. That includes working out the target from the books and the prices, less the pensions in view.
 - **Once only.** Released orders are added to the books, where the next run counts them. Each has an id that no open order has, from a counter that neither call moves back. In any mix of old, new and repeated reports, each new one is booked once, and a repeat changes nothing and isn't rejected. A call that fails changes nothing.
 - **Dealing days.** Orders go out only on business days. One for a monthly fund is for a real dealing day, gives the whole notice, and is no more than the lead days early. Each is dated to settle as its terms say.
 - **Order sizes.** An order for an asset that stays in the mix is in whole lots, and is worth at least its smallest order and at least one minor unit.
-- **Progress, in part.** A run doesn't say "complete" or "stalled" while an order is open, money is owed to the fund or an asset with a weight of 0 is still held. Nor does it say "complete" while the reserve or the account in any currency is short.
+- **Progress, in part.** A run doesn't say "complete" or "stalled" while an order is open, money is owed to the fund or an asset with a weight of 0 is still held. Nor does it say "complete" while the reserve or the account in any currency is short, or a pay day has a deficit. A complete fund has uncommitted francs for its reserve and every pension that's due within the look-ahead.
 
-The claims are on `release` and `record` in pacer.stet, in the terms of src/rules.stet, booking_rules.stet and dealing_rules.stet.
+The claims are on `release` and `record` in pacer.stet, in the terms of src/rules.stet, booking_rules.stet, dealing_rules.stet and pension_rules.stet.
 
 **Where the proofs stop.** Each is about one call, on the books that you pass. They can't tell whether you saved the last call's books, with `recorded` and `next_order_id`, whether those match the custodian's, or whether you sent each `max_cost` as a limit. Overflow is checked at run time, and gives an error.
 
@@ -84,10 +89,11 @@ The claims are on `release` and `record` in pacer.stet, in the terms of src/rule
 - That any order is released at all, no day of a window is missed, and a valid new report is accepted.
 - That a transition ends, and that "complete" and "stalled" otherwise mean what NOTES.md says.
 - When a purchase is held back, that this doesn't keep it from ever being made, and when a monthly fund has first call on cash.
+- That no more francs are kept than the pay days need, what's sold or converted for a deficit, and that deficits are listed once each and in order.
 - Who gets scarce cash, how much is converted and to which currency, that a purchase's limit is no higher than its headroom allows, the size of shortfalls in other currencies, each holding's progress, forecasts, and the Rust caller.
 - That calls return, and don't panic.
 
-The tests run generated funds through whole transitions, with varied tolerances and smallest conversions, moving prices, an unreliable broker and pensions paid on the way. Others have large smallest orders and money that comes in installments, or prices and amounts of a few minor units. One fund has 2,000 assets, and a run takes about 40 ms. That time grows with the square of the number of assets.
+The tests run generated funds through whole transitions, with varied tolerances and smallest conversions, moving prices, an unreliable broker and pensions paid on the way, with a schedule and without. Others have large smallest orders and money that comes in installments, or prices and amounts of a few minor units. One fund has 2,000 assets, and a run takes about 40 ms. That time grows with the square of the number of assets. A schedule of 100,000 pensions adds about 120 ms.
 
 ## Layout
 
@@ -96,8 +102,9 @@ The tests run generated funds through whole transitions, with varied tolerances 
 | pacer.stet | The three calls |
 | src/mandate, books, order, market, batch | What goes in and comes out |
 | src/agenda, funding, pacing, treasury, inflows | What to trade, and who gets the cash |
+| src/pensions | The pensions in view, and what their pay days need |
 | src/desk, position, valuation, calendar | The size and dates of each order |
 | src/reports, outlook | Booking what happened, or what a forecast assumes |
-| src/rules, booking_rules, dealing_rules, proofs/ | The terms of the claims, and lemmas |
+| src/rules, booking_rules, dealing_rules, pension_rules, proofs/ | The terms of the claims, and lemmas |
 | tests/, and beside each module | The library's tests |
 | hosts/rust/ | The Rust caller and its tests, which test/hosts.sh runs |
