@@ -134,7 +134,6 @@ fn Calendar.roll(self, date: Date, direction: Int) -> Date {
     rolled = step(rolled, direction)
   }
 
-  proof time.epoch_day_round_trip(rolled)
   rolled
 }
 

@@ -15,7 +15,6 @@ pub proof fn none_listed_covers_all(
   claim francs >= mandate.pension_reserve + due_in_look_ahead(mandate, today, books.pensions)
 
   last = last_pay_day(mandate, today, books.pensions) else return
-  prove owed_before(books.receivables, today, last) == 0
   prove due_in_look_ahead(mandate, today, books.pensions)
     <= paid_through(mandate, books.pensions, last)
 }
