@@ -174,6 +174,14 @@ test "a sale's proceeds don't count toward a cutoff if they're to cure a deficit
   expect january(11, mandate, books)[1..] == [(11, buy("shares", 10_000, "USD", million))]
 }
 
+test "they do count if the cash for the pension is in hand" {
+  var mandate = halves("CHF", 2 * million), books = awaiting_june(2 * million, 19 * million)
+  mandate.assets["bonds"] = daily("CHF", 0)
+  books.holdings["bonds"] = 10_000
+  books.pensions = [pension(million, day(1, 25))]
+  expect january(11, mandate, books)[1..] == [(20, property(20_000))]
+}
+
 test "francs count toward a cutoff if dollars were converted for the pension" {
   var mandate = halves("CHF", million), books = awaiting_june(0, 19 * million)
   mandate.assets["shares"].currency = "USD"

@@ -141,7 +141,9 @@ test "a small excess is sold if pensions leave too little for a purchase" {
     tolerance: 500,
   }
 
-  var books = books_with(5 * million, [], [pension(19 * million / 10, day(1, 25))])
+  to_come = each(0, 1_900_000_00)
+  receivables = [owed("CHF", to_come, day(1, 18))]
+  var books = books_with(5 * million - to_come, receivables, [pension(1_900_000_00, day(1, 25))])
   books.holdings = Map.of_pairs([("bonds", 92_000), ("shares", 7000)])
   expect first_trades(mandate, books) == [sell("bonds", 2000), shares(1000)]
 }
