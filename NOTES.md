@@ -1,8 +1,8 @@
 # Notes
 
 ## Open questions
-- **Which conversions are "still to be released", when a run counts the francs that come in time for a deficit?** Only those that it makes for a shortfall, since all others come after deficits. So foreign cash, and foreign money that's on its way, don't keep holdings within their tolerance from being sold for a deficit.
-- **How much is sold for a deficit?** Every holding that's over its target is sold down to it, as for the reserve, even if less would do.
+- **May a cut leave a rest that's too small to order?** The ticket says that the rest goes out later, so such an order is cut further. With a cap of 8 million and a smallest order of 5, a purchase of 10 goes out as 5 and 5, and not as 8 alone.
+- **What if a cap is less than a lot or the smallest order?** No order fits, so the holding stays as it is, and the fund ends stalled. That includes an asset with a weight of 0 whose cap is less than a lot, since a cut is in whole lots.
 
 ## Rules that must always hold
 1. **Settled cash.** A purchase or a conversion is released only against settled, uncommitted cash in its own currency, counted in whole minor units.
@@ -11,6 +11,7 @@
 4. **Once only.** Running the batch again doesn't spend the same cash twice, book the same report twice, or give two orders the same id.
 5. **Dealing days.** An order for a monthly fund is released only in time for its dealing day.
 6. **Progress.** If orders are filled and the money comes, however late, the fund reaches its new mix, or is told that it has stalled. Holding back a purchase never stalls a fund or keeps it under way for ever. A fund with a deficit, or a shortfall in any currency, is never called complete.
+7. **Caps.** No order takes what an asset has on order above its cap, at the latest price. With no caps, nothing under "Caps" below changes an order or a status.
 
 ## Other rules
 - The pension reserve is one amount in francs, and lies outside the mix.
@@ -20,7 +21,7 @@
 - An order is judged at the prices of its release, and is never recalled, though a run points out one that would now overshoot. Each purchase carries the most that it may cost, fees included.
 - Values and targets are rounded down to whole minor units, and a purchase's limit is rounded up. The fund's worth is rounded to Rappen once, after it's added up, so that money changing places moves no target.
 - A sale goes out as soon as its asset takes orders, even if the money isn't needed yet.
-- An asset with a weight of 0 is sold to the last unit, whatever its lot and smallest order. No other order for an asset is worth less than one minor unit.
+- An asset with a weight of 0 is sold to the last unit, whatever its lot and smallest order, though a sale that its cap cuts is in whole lots. No other order for an asset is worth less than one minor unit.
 - An asset is never sold while a purchase of it is open, or bought while a sale is.
 - A holding within the tolerance is left alone, and foreign cash that was on its way for it is changed back. But all holdings that are over their targets are sold down if the reserve is short, if francs won't come in time for a deficit, or if an overdraft or a purchase couldn't be paid for otherwise.
 - A purchase always commits its whole headroom. A gap that's too small to pay for an order with its headroom is bought if there's cash to spare, and otherwise doesn't keep the transition from being complete.
@@ -42,7 +43,7 @@
 - A conversion below the smallest one waits. If the fund would otherwise stall, it's rounded up to the smallest, from one currency that has that much to spare and no purchase that it has to make. What's left over stays where it went, as does cash that was converted for a last order and doesn't cover its headroom. Foreign cash that's worth less than the smallest conversion stays where it is, unless a shortfall or a deficit needs it.
 - A conversion aims at no less than two minor units, so that the spread can't round it down to nothing.
 - Two currencies that each lack cash for a purchase don't pool it to pay for one.
-- Once nothing is awaited, a fund with no shortfall or deficit is complete if each gap is within the tolerance or wouldn't pay for one order with its headroom. It's also complete if the other gaps, valued in francs, add up to at most a ten-thousandth of the mix, and those holdings show as too small to order. Otherwise it's stalled, and they show that they await cash.
+- Once nothing is awaited, a fund with no shortfall, no deficit and no cap that bars a trade is complete if each gap is within the tolerance or wouldn't pay for one order with its headroom. It's also complete if the other gaps, valued in francs, add up to at most a ten-thousandth of the mix, and those holdings show as too small to order. Otherwise it's stalled, and they show that they await cash.
 - One calendar serves all markets. A dealing day that's closed moves to the next business day, or back if that would leave the month.
 - A fill that costs more than its order's limit is rejected, so that somebody looks at it. To book it, raise that order's `max_cost` in the books.
 - Payments that the caller enters may share a reference, and are then settled in turn. If they're in different currencies, a settlement of that reference is rejected.
@@ -52,7 +53,18 @@
 - A pay day's deficit is what the reserve would lack if the francs owed to the fund that aren't late, and are due before that day, were added to the uncommitted francs, and all pensions through that day were taken off. Unfilled orders add nothing. So a deficit includes any shortfall of francs, but a shortfall leaves the schedule out.
 - No purchase or conversion takes francs that a pay day needs, even for another currency's shortfall, and no more is kept than that takes.
 - Francs that pensions need aren't money to come, for holding back a purchase or for a cutoff. A pension needs the last francs that are owed before its pay day, then the cash in hand, and then the first other francs to come.
-- Francs come in time for a deficit if they aren't late, and are due before its pay day or as soon as a new conversion would settle. That counts sales and conversions, open or still to be released. For what they won't cover, holdings over their targets are sold. What's still lacking is converted at once, with a hundredth extra, whatever the smallest conversion.
+- Francs come in time for a deficit if they aren't late, and are due before its pay day or as soon as a new conversion would settle. That counts sales, open or still to be released, open conversions, and those that the same run makes for a shortfall. So other foreign cash, and foreign money that's on its way, don't keep holdings within their tolerance from being sold.
+- For what those francs won't cover, every holding that's over its target is sold down to it, even if less would do. What's still lacking is converted at once, with a hundredth extra, whatever the smallest conversion.
 - Pensions aren't awaited, so a fund that holds the cash for those in view can be complete.
 - A report that a pension was paid takes the amount off the francs and that pension, even if it isn't in view or the reserve is drawn on. Pensions that share a reference are paid in the order of the list, and a report can't pay more than is left of the first.
 - A forecast pays each pension before the run on its pay day, or before its second run if that day is today or past. Its lowest balance is of settled francs, at its runs. If it ends before today, and so has no runs, that's today's balance.
+
+### Caps
+- An asset's cap is in its own currency, and by default there's none. What counts is the unfilled units of its open orders and the new one, at the latest price, unrounded and without headroom. Exactly the cap is allowed. Conversions have no cap.
+- An order that would go over the cap is cut to fit, in whole lots, even for a shortfall or a deficit. The rest goes out as the open orders are filled or closed, unless the holding has come within its tolerance. Open orders that a rise in price puts over the cap stay as they are.
+- If a cut would leave a rest that's too small to order, and wouldn't bring the holding within its tolerance, the order waits for any that are open. With none open, it leaves twice the smallest order, or half of the trade if that's less. If half is too small to order, all that fits goes out.
+- A purchase isn't held back if the cash covers all that its cap lets out.
+- A holding whose open orders leave no room for another shows as on order.
+- A cap bars a trade if no order would fit even with none open. Nothing is sold, held or converted for that trade, and no money is expected from it. The holding shows as too small to order, and the fund is stalled once nothing else is awaited.
+- A purchase has first call on no more cash than its next order can use, whether to hold or to convert. For a monthly fund, that's the order that would fit by its next cutoff. What the other purchases leave is still converted for the rest.
+- For a shortfall, a deficit or a cutoff, a sale counts only as far as its cap lets it be sold and settled in time. Each order is taken to be filled after the run on its dealing day, or after today's if that's past, but one that's late keeps its room. A rest that would be left within the tolerance counts only while holdings are being sold down to their targets.
