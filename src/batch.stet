@@ -168,7 +168,7 @@ fn next_step(
     position.units_to_buy()
   }
 
-  if left > 0 {
+  if left > 0 and position.next_order() > 0 {
     dealing = position.asset.dealing
     if status is :stalled or desk.is_open(dealing) { return :awaits_cash }
     return :awaits_window(desk.mandate.calendar.next_order_day(dealing, desk.market.today))

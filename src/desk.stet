@@ -125,23 +125,24 @@ pub fn Desk.conversion_settles(self) -> Date {
   @mandate.calendar.days_after(@market.today, @mandate.conversion_days)
 }
 
-// Sells an asset down to its target, if it takes orders today.
+// Sells an asset down to its target, as far as its cap allows, if it takes orders today.
 pub fn Desk.sell(edit self, id: AssetId) {
   position = @position(id)
   asset = position.asset
-  units = position.units_to_sell()
+  units = min(position.units_to_sell(), position.next_order())
   if units == 0 { return }
 
   order = @ticket(Trade.sell(id, units), asset.dealing, asset.settlement_days) else return
   @orders.push(order)
 }
 
-// Buys as many of some units as the target and the cash allow, if the asset takes orders today.
+// Buys as many of some units as the target, the cap and the cash allow, if the asset takes orders
+// today.
 pub fn Desk.buy(edit self, id: AssetId, up_to: Units) {
   position = @position(id)
   asset = position.asset
   covered = position.units_within(@spendable(asset.currency))
-  units = position.orderable(min(covered, up_to))
+  units = position.orderable(min(min(covered, position.next_order()), up_to))
   if units == 0 { return }
   prove position.max_cost(covered) <= @spendable(asset.currency)
   prove position.max_cost(units) <= position.max_cost(covered)

@@ -39,6 +39,9 @@ pub data Asset {
   min_order: Money = 0,
   // How much more than the latest price a purchase may cost, for fees, duties and a rise in price.
   headroom: BasisPoints = 0,
+  // The most that may be on order at once, in the asset's currency, at the latest price and without
+  // headroom. A larger trade goes out in parts. Leave room for a lot and for the smallest order.
+  cap: Money? = none,
 }
 
 pub fn Mandate.asset(self, id: AssetId) -> read Asset {

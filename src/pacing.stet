@@ -22,6 +22,10 @@ pub fn Pacing.units(
 ) -> Units {
   currency = position.asset.currency
   covered = position.units_within(cash.spare(desk, currency) + arrived)
+
+  // More cash wouldn't make this order any larger, so there's nothing to wait for.
+  next_order = position.next_order()
+  if covered >= next_order { return next_order }
   if not @may_wait or not position.would_strand_rest(covered) { return covered }
 
   rest = position.max_cost(position.units_to_buy() - covered)

@@ -2,7 +2,8 @@ import ./books { Books }
 import ./mandate { Asset, Mandate }
 import ./market { Market }
 import ./money {
-  AssetId, Money, Price, Units, cost, count_for, count_to_reach, marked_up, narrow, share_of, worth,
+  AssetId, Money, Price, Units, cost, count_for, count_to_reach, marked_up, narrow, quote_scale,
+  share_of, worth,
 }
 import ./order { Order, units_buying, units_selling }
 import ./rules
@@ -20,6 +21,8 @@ pub data Position {
   // The units in open orders.
   selling: i128,
   buying: i128,
+  // The units that count toward the cap. A plan for a later day leaves out those filled by then.
+  on_order: i128,
 }
 
 pub fn Position.new(
@@ -32,6 +35,8 @@ pub fn Position.new(
 ) -> Position {
   asset = mandate.asset(id)
   target = share_in(market, investable, asset.weight, asset.currency)
+  selling = units_selling(open_orders, id)
+  buying = units_buying(open_orders, id)
   Position {
     id,
     asset,
@@ -39,8 +44,9 @@ pub fn Position.new(
     target,
     tolerance: share_of(target, mandate.tolerance),
     held: books.held(id),
-    selling: units_selling(open_orders, id),
-    buying: units_buying(open_orders, id),
+    selling,
+    buying,
+    on_order: selling + buying,
   }
 }
 
@@ -83,7 +89,17 @@ pub fn Position.units_to_buy(self) -> Units {
   if gap <= 0 or @selling > 0 { 0 } else { @orderable(Units(gap)) }
 }
 
-// Returns as much of that purchase as a budget is sure to pay for.
+// Returns as much of that sale or purchase as the cap has room for.
+pub fn Position.next_order(self) -> Units {
+  wanted = max(@units_to_sell(), @units_to_buy())
+  cap = @asset.cap else return wanted
+  room = max(i128(cap) * quote_scale / @price.units - @on_order, 0)
+  if wanted <= room { return wanted }
+  if @asset.weight == 0 { return Units(room - room % @asset.lot) }
+  @orderable(Units(room))
+}
+
+// Returns as much of the whole purchase as a budget is sure to pay for.
 pub fn Position.units_within(self, budget: i128) -> Units {
   claim if succeeds and result > 0 {
     (@held + @buying + result) * @price.units <= @target * rules.fine
@@ -103,7 +119,7 @@ pub fn Position.would_strand_rest(self, units: Units) -> Bool {
 }
 
 pub fn Position.after_buying(self, units: Units) -> Position {
-  Position { ..self, buying: @buying + units }
+  Position { ..self, buying: @buying + units, on_order: @on_order + units }
 }
 
 // Returns the largest purchase that leaves a rest worth twice the smallest order.

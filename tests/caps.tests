@@ -1,0 +1,176 @@
+// A cap limits how much of an asset is on order at once.
+
+import time { Date }
+import /pacer { record, release }
+import /src/batch { Batch }
+import /src/books { Books, Event }
+import /src/mandate { Asset, Mandate }
+import /src/money { Money }
+import /src/order { Trade }
+import /src/outlook { Forecast }
+import /src/reports { Report }
+import /src/samples {
+  at_par, buy, convert, daily, day, million, mix, open, opening, outlook_from, owed, schedule, sell,
+}
+
+fn capped(currency: Str, weight: Int, cap: Money) -> Asset {
+  Asset { ..daily(currency, weight), cap }
+}
+
+fn bought(id: Str, units: Int, currency: Str = "CHF") -> Trade {
+  buy(id, units, currency, units * 100_00)
+}
+
+fn in_cash(amount: Money) -> Books { opening([("CHF", amount)], []) }
+
+fn awaiting_june(cash: Money, amount: Money) -> Books {
+  Books { ..in_cash(cash), receivables: [owed("CHF", amount, day(6, 1))] }
+}
+
+fn run_on(today: Date, mandate: Mandate, edit books: Books) -> Batch {
+  release(mandate, at_par(mandate, today), edit books)
+}
+
+fn trades(batch: Batch) -> List<Trade> { batch.orders.map(order => order.trade) }
+
+fn first_trades(mandate: Mandate, take books: Books) -> List<Trade> {
+  trades(run_on(day(1, 11), mandate, edit books))
+}
+
+fn foreseen(mandate: Mandate, books: Books) -> Forecast { outlook_from(day(1, 11), mandate, books) }
+
+fn report(mandate: Mandate, event: Event, edit books: Books) {
+  record(mandate, [Report { reference: "report {books.recorded.size}", event }], edit books)
+}
+
+fn leaving_bonds() -> (Mandate, Books) {
+  (
+    mix([("bonds", capped("CHF", 0, 10 * million)), ("shares", daily("CHF", 10_000))]),
+    opening([], [("bonds", 250_000)]),
+  )
+}
+
+test "a sale goes out a cap at a time, in runs and in a forecast" {
+  (mandate, start) = leaving_bonds()
+  expected = [
+    (day(1, 11), sell("bonds", 100_000)),
+    (day(1, 12), sell("bonds", 100_000)),
+    (day(1, 13), sell("bonds", 50_000)),
+    (day(1, 13), bought("shares", 100_000)),
+    (day(1, 14), bought("shares", 100_000)),
+    (day(1, 15), bought("shares", 50_000)),
+  ]
+
+  expect schedule(foreseen(mandate, start)) == expected
+  expect foreseen(mandate, start).ending == :completes(day(1, 18))
+
+  var books = copy start
+  for today in [11, 12, 13, 14, 15, 18].map(number => day(1, number)) {
+    outlook.fill_orders(mandate, at_par(mandate, today), edit books)
+    outlook.settle(edit books, due => due <= today)
+    batch = run_on(today, mandate, edit books)
+    expect trades(batch) == expected.filter(entry => entry.0 == today).map(entry => entry.1)
+    expect batch.status == if today == day(1, 18) { :complete } else { :under_way }
+  }
+}
+
+test "only what's filled makes room, even on the same day" {
+  (mandate, start) = leaving_bonds()
+  var books = copy start
+  expect run_on(day(1, 11), mandate, edit books).holdings["bonds"].step == :on_order
+
+  again = run_on(day(1, 11), mandate, edit books)
+  expect again.orders == [] and again.holdings["bonds"].step == :on_order
+
+  report(mandate, Event.filled(1, 30_000, 3 * million, day(1, 13)), edit books)
+  expect trades(run_on(day(1, each(11, 12)), mandate, edit books)) == [sell("bonds", 30_000)]
+}
+
+test "an order that a rise in price puts over the cap stays, and the next is at the new price" {
+  (mandate, start) = leaving_bonds()
+  var books = copy start, market = at_par(mandate, day(1, 12))
+  first = run_on(day(1, 11), mandate, edit books)
+  market.prices["bonds"] = 125_00
+  batch = release(mandate, market, edit books)
+  expect batch.orders == [] and batch.holdings["bonds"].step == :on_order
+  expect books.open_orders == first.orders
+
+  report(mandate, Event.closed(1), edit books)
+  expect trades(release(mandate, market, edit books)) == [sell("bonds", 80_000)]
+}
+
+test "a purchase is cut to whole lots" {
+  mandate = mix([("fund", Asset { ..capped("CHF", 10_000, 10 * million), lot: 30_000 })])
+  expect schedule(foreseen(mandate, in_cash(24 * million))) == [
+    (day(1, 11), bought("fund", 90_000)),
+    (day(1, 12), bought("fund", 90_000)),
+    (day(1, 13), bought("fund", 60_000)),
+  ]
+}
+
+test "exactly the cap is allowed, and headroom doesn't count" {
+  less = each(0, 1)
+  mandate = mix([("fund", Asset { ..capped("CHF", 10_000, 10 * million - less), headroom: 100 })])
+  expect first_trades(mandate, in_cash(24 * million))
+    == [buy("fund", 100_000 - less, "CHF", 10_100_000_00 - less * 101_00)]
+}
+
+test "an asset that leaves the mix is cut to whole lots of any worth, until its odd rest fits" {
+  bonds = Asset { ..capped("CHF", 0, 10 * million), lot: 30_000, min_order: 20 * million }
+  mandate = Mandate { ..mix([("bonds", bonds)]), cash_weight: 10_000 }
+  expect schedule(foreseen(mandate, opening([], [("bonds", 185_001)])))
+    == [(day(1, 11), sell("bonds", 90_000)), (day(1, 12), sell("bonds", 95_001))]
+}
+
+test "cash that a cut purchase leaves goes to the other purchases" {
+  mandate = mix([("bonds", capped("CHF", 6000, 5 * million)), ("shares", daily("CHF", 4000))])
+  forecast = foreseen(mandate, awaiting_june(12 * million, 18 * million))
+  expect forecast.ending == :completes(day(6, 4))
+  expect schedule(forecast) == [
+    (day(1, 11), bought("bonds", 50_000)),
+    (day(1, 11), bought("shares", 70_000)),
+    (day(6, 1), bought("bonds", 50_000)),
+    (day(6, 1), bought("shares", 50_000)),
+    (day(6, 2), bought("bonds", 50_000)),
+    (day(6, 3), bought("bonds", 30_000)),
+  ]
+}
+
+test "conversions have no cap" {
+  mandate = mix([("fund", capped("USD", 10_000, 10 * million))])
+  expect schedule(foreseen(mandate, in_cash(25 * million))) == [
+    (day(1, 11), convert("CHF", "USD", 25 * million)),
+    (day(1, 13), bought("fund", 100_000, "USD")),
+    (day(1, 14), bought("fund", 100_000, "USD")),
+    (day(1, 15), bought("fund", 50_000, "USD")),
+  ]
+}
+
+test "a holding that has come within its tolerance is left alone" {
+  min_order = each(0, million)
+  fund = Asset { ..capped("CHF", 10_000, 5 * million), min_order }
+  forecast = foreseen(Mandate { ..mix([("fund", fund)]), tolerance: 500 }, in_cash(10_300_000_00))
+  expect schedule(forecast) == [11, 12].map(number => (day(1, number), bought("fund", 50_000)))
+  expect forecast.ending == :completes(day(1, 13))
+}
+
+test "the cap holds for a shortfall" {
+  mandate = mix([("bonds", capped("CHF", 10_000, million))], reserve: 3 * million)
+  expect schedule(foreseen(mandate, opening([], [("bonds", 100_000)])))
+    == [11, 12, 13].map(number => (day(1, number), sell("bonds", 10_000)))
+}
+
+test "a purchase isn't held back if the cash covers all that the cap lets out" {
+  fund = Asset { ..capped("CHF", 10_000, 5 * million), min_order: 5 * million }
+  expect first_trades(mix([("fund", fund)]), awaiting_june(6 * million, 4 * million))
+    == [bought("fund", 50_000)]
+}
+
+test "a purchase shows as on order if there's no room for a lot, and else awaits cash" {
+  mandate = mix([("fund", Asset { ..capped("CHF", 10_000, 5 * million), lot: 10_000 })])
+  units = each(40_000, 40_001)
+  var books = awaiting_june(units * 100_00, 20 * million)
+  open(edit books, bought("fund", units))
+  expect run_on(day(1, 11), mandate, edit books).holdings["fund"].step
+    == if units == 40_000 { :awaits_cash } else { :on_order }
+}
