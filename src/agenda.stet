@@ -27,6 +27,8 @@ pub data Agenda {
   // The Rappen that all the needs would leave at the latest prices, if every excess were sold. It's
   // negative if money that they need is in holdings that are too little over their targets to sell.
   margin: i128,
+  // Whether a cap bars a trade that has to be made. That trade is left out of all the above.
+  is_barred: Bool,
 }
 
 pub fn Agenda.new(desk: Desk) -> Agenda {
@@ -38,7 +40,7 @@ pub fn Agenda.new(desk: Desk) -> Agenda {
     has_sold_off(desk.mandate, desk.books)
   }
 
-  var overweight = List<Position>(), needs = List<Need>()
+  var overweight = List<Position>(), needs = List<Need>(), is_barred = false
   ids = desk.mandate.assets.keys()
   for at, id in ids {
     invariant if desk.orders.is_empty() and overweight.all(position => position.asset.weight > 0) {
@@ -48,6 +50,11 @@ pub fn Agenda.new(desk: Desk) -> Agenda {
     }
 
     position = desk.position(id)
+    if position.is_barred() {
+      is_barred = is_barred or not position.can_be_left()
+      continue
+    }
+
     if position.units_to_sell() > 0 { overweight.push(position) }
     if Need.of(desk, position) is some(need) { needs.push(need) }
   }
@@ -57,8 +64,7 @@ pub fn Agenda.new(desk: Desk) -> Agenda {
   today = desk.market.today
   needs.sort_by(need => (need.cutoff is none, need.cutoff else today, -need.cost_in_francs))
 
-  // What leaves the mix may be worth so little that it counts as on target.
-  sales = overweight.filter(position => position.asset.weight == 0 or not position.is_near_target())
+  sales = overweight.filter(position => not position.can_be_left())
   prove if sales.is_empty() {
     every position in overweight { position.asset.weight > 0 }
   }
@@ -67,7 +73,7 @@ pub fn Agenda.new(desk: Desk) -> Agenda {
   prove if sales.is_empty() and desk.orders.is_empty() { has_sold_off(desk.mandate, desk.books) }
   all_inflows = inflows.expected(desk, overweight)
   margin = funds(desk, all_inflows) - needs.sum(need => i128(need.value_in_francs(desk)))
-  agenda = Agenda { sales, needs, inflows: inflows.expected(desk, sales), margin }
+  agenda = Agenda { sales, needs, inflows: inflows.expected(desk, sales), margin, is_barred }
 
   // There may be enough cash in all, but too late for a pay day, or in amounts that are too small
   // to convert.
@@ -75,7 +81,7 @@ pub fn Agenda.new(desk: Desk) -> Agenda {
   if agenda.is_funded(desk) and is_in_time and not agenda.would_stall(desk) { return agenda }
 
   // The money that's lacking is in holdings that are a little over their targets.
-  Agenda { sales: overweight, needs, inflows: all_inflows, margin }
+  Agenda { sales: overweight, needs, inflows: all_inflows, margin, is_barred }
 }
 
 // Returns whether no order, money or dealing day is awaited. A purchase that could be paid for is

@@ -35,7 +35,8 @@ pub type Status =
   // that there's no cash for may add up to a ten-thousandth of the mix.
   | complete
   // Cash is lacking in some currency or for a pay day, none is on its way, and neither a sale nor
-  // another currency's spare cash can raise it. Only new money, prices or terms will change that.
+  // another currency's spare cash can raise it. Or a holding's cap is too small for any order. Only
+  // new money, prices or terms will change that.
   | stalled
   // Today isn't a business day, so nothing was decided.
   | closed
@@ -45,6 +46,7 @@ pub data Progress { value: Money, target: Money, step: Step }
 
 pub type Step =
   | on_target
+  // Its open orders are all that it needs, or all that its cap has room for.
   | on_order
   // Prices have moved so far that an open order would overshoot. Cancel it if you still can.
   | order_overshoots
@@ -52,7 +54,8 @@ pub type Step =
   // Its next order can't go out before this day.
   | awaits_window(Date)
   // It's outside the tolerance, but by less than a lot or the smallest order, with any headroom.
-  // Or the fund is complete, and this is one of the small gaps that there's no cash for.
+  // Or the fund is complete, and this is one of the small gaps that there's no cash for. Or its cap
+  // is less than a lot or the smallest order.
   | too_small_to_order
 
 pub fn Batch.new(desk: Desk, agenda: Agenda) -> Batch {
@@ -181,5 +184,9 @@ fn next_step(
 fn status_of(desk: Desk, agenda: Agenda, is_short: Bool) -> Status {
   if not desk.is_open(:daily) { return :closed }
   if not agenda.is_idle(desk) { return :under_way }
-  if is_short or agenda.lacks_more_than_rounding(desk) { :stalled } else { :complete }
+  if is_short or agenda.is_barred or agenda.lacks_more_than_rounding(desk) {
+    :stalled
+  } else {
+    :complete
+  }
 }

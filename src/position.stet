@@ -53,6 +53,10 @@ pub fn Position.new(
 // Returns whether the holding will be within its tolerance once its open orders are filled.
 pub fn Position.is_near_target(self) -> Bool { @distance() <= @tolerance }
 
+// Returns whether it needs no more orders. What leaves the mix may be worth so little that it
+// counts as on target, and still has to be sold.
+pub fn Position.can_be_left(self) -> Bool { @asset.weight > 0 and @is_near_target() }
+
 // Returns whether its open orders would carry it past its target by more than the tolerance.
 pub fn Position.would_overshoot(self) -> Bool {
   if @is_near_target() { return false }
@@ -97,6 +101,13 @@ pub fn Position.next_order(self) -> Units {
   if wanted <= room { return wanted }
   if @asset.weight == 0 { return Units(room - room % @asset.lot) }
   @orderable(Units(room))
+}
+
+// Returns whether there's a trade to make, and no order for it would fit even with none open.
+pub fn Position.is_barred(self) -> Bool {
+  @asset.cap is not none
+    and max(@units_to_sell(), @units_to_buy()) > 0
+    and Position { ..self, on_order: 0 }.next_order() == 0
 }
 
 // Returns as much of the whole purchase as a budget is sure to pay for.

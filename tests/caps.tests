@@ -174,3 +174,48 @@ test "a purchase shows as on order if there's no room for a lot, and else awaits
   expect run_on(day(1, 11), mandate, edit books).holdings["fund"].step
     == if units == 40_000 { :awaits_cash } else { :on_order }
 }
+
+// Terms under which no order fits a cap of a million.
+fn barred(currency: Str, weight: Int) -> Asset {
+  asset = capped(currency, weight, million)
+  each(
+    Asset { ..asset, cap: 0 },
+    Asset { ..asset, cap: 99_99 },
+    Asset { ..asset, lot: 10_001 },
+    if weight == 0 {
+      Asset { ..asset, lot: 20_000 }
+    } else {
+      Asset { ..asset, min_order: million + 1 }
+    },
+  )
+}
+
+test "nothing is held or converted for a purchase that its cap bars, and the fund then stalls" {
+  fund = Asset { ..barred(each("CHF", "USD"), 5000), dealing: each(:daily, :monthly(29, 5)) }
+  mandate = mix([("fund", fund), ("shares", daily("CHF", 5000))])
+  forecast = foreseen(mandate, awaiting_june(5 * million, 5 * million))
+  expect schedule(forecast) == [(day(1, 11), bought("shares", 50_000))]
+  expect forecast.ending == :stalls(day(6, 1))
+}
+
+test "a sale that its cap bars isn't awaited" {
+  weight = each(0, 5000)
+  mandate = Mandate { ..mix([("bonds", barred("CHF", weight))]), cash_weight: 10_000 - weight }
+  var books = opening([], [("bonds", 100_000)])
+  batch = run_on(day(1, 11), mandate, edit books)
+  expect batch.orders == [] and batch.status == :stalled
+  expect batch.holdings["bonds"].step == :too_small_to_order
+}
+
+test "a cap that's too small doesn't matter to a holding that needs no order" {
+  var mandate = mix([("bonds", barred("CHF", 5000)), ("gold", capped("CHF", 0, 0))])
+  mandate = Mandate { ..mandate, cash_weight: 5000, tolerance: 500 }
+  books = opening([("CHF", 100 * million)], [("bonds", each(950_000, 1_000_000, 1_050_000))])
+  expect foreseen(mandate, books).ending == :completes(day(1, 11))
+}
+
+test "an odd lot that leaves the mix is sold if it fits a cap of less than a lot" {
+  bonds = Asset { ..capped("CHF", 0, million), lot: 20_000 }
+  mandate = Mandate { ..mix([("bonds", bonds)]), cash_weight: 10_000 }
+  expect first_trades(mandate, opening([], [("bonds", 10_000)])) == [sell("bonds", 10_000)]
+}
