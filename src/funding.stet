@@ -66,8 +66,8 @@ fn cover_deficits(desk: Desk, edit cash: Treasury, agenda: Agenda) {
 // Without a hundredth extra, the dealer's spread would leave a new lack each time.
 fn with_spread(amount: Money) -> Money { narrow(i128(amount) + amount.ceil_div(100)) }
 
-// Buys what it can today, and then provides for the rest before any less urgent need is served.
-// Returns the part that a monthly fund can't use yet, which comes after every other purchase.
+// Buys what it can today, and then provides for its next order before any less urgent need is
+// served. Returns the part that it can't use yet, which comes after every other purchase.
 fn fund(edit desk: Desk, edit cash: Treasury, pacing: Pacing, need: Need) -> Money {
   currency = need.position.asset.currency
   before = desk.spendable(currency)
@@ -80,12 +80,15 @@ fn fund(edit desk: Desk, edit cash: Treasury, pacing: Pacing, need: Need) -> Mon
     return 0
   }
 
+  today = desk.market.today
+  position = rest.position.with_room_on(need.cutoff else today, today, desk.orders)
+  usable = min(missing, position.max_cost(position.next_order()))
   if need.cutoff is some(cutoff) {
-    return missing - provide_by(desk, edit cash, pacing, rest.position, missing, cutoff)
+    return missing - provide_by(desk, edit cash, pacing, position, usable, cutoff)
   }
 
-  cash.raise(desk, currency, missing)
-  0
+  cash.raise(desk, currency, usable)
+  missing - usable
 }
 
 // Holds and converts up to `cost` for a monthly fund, if an order would then go out by its cutoff.

@@ -28,6 +28,17 @@ pub data Order {
   settles: Date,
 }
 
+pub fn Order.is_for(self, id: AssetId) -> Bool {
+  @trade is :sell(asset, _) | :buy(asset, _, _, _) and asset == id
+}
+
+// Returns whether it should still be open at the run on a day. An order is taken to be filled after
+// the run on its dealing day, or after today's if that's past. No plan may count on one that's
+// late.
+pub fn Order.is_open_on(self, day: Date, today: Date) -> Bool {
+  day <= max(@deals, today) or @settles < today
+}
+
 pub fn units_selling(orders: [Order], id: AssetId) -> i128 {
   claim result == rules.sold(orders, id)
 

@@ -1,3 +1,4 @@
+import time { Date }
 import ./books { Books }
 import ./mandate { Asset, Mandate }
 import ./market { Market }
@@ -131,6 +132,13 @@ pub fn Position.would_strand_rest(self, units: Units) -> Bool {
 
 pub fn Position.after_buying(self, units: Units) -> Position {
   Position { ..self, buying: @buying + units, on_order: @on_order + units }
+}
+
+// Returns the position with the room that its cap should have at the run on a day.
+pub fn Position.with_room_on(self, day: Date, today: Date, orders: [Order]) -> Position {
+  if @asset.cap is none { return self }
+  open = orders.filter(order => order.is_for(@id) and order.is_open_on(day, today))
+  Position { ..self, on_order: units_selling(open, @id) + units_buying(open, @id) }
 }
 
 // Returns the largest purchase that leaves a rest worth twice the smallest order.

@@ -6,7 +6,7 @@ import /src/batch { Batch }
 import /src/books { Books, Event }
 import /src/mandate { Asset, Mandate }
 import /src/money { Money }
-import /src/order { Trade }
+import /src/order { Order, Trade }
 import /src/outlook { Forecast }
 import /src/reports { Report }
 import /src/samples {
@@ -218,4 +218,55 @@ test "an odd lot that leaves the mix is sold if it fits a cap of less than a lot
   bonds = Asset { ..capped("CHF", 0, million), lot: 20_000 }
   mandate = Mandate { ..mix([("bonds", bonds)]), cash_weight: 10_000 }
   expect first_trades(mandate, opening([], [("bonds", 10_000)])) == [sell("bonds", 10_000)]
+}
+
+// Property and shares have half each. January's window is from the 20th to the 22nd.
+fn halves(currency: Str = "CHF") -> Mandate {
+  property = Asset { ..capped(currency, 5000, 3 * million), dealing: :monthly(29, 5) }
+  mix([("property", property), ("shares", daily("CHF", 5000))])
+}
+
+test "a monthly fund has first call on no more than its next order can use" {
+  forecast = foreseen(halves(), awaiting_june(10 * million, 10 * million))
+  expect forecast.ending == :completes(day(8, 31))
+  expect schedule(forecast) == [
+    (day(1, 11), bought("shares", 70_000)),
+    (day(1, 20), bought("property", 30_000)),
+    (day(6, 1), bought("shares", 30_000)),
+    (day(6, 18), bought("property", 30_000)),
+    (day(7, 20), bought("property", 30_000)),
+    (day(8, 19), bought("property", 10_000)),
+  ]
+}
+
+test "that order has the room that there will be by its cutoff" {
+  // February's cutoff is the 19th, and there's 4 million to share out.
+  (today, deals, settles, for_shares) = each(
+    (day(1, 21), day(1, 29), day(2, 2), 30_000),
+    (day(1, 25), day(1, 29), day(2, 2), 10_000),
+    (day(1, 25), day(2, 18), day(2, 22), 10_000),
+    (day(1, 25), day(2, 19), day(2, 23), 30_000),
+    (day(2, 2), day(1, 29), day(2, 2), 10_000),
+    (day(2, 3), day(1, 29), day(2, 2), 30_000),
+  )
+
+  var books = Books { ..awaiting_june(6 * million, 14 * million), next_order_id: 2 }
+  books.open_orders = [Order { id: 1, trade: bought("property", 20_000), deals, settles }]
+  expect trades(run_on(today, halves(), edit books)).last() == bought("shares", for_shares)
+}
+
+test "a monthly fund whose cap is full shows as on order, even between its windows" {
+  var books = in_cash(20 * million)
+  _ = run_on(day(1, 20), halves(), edit books)
+  expect run_on(day(1, each(21, 25)), halves(), edit books).holdings["property"].step == :on_order
+}
+
+test "only the next order's cash is converted ahead of other purchases, and then what they leave" {
+  var mandate = halves("USD")
+  if each(false, true) { mandate.assets["property"].dealing = :daily }
+  mandate.assets["property"].weight = 6000
+  mandate.assets["shares"] = daily("EUR", 4000)
+  (cash, dollars, euros) = each((10, 3, 7), (15, 7, 8))
+  expect first_trades(mandate, awaiting_june(cash * million, (20 - cash) * million))
+    == [convert("CHF", "USD", dollars * million), convert("CHF", "EUR", euros * million)]
 }
