@@ -71,9 +71,11 @@ pub fn Agenda.new(desk: Desk) -> Agenda {
 
   prove every id, _ in desk.mandate.assets { ids.has(id) }
   prove if sales.is_empty() and desk.orders.is_empty() { has_sold_off(desk.mandate, desk.books) }
-  all_inflows = inflows.expected(desk, overweight)
+  horizon = last_deadline(desk, needs)
+  all_inflows = inflows.expected(desk, overweight, horizon, sells_down: true)
   margin = funds(desk, all_inflows) - needs.sum(need => i128(need.value_in_francs(desk)))
-  agenda = Agenda { sales, needs, inflows: inflows.expected(desk, sales), margin, is_barred }
+  expected = inflows.expected(desk, sales, horizon, sells_down: false)
+  agenda = Agenda { sales, needs, inflows: expected, margin, is_barred }
 
   // There may be enough cash in all, but too late for a pay day, or in amounts that are too small
   // to convert.
@@ -82,6 +84,15 @@ pub fn Agenda.new(desk: Desk) -> Agenda {
 
   // The money that's lacking is in holdings that are a little over their targets.
   Agenda { sales: overweight, needs, inflows: all_inflows, margin, is_barred }
+}
+
+// Returns the last day by which this run may count on money, for a shortfall, a deficit or a
+// cutoff.
+fn last_deadline(desk: Desk, needs: [Need]) -> Date {
+  var last = desk.conversion_settles()
+  for pay_day in desk.schedule.pay_days { last = max(last, pay_day.date) }
+  for need in needs { last = max(last, need.cutoff else last) }
+  last
 }
 
 // Returns whether no order, money or dealing day is awaited. A purchase that could be paid for is

@@ -2,7 +2,8 @@
 
 import time { Date }
 import ./desk { Desk }
-import ./money { Currency, Money, francs, narrow, worth }
+import ./money { Currency, Money, Units, francs, narrow, worth }
+import ./order { Order }
 import ./position { Position }
 
 pub data Inflow {
@@ -14,14 +15,14 @@ pub data Inflow {
 }
 
 // Lists what's owed, what open orders will bring at the latest prices, and what will come of the
-// sales that are still to be released.
-pub fn expected(desk: Desk, sales: [Position]) -> List<Inflow> {
+// sales that are still to be released. The run has no deadline after `horizon`. With `sells_down`,
+// a sale in parts goes on even once it's within the tolerance.
+pub fn expected(desk: Desk, sales: [Position], horizon: Date, sells_down: Bool) -> List<Inflow> {
   claim if succeeds and result.is_empty() {
     sales.is_empty() and every owed in desk.books.receivables { owed.amount == 0 }
   }
 
   market = desk.market
-  calendar = desk.mandate.calendar
   var inflows = List<Inflow>()
   for owed in desk.books.receivables {
     // Fees can take all of a sale's proceeds, and no bank reports a credit of nothing.
@@ -45,14 +46,52 @@ pub fn expected(desk: Desk, sales: [Position]) -> List<Inflow> {
   }
 
   for position in sales {
-    asset = position.asset
-    amount = worth(position.units_to_sell(), position.price)
-    deals = calendar.next_window(asset.dealing, market.today).deals
-    due = calendar.days_after(deals, asset.settlement_days)
-    inflows.push(Inflow { currency: asset.currency, amount, due })
+    units = position.units_to_sell()
+    if position.next_order() == units {
+      inflows.push(proceeds(position, units, sale_on(desk, position, units, market.today).settles))
+    } else {
+      inflows.extend(in_parts(desk, position, horizon, sells_down))
+    }
   }
 
   inflows
+}
+
+// Lists the proceeds of a sale that its cap cuts, as the runs through `horizon` would release it.
+// All that they'd leave is listed last, as due after that day.
+fn in_parts(desk: Desk, position: Position, horizon: Date, sells_down: Bool) -> List<Inflow> {
+  calendar = desk.mandate.calendar
+  today = desk.market.today
+  var inflows = List<Inflow>(), rest = copy position
+  var open = desk.orders.filter(order => order.is_for(position.id))
+  var day = calendar.next_order_day(position.asset.dealing, today)
+  while day <= horizon and rest.units_to_sell() > 0 and (sells_down or not rest.can_be_left()) {
+    open.retain(order => order.is_open_on(day, today))
+    units = rest.with_room_on(day, today, open).next_order()
+    if units > 0 {
+      sale = sale_on(desk, position, units, day)
+      inflows.push(proceeds(position, units, sale.settles))
+      open.push(sale)
+      rest.selling += units
+    }
+
+    day = calendar.next_order_day(position.asset.dealing, calendar.days_after(day, 1))
+  }
+
+  inflows.push(proceeds(position, rest.units_to_sell(), calendar.days_after(horizon, 1)))
+  inflows
+}
+
+// Returns the order that the first window from a day on would take. It's never released.
+fn sale_on(desk: Desk, position: Position, units: Units, day: Date) -> Order {
+  calendar = desk.mandate.calendar
+  deals = calendar.next_window(position.asset.dealing, day).deals
+  settles = calendar.days_after(deals, position.asset.settlement_days)
+  Order { id: 0, trade: :sell(position.id, units), deals, settles }
+}
+
+fn proceeds(position: Position, units: Units, due: Date) -> Inflow {
+  Inflow { currency: position.asset.currency, amount: worth(units, position.price), due }
 }
 
 // Returns the Rappen that have to be raised for deficits, beyond those that come in time. Francs

@@ -10,7 +10,8 @@ import /src/order { Order, Trade }
 import /src/outlook { Forecast }
 import /src/reports { Report }
 import /src/samples {
-  at_par, buy, convert, daily, day, million, mix, open, opening, outlook_from, owed, schedule, sell,
+  at_par, buy, convert, daily, day, million, mix, open, opening, outlook_from, owed, pension,
+  schedule, sell,
 }
 
 fn capped(currency: Str, weight: Int, cap: Money) -> Asset {
@@ -269,4 +270,106 @@ test "only the next order's cash is converted ahead of other purchases, and then
   (cash, dollars, euros) = each((10, 3, 7), (15, 7, 8))
   expect first_trades(mandate, awaiting_june(cash * million, (20 - cash) * million))
     == [convert("CHF", "USD", dollars * million), convert("CHF", "EUR", euros * million)]
+}
+
+// The bonds bring 500,000 at a time, and the dollars can make up for what comes too late.
+fn slow_bonds(pension_due: Date) -> (Mandate, Books) {
+  books = opening([("USD", 5 * million)], [("bonds", 100_000)])
+  (
+    mix([("bonds", capped("CHF", 0, million / 2)), ("fund", daily("USD", 10_000))]),
+    Books { ..books, pensions: [pension(2 * million, pension_due)] },
+  )
+}
+
+test "a deficit counts only on what can be sold and settled before its pay day" {
+  (mandate, start) = slow_bonds(day(1, 15))
+  var books = copy start
+  expect trades(run_on(day(1, 11), mandate, edit books))
+    == [sell("bonds", 5000), convert("USD", "CHF", 1_010_000_00), bought("fund", 39_900, "USD")]
+
+  for today in [day(1, 12), day(1, 13)] {
+    outlook.fill_orders(mandate, at_par(mandate, today), edit books)
+    outlook.settle(edit books, due => due <= today)
+    expect run_on(today, mandate, edit books).deficits.is_empty() == (today == day(1, 13))
+  }
+
+  expect foreseen(mandate, start).lowest_francs.amount == 0
+}
+
+test "nothing is converted for a deficit if enough parts will come in time" {
+  (mandate, books) = slow_bonds(day(1, each(19, 25)))
+  expect first_trades(mandate, books) == [sell("bonds", 5000), bought("fund", 50_000, "USD")]
+  expect foreseen(mandate, books).lowest_francs.amount == 0
+}
+
+// Returns the francs that a run would raise from dollars, without the extra hundredth.
+fn raised_on(today: Date, mandate: Mandate, take books: Books) -> Int {
+  trades(run_on(today, mandate, edit books)).sum(trade => {
+    if trade is :convert("USD", "CHF", amount) { amount * 100 / 101 } else { 0 }
+  })
+}
+
+test "the next part waits for an open order's dealing day, and isn't counted on if that's late" {
+  (mandate, start) = slow_bonds(day(1, 15))
+  (deals, settles, in_time) = each((11, 13, 2), (12, 14, 1), (7, 11, 2), (6, 8, 0))
+  var books = Books { ..start, next_order_id: 2 }
+  books.open_orders = [
+    Order { id: 1, trade: sell("bonds", 5000), deals: day(1, deals), settles: day(1, settles) },
+  ]
+
+  expect raised_on(day(1, 11), mandate, books) == 2 * million - in_time * million / 2
+}
+
+test "a monthly fund brings a part a month, or less often if its notice is longer than that" {
+  (start, books) = slow_bonds(day(4, 9))
+  (notice, in_time) = each((5, 3), (30, 1))
+  var mandate = copy start
+  mandate.assets["bonds"].dealing = :monthly(29, u16(notice))
+  expect raised_on(day(1, 11), mandate, books) == 2 * million - in_time * million / 2
+}
+
+test "a shortfall counts only on the parts that settle as soon as a conversion" {
+  (start, books) = slow_bonds(day(12, 31))
+  (days, in_time) = each((1, 0), (2, 1), (4, 3))
+  mandate = Mandate { ..start, pension_reserve: 2 * million, conversion_days: u16(days) }
+  expect raised_on(day(1, 11), mandate, books) == 2 * million - in_time * million / 2
+}
+
+test "a cutoff counts only on the parts that settle before it" {
+  // Seven parts settle from the 13th through the 21st, and the cash has to make up 3 million.
+  (cap, is_enough) = each((300_000_00, true), (299_900_00, false))
+  var mandate = halves()
+  mandate.assets["property"].min_order = 3 * million
+  mandate.assets["bonds"] = capped("CHF", 0, cap)
+  books = opening([("CHF", 900_000_00)], [("bonds", 191_000)])
+  expect first_trades(mandate, books).has(bought("shares", 9000)) == not is_enough
+  if is_enough {
+    expect schedule(foreseen(mandate, books)).has((day(1, 21), bought("property", 30_000)))
+  }
+}
+
+test "a cutoff doesn't count on a part that would be left within the tolerance" {
+  var mandate = Mandate { ..halves(), tolerance: each(0, 500) }
+  mandate.assets["property"] = Asset {
+    ..mandate.assets["property"],
+    weight: 3000,
+    min_order: 3 * million,
+  }
+
+  mandate.assets["shares"].weight = 3000
+  mandate.assets["bonds"] = capped("CHF", 4000, million)
+
+  // The bonds are 2 million over their target of 20.
+  var books = awaiting_june(million, 27 * million)
+  books.holdings["bonds"] = 220_000
+  expect first_trades(mandate, books).has(bought("shares", 10_000)) == (mandate.tolerance > 0)
+}
+
+test "a deficit counts on every part of a holding that's sold down within its tolerance" {
+  var mandate = mix([("bonds", capped("CHF", 5000, million / 2)), ("fund", daily("USD", 5000))])
+  mandate.tolerance = 2000
+  var books = opening([("USD", 10 * million)], [("bonds", 120_000)])
+  books.pensions = [pension(2 * million, day(1, 25))]
+  expect first_trades(mandate, books) == [sell("bonds", 5000), bought("fund", 100_000, "USD")]
+  expect foreseen(mandate, books).lowest_francs.amount == 0
 }
