@@ -72,7 +72,7 @@ fn in_parts(desk: Desk, position: Position, horizon: Date, sells_down: Bool) -> 
       sale = sale_on(desk, position, units, day)
       inflows.push(proceeds(position, units, sale.settles))
       open.push(sale)
-      rest.selling += units
+      rest = rest.after_selling(units)
     }
 
     day = calendar.next_order_day(position.asset.dealing, calendar.days_after(day, 1))

@@ -101,7 +101,23 @@ pub fn Position.next_order(self) -> Units {
   room = max(i128(cap) * quote_scale / @price.units - @on_order, 0)
   if wanted <= room { return wanted }
   if @asset.weight == 0 { return Units(room - room % @asset.lot) }
-  @orderable(Units(room))
+  @sparing_rest(@orderable(Units(room)), wanted)
+}
+
+// Cuts the units that fit further, if the rest of the trade would be too small ever to go out.
+fn Position.sparing_rest(self, fit: Units, wanted: Units) -> Units {
+  if fit == 0 or @orderable(wanted - fit) > 0 or @comes_within_tolerance(fit) { return fit }
+
+  // There will be more room once the open orders are filled.
+  if @on_order > 0 { return 0 }
+
+  fewer = @orderable(wanted - min(@safe_rest(), wanted.ceil_div(2)))
+  if 0 < fewer < fit { fewer } else { fit }
+}
+
+fn Position.comes_within_tolerance(self, units: Units) -> Bool {
+  after = if @units_to_buy() > 0 { @after_buying(units) } else { @after_selling(units) }
+  after.is_near_target() and not @is_near_target()
 }
 
 // Returns whether there's a trade to make, and no order for it would fit even with none open.
@@ -134,6 +150,10 @@ pub fn Position.after_buying(self, units: Units) -> Position {
   Position { ..self, buying: @buying + units, on_order: @on_order + units }
 }
 
+pub fn Position.after_selling(self, units: Units) -> Position {
+  Position { ..self, selling: @selling + units, on_order: @on_order + units }
+}
+
 // Returns the position with the room that its cap should have at the run on a day.
 pub fn Position.with_room_on(self, day: Date, today: Date, orders: [Order]) -> Position {
   if @asset.cap is none { return self }
@@ -143,9 +163,10 @@ pub fn Position.with_room_on(self, day: Date, today: Date, orders: [Order]) -> P
 
 // Returns the largest purchase that leaves a rest worth twice the smallest order.
 pub fn Position.units_leaving_rest(self) -> Units {
-  rest = count_to_reach(narrow(2 * i128(@asset.min_order)), @price)
-  @orderable(max(@units_to_buy() - rest, 0))
+  @orderable(max(@units_to_buy() - @safe_rest(), 0))
 }
+
+fn Position.safe_rest(self) -> Units { count_to_reach(narrow(2 * i128(@asset.min_order)), @price) }
 
 // Returns whether all that the holding lacks wouldn't pay for an order with its headroom. A fund
 // that has no cash to spare can't get nearer than that.

@@ -373,3 +373,41 @@ test "a deficit counts on every part of a holding that's sold down within its to
   expect first_trades(mandate, books) == [sell("bonds", 5000), bought("fund", 100_000, "USD")]
   expect foreseen(mandate, books).lowest_francs.amount == 0
 }
+
+test "a cut leaves a rest that can still be ordered, if there's a way to" {
+  (whole, cap, smallest, parts): (Int, Int, Int, List<Int>) = each(
+    (110, 50, 10, [50, 50, 10]),
+    (103, 50, 10, [50, 33, 20]),
+    (100, 80, 50, [50, 50]),
+    (99, 80, 50, [80]),
+    (170, 100, 50, [100, 70]),
+  )
+
+  is_sale = each(false, true)
+  fund = Asset { ..capped("CHF", 5000, cap * 100_00), min_order: smallest * 100_00 }
+  mandate = Mandate { ..mix([("fund", fund)]), cash_weight: 5000 }
+  books = if is_sale { opening([], [("fund", 2 * whole)]) } else { in_cash(2 * whole * 100_00) }
+  forecast = foreseen(mandate, books)
+  expect forecast.ending is :completes(_)
+  expect schedule(forecast).map(entry => entry.1)
+    == parts.map(units => if is_sale { sell("fund", units) } else { bought("fund", units) })
+}
+
+test "the room that such a cut leaves isn't used by a second run" {
+  mandate = mix([("fund", Asset { ..capped("CHF", 10_000, 5 * million), min_order: million })])
+  var books = in_cash(5_300_000_00)
+  expect trades(run_on(day(1, 11), mandate, edit books)) == [bought("fund", 33_000)]
+
+  again = run_on(day(1, 11), mandate, edit books)
+  expect again.orders == [] and again.holdings["fund"].step == :on_order
+}
+
+test "a sale for the reserve leaves a rest that can be sold, even within the tolerance" {
+  bonds = Asset { ..capped("CHF", 10_000, 5 * million), min_order: million }
+  mandate = Mandate { ..mix([("bonds", bonds)], reserve: 5_300_000_00), tolerance: 1000 }
+  forecast = foreseen(mandate, opening([], [("bonds", 1_000_000)]))
+  expect schedule(forecast)
+    == [(day(1, 11), sell("bonds", 33_000)), (day(1, 12), sell("bonds", 20_000))]
+
+  expect forecast.ending == :completes(day(1, 14))
+}
