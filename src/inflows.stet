@@ -12,6 +12,13 @@ pub data Inflow {
   due: Date,
   // Whether it's a receivable, and so doesn't depend on an order being filled.
   is_owed: Bool = false,
+  // Whether it's for a part of a capped sale that settles on its dealing day, after that day's run.
+  is_after_run: Bool = false,
+}
+
+// Returns whether it comes by a deadline. To be converted, it has to come before that day's run.
+pub fn Inflow.comes_by(self, deadline: Date, to_convert: Bool) -> Bool {
+  if to_convert and @is_after_run { @due < deadline } else { @due <= deadline }
 }
 
 // Lists what's owed, what open orders will bring at the latest prices, and what will come of the
@@ -70,7 +77,8 @@ fn in_parts(desk: Desk, position: Position, horizon: Date, sells_down: Bool) -> 
     units = rest.with_room_on(day, today, open).next_order()
     if units > 0 {
       sale = sale_on(desk, position, units, day)
-      inflows.push(proceeds(position, units, sale.settles))
+      is_after_run = sale.settles == sale.deals
+      inflows.push(Inflow { ..proceeds(position, units, sale.settles), is_after_run })
       open.push(sale)
       rest = rest.after_selling(units)
     }

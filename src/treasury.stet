@@ -70,16 +70,17 @@ pub fn Treasury.to_come(self, desk: Desk, to: Currency) -> i128 {
 }
 
 // Returns the money that's expected by a deadline, and that nothing counts on yet.
-pub fn Treasury.due_by(self, currency: Currency, deadline: Date) -> i128 {
+pub fn Treasury.due_by(self, currency: Currency, deadline: Date, to_convert: Bool = false) -> i128 {
   @unclaimed.sum(inflow => {
-    if inflow.currency == currency and inflow.due <= deadline { i128(inflow.amount) } else { 0 }
+    is_counted = inflow.currency == currency and inflow.comes_by(deadline, to_convert)
+    if is_counted { i128(inflow.amount) } else { 0 }
   })
 }
 
 // Returns what could be converted by a deadline, from the cash in hand and what's due until then.
 pub fn Treasury.convertible_by(self, desk: Desk, to: Currency, deadline: Date) -> Money {
   @convertible(desk, to, from => {
-    @within_surplus(from, @spare(desk, from) + @due_by(from, deadline))
+    @within_surplus(from, @spare(desk, from) + @due_by(from, deadline, to_convert: true))
   })
 }
 
@@ -122,11 +123,17 @@ pub fn Treasury.expect_to_save(edit self, currency: Currency, amount: Money) {
 }
 
 // Claims up to `amount` of the money that's expected by a deadline, and returns how much that was.
-pub fn Treasury.count_on(edit self, currency: Currency, amount: Money, deadline: Date) -> Money {
+pub fn Treasury.count_on(
+  edit self,
+  currency: Currency,
+  amount: Money,
+  deadline: Date,
+  to_convert: Bool = false,
+) -> Money {
   var missing = amount
   for edit inflow in @unclaimed {
     if missing == 0 or inflow.due > deadline { break }
-    if inflow.currency != currency { continue }
+    if inflow.currency != currency or not inflow.comes_by(deadline, to_convert) { continue }
     claimed = min(inflow.amount, missing)
     inflow.amount -= claimed
     missing -= claimed
@@ -177,7 +184,8 @@ pub fn Treasury.raise_by(edit self, desk: Desk, to: Currency, amount: Money, dea
   for from in market.currencies() {
     if from == to or missing == 0 { continue }
     wanted = @within_surplus(from, market.needed_for(missing, to, from))
-    missing -= min(market.exchanged(@count_on(from, wanted, deadline), from, to, :floor), missing)
+    counted = @count_on(from, wanted, deadline, to_convert: true)
+    missing -= min(market.exchanged(counted, from, to, :floor), missing)
   }
 }
 

@@ -411,3 +411,15 @@ test "a sale for the reserve leaves a rest that can be sold, even within the tol
 
   expect forecast.ending == :completes(day(1, 14))
 }
+
+test "a part that settles after the last run that could convert it doesn't count for a cutoff" {
+  // The last conversion in time is on the 19th, when six parts have settled and a seventh is sold.
+  (cap, is_enough) = each((400_000_00, true), (399_900_00, false))
+  var mandate = halves("USD")
+  mandate.assets["property"].min_order = 3 * million
+  mandate.assets["bonds"] = Asset { ..capped("CHF", 0, cap), settlement_days: 0 }
+  books = opening([("CHF", 600_000_00)], [("bonds", 194_000)])
+  expect first_trades(mandate, books).has(bought("shares", 6000)) == not is_enough
+  expect schedule(foreseen(mandate, books)).has((day(1, 21), bought("property", 30_000, "USD")))
+    == is_enough
+}
