@@ -43,6 +43,10 @@ test "extreme numbers are planned for, or refused as too large" (is_overdrawn: B
     books.pensions = [pension(positive(), day(1, 20)), pension(positive(), day(1, 25))]
   }
 
+  if each(false, true) {
+    for id in mandate.assets.keys() { mandate.assets[id].cap = positive() }
+  }
+
   _ = forecast(mandate, market, books, day(1, 21), day(1, 22)) catch failure {
     expect failure is Problem(:too_large) | Rejected { reason: :too_large, .. }
   }

@@ -69,6 +69,25 @@ fn Fund.schedule_pensions(edit self) {
   }
 }
 
+// Caps the first asset, and adds a holding that's sold off in parts.
+fn Fund.add_caps(edit self) {
+  @mandate.assets["0"].cap = Sim.below(total / 2)
+  @add_slow_sale()
+}
+
+fn Fund.add_slow_sale(edit self) {
+  var asset = Asset { ..daily("CHF", 0), cap: 100_000 + Sim.below(total / 10) }
+  asset.settlement_days = u16(Sim.below(5))
+  if Sim.below(3) == 0 {
+    asset.dealing = :monthly(day: 1 + Sim.below(31), notice: u16(Sim.below(30)))
+  }
+
+  id = "old {@mandate.assets.size}"
+  @mandate.assets[id] = asset
+  @market.prices[id] = 100
+  @books.holdings[id] = Sim.below(total / 100)
+}
+
 // Books the money that's due, runs the batch, and has its orders filled.
 fn Fund.run_day(edit self) -> Batch {
   outlook.settle(edit @books, due => due <= @market.today)
@@ -141,20 +160,33 @@ fn Fund.kept_for_pensions(self, today: Date) -> Int {
   kept
 }
 
+// An open order or an uncut sale that settles on its dealing day counts for that day's conversion,
+// though it comes after the run. That's so without caps too, and README.md gives it as a limit.
+fn Fund.may_count_on_same_day_money(self) -> Bool {
+  @mandate.assets["0"].currency != "CHF" and @mandate.assets.any((id, asset) => {
+    is_cut = asset.cap is some(cap) and @books.held(id) * 100 > cap
+    is_open = @books.open_orders.any(order => order.is_for(id))
+    asset.settlement_days == 0 and @books.held(id) > 0 and (is_open or not is_cut)
+  })
+}
+
 test "shares go without francs only for a monthly order that goes out by its cutoff" (_seed: u8) {
   set_time_limit(120s)
   percent = 1 + Sim.below(99)
   property = Asset { ..some_asset(percent), dealing: :monthly(day: 1 + Sim.below(31), notice: 5) }
   var fund = Fund.new([property, daily("CHF", 10_000 - percent * 100)])
   if each(false, true) { fund.schedule_pensions() }
+  if each(false, true) { fund.add_caps() }
   var promised_by: Date? = none
   while fund.market.today < day(7, 1) {
     today = fund.market.today
     cutoff = fund.mandate.calendar.next_window(property.dealing, today).cutoff
     expect (promised_by else cutoff) == cutoff
 
+    may_misjudge = fund.may_count_on_same_day_money()
     batch = fund.run_day()
     if batch.orders.any(order => order.trade is :buy("0", _, _, _)) { promised_by = none }
+    if may_misjudge { continue }
     if batch.holdings["1"].step is :awaits_cash and fund.francs_passed_over(today, batch) >= 100 {
       promised_by = cutoff
     }
@@ -196,4 +228,40 @@ test "if the money comes on time, a fund with no deficit never draws on its rese
   }
 
   expect is_safe and fund.books.pensions == []
+}
+
+test "a fund that has dollars for a pension converts just what its capped sales won't bring in time" (
+  _seed: u8,
+) {
+  set_time_limit(120s)
+  var fund = Fund.new([daily("USD", 10_000)])
+  fund.books = opening([("USD", total)], [])
+  for _ in 0..1 + Sim.below(2) { fund.add_slow_sale() }
+  pay_day = fund.mandate.calendar.days_after(fund.market.today, u16(5 + Sim.below(55)))
+  amount = 1 + Sim.below(total / 2)
+
+  // The same sales, with nothing to spend their money on, show what comes before the pay day.
+  var selling = copy fund
+  selling.mandate.assets["0"].weight = 0
+  selling.mandate.cash_weight = 10_000
+  selling.books.cash["USD"] = 0
+  while selling.market.today < pay_day { _ = selling.run_day() }
+  lacking = max(
+    amount
+      - selling.books.settled("CHF")
+      - narrow(total_in(selling.books.receivables.filter(each => each.due < pay_day), "CHF")),
+    0,
+  )
+
+  fund.books.pensions = [pension(amount, pay_day)]
+  var raised = 0
+  while fund.market.today <= pay_day {
+    for order in fund.run_day().orders {
+      if order.trade is :convert("USD", "CHF", dollars) { raised += dollars * 8 / 10 }
+    }
+
+    expect fund.books.settled("CHF") >= 0
+  }
+
+  expect lacking <= raised <= lacking + lacking / 100 + 2
 }

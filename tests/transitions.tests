@@ -232,20 +232,22 @@ fn World.lacks_francs_in_time(self) -> Bool {
   false
 }
 
-// Returns whether a deficit could be met by a conversion or a sale today. A monthly fund's sale in
-// francs may be counted on before it's released.
+// Returns whether a deficit could be met by a conversion or a sale today. A sale in francs that
+// waits for a window or for room under a cap may be counted on before it's released.
 fn World.neglects_deficit(self) -> Bool {
   if not @is_open_on(@market.today) or not @lacks_francs_in_time() { return false }
   unsold = @mandate.assets.filter((id, _) => @could_sell_more(id)).values()
-  if unsold.any(asset => asset.currency == "CHF" and asset.dealing is not :daily) { return false }
-  unsold.any(asset => asset.dealing is :daily)
+  if unsold.any(asset => asset.currency == "CHF" and may_wait(asset)) { return false }
+  unsold.any(asset => not may_wait(asset))
     or currencies.any(from => from != "CHF" and @in_francs(@spare(from), from) >= 2)
 }
+
+fn may_wait(asset: Asset) -> Bool { asset.dealing is not :daily or asset.cap is not none }
 
 fn World.could_sell_more(self, id: Str) -> Bool {
   is_buying = @books.open_orders.any(order => order.trade is :buy(asset, _, _, _) and asset == id)
   units = if @mandate.assets[id].weight == 0 { 1 } else { @smallest_order(id) }
-  not is_buying and @value(id, @units_once_filled(id) - units) >= @target(id)
+  not is_buying and not @is_barred(id) and @value(id, @units_once_filled(id) - units) >= @target(id)
 }
 
 fn World.spare(self, currency: Str) -> Int {
@@ -348,6 +350,33 @@ fn World.has_use_for(self, currency: Str) -> Bool {
   currency == "CHF" or @spare(currency) < 0 or @has_purchase_in(currency)
 }
 
+fn World.fits_cap(self, id: Str, units: Int) -> Bool {
+  cap = @mandate.assets[id].cap else return true
+  i128(units) * @market.prices[id].units <= i128(cap) * scale
+}
+
+fn World.on_order(self, id: Str) -> Int {
+  @books.open_orders.sum(order => {
+    if order.trade is :sell(asset, units) | :buy(asset, units, _, _) and asset == id {
+      Int(units)
+    } else {
+      0
+    }
+  })
+}
+
+// Returns whether its cap is less than any order that it could take.
+fn World.is_barred(self, id: Str) -> Bool {
+  asset = @mandate.assets[id]
+  least = if asset.weight == 0 {
+    min(asset.lot, @units_once_filled(id))
+  } else {
+    @smallest_order(id)
+  }
+
+  not @fits_cap(id, least)
+}
+
 fn World.is_proper(self, order: Order) -> Bool {
   match order.trade {
     :sell(id, _) => @value_once_filled(id) >= @target(id) and @gives_notice(id, order)
@@ -364,6 +393,10 @@ fn World.run_day(edit self, trouble: Int) -> Batch {
 
   batch = release(@mandate, @market, edit @books)
   for order in batch.orders {
+    if order.trade is :sell(id, _) | :buy(id, _, _, _) and not @fits_cap(id, @on_order(id)) {
+      panic("an order takes an asset over its cap")
+    }
+
     if not @is_proper(order) {
       panic("an order passes its target, is outside its window, or buys a currency that has no use")
     }
@@ -390,20 +423,20 @@ fn World.run_day(edit self, trouble: Int) -> Batch {
 }
 
 // Runs weeks of trouble, and then calm days until the transition ends. It stays on that day.
-fn World.run_to_end(edit self, rough_days: u8) -> Status {
+fn World.run_to_end(edit self, rough_days: u8, calm_days: Int = 365) -> Status {
   for _ in 0..rough_days % 64 {
     @move_prices()
     _ = @run_day(trouble: 30)
     @market.today = @day_in(1)
   }
 
-  for _ in 1..365 {
+  for _ in 1..calm_days {
     status = @run_day(trouble: 0).status
     if status is :complete | :stalled { return status }
     @market.today = @day_in(1)
   }
 
-  panic("the transition didn't end within a calm year")
+  panic("the transition didn't end within {calm_days} calm days")
 }
 
 test "no rule is broken through weeks of trouble, and the mix is then reached" (rough_days: u8) {
@@ -541,4 +574,93 @@ test "on the default terms, a large fund never stalls for rounding" (_seed: u8) 
   }
 
   expect world.run_to_end(rough_days: 0) is :complete or world.is_short()
+}
+
+// Most assets get a cap that cuts their trade into a few parts, and some get one that bars it.
+// They're sized without the reserve and pensions, since a mix that's next to nothing can grow many
+// times.
+fn World.set_caps(edit self) {
+  var gross = copy self
+  gross.mandate.pension_reserve = 0
+  gross.books.pensions = []
+  for currency in currencies {
+    gross.books.cash[currency] = gross.books.cash[currency].abs()
+  }
+
+  for id in @mandate.assets.keys() {
+    if chance(20) { continue }
+    asset = @mandate.assets[id]
+    parts = 1 + Sim.below(if asset.dealing is :daily { 20 } else { 3 })
+    largest = max(gross.target(id), @value_once_filled(id))
+    cap = if chance(5) { @value(id, asset.lot) / 10 } else { largest / parts }
+    @mandate.assets[id].cap = cap
+  }
+}
+
+fn World.with_any_terms() -> World {
+  var world = World.new()
+  if chance(70) { world.vary_terms() }
+  if chance(30) { world.raise_smallest_orders() }
+  if chance(50) { world.schedule_pensions() }
+  world
+}
+
+fn World.needs_order(self, id: Str) -> Bool {
+  is_to_sell = @could_sell(id) and (@mandate.assets[id].weight == 0 or not @is_near(id))
+  is_to_sell or @is_still_to_buy(id)
+}
+
+test "with caps, no rule is broken, and a fund ends as near its mix as they let it" (
+  rough_days: u8,
+) {
+  set_time_limit(120s)
+  var world = World.with_any_terms()
+  world.set_caps()
+  status = world.run_to_end(rough_days, calm_days: 3 * 365)
+
+  ids = world.mandate.assets.keys()
+  is_barred = ids.any(id => world.is_barred(id) and world.needs_order(id))
+  expect (status is :stalled) == (is_barred or world.is_short() or world.lacks_more_than_rounding())
+  expect world.books.open_orders == [] and world.books.receivables == []
+  for id in ids.filter(id => not world.is_barred(id)) {
+    expect not world.could_sell(id) or world.is_near(id)
+    if world.lacking().has(id) {
+      expect world.spare_at_end(world.mandate.assets[id].currency) < world.smallest_limit(id)
+    }
+  }
+}
+
+test "with caps, a second run sells nothing more, and no sale is left awaiting cash" (days: u8) {
+  set_time_limit(120s)
+  var world = World.with_any_terms()
+  world.set_caps()
+  for _ in 0..days % 32 {
+    world.move_prices()
+    var books = copy world.books
+    first = release(world.mandate, world.market, edit books)
+    again = release(world.mandate, world.market, edit books)
+    for order in first.orders {
+      :sell(id, _) = order.trade else continue
+      expect first.holdings[id].step == :on_order
+      expect not again.orders.any(other => other.trade is :sell(asset, _) and asset == id)
+    }
+
+    _ = world.run_day(trouble: 30)
+    world.market.today = world.day_in(1)
+  }
+}
+
+test "a cap that's never reached changes no run" (days: u8) {
+  set_time_limit(120s)
+  var world = World.with_any_terms()
+  var with_caps = copy world.mandate
+  for id in with_caps.assets.keys() { with_caps.assets[id].cap = Int.max_value() }
+  for _ in 0..days % 64 {
+    world.move_prices()
+    var books = copy world.books, same_books = copy world.books
+    expect release(with_caps, world.market, edit books)
+      == release(world.mandate, world.market, edit same_books)
+    _ = world.run_day(trouble: 30)
+    world.market.today = world.day_in(1)
+  }
 }
