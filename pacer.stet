@@ -16,8 +16,8 @@ import ./src/pension_rules { due_in_look_ahead, lists_deficits }
 import ./src/problem { Problem }
 import ./src/reports { Rejected, Report }
 import ./src/rules {
-  bought, fine_target, fine_value, has_sold_off, has_unique_ids, is_sound, is_worth_ordering,
-  may_spend, mix_value, reserve_in, sold, uncommitted,
+  bought, fine_target, fine_value, has_sold_off, has_sold_what_caps_allow, has_unique_ids, is_sound,
+  is_worth_ordering, may_spend, mix_value, reserve_in, sold, uncommitted,
 }
 
 // Says what to send today, and adds it to the books' open orders, so that another call doesn't
@@ -135,8 +135,12 @@ export fn release(mandate: Mandate, market: Market, edit books: Books) -> Batch 
     }
   }
 
-  // **Progress.** The caller isn't told to stop while the fund holds what it was to sell off.
-  claim if succeeds and result.status is :complete | :stalled { has_sold_off(mandate, books) }
+  // **Progress.** The caller isn't told to stop while the fund holds what it was to sell off,
+  // unless a cap bars the sale. That's a stall.
+  claim if succeeds and result.status is :complete { has_sold_off(mandate, books) }
+  claim if succeeds and result.status is :stalled {
+    has_sold_what_caps_allow(mandate, market, books)
+  }
 
   var desk = Desk.new(mandate, market, books)
   agenda = Agenda.new(desk)

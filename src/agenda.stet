@@ -5,7 +5,7 @@ import ./desk { Desk }
 import ./inflows { Inflow }
 import ./money { Currency, Money, francs, narrow, quote_scale, worth }
 import ./position { Position }
-import ./rules { has_sold_off }
+import ./rules { has_sold_off, has_sold_what_caps_allow, is_gone_or_barred }
 
 // A purchase that's still to be made.
 pub data Need {
@@ -37,7 +37,8 @@ pub fn Agenda.new(desk: Desk) -> Agenda {
   }
 
   claim if succeeds and result.inflows.is_empty() and desk.orders.is_empty() {
-    has_sold_off(desk.mandate, desk.books)
+    has_sold_what_caps_allow(desk.mandate, desk.market, desk.books)
+      and (result.is_barred or has_sold_off(desk.mandate, desk.books))
   }
 
   var overweight = List<Position>(), needs = List<Need>(), is_barred = false
@@ -45,7 +46,10 @@ pub fn Agenda.new(desk: Desk) -> Agenda {
   for at, id in ids {
     invariant if desk.orders.is_empty() and overweight.all(position => position.asset.weight > 0) {
       every done in ids[..at] {
-        if desk.mandate.assets[done].weight == 0 { desk.books.held(done) == 0 }
+        if desk.mandate.assets[done].weight == 0 {
+          is_gone_or_barred(desk.market, desk.books, done, desk.mandate.assets[done])
+            and (is_barred or desk.books.held(done) == 0)
+        }
       }
     }
 
@@ -70,7 +74,11 @@ pub fn Agenda.new(desk: Desk) -> Agenda {
   }
 
   prove every id, _ in desk.mandate.assets { ids.has(id) }
-  prove if sales.is_empty() and desk.orders.is_empty() { has_sold_off(desk.mandate, desk.books) }
+  prove if sales.is_empty() and desk.orders.is_empty() {
+    has_sold_what_caps_allow(desk.mandate, desk.market, desk.books)
+      and (is_barred or has_sold_off(desk.mandate, desk.books))
+  }
+
   horizon = last_deadline(desk, needs)
   all_inflows = inflows.expected(desk, overweight, horizon, sells_down: true)
   margin = funds(desk, all_inflows) - needs.sum(need => i128(need.value_in_francs(desk)))

@@ -79,6 +79,8 @@ pub fn Batch.new(desk: Desk, agenda: Agenda) -> Batch {
     desk.orders.is_empty() and agenda.inflows.is_empty()
   }
 
+  claim if succeeds and result.status is :complete { not agenda.is_barred }
+
   var shortfalls = Map<Currency, Money>()
   currencies = desk.market.currencies()
   for at, currency in currencies {

@@ -122,6 +122,15 @@ fn Position.comes_within_tolerance(self, units: Units) -> Bool {
 
 // Returns whether there's a trade to make, and no order for it would fit even with none open.
 pub fn Position.is_barred(self) -> Bool {
+  claim if succeeds
+      and result
+      and @asset.weight == 0
+      and @target == 0
+      and @selling == 0
+      and @buying == 0 {
+    not rules.fits_cap(@asset, min(@held, @asset.lot), @price.units)
+  }
+
   @asset.cap is not none
     and max(@units_to_sell(), @units_to_buy()) > 0
     and Position { ..self, on_order: 0 }.next_order() == 0

@@ -150,6 +150,22 @@ pub spec fn has_sold_off(mandate: Mandate, books: Books) -> Bool {
   }
 }
 
+// The same, but for holdings that are over their caps, when a single lot is too.
+pub spec fn has_sold_what_caps_allow(mandate: Mandate, market: Market, books: Books) -> Bool {
+  every id, asset in mandate.assets {
+    if asset.weight == 0 { is_gone_or_barred(market, books, id, asset) }
+  }
+}
+
+pub spec fn is_gone_or_barred(market: Market, books: Books, id: AssetId, asset: Asset) -> Bool {
+  held = books.holdings.get(id) else 0
+  held == 0 or not fits_cap(asset, min(held, asset.lot), fine_price(market, id))
+}
+
+pub spec fn fits_cap(asset: Asset, units: Int, price: Int) -> Bool {
+  if asset.cap is some(cap) { units * price <= cap * fine } else { true }
+}
+
 // No two open orders share an id, and none has one that's still to be given out.
 pub spec fn has_unique_ids(books: Books) -> Bool {
   every at, order in books.open_orders {
