@@ -16,8 +16,9 @@ import ./src/pension_rules { due_in_look_ahead, lists_deficits }
 import ./src/problem { Problem }
 import ./src/reports { Rejected, Report }
 import ./src/rules {
-  bought, fine_target, fine_value, has_sold_off, has_sold_what_caps_allow, has_unique_ids, is_sound,
-  is_worth_ordering, may_spend, mix_value, reserve_in, sold, uncommitted,
+  bought, fine_price, fits_cap, is_within_cap, on_order, fine_target, fine_value, has_sold_off,
+  has_sold_what_caps_allow, has_unique_ids, is_sound, is_worth_ordering, may_spend, mix_value,
+  reserve_in, sold, uncommitted,
 }
 
 // Says what to send today, and adds it to the books' open orders, so that another call doesn't
@@ -104,6 +105,20 @@ export fn release(mandate: Mandate, market: Market, edit books: Books) -> Batch 
           <= fine_target(market, mix, asset)
       }
     }
+  }
+
+  // **Caps.** If this run trades an asset, all of its open orders together fit its cap.
+  claim if succeeds {
+    every id, asset in mandate.assets {
+      if on_order(result.orders, id) > 0 {
+        fits_cap(asset, on_order(books.open_orders, id), fine_price(market, id))
+      }
+    }
+  }
+
+  // **Caps.** Whatever the books hold, no dealer is sent an order that has to be cut up by hand.
+  claim if succeeds {
+    every order in result.orders { is_within_cap(mandate, market, order.trade) }
   }
 
   // **Progress.** No order is too small for its asset's terms, or gives units away for nothing.

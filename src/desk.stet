@@ -13,8 +13,8 @@ import ./pensions { Schedule }
 import ./position { Position }
 import ./problem { Problem }
 import ./rules {
-  bought, cash_after, fine_target, fine_value, has_unique_ids, is_sound, is_worth_ordering,
-  may_spend, mix_value, reserve_in, sold,
+  bought, cash_after, fine_price, fits_cap, is_within_cap, on_order, fine_target, fine_value,
+  has_unique_ids, is_sound, is_worth_ordering, may_spend, mix_value, reserve_in, sold,
 }
 import ./valuation
 
@@ -70,6 +70,14 @@ pub type Desk {
     bought(@orders, id) == bought(@books.open_orders, id)
       or fine_value(@market, @books, id, bought(@orders, id))
         <= fine_target(@market, @investable, asset)
+  }
+  // **Caps.** Prices may have put earlier orders over a cap, but nothing is added to those.
+  claim every id, asset in @mandate.assets {
+    on_order(@orders, id) == on_order(@books.open_orders, id)
+      or fits_cap(asset, on_order(@orders, id), fine_price(@market, id))
+  }
+  claim every order in @orders[@books.open_orders.size..] {
+    is_within_cap(@mandate, @market, order.trade)
   }
 
 pub fn Desk.new(mandate: Mandate, market: Market, books: Books) -> Desk {
@@ -131,6 +139,9 @@ pub fn Desk.sell(edit self, id: AssetId) {
   asset = position.asset
   units = min(position.units_to_sell(), position.next_order())
   if units == 0 { return }
+  prove fits_cap(asset, on_order(@orders, id) + units, fine_price(@market, id))
+  prove fine_value(@market, @books, id, -sold(@orders, id) - units)
+    >= fine_target(@market, @investable, asset)
 
   order = @ticket(Trade.sell(id, units), asset.dealing, asset.settlement_days) else return
   @orders.push(order)
@@ -144,6 +155,9 @@ pub fn Desk.buy(edit self, id: AssetId, up_to: Units) {
   covered = position.units_within(@spendable(asset.currency))
   units = position.orderable(min(min(covered, position.next_order()), up_to))
   if units == 0 { return }
+  prove fits_cap(asset, on_order(@orders, id) + units, fine_price(@market, id))
+  prove fine_value(@market, @books, id, bought(@orders, id) + units)
+    <= fine_target(@market, @investable, asset)
   prove position.max_cost(covered) <= @spendable(asset.currency)
   prove position.max_cost(units) <= position.max_cost(covered)
 

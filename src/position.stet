@@ -96,6 +96,12 @@ pub fn Position.units_to_buy(self) -> Units {
 
 // Returns as much of that sale or purchase as the cap has room for.
 pub fn Position.next_order(self) -> Units {
+  claim if succeeds and result > 0 { rules.fits_cap(@asset, @on_order + result, @price.units) }
+
+  // A trade that has no cap, or that fits it, isn't cut.
+  spec whole = max(@units_to_sell(), @units_to_buy())
+  claim if succeeds and rules.fits_cap(@asset, @on_order + whole, @price.units) { result == whole }
+
   wanted = max(@units_to_sell(), @units_to_buy())
   cap = @asset.cap else return wanted
   room = max(i128(cap) * quote_scale / @price.units - @on_order, 0)

@@ -56,6 +56,8 @@ pub spec fn buys(trade: Trade, id: AssetId) -> Int {
   if trade is :buy(asset, units, _, _) and asset == id { units } else { 0 }
 }
 
+pub spec fn on_order(orders: [Order], id: AssetId) -> Int { sold(orders, id) + bought(orders, id) }
+
 // Prices and rates are counted in hundred-millionths of a minor unit. A run fails if it lacks one
 // that it needs, so the zeros only give these functions a value everywhere.
 pub const fine = 100_000_000
@@ -164,6 +166,15 @@ pub spec fn is_gone_or_barred(market: Market, books: Books, id: AssetId, asset: 
 
 pub spec fn fits_cap(asset: Asset, units: Int, price: Int) -> Bool {
   if asset.cap is some(cap) { units * price <= cap * fine } else { true }
+}
+
+// By itself, a trade is worth no more than its asset's cap.
+pub spec fn is_within_cap(mandate: Mandate, market: Market, trade: Trade) -> Bool {
+  match trade {
+    :convert(_, _, _) => true
+    :sell(id, units) | :buy(id, units, _, _) =>
+      mandate.assets.get(id) is some(asset) and fits_cap(asset, units, fine_price(market, id))
+  }
 }
 
 // No two open orders share an id, and none has one that's still to be given out.
