@@ -2,7 +2,7 @@
 //! hedge fund's proceeds late. It pays the pensions by standing order.
 use stet_pacer::{Event, Market, Order, Pension, Quote, Report, TimeDate, Trade};
 
-const LARGEST_FILL: i64 = 200_000;
+const LARGEST_FILL: i64 = 80_000;
 
 pub struct Bank {
     hedge_fund_pays: TimeDate,

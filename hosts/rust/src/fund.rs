@@ -18,7 +18,7 @@ pub fn mandate() -> Mandate {
     let assets = [
         ("hedge fund".into(), monthly("USD", 0)),
         ("property".into(), monthly("CHF", 3000)),
-        ("swiss bonds".into(), daily("CHF", 5500)),
+        ("swiss bonds".into(), Asset { cap: Some(10 * MILLION), ..daily("CHF", 5500) }),
         ("world shares".into(), daily("USD", 1450)),
     ];
     Mandate {

@@ -1,7 +1,7 @@
 use stet_pacer::*;
 
 /// CHF 50 billion moves out of 1,000 assets and into 1,000 others, in five currencies.
-fn reaches_its_new_mix(pensions: Vec<Pension>) {
+fn reaches_its_new_mix(pensions: Vec<Pension>, cap: Option<i64>) {
     let rates = [("CHF", "1"), ("EUR", "0.94"), ("GBP", "1.11"), ("JPY", "0.58"), ("USD", "0.88")];
     let today = TimeDate { year: 2027, month: 1, day: 4 };
     let mut market = Market {
@@ -16,6 +16,7 @@ fn reaches_its_new_mix(pensions: Vec<Pension>) {
         let (id, is_new) = (format!("CH{number:010}"), number >= 1000);
         let currency = if is_new { rates[number % 5].0 } else { "CHF" };
         let mut asset = Asset::with_defaults(currency.into(), if is_new { 10 } else { 0 });
+        asset.cap = cap;
         if number % 7 == 0 {
             asset.dealing = Dealing::Monthly { day: 1 + number as i64 % 31, notice: 20 };
         }
@@ -38,7 +39,7 @@ fn reaches_its_new_mix(pensions: Vec<Pension>) {
 
 #[test]
 fn a_large_fund_reaches_its_new_mix() {
-    reaches_its_new_mix(Vec::new());
+    reaches_its_new_mix(Vec::new(), None);
 }
 
 #[test]
@@ -48,5 +49,10 @@ fn it_does_so_with_100_000_pensions_on_its_schedule() {
         amount: 300_000,
         due: TimeDate { year: 2027, month: 2 + number % 11, day: 1 + number % 28 },
     };
-    reaches_its_new_mix((0..100_000).map(pension).collect());
+    reaches_its_new_mix((0..100_000).map(pension).collect(), None);
+}
+
+#[test]
+fn it_does_so_with_a_cap_on_every_asset() {
+    reaches_its_new_mix(Vec::new(), Some(1_500_000_000));
 }

@@ -30,7 +30,7 @@ fn late_proceeds_reach_the_same_mix_a_month_later() {
     let (books, log) = paid_in_february(24);
     assert_eq!(log.last().unwrap(), "2027-03-31  Complete");
     assert!(
-        log.contains(&"2027-02-17  should be complete on 2027-04-01 (late: order 3 fill)".into())
+        log.contains(&"2027-02-17  should be complete on 2027-04-01 (late: order 6 fill)".into())
     );
     assert!(log
         .iter()
@@ -56,4 +56,15 @@ fn pensions_are_paid_on_the_way_and_never_from_the_reserve() {
             assert!(left >= fund::mandate().pension_reserve, "{line}");
         }
     }
+}
+
+#[test]
+fn the_bonds_go_out_no_more_than_their_cap_at_a_time() {
+    let (_, log) = paid_in_february(12);
+    let sales = Vec::from_iter(log.iter().filter(|line| line.contains("swiss bonds")));
+
+    // CHF 10 million is 95,923 bonds, and the bank fills 80,000 of each order.
+    let expected = [(11, 95_923), (12, 95_923), (13, 95_923), (14, 95_923), (15, 17_173)]
+        .map(|(day, units)| format!("2027-01-{day}  sell {units} swiss bonds"));
+    assert_eq!(sales, Vec::from_iter(&expected));
 }
