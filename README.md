@@ -1,6 +1,6 @@
 # Portfolio Transition Pacer
 
-A library for Rust that says what a Swiss pension fund should sell, convert or buy next on its way to a new mix. It waits for cash to settle, meets the cutoffs of funds that trade monthly, keeps the pension reserve, plans for the pensions that fall due on the way, and replans when proceeds are late. It has no state and no clock: your program keeps the `Books`, a plain struct, and each run plans afresh from them.
+A library for Rust that says what a Swiss pension fund should sell, convert or buy next on its way to a new mix. It waits for cash to settle, meets the cutoffs of funds that trade monthly, caps how much of an asset is on order, keeps the pension reserve, plans for the pensions that fall due on the way, and replans when proceeds are late. It has no state and no clock: your program keeps the `Books`, a plain struct, and each run plans afresh from them.
 
 ## Build and try it
 
@@ -8,7 +8,7 @@ A library for Rust that says what a Swiss pension fund should sell, convert or b
     cargo run --offline --manifest-path hosts/rust/Cargo.toml
     cargo test --offline --manifest-path hosts/rust/Cargo.toml
 
-The first line writes the crate, which you add as `stet_pacer = { path = "dist/rust" }`. The second runs a small batch program through a transition in which pensions are paid each month and a hedge fund pays late.
+The first line writes the crate, which you add as `stet_pacer = { path = "dist/rust" }`. The second runs a small batch program through a transition in which bonds are sold under a cap, pensions are paid each month and a hedge fund pays late.
 
 ## Use it
 
@@ -45,6 +45,8 @@ fn main() -> Result<(), Box<dyn std::error::Error>> {
 
 Enter the pensions that are coming in the books' `pensions`. Runs plan for those whose pay day is within the mandate's `look_ahead_days`, which is 90 by default.
 
+To limit how much of an asset is on order at once, set its `cap`, in minor units of its own currency. A larger trade then goes out in parts, as the open orders are filled or closed.
+
 On each business day:
 1. **`record`** the fills, closed orders, settlements and scheduled pensions paid (`Event::PensionPaid`) since the last run. Put anything else, such as dividends, straight into the books.
 2. **`release`** with the latest prices. It returns the orders, each holding's progress, any shortfall or late money, the pay days that have a deficit, and whether the transition is complete or stalled.
@@ -62,8 +64,11 @@ For a real fund, set these four, which are 0 by default:
 
 ## Limits
 - **The reserve can stay short,** since no sale passes a target to refill it. That happens if it lacks less than a lot, or while large proceeds are late, because those count toward the targets.
-- **A deficit can remain where only passing a target would cure it,** for the same reasons. It also remains if what's sold for it can't deal and settle before the pay day.
+- **A deficit can remain where only passing a target would cure it,** for the same reasons. It also remains if what's sold for it can't deal and settle before the pay day, which a cap makes likelier.
 - **A pension that comes into view can force a sale of what was just bought.** It comes off the mix only then, and a fund that was complete is under way again. If pensions come into view faster than those sales settle, the fund stays under way until the schedule runs out. A longer look-ahead or a `cash_weight` helps.
+- **A cap isn't a daily limit.** It counts only what's unfilled, so a run after a fill can release more on the same day.
+- **A cap that's less than a lot or the smallest order stalls the fund,** and that holding shows as too small to order. One that's less than twice the smallest order can leave a rest that's never ordered.
+- **A foreign monthly fund can miss a cutoff that cash was held for,** if the last of its money comes from a sale that settles on its dealing day, and that's the last day to convert it. A second run that day, once the money is recorded, catches it.
 - **A transition may not end if fees take all that a sale brings.** The mandate carries no fees, so a sale for the reserve is then repeated every day.
 - **A spread can be paid twice.** A holding within its tolerance isn't bought further, so foreign cash that was on its way for it is changed back.
 - **A fund can stall though an order would help,** if two currencies could only pay for a purchase together. It also stalls if more than a ten-thousandth of its mix is lacking, and that money is in holdings or amounts that are too small to sell or convert.
@@ -76,10 +81,11 @@ For every input:
 - **Pensions.** A run that spends francs leaves the whole reserve on top of what's committed, and each run says just what the reserve lacks. Only a new report of a pension lowers the uncommitted cash, and it takes the same amount off the francs and that pension.
 - **Deficits.** Each run lists the pay days in view that have a deficit after its orders, with the right amounts, and no others. That includes working out pay days and which are in view. A run that spends francs leaves no deficit.
 - **Targets.** When an order is released, it and the open orders on its side don't take the holding past its target. That includes working out the target from the books and the prices, less the pensions in view.
+- **Caps.** When an order is released, it and the asset's other open orders are together worth no more than its cap, at the latest price.
 - **Once only.** Released orders are added to the books, where the next run counts them. Each has an id that no open order has, from a counter that neither call moves back. In any mix of old, new and repeated reports, each new one is booked once, and a repeat changes nothing and isn't rejected. A call that fails changes nothing.
 - **Dealing days.** Orders go out only on business days. One for a monthly fund is for a real dealing day, gives the whole notice, and is no more than the lead days early. Each is dated to settle as its terms say.
 - **Order sizes.** An order for an asset that stays in the mix is in whole lots, and is worth at least its smallest order and at least one minor unit.
-- **Progress, in part.** A run doesn't say "complete" or "stalled" while an order is open, money is owed to the fund or an asset with a weight of 0 is still held. Nor does it say "complete" while the reserve or the account in any currency is short, or a pay day has a deficit. A complete fund has uncommitted francs for its reserve and every pension that's due within the look-ahead.
+- **Progress, in part.** A run doesn't say "complete" or "stalled" while an order is open or money is owed to the fund. Nor does it while an asset with a weight of 0 is still held, except that it may say "stalled" if both that holding and one lot are over the cap. Nor does it say "complete" while the reserve or the account in any currency is short, or a pay day has a deficit. A complete fund has uncommitted francs for its reserve and every pension that's due within the look-ahead.
 
 The claims are on `release` and `record` in pacer.stet, in the terms of src/rules.stet, booking_rules.stet, dealing_rules.stet and pension_rules.stet.
 
@@ -90,10 +96,11 @@ The claims are on `release` and `record` in pacer.stet, in the terms of src/rule
 - That a transition ends, and that "complete" and "stalled" otherwise mean what NOTES.md says.
 - When a purchase is held back, that this doesn't keep it from ever being made, and when a monthly fund has first call on cash.
 - That no more francs are kept than the pay days need, what's sold or converted for a deficit, and that deficits are listed once each and in order.
+- That a cut order is as large as NOTES.md says and its rest goes out, what a capped sale is counted on to bring by a day, and that a cap that's never reached changes nothing.
 - Who gets scarce cash, how much is converted and to which currency, that a purchase's limit is no higher than its headroom allows, the size of shortfalls in other currencies, each holding's progress, forecasts, and the Rust caller.
 - That calls return, and don't panic.
 
-The tests run generated funds through whole transitions, with varied tolerances and smallest conversions, moving prices, an unreliable broker and pensions paid on the way, with a schedule and without. Others have large smallest orders and money that comes in installments, or prices and amounts of a few minor units. One fund has 2,000 assets, and a run takes about 40 ms. That time grows with the square of the number of assets. A schedule of 100,000 pensions adds about 120 ms.
+The tests run generated funds through whole transitions, with varied tolerances and smallest conversions, moving prices, an unreliable broker and pensions paid on the way, with a schedule and without, and with caps and without. Others have large smallest orders and money that comes in installments, or prices and amounts of a few minor units. One fund has 2,000 assets, and a run takes about 40 ms. That time grows with the square of the number of assets. A schedule of 100,000 pensions adds about 120 ms. Caps that spread every sale over the whole look-ahead add about as much again, and a forecast takes one run for each day that they add.
 
 ## Layout
 
