@@ -63,7 +63,7 @@ For a real fund, set these four, which are 0 by default:
 `cargo doc` describes every field, and NOTES.md has the rules in detail.
 
 ## Limits
-- **The reserve can stay short,** since no sale passes a target to refill it. That happens if it lacks less than a lot, or while large proceeds are late, because those count toward the targets.
+- **The reserve can stay short,** since no sale passes a target to refill it. That happens if it lacks less than a lot or the smallest order, or while large proceeds are late, because those count toward the targets.
 - **A deficit can remain where only passing a target would cure it,** for the same reasons. It also remains if what's sold for it can't deal and settle before the pay day, which a cap makes likelier.
 - **A pension that comes into view can force a sale of what was just bought.** It comes off the mix only then, and a fund that was complete is under way again. If pensions come into view faster than those sales settle, the fund stays under way until the schedule runs out. A longer look-ahead or a `cash_weight` helps.
 - **A cap isn't a daily limit.** It counts only what's unfilled, so a run after a fill can release more on the same day.
@@ -77,28 +77,34 @@ For a real fund, set these four, which are 0 by default:
 ## What's proved
 
 For every input:
-- **Settled cash.** Released purchases and conversions are covered by settled cash in their own currency, after all payables and open orders. A purchase commits at least its cost at the latest price. A fill moves no cash: it changes its order, its holding and what's owed, by just the amounts reported. Only a receipt adds cash, in its receivable's currency, and that much comes off what's owed.
-- **Pensions.** A run that spends francs leaves the whole reserve on top of what's committed, and each run says just what the reserve lacks. Only a new report of a pension lowers the uncommitted cash, and it takes the same amount off the francs and that pension.
-- **Deficits.** Each run lists the pay days in view that have a deficit after its orders, with the right amounts, and no others. That includes working out pay days and which are in view. A run that spends francs leaves no deficit.
-- **Targets.** When an order is released, it and the open orders on its side don't take the holding past its target. That includes working out the target from the books and the prices, less the pensions in view.
-- **Caps.** When an order is released, it and the asset's other open orders are together worth no more than its cap, at the latest price.
-- **Once only.** Released orders are added to the books, where the next run counts them. Each has an id that no open order has, from a counter that neither call moves back. In any mix of old, new and repeated reports, each new one is booked once, and a repeat changes nothing and isn't rejected. A call that fails changes nothing.
+- **Settled cash.** A purchase or a conversion is released only against settled cash in its own currency, which no payable or open order has committed. A purchase commits at least its cost at the latest price.
+- **Reports.** A fill moves no cash: it changes its order, its holding and what's owed, by just the amounts reported. Only a receipt adds cash, in its receivable's currency, and that much comes off what's owed. No report lowers the uncommitted cash except that of a pension, which takes the same amount off the francs and that pension.
+- **The reserve.** A run that spends francs leaves the whole reserve uncommitted, and each run says just what the reserve lacks.
+- **Deficits.** A pay day has a deficit if the pensions through that day would draw on the reserve, even with the francs that are owed to the fund before then and aren't late. Each run lists just the deficits within the look-ahead, with the right days and amounts. A run that spends francs leaves none.
+- **Targets.** When a sale is released, it and the asset's other open sales don't take the holding below its target. Nor do purchases take it above. That includes working out the target from the books, the latest prices and the pensions within the look-ahead.
+- **Caps.** When an order is released, it and the unfilled part of the asset's other orders are together worth no more than its cap, at the latest price.
+- **Once only.** Released orders are added to the books, where the next run counts them. Each has a new id. A report is booked once, and sending it again under the same reference changes nothing and isn't an error. Under another reference, it counts as a new report. A call that fails changes nothing.
 - **Dealing days.** Orders go out only on business days. One for a monthly fund is for a real dealing day, gives the whole notice, and is no more than the lead days early. Each is dated to settle as its terms say.
 - **Order sizes.** An order for an asset that stays in the mix is in whole lots, and is worth at least its smallest order and at least one minor unit.
-- **Progress, in part.** A run doesn't say "complete" or "stalled" while an order is open or money is owed to the fund. Nor does it while an asset with a weight of 0 is still held, except that it may say "stalled" if both that holding and one lot are over the cap. Nor does it say "complete" while the reserve or the account in any currency is short, or a pay day has a deficit. A complete fund has uncommitted francs for its reserve and every pension that's due within the look-ahead.
+- **Progress, in part.** A fund that's called complete or stalled has no open order, and is owed no money. It holds no asset with a weight of 0, except that a stalled fund may hold one whose cap is too small for any sale. A complete fund is short of no currency, and has uncommitted francs for its reserve and every pension that's due within the look-ahead.
 
 The claims are on `release` and `record` in pacer.stet, in the terms of src/rules.stet, booking_rules.stet, dealing_rules.stet and pension_rules.stet.
 
 **Where the proofs stop.** Each is about one call, on the books that you pass. They can't tell whether you saved the last call's books, with `recorded` and `next_order_id`, whether those match the custodian's, or whether you sent each `max_cost` as a limit. Overflow is checked at run time, and gives an error.
 
+It isn't proved that pensions can be paid. A run may invest the francs in hand because others are due before the pay day, and those can come late. The rules on the reserve and deficits also say nothing about spending other currencies.
+
 **Only tested:**
 - That any order is released at all, no day of a window is missed, and a valid new report is accepted.
-- That a transition ends, and that "complete" and "stalled" otherwise mean what NOTES.md says.
+- That a run is refused if a price or a rate is missing, a holding isn't in the mandate, or the weights don't add up. Targets and caps rely on that.
+- That a transition ends, that a complete fund has reached its new mix, and that a stalled one can get no nearer.
 - When a purchase is held back, that this doesn't keep it from ever being made, and when a monthly fund has first call on cash.
 - That no more francs are kept than the pay days need, what's sold or converted for a deficit, and that deficits are listed once each and in order.
 - That a cut order is as large as NOTES.md says and its rest goes out, what a capped sale is counted on to bring by a day, and that a cap that's never reached changes nothing.
 - Who gets scarce cash, how much is converted and to which currency, that a purchase's limit is no higher than its headroom allows, the size of shortfalls in other currencies, each holding's progress, forecasts, and the Rust caller.
 - That calls return, and don't panic.
+
+REVIEWS.md has three bugs that the tests miss: a cap can leave part of a pension unfunded, recording many pensions takes minutes, and a forecast's lowest balance can leave out an overdue bill.
 
 The tests run generated funds through whole transitions, with varied tolerances and smallest conversions, moving prices, an unreliable broker and pensions paid on the way, with a schedule and without, and with caps and without. Others have large smallest orders and money that comes in installments, or prices and amounts of a few minor units. One fund has 2,000 assets, and a run takes about 40 ms. That time grows with the square of the number of assets. A schedule of 100,000 pensions adds about 120 ms. Caps that spread every sale over the whole look-ahead add about as much again, and a forecast takes one run for each day that they add.
 
