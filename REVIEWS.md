@@ -46,3 +46,41 @@ These follow README.md or NOTES.md, and could still hurt a fund.
 - **Should a cut look more than one order ahead?** With a cap of 8 million and a smallest order of 5, a purchase of 17 goes out as 8 and 8, and is called complete. Orders of 6, 6 and 5 would buy it all.
 - **Should a sale that's all fee be repeated?** For a reserve that lacks 100.00, with fills that bring nothing, 60 runs released 60 sales.
 - **Should a cutoff count on a sale that settles on the last day to convert it?** A dollar fund's cutoff is 22 January, and on the 19th such a sale is counted on. Its money is converted on the 20th, so the order goes out only if the dollars are recorded before the run on the cutoff itself.
+
+## 8 January 2027, a second review, at ee9e7b9
+
+The code is as it was for the review above, so its three bugs are still open. This one looked at what that left out. A Rust program that isn't committed ran 150,000 generated funds in up to five currencies, with fees and spreads. Two thirds of them also had holidays, odd terms, and up to 40 days of moving prices, partial fills, lapsed orders and late money. No call failed or panicked, every transition ended, and every forecast matched the runs that followed it with a perfect broker. Reversing the books' lists, or adding an unused currency or asset, changed no order. I also repeated runs and swapped the names of two currencies, and read the smallest cases that differed. A second run on the same day can release an order that the first didn't, and those that I read did no harm.
+
+At the boundary with Rust, I tried impossible dates, negative and extreme numbers, odd names, four threads at once, and 1.8 million calls for leaks, and found nothing. I timed 165 currencies, many partial fills, and a forecast with 1.2 million pensions, which takes 29 s. I didn't check what README.md calls proved.
+
+The cases start on the same day and with the same defaults as those above. "Monthly" means dealing on the 29th with 5 days' notice.
+
+### Bugs
+
+**4. A little cash in a third currency can hold up a large purchase for months.**
+- Input: bonds have 88%, property 10% and cash 2%. The fund holds 880,000 bonds, USD 10.91 million and EUR 90,000, and is owed USD 1 million on 1 June. A euro is worth a franc too. Property's smallest order is 5 million, and the smallest conversion is 100,000.
+- Right: it converts USD 10 million on 11 January, and buys 100,000 units on the 13th. The dollars are settled, nothing else needs them, and they pay for the whole purchase. NOTES.md says that foreign cash below the smallest conversion stays where it is, so the euros should make no difference. The program gives this answer if the 90,000 are dollars too, or if dollars and euros change places throughout.
+- Seen: it converts only USD 9.91 million, and never the euros. The francs lie idle from 13 January until 1 June, beside USD 1 million that's spare. It then buys 99,100 units, and is called complete on 4 June, 90,000 short of the target. The same happens with a tolerance of 0.5% and a headroom of 0.2%.
+- It can also cost a cutoff. Make property monthly, with a smallest order of 10 million, have the June dollars in hand, and start on 19 January. The purchase goes out on 17 February. With dollars and euros swapped, it goes out on 21 January.
+
+**5. Recording a day's partial fills, or their settlements, takes minutes.** This is like bug 2, but the fund has no pensions.
+- Input: the fund of 2,000 assets in hosts/rust/tests/large_fund.rs, from 4 January. Each of its first day's 857 daily sales, of CHF 50 million, is filled in equal parts. One call of `record` reports the fills, and another their receipts, in the same order.
+- Right: a few seconds at most. SPEC.md has the caller report partial sales and their settlements, and `release` takes 0.5 s on the books that the most fills leave.
+- Seen:
+
+| Fills of each order | Reports in each call | The fills | The receipts |
+|-|-|-|-|
+| 10 | 8,570 | 0.1 s | 0.3 s |
+| 100 | 85,700 | 26 s | 41 s |
+| 200 | 171,400 | 92 s | 149 s |
+
+### For the owner to decide
+
+These follow README.md or NOTES.md, and could still hurt a fund.
+
+- **Should dollars be invested because a sale that isn't filled yet would pay a pension?** A fund has USD 5 million, 3 million of bonds to sell off, and a pension of 2 million on 25 January. A dollar asset has all the weight, and gets all the dollars on the 11th. If the bonds find no buyer, each run lists the deficit, but nothing is left to convert, and the pension overdraws the account by 2 million.
+- **Should a purchase wait for a rest that's too small to convert?** Take bug 4's fund with property in dollars, CHF 11 million as its only cash, and the June money in francs. A spread of 0.1% leaves the conversion USD 10,000 short. The purchase waits until 1 June, and then buys the same 99,900 units that it could have bought on 13 January.
+- **Should cash be changed back each time that a holding comes within its tolerance?** README.md says that a spread can be paid twice, but there's no bound. A monthly dollar fund and cash have half each, with 490,000 units, CHF 51 million and a tolerance of 2%. From 25 January, the price goes between 99.90 and 100.10 every three business days. About 1 million is converted seven times by 18 February, and nothing is bought in that month's window.
+- **Should an order be pointed out once it has missed its dealing day?** A monthly sale that deals on 29 January and settles 30 business days later is never filled. It shows as on order, and is first listed as late on 15 March, so February's window passes without a warning.
+- **Should a fill that's reported after its order was closed be bookable?** A sale of 100 is closed, and the next run sells the 100 again. A fill of 40 for the first order is then rejected, which stops any other reports in that call too.
+- **Should a cap that equals the smallest order be refused?** With both at 1 million and a price of 104.25, no whole number of units fits, and the fund stalls with nothing bought. README.md warns of a stall only for a cap that's less.
