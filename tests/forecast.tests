@@ -3,7 +3,8 @@ import /src/books { Books }
 import /src/mandate { Mandate }
 import /src/outlook { Balance }
 import /src/samples {
-  buy, convert, daily, day, flat_market, mix, monthly, open, opening, owed, pension, schedule, sell,
+  buy, convert, daily, day, flat_market, million, mix, monthly, open, opening, owed, pension,
+  schedule, sell,
 }
 
 test "a sale, a conversion and a purchase each wait for the one before to settle" {
@@ -70,4 +71,24 @@ test "the lowest balance is the first of its kind, and only runs count" {
     each((day(12, 31), 25, 700), (day(1, 22), 11, 1000), (day(1, 10), 11, 1000))
   outlook = forecast(mandate, flat_market(mandate, day(1, 11)), books, day(1, 12), until)
   expect outlook.lowest_francs == Balance { date: day(1, date), amount }
+}
+
+test "an overdue bill is paid before the second run, whenever late money is expected" {
+  (due, arrives, ends) = each(
+    (day(2, 1), day(1, 12), day(2, 1)),
+    (day(2, 1), day(3, 1), day(2, 1)),
+    (day(1, 4), day(3, 1), day(3, 1)),
+  )
+
+  mandate = all_in_cash().0
+  books = Books {
+    ..opening([("CHF", 10 * million)], []),
+    payables: [owed("CHF", 8 * million, day(1, 8))],
+    pensions: [pension(3 * million, day(1, 25))],
+    receivables: [owed("CHF", 20 * million, due)],
+  }
+
+  outlook = forecast(mandate, flat_market(mandate, day(1, 11)), books, arrives, day(12, 31))
+  expect outlook.lowest_francs == Balance { date: day(1, 25), amount: -million }
+  expect outlook.ending == :completes(ends)
 }
