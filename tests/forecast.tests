@@ -1,3 +1,5 @@
+import sim
+import time { Date }
 import /pacer { forecast }
 import /src/books { Books }
 import /src/mandate { Mandate }
@@ -91,4 +93,54 @@ test "an overdue bill is paid before the second run, whenever late money is expe
   outlook = forecast(mandate, flat_market(mandate, day(1, 11)), books, arrives, day(12, 31))
   expect outlook.lowest_francs == Balance { date: day(1, 25), amount: -million }
   expect outlook.ending == :completes(ends)
+}
+
+fn some_weekday() -> Date {
+  day(1, 4).plus_days(7 * Sim.below(4) + Sim.below(5)) else panic("the calendar ended")
+}
+
+test "the lowest balance counts all that's to be paid, and only money owed to the fund is put off" (
+  _seed: u8,
+) {
+  (start, opened) = all_in_cash()
+  var mandate = copy start, books = copy opened
+  mandate.assets["shares"] = daily("CHF", 0)
+  arrives = some_weekday()
+
+  // Each change to the account, with the first day on which it may be made.
+  var changes = List<(Date, Int)>()
+  for _ in 0..Sim.below(8) {
+    amount = 1 + Sim.below(500)
+    due = some_weekday()
+    match Sim.below(3) {
+      0 => {
+        books.receivables.push(owed("CHF", amount, due))
+        changes.push((if due < day(1, 11) { arrives } else { due }, amount))
+      }
+      1 => {
+        books.payables.push(owed("CHF", amount, due))
+        changes.push((due, -amount))
+      }
+      else => {
+        books.pensions.push(pension(amount, due))
+        changes.push((due, -amount))
+      }
+    }
+  }
+
+  // A purchase that should have settled last week becomes an overdue bill once it's filled.
+  if Sim.below(2) == 0 {
+    open(edit books, buy("shares", 1, "CHF", 100))
+    mandate.assets["shares"].settlement_days = 30
+    changes.push((day(1, 6), -100))
+  }
+
+  var lowest = Balance { date: day(1, 11), amount: 1000 }
+  for date in day(1, 12).through(day(1, 29)) {
+    amount = 1000 + changes.filter(change => change.0 <= date).sum(change => change.1)
+    if amount < lowest.amount { lowest = Balance { date, amount } }
+  }
+
+  market = flat_market(mandate, day(1, 11))
+  expect forecast(mandate, market, books, arrives, day(1, 29)).lowest_francs == lowest
 }
