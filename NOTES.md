@@ -38,6 +38,7 @@
 - A conversion that settles on the day of a cutoff is too late, like any money that's due that day. On the default terms, francs that arrive on the first day of a window go to the other purchases, and a foreign monthly fund may wait a month.
 - No cash is held for what money that's due in time in the same currency will pay, or for the rest that a part purchase has to leave. What's still lacking at the cutoff waits a month.
 - Money is late from the day after it was due. A receivable of nothing is never awaited or late.
+- In a forecast, the day on which late money is expected applies only to money that's owed to the fund. A bill that's due today or overdue is paid before the second run.
 - For a purchase, a currency is converted only if it will have more than its own purchases need. Once no purchase keeps the transition from being complete, foreign cash that none needs is converted to francs.
 - If a purchase leaves a rest that's within the tolerance or too small to order, no cash is converted or held back for that rest.
 - A conversion below the smallest one waits. If the fund would otherwise stall, it's rounded up to the smallest, from one currency that has that much to spare and no purchase that it has to make. What's left over stays where it went, as does cash that was converted for a last order and doesn't cover its headroom. Foreign cash that's worth less than the smallest conversion stays where it is, unless a shortfall or a deficit needs it.

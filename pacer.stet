@@ -256,9 +256,10 @@ export fn record(mandate: Mandate, reports: [Report], edit books: Books) fails R
 }
 
 // Says what would be released on each day through `until`, if prices stayed as they are, and every
-// order were filled without fees and paid on time. Money that's late already is taken to come on
-// `late_money_arrives`. Today's run sees only the books, so no new money is spent before tomorrow.
-// Each pension is paid before the run on its pay day, or if it's due already, before the next one.
+// order were filled without fees and paid on time. Money that's owed to the fund and late already
+// is taken to come on `late_money_arrives`. Today's run sees only the books, so no new money is
+// spent before tomorrow. Each bill or pension is paid before the run on its day, or if it's due
+// already, before the next one.
 export fn forecast(
   mandate: Mandate,
   market: Market,
@@ -283,9 +284,8 @@ export fn forecast(
 
     then.today = mandate.calendar.days_after(date, 1)
     outlook.fill_orders(mandate, then, edit future)
-    outlook.settle(edit future, due => {
-      arrives = if due < market.today { late_money_arrives } else { due }
-      arrives <= then.today
+    outlook.settle(edit future, then.today, due => {
+      if due < market.today { late_money_arrives } else { due }
     })
 
     outlook.pay_pensions(mandate, then.today, edit future)

@@ -56,17 +56,19 @@ fn fill(mandate: Mandate, market: Market, order: Order, edit books: Books) {
   book_fill(mandate, whole, edit books) catch reason { fail Rejected { reference, reason } }
 }
 
-pub fn settle(edit books: Books, has_come: fn(Date) -> Bool) {
-  for owed in books.receivables.filter(owed => has_come(owed.due)) {
+// Settles what's due by today. Money that's owed to the fund comes on the `arrival` of its due
+// date, but the fund doesn't put off its own bills.
+pub fn settle(edit books: Books, today: Date, arrival: fn(Date) -> Date) {
+  for owed in books.receivables.filter(owed => arrival(owed.due) <= today) {
     books.cash[owed.currency] = narrow(i128(books.settled(owed.currency)) + owed.amount)
   }
 
-  for owed in books.payables.filter(owed => has_come(owed.due)) {
+  for owed in books.payables.filter(owed => owed.due <= today) {
     books.cash[owed.currency] = narrow(i128(books.settled(owed.currency)) - owed.amount)
   }
 
-  books.receivables.retain(owed => not has_come(owed.due))
-  books.payables.retain(owed => not has_come(owed.due))
+  books.receivables.retain(owed => arrival(owed.due) > today)
+  books.payables.retain(owed => owed.due > today)
 }
 
 // Pays the pensions whose pay day has come.

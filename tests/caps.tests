@@ -68,7 +68,7 @@ test "a sale goes out a cap at a time, in runs and in a forecast" {
   var books = copy start
   for today in [11, 12, 13, 14, 15, 18].map(number => day(1, number)) {
     outlook.fill_orders(mandate, at_par(mandate, today), edit books)
-    outlook.settle(edit books, due => due <= today)
+    outlook.settle(edit books, today, due => due)
     batch = run_on(today, mandate, edit books)
     expect trades(batch) == expected.filter(entry => entry.0 == today).map(entry => entry.1)
     expect batch.status == if today == day(1, 18) { :complete } else { :under_way }
@@ -289,7 +289,7 @@ test "a deficit counts only on what can be sold and settled before its pay day" 
 
   for today in [day(1, 12), day(1, 13)] {
     outlook.fill_orders(mandate, at_par(mandate, today), edit books)
-    outlook.settle(edit books, due => due <= today)
+    outlook.settle(edit books, today, due => due)
     expect run_on(today, mandate, edit books).deficits.is_empty() == (today == day(1, 13))
   }
 

@@ -90,7 +90,7 @@ fn Fund.add_slow_sale(edit self) {
 
 // Books the money that's due, runs the batch, and has its orders filled.
 fn Fund.run_day(edit self) -> Batch {
-  outlook.settle(edit @books, due => due <= @market.today)
+  outlook.settle(edit @books, @market.today, due => due)
   outlook.pay_pensions(@mandate, @market.today, edit @books)
   batch = release(@mandate, @market, edit @books)
   @market.today = @mandate.calendar.days_after(@market.today, 1)
@@ -131,7 +131,7 @@ test "a purchase that could be made at once isn't lost by waiting, though money 
 
   // The last asset is over its target, by a lot that can't be split.
   fund.books.holdings["{others.size + 1}"] = Sim.below(total / 100)
-  outlook.settle(edit fund.books, due => due <= fund.market.today)
+  outlook.settle(edit fund.books, fund.market.today, due => due)
   could_buy = fund.books.settled("CHF") >= first.min_order + 100
   holding = fund.run_to_end().holdings["0"]
   expect holding.value > 0 or not could_buy or holding.target < first.min_order + 100

@@ -42,7 +42,7 @@ fn runs(mandate: Mandate, take books: Books) -> Map<Date, Batch> {
   var batches = Map<Date, Batch>(), today = day(1, 11)
   while today < day(12, 31) {
     tomorrow = mandate.calendar.days_after(today, 1)
-    outlook.settle(edit books, due => due <= today)
+    outlook.settle(edit books, today, due => due)
     for payment in books.pensions.filter(payment => payment.due < tomorrow) {
       report(mandate, Event.pension_paid(payment.reference, payment.amount), edit books)
     }
@@ -156,7 +156,7 @@ test "money that doesn't come leaves a deficit, and then a shortfall once the pe
   var books = books_with(12 * million, [owed("CHF", 2 * million, day(1, 22))], [payment])
   _ = run_on(day(1, 11), mandate, edit books)
   outlook.fill_orders(mandate, at_par(mandate, day(1, 12)), edit books)
-  outlook.settle(edit books, due => due < day(1, 22))
+  outlook.settle(edit books, day(1, 21), due => due)
   expect run_on(day(1, 22), mandate, edit books).deficits == []
 
   unpaid = run_on(day(1, 25), mandate, edit books)

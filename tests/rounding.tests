@@ -72,7 +72,7 @@ fn Fund.run_day(edit self) -> Batch {
   batch = release(@mandate, @market, edit @books)
   @market.today = @mandate.calendar.days_after(@market.today, 1)
   outlook.fill_orders(@mandate, @market, edit @books)
-  outlook.settle(edit @books, due => due <= @market.today)
+  outlook.settle(edit @books, @market.today, due => due)
   batch
 }
 
