@@ -5,7 +5,7 @@ import /src/mandate { Asset, Mandate }
 import /src/money { Money }
 import /src/order { Trade }
 import /src/samples {
-  buy, convert, daily, day, million, mix, opening, outlook_from, owed, pension, schedule,
+  buy, convert, daily, day, million, mix, opening, outlook_from, owed, pension, schedule, sell,
 }
 
 // Property and shares have half each. January's window is from the 20th to the 22nd.
@@ -191,4 +191,33 @@ test "francs count toward a cutoff if dollars were converted for the pension" {
   books.pensions = [pension(million, day(1, 18))]
   expect january(11, mandate, books)[..2]
     == [(11, convert("USD", "CHF", 1_010_000_00)), (11, convert("USD", "CHF", million / 2))]
+}
+
+test "a sale that settles on its dealing day comes after the run that could convert it" {
+  var mandate = halves("USD", 5 * million), books = awaiting_june(2 * million, 10 * million)
+  deals = each(18, 19)
+  mandate.assets["old"] = Asset {
+    ..daily("CHF", 0),
+    dealing: :monthly(day: deals, notice: 0),
+    settlement_days: 0,
+  }
+
+  books.holdings["old"] = 80_000
+  trades = schedule(outlook_from(day(1, 11), mandate, books))
+  if deals == 19 {
+    expect trades == [
+      (day(1, 11), shares(20_000)),
+      (day(1, 15), sell("old", 80_000)),
+      (day(1, 20), shares(80_000)),
+      (day(6, 1), convert("CHF", "USD", 10 * million)),
+      (day(6, 18), property(100_000, "USD")),
+    ]
+  } else {
+    expect trades[..4] == [
+      (day(1, 11), convert("CHF", "USD", 2 * million)),
+      (day(1, 14), sell("old", 80_000)),
+      (day(1, 19), convert("CHF", "USD", 8 * million)),
+      (day(1, 21), property(100_000, "USD")),
+    ]
+  }
 }
