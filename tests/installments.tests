@@ -160,37 +160,56 @@ fn Fund.kept_for_pensions(self, today: Date) -> Int {
   kept
 }
 
-// An open order or an uncut sale that settles on its dealing day counts for that day's conversion,
-// though it comes after the run. That's so without caps too, and README.md gives it as a limit.
-fn Fund.may_count_on_same_day_money(self) -> Bool {
-  @mandate.assets["0"].currency != "CHF" and @mandate.assets.any((id, asset) => {
-    is_cut = asset.cap is some(cap) and @books.held(id) * 100 > cap
-    is_open = @books.open_orders.any(order => order.is_for(id))
-    asset.settlement_days == 0 and @books.held(id) > 0 and (is_open or not is_cut)
-  })
+// Runs a fund whose first asset is monthly, and whose second is daily shares in francs.
+fn Fund.expect_no_cash_held_in_vain(edit self) {
+  var promised_by: Date? = none
+  while @market.today < day(7, 1) {
+    today = @market.today
+    cutoff = @mandate.calendar.next_window(@mandate.assets["0"].dealing, today).cutoff
+    expect (promised_by else cutoff) == cutoff
+
+    batch = @run_day()
+    if batch.orders.any(order => order.trade is :buy("0", _, _, _)) { promised_by = none }
+    if batch.holdings["1"].step is :awaits_cash and @francs_passed_over(today, batch) >= 100 {
+      promised_by = cutoff
+    }
+  }
+}
+
+fn Fund.with_monthly_property() -> Fund {
+  percent = 1 + Sim.below(99)
+  property = Asset { ..some_asset(percent), dealing: :monthly(day: 1 + Sim.below(31), notice: 5) }
+  Fund.new([property, daily("CHF", 10_000 - percent * 100)])
 }
 
 test "shares go without francs only for a monthly order that goes out by its cutoff" (_seed: u8) {
   set_time_limit(120s)
-  percent = 1 + Sim.below(99)
-  property = Asset { ..some_asset(percent), dealing: :monthly(day: 1 + Sim.below(31), notice: 5) }
-  var fund = Fund.new([property, daily("CHF", 10_000 - percent * 100)])
+  var fund = Fund.with_monthly_property()
   if each(false, true) { fund.schedule_pensions() }
   if each(false, true) { fund.add_caps() }
-  var promised_by: Date? = none
-  while fund.market.today < day(7, 1) {
-    today = fund.market.today
-    cutoff = fund.mandate.calendar.next_window(property.dealing, today).cutoff
-    expect (promised_by else cutoff) == cutoff
+  fund.expect_no_cash_held_in_vain()
+}
 
-    may_misjudge = fund.may_count_on_same_day_money()
-    batch = fund.run_day()
-    if batch.orders.any(order => order.trade is :buy("0", _, _, _)) { promised_by = none }
-    if may_misjudge { continue }
-    if batch.holdings["1"].step is :awaits_cash and fund.francs_passed_over(today, batch) >= 100 {
-      promised_by = cutoff
-    }
+test "that holds when a sale's money comes just before the cutoff, or just too late" (_seed: u8) {
+  set_time_limit(120s)
+  var fund = Fund.with_monthly_property()
+  calendar = fund.mandate.calendar
+  cutoff = calendar.next_window(fund.mandate.assets["0"].dealing, fund.market.today).cutoff
+  deals = calendar.days_before(cutoff, u16(Sim.below(6)))
+  fund.mandate.assets["old"] = Asset {
+    ..daily(sim.one_of(currencies), 0),
+    dealing: :monthly(day: deals.day, notice: u16(Sim.below(3))),
+    settlement_days: u16(Sim.below(2)),
+    cap: if Sim.below(3) == 0 { total / 2 } else { none },
   }
+
+  fund.market.prices["old"] = 100
+  fund.books.holdings["old"] = Sim.below(total / 100)
+
+  // There's little else before the cutoff, so the order often depends on that sale.
+  fund.books.cash["CHF"] = Sim.below(total / 10)
+  for edit other in fund.books.receivables { other.due = day(6, 1) }
+  fund.expect_no_cash_held_in_vain()
 }
 
 test "foreign cash isn't changed away while a purchase still needs it" (_seed: u8) {
