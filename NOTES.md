@@ -36,6 +36,7 @@
 - A shortfall is covered from other currencies, with a hundredth extra for the spread, unless money that isn't late is due as soon as a conversion would settle.
 - Cash is held or converted for a monthly fund ahead of other purchases only if an order for it would then go out by its next cutoff. Each run judges that afresh, from the cash in hand and the money that isn't late, so far as it will be in that asset's currency before the day of the cutoff. Otherwise the other purchases come first, and what they leave may still be converted for it.
 - A conversion that settles on the day of a cutoff is too late, like any money that's due that day. On the default terms, francs that arrive on the first day of a window go to the other purchases, and a foreign monthly fund may wait a month.
+- An order that settles on its dealing day brings its money after that day's run. Where that money has to be converted for a cutoff, it counts as if it settled on the next business day.
 - No cash is held for what money that's due in time in the same currency will pay, or for the rest that a part purchase has to leave. What's still lacking at the cutoff waits a month.
 - Money is late from the day after it was due. A receivable of nothing is never awaited or late.
 - In a forecast, the day on which late money is expected applies only to money that's owed to the fund. A bill that's due today or overdue is paid before the second run.

@@ -68,7 +68,6 @@ For a real fund, set these four, which are 0 by default:
 - **A pension that comes into view can force a sale of what was just bought.** It comes off the mix only then, and a fund that was complete is under way again. If pensions come into view faster than those sales settle, the fund stays under way until the schedule runs out. A longer look-ahead or a `cash_weight` helps.
 - **A cap isn't a daily limit.** It counts only what's unfilled, so a run after a fill can release more on the same day.
 - **A cap that's less than a lot or the smallest order stalls the fund,** and that holding shows as too small to order. One that's less than twice the smallest order can leave a rest that's never ordered.
-- **A foreign monthly fund can miss a cutoff that cash was held for,** if the last of its money comes from a sale that settles on its dealing day, and that's the last day to convert it. A second run that day, once the money is recorded, catches it.
 - **A transition may not end if fees take all that a sale brings.** The mandate carries no fees, so a sale for the reserve is then repeated every day.
 - **A spread can be paid twice.** A holding within its tolerance isn't bought further, so foreign cash that was on its way for it is changed back.
 - **A fund can stall though an order would help,** if two currencies could only pay for a purchase together. It also stalls if more than a ten-thousandth of its mix is lacking, and that money is in holdings or amounts that are too small to sell or convert.

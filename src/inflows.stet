@@ -12,8 +12,12 @@ pub data Inflow {
   due: Date,
   // Whether it's a receivable, and so doesn't depend on an order being filled.
   is_owed: Bool = false,
-  // Whether it's for a part of a capped sale that settles on its dealing day, after that day's run.
+  // Whether it's for an order that settles on its dealing day, and so after that day's run.
   is_after_run: Bool = false,
+}
+
+fn Inflow.of(order: Order, currency: Currency, amount: Money) -> Inflow {
+  Inflow { currency, amount, due: order.settles, is_after_run: order.settles == order.deals }
 }
 
 // Returns whether it comes by a deadline. To be converted, it has to come before that day's run.
@@ -49,13 +53,13 @@ pub fn expected(desk: Desk, sales: [Position], horizon: Date, sells_down: Bool) 
       :buy(_, _, _, _) => continue
     }
 
-    inflows.push(Inflow { currency, amount, due: order.settles })
+    inflows.push(Inflow.of(order, currency, amount))
   }
 
   for position in sales {
     units = position.units_to_sell()
     if position.next_order() == units {
-      inflows.push(proceeds(position, units, sale_on(desk, position, units, market.today).settles))
+      inflows.push(proceeds(position, sale_on(desk, position, units, market.today)))
     } else {
       inflows.extend(in_parts(desk, position, horizon, sells_down))
     }
@@ -77,8 +81,7 @@ fn in_parts(desk: Desk, position: Position, horizon: Date, sells_down: Bool) -> 
     units = rest.with_room_on(day, today, open).next_order()
     if units > 0 {
       sale = sale_on(desk, position, units, day)
-      is_after_run = sale.settles == sale.deals
-      inflows.push(Inflow { ..proceeds(position, units, sale.settles), is_after_run })
+      inflows.push(proceeds(position, sale))
       open.push(sale)
       rest = rest.after_selling(units)
     }
@@ -86,7 +89,9 @@ fn in_parts(desk: Desk, position: Position, horizon: Date, sells_down: Bool) -> 
     day = calendar.next_order_day(position.asset.dealing, calendar.days_after(day, 1))
   }
 
-  inflows.push(proceeds(position, rest.units_to_sell(), calendar.days_after(horizon, 1)))
+  amount = worth(rest.units_to_sell(), position.price)
+  due = calendar.days_after(horizon, 1)
+  inflows.push(Inflow { currency: position.asset.currency, amount, due })
   inflows
 }
 
@@ -98,8 +103,8 @@ fn sale_on(desk: Desk, position: Position, units: Units, day: Date) -> Order {
   Order { id: 0, trade: :sell(position.id, units), deals, settles }
 }
 
-fn proceeds(position: Position, units: Units, due: Date) -> Inflow {
-  Inflow { currency: position.asset.currency, amount: worth(units, position.price), due }
+fn proceeds(position: Position, sale: Order) -> Inflow {
+  Inflow.of(sale, position.asset.currency, worth(sale.trade.quantity(), position.price))
 }
 
 // Returns the Rappen that have to be raised for deficits, beyond those that come in time. Francs
