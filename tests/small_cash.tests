@@ -1,9 +1,14 @@
 // Cash that's too small to convert never takes the place of cash that can be converted.
 
+import sim
+import /pacer { release }
 import /src/books { Books }
 import /src/mandate { Asset, Mandate }
+import /src/market { Market }
+import /src/order { Order }
+import /src/outlook
 import /src/samples {
-  buy, convert, daily, day, million, mix, opening, outlook_from, owed, schedule,
+  at_par, buy, convert, daily, day, million, mix, opening, outlook_from, owed, schedule,
 }
 
 // The fund has just enough of the `large` currency for its property, and 90,000 of the `small`.
@@ -35,4 +40,86 @@ test "nor do they cost a monthly fund its cutoff" {
     (day(1, 19), convert(large, "CHF", 10 * million)),
     (day(1, 21), buy("property", 100_000, "CHF", 10 * million)),
   ]
+}
+
+const smallest = 100_000_00
+
+// The currencies are tried in the order of their rates, which a caller doesn't choose.
+fn market_with(mandate: Mandate, currencies: [Text]) -> Market {
+  var market = Market { ..at_par(mandate, day(1, 11)), rates: Map() }
+  for currency in currencies { market.rates[currency] = 1 }
+  market
+}
+
+// A fund of 200 million, with a few purchases that are each up to five smallest conversions.
+fn small_purchases(currencies: [Text]) -> Mandate {
+  var mandate = Mandate { ..mix([]), cash_weight: 10_000, min_conversion: smallest }
+  for number in 0..1 + Sim.below(5) {
+    var asset = daily(sim.one_of(currencies), 1 + Sim.below(sim.one_of([5, 25])))
+    if Sim.below(2) == 0 { asset.dealing = :monthly(day: 25 + Sim.below(5), notice: 5) }
+    mandate.assets["{number}"] = asset
+    mandate.cash_weight -= asset.weight
+  }
+
+  mandate
+}
+
+fn converted_into(currency: Str, orders: [Order]) -> Int {
+  orders.sum(order => if order.trade is :convert(_, to, amount) and to == currency {
+    Int(amount)
+  } else {
+    0
+  })
+}
+
+test "pounds that are too few to convert never make a conversion smaller by coming first" (
+  _seed: u8,
+) {
+  set_time_limit(120s)
+  var mandate = small_purchases(["CHF", "USD", "EUR"]), books = opening([], [])
+  for id in mandate.assets.keys() {
+    mandate.assets[id].min_order = mandate.assets[id].weight * Sim.below(20_000_00)
+  }
+
+  for currency in ["CHF", "USD", "EUR", "GBP"] {
+    most = if currency == "GBP" { smallest / 2 } else { sim.one_of([1, smallest, 5 * smallest]) }
+    books.cash[currency] = Sim.below(most)
+    books.receivables.push(owed(currency, Sim.below(most), day(1, 12 + Sim.below(10))))
+  }
+
+  books.receivables.push(owed("USD", 200 * million, day(6, 1)))
+  var first = market_with(mandate, ["GBP", "USD", "EUR"])
+  var last = market_with(mandate, ["USD", "EUR", "GBP"])
+  while first.today < day(1, 25) {
+    var same_books = copy books
+    orders = release(mandate, first, edit books).orders
+    others = release(mandate, last, edit same_books).orders
+    for currency in ["CHF", "USD", "EUR"] {
+      expect converted_into(currency, orders) >= converted_into(currency, others)
+    }
+
+    first.today = mandate.calendar.days_after(first.today, 1)
+    last.today = first.today
+    outlook.fill_orders(mandate, first, edit books)
+    outlook.settle(edit books, first.today, due => due)
+  }
+}
+
+test "with dollars to spare, a purchase never waits for what's left of other cash" (_seed: u8) {
+  set_time_limit(120s)
+  mandate = small_purchases(["CHF", "EUR"])
+  pounds = Sim.below(3 * smallest)
+  var books = opening([("GBP", pounds), ("USD", 199 * million - pounds)], [])
+  books.receivables = [owed("USD", million, day(6, 1))]
+  orders = release(mandate, market_with(mandate, ["GBP", "USD", "EUR"]), edit books).orders
+  for currency in ["CHF", "EUR"] {
+    wanted = mandate.assets.values()
+      .filter(asset => asset.currency == currency)
+      .sum(asset => asset.weight * 20_000_00)
+    lacking = wanted - converted_into(currency, orders)
+    has_dollars = orders.any(order => order.trade is :convert("USD", to, _) and to == currency)
+
+    // Only a rest that's too small for a conversion of its own may wait.
+    expect 0 <= lacking < if has_dollars { 1 } else { smallest }
+  }
 }
