@@ -43,6 +43,7 @@
 - For a purchase, a currency is converted only if it will have more than its own purchases need. Once no purchase keeps the transition from being complete, foreign cash that none needs is converted to francs.
 - If a purchase leaves a rest that's within the tolerance or too small to order, no cash is converted or held back for that rest.
 - A conversion below the smallest one waits. If the fund would otherwise stall, it's rounded up to the smallest, from one currency that has that much to spare and no purchase that it has to make. What's left over stays where it went, as does cash that was converted for a last order and doesn't cover its headroom. Foreign cash that's worth less than the smallest conversion stays where it is, unless a shortfall or a deficit needs it.
+- Foreign cash that's too small to convert never takes the place of cash that can be converted, and nor does what other purchases leave of a larger amount. It's only held for what the other currencies can't supply, since more may join it.
 - A conversion aims at no less than two minor units, so that the spread can't round it down to nothing.
 - Two currencies that each lack cash for a purchase don't pool it to pay for one.
 - Once nothing is awaited, a fund with no shortfall, no deficit and no cap that bars a trade is complete if each gap is within the tolerance or wouldn't pay for one order with its headroom. It's also complete if the other gaps, valued in francs, add up to at most a ten-thousandth of the mix, and those holdings show as too small to order. Otherwise it's stalled, and they show that they await cash.

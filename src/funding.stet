@@ -29,7 +29,7 @@ fn share_out(edit desk: Desk, agenda: Agenda, may_wait: Bool) {
 
   cover_shortfalls(desk, edit cash)
   cover_deficits(desk, edit cash, agenda)
-  cash.release_conversions(edit desk, minimum: 0)
+  cash.release_conversions(edit desk)
 
   var deferred = List<(Currency, Money)>()
   for need in needs {
@@ -37,10 +37,12 @@ fn share_out(edit desk: Desk, agenda: Agenda, may_wait: Bool) {
   }
 
   for (currency, amount) in deferred { cash.raise(desk, currency, amount) }
-  cash.release_conversions(edit desk, desk.mandate.min_conversion)
+  cash.drop_small_conversions(desk)
+  cash.release_conversions(edit desk)
   if needs.all(need => need.is_optional) {
     cash.bring_home(desk)
-    cash.release_conversions(edit desk, desk.mandate.min_conversion)
+    cash.drop_small_conversions(desk)
+    cash.release_conversions(edit desk)
   }
 }
 

@@ -15,6 +15,17 @@ type Purse {
   surplus: i128,
 }
 
+// Which of another currency's cash may be converted.
+type Source =
+  // All that's spare, even if its own purchases were to use it.
+  | spare
+  // What its own purchases won't need.
+  | unneeded
+  // The same, if there's enough of it for the smallest conversion.
+  | convertible
+  // The same, if as much as is wanted makes the conversion large enough to release.
+  | releasable
+
 pub type Treasury {
   purses: Map<Currency, Purse>,
   // Expected money that isn't late, and that nothing counts on yet, soonest first.
@@ -79,9 +90,13 @@ pub fn Treasury.due_by(self, currency: Currency, deadline: Date, to_convert: Boo
 
 // Returns what could be converted by a deadline, from the cash in hand and what's due until then.
 pub fn Treasury.convertible_by(self, desk: Desk, to: Currency, deadline: Date) -> Money {
-  @convertible(desk, to, from => {
-    @within_surplus(from, @spare(desk, from) + @due_by(from, deadline, to_convert: true))
-  })
+  // Counting on a little money to come may leave too small a conversion for the cash in hand.
+  in_hand = @convertible(desk, to, from => @unneeded(desk, from))
+  max(in_hand, @convertible(desk, to, from => @unneeded_by(desk, from, deadline)))
+}
+
+fn Treasury.unneeded_by(self, desk: Desk, currency: Currency, deadline: Date) -> Money {
+  @within_surplus(currency, @spare(desk, currency) + @due_by(currency, deadline, to_convert: true))
 }
 
 // Returns what `raise` could bring in, by conversions that are large enough to be released.
@@ -96,15 +111,21 @@ fn Treasury.convertible(
   for from in market.currencies() {
     if from == to or lacking == 0 { continue }
     sold = min(available(from), market.needed_for(lacking, to, from))
-    if market.is_dust(sold, from, to) { continue }
+    if market.is_dust(sold, from, to) or @is_too_small(desk, from, to, sold) { continue }
 
     bought = min(market.exchanged(sold, from, to, :floor), lacking)
     lacking -= bought
-    planned = @conversions.get((from, to)) else 0
-    if market.in_francs(planned + sold, from) >= desk.mandate.min_conversion { total += bought }
+    total += bought
   }
 
   total
+}
+
+// Returns whether a conversion would be less than the smallest, with `more` added to what's
+// planned.
+fn Treasury.is_too_small(self, desk: Desk, from: Currency, to: Currency, more: Money) -> Bool {
+  planned = @conversions.get((from, to)) else 0
+  desk.market.in_francs(planned + more, from) < desk.mandate.min_conversion
 }
 
 // Sets aside up to `amount` of the spare cash, and returns how much that was.
@@ -172,17 +193,26 @@ fn Treasury.count_on_last_owed(edit self, amount: Money, pay_day: Date) -> Money
 }
 
 // Plans conversions toward a purchase. They only move a surplus to a currency that will lack it, so
-// that no money has to be changed back.
+// that no money has to be changed back. Cash that's too small to convert is held for what the rest
+// can't supply, since more may join it.
 pub fn Treasury.raise(edit self, desk: Desk, to: Currency, amount: Money) {
-  _ = @draw(desk, to, narrow(min(amount, @lacking(to))), only_surplus: true)
+  missing = @draw(desk, to, narrow(min(amount, @lacking(to))), :convertible)
+  _ = @draw(desk, to, missing, :unneeded)
 }
 
 // Does as `raise` does, and for the rest counts on money that can be converted by a deadline.
 pub fn Treasury.raise_by(edit self, desk: Desk, to: Currency, amount: Money, deadline: Date) {
   market = desk.market
-  var missing = @draw(desk, to, narrow(min(amount, @lacking(to))), only_surplus: true)
-  for from in market.currencies() {
-    if from == to or missing == 0 { continue }
+  var missing = @draw(desk, to, narrow(min(amount, @lacking(to))), :convertible)
+  if missing == 0 { return }
+
+  // A currency that will have too little for a conversion even by then comes last.
+  others = market.currencies().filter(from => from != to)
+  too_small =
+    others.filter(from => @is_too_small(desk, from, to, @unneeded_by(desk, from, deadline)))
+  for from in others.filter(from => not too_small.has(from)) + too_small {
+    if missing > 0 { missing -= @supply(desk, from, to, missing, :unneeded) }
+    if missing == 0 { break }
     wanted = @within_surplus(from, market.needed_for(missing, to, from))
     counted = @count_on(from, wanted, deadline, to_convert: true)
     missing -= min(market.exchanged(counted, from, to, :floor), missing)
@@ -191,8 +221,8 @@ pub fn Treasury.raise_by(edit self, desk: Desk, to: Currency, amount: Money, dea
 
 // Plans conversions for something that can't wait, even from cash that purchases were to use.
 pub fn Treasury.raise_urgently(edit self, desk: Desk, to: Currency, amount: Money) {
-  missing = @draw(desk, to, amount, only_surplus: true)
-  _ = @draw(desk, to, missing, only_surplus: false)
+  missing = @draw(desk, to, amount, :unneeded)
+  _ = @draw(desk, to, missing, :spare)
 }
 
 // Plans to convert to francs all the foreign cash that no purchase needs.
@@ -212,30 +242,59 @@ pub fn Treasury.planned_into(self, desk: Desk, currency: Currency) -> Money {
   narrow(total)
 }
 
-// Releases the planned conversions that are worth at least `minimum` Rappen, and drops the others.
-pub fn Treasury.release_conversions(edit self, edit desk: Desk, minimum: Money) {
+// Releases the planned conversions, however small.
+pub fn Treasury.release_conversions(edit self, edit desk: Desk) {
   for (from, to), amount in replace(edit @conversions, Map()) {
     @purse(from).kept -= amount
-    if desk.market.in_francs(amount, from) >= minimum {
-      desk.convert(from, to, amount)
-    } else {
-      @purse(from).surplus += amount
-      @purse(to).surplus -= desk.market.exchanged(amount, from, to, :floor)
-    }
+    desk.convert(from, to, amount)
+  }
+}
+
+// Drops the planned conversions that are less than the smallest. A currency may have had too little
+// left after other purchases, so what they were to bring is drawn from any that can still supply
+// it.
+pub fn Treasury.drop_small_conversions(edit self, desk: Desk) {
+  var unsold = List<(Currency, Money)>()
+  for (from, to) in @conversions.keys() {
+    if not @is_too_small(desk, from, to, 0) { continue }
+    amount = replace(edit @conversions[(from, to)], 0)
+    unsold.push((from, amount))
+    bought = desk.market.exchanged(amount, from, to, :floor)
+    @purse(to).surplus -= bought
+    _ = @draw(desk, to, narrow(min(bought, @lacking(to))), :releasable)
+  }
+
+  // Until now it stayed held, so that no less urgent purchase could draw on it.
+  for (from, amount) in unsold {
+    @purse(from).kept -= amount
+    @purse(from).surplus += amount
   }
 }
 
 // Returns how much of the amount the other currencies couldn't supply.
-fn Treasury.draw(edit self, desk: Desk, to: Currency, amount: Money, only_surplus: Bool) -> Money {
+fn Treasury.draw(edit self, desk: Desk, to: Currency, amount: Money, source: Source) -> Money {
   var missing = amount
   for from in desk.market.currencies() {
-    if from == to or missing == 0 { continue }
-    available = if only_surplus { @unneeded(desk, from) } else { @spare(desk, from) }
-    sold = min(available, desk.market.needed_for(missing, to, from))
-    missing -= min(@plan(desk, from, to, sold), missing)
+    if from != to and missing > 0 { missing -= @supply(desk, from, to, missing, source) }
   }
 
   missing
+}
+
+// Plans a conversion toward an amount, and returns how much of that it should bring.
+fn Treasury.supply(
+  edit self,
+  desk: Desk,
+  from: Currency,
+  to: Currency,
+  amount: Money,
+  source: Source,
+) -> Money {
+  available = if source is :spare { @spare(desk, from) } else { @unneeded(desk, from) }
+  sold = min(available, desk.market.needed_for(amount, to, from))
+  if source is :convertible and @is_too_small(desk, from, to, available) { return 0 }
+  if source is :releasable and @is_too_small(desk, from, to, sold) { return 0 }
+  min(@plan(desk, from, to, sold), amount)
 }
 
 // Returns what the conversion should bring. Dust stays where it is.

@@ -105,6 +105,25 @@ test "pounds that are too few to convert never make a conversion smaller by comi
   }
 }
 
+test "a few pounds don't cost a fund its first call on cash, though more are to come" {
+  property = Asset {
+    ..daily("CHF", 10),
+    dealing: :monthly(day: 29, notice: 5),
+    min_order: 2 * smallest,
+  }
+
+  mandate = Mandate {
+    ..mix([("property", property), ("shares", daily("EUR", 9990))]),
+    min_conversion: smallest,
+  }
+
+  var books = opening([("GBP", 90_000_00), ("USD", million)], [])
+  books.receivables = [owed("GBP", 50_000_00, day(1, 15)), owed("USD", 198_860_000_00, day(6, 1))]
+  orders = release(mandate, market_with(mandate, ["GBP", "USD", "EUR"]), edit books).orders
+  expect orders.map(order => order.trade)
+    == [convert("USD", "CHF", 200_000_00), convert("USD", "EUR", 800_000_00)]
+}
+
 test "with dollars to spare, a purchase never waits for what's left of other cash" (_seed: u8) {
   set_time_limit(120s)
   mandate = small_purchases(["CHF", "EUR"])
