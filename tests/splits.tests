@@ -1,10 +1,16 @@
 // A trade that can be split into orders that fit its cap, and are large enough, all goes out.
 
-import /src/books { Books }
+import sim
+import time { Date }
+import /pacer { record, release }
+import /src/books { Books, Event }
 import /src/mandate { Asset, Mandate }
 import /src/money { Money }
 import /src/outlook { Forecast }
-import /src/samples { daily, day, million, mix, opening, outlook_from, pension, schedule, sell }
+import /src/reports { Report }
+import /src/samples {
+  at_par, daily, day, million, mix, opening, outlook_from, owed, pension, schedule, sell,
+}
 
 fn capped(weight: Int, cap: Money, min_order: Money) -> Asset {
   Asset { ..daily("CHF", weight), cap, min_order }
@@ -65,3 +71,116 @@ test "so does a purchase, and one that has no split goes out as far as it fits" 
   expect parts(forecast, "fund").sum() == bought
   expect schedule(forecast).map(entry => entry.0) == day(1, 11).through(day(1, 10 + count))
 }
+
+// The funds below are worth 10,000 units, so that a weight is a target in units.
+const price = 100_00
+
+// Its cap is often less than twice its smallest order, and neither need be a whole number of lots.
+fn some_capped(weight: Int) -> Asset {
+  lot = sim.one_of([1, 1, 3, 10])
+  min_order = Sim.below(60 * price)
+  cap = min_order + lot * price + Sim.below(sim.one_of([10, 40, 200]) * price)
+  Asset { ..capped(weight, cap, min_order), lot }
+}
+
+// Returns the most of some units that any orders on an asset's terms add up to, by trying them all.
+fn most_orderable(asset: Asset, units: Int) -> Int {
+  var is_total = List.filled(units + 1, false), most = 0
+  is_total[0] = true
+  for total in 0..=units {
+    if not is_total[total] { continue }
+    most = total
+    for size in asset.lot..=units - total by asset.lot {
+      if asset.cap is some(cap) and size * price > cap { break }
+      if size * price >= asset.min_order { is_total[total + size] = true }
+    }
+  }
+
+  most
+}
+
+fn has_split(asset: Asset, units: Int) -> Bool {
+  most_orderable(asset, units) == units - units % asset.lot
+}
+
+// Returns the books once a broker who fills orders bit by bit has seen the transition through.
+fn run_slowly(mandate: Mandate, take books: Books) -> Books {
+  var market = at_par(mandate, day(1, 11))
+  for _ in 0..1000 {
+    outlook.settle(edit books, market.today, due => due)
+    if release(mandate, market, edit books).status is :complete | :stalled { return books }
+    for order in copy books.open_orders {
+      whole = order.trade.quantity()
+      units = sim.one_of([whole, 1 + Sim.below(whole)])
+      event = Event.filled(order.id, units, units * price, order.settles)
+      record(mandate, [Report { reference: "{books.recorded.size}", event }], edit books)
+    }
+
+    market.today = mandate.calendar.days_after(market.today, 1)
+  }
+
+  panic("the transition didn't end")
+}
+
+test "a trade that has a split all goes out, however it's filled and its cash comes" (_seed: u8) {
+  set_time_limit(120s)
+  asset = some_capped(5000)
+  units = Sim.below(300)
+  is_sale = each(false, true)
+  mandate = Mandate { ..mix([("fund", asset)]), cash_weight: 5000 }
+  held = if is_sale { 5000 + units } else { 5000 - units }
+  var books = opening([], [("fund", held)]), unpaid = (10_000 - held) * price
+  for number in 0..4 {
+    amount = if number == 3 { unpaid } else { Sim.below(60 * price) }
+    books.receivables.push(owed("CHF", amount, day(1, 11 + 5 * number)))
+    unpaid -= amount
+  }
+
+  traded = (run_slowly(mandate, books).held("fund") - held).abs()
+  expect not has_split(asset, units) or traded == units - units % asset.lot
+}
+
+test "whether or not it has a split, as much is sold as any orders could sell" (_seed: u8) {
+  set_time_limit(120s)
+  asset = some_capped(5000)
+  units = Sim.below(300)
+  mandate = Mandate { ..mix([("fund", asset)]), cash_weight: 5000 }
+  books = opening([("CHF", (5000 - units) * price)], [("fund", 5000 + units)])
+  expect parts(foreseen(mandate, books), "fund").sum() == most_orderable(asset, units)
+}
+
+test "caps that every sale fits in parts leave nothing unfunded" (_seed: u8) {
+  set_time_limit(120s)
+  var mandate = mix([]), books = opening([], []), raised = 0
+  mandate.tolerance = Sim.below(sim.one_of([100, 1000]))
+  for number in 0..1 + Sim.below(3) {
+    var asset = some_capped(2000)
+    if Sim.below(4) == 0 { asset.dealing = :monthly(day: 29, notice: 5) }
+    excess = most_orderable(asset, Sim.below(200))
+    mandate.assets["old {number}"] = asset
+    books.holdings["old {number}"] = 2000 + excess
+    raised += excess
+  }
+
+  // The money is for pensions, the reserve, an overdraft and purchases, and the rest stays in cash.
+  var in_cash = raised
+  for number in 0..Sim.below(4) {
+    units = sim.one_of([in_cash, Sim.below(in_cash + 1)])
+    in_cash -= units
+    match Sim.below(4) {
+      0 => books.pensions.push(pension(units * price, day(2, 25)))
+      1 => mandate.pension_reserve += units * price
+      2 => books.cash.get_or_insert("USD", 0) -= units * price
+      else => mandate.assets["new {number}"] = daily(sim.one_of(["CHF", "EUR"]), units)
+    }
+  }
+
+  mandate.cash_weight = in_cash
+  others = 10_000 - in_cash - mandate.assets.values().sum(asset => Int(asset.weight))
+  mandate.assets["others"] = daily("CHF", others)
+  books.holdings["others"] = others
+  forecast = pacer.forecast(mandate, at_par(mandate, day(1, 11)), books, day(1, 12), far_off())
+  expect forecast.ending is :completes(_)
+}
+
+fn far_off() -> Date { Date.of(2050, 1, 1) else panic("no such day") }
