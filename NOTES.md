@@ -1,9 +1,5 @@
 # Notes
 
-## Open questions
-- **May a cut leave a rest that's too small to order?** The ticket says that the rest goes out later, so such an order is cut further. With a cap of 8 million and a smallest order of 5, a purchase of 10 goes out as 5 and 5, and not as 8 alone.
-- **What if a cap is less than a lot or the smallest order?** No order fits, so the holding stays as it is, and the fund ends stalled. That includes an asset with a weight of 0 whose cap is less than a lot, since a cut is in whole lots.
-
 ## Rules that must always hold
 1. **Settled cash.** A purchase or a conversion is released only against settled, uncommitted cash in its own currency, counted in whole minor units.
 2. **Pensions.** The pension reserve is never spent on investments. A run that spends francs leaves no deficit on any pay day in view. Only a report that a pension was paid may lower uncommitted cash.
@@ -66,8 +62,9 @@
 - An asset's cap is in its own currency, and by default there's none. What counts is the unfilled units of its open orders and the new one, at the latest price, unrounded and without headroom. Exactly the cap is allowed. Conversions have no cap.
 - An order that would go over the cap is cut to fit, in whole lots, even for a shortfall or a deficit. The rest goes out as the open orders are filled or closed, unless the holding has come within its tolerance. Open orders that a rise in price puts over the cap stay as they are.
 - If a cut would leave a rest that's too small to order, and wouldn't bring the holding within its tolerance, the order waits for any that are open. With none open, it leaves twice the smallest order, or half of the trade if that's less. If half is too small to order, all that fits goes out.
-- A purchase isn't held back if the cash covers all that its cap lets out.
+- A trade has a split if it could all go out in orders that each fit the cap and are large enough. If a cut would leave such a trade with a rest that has none, and wouldn't bring the holding within its tolerance, the order waits for any that are open. With none open, it's one of the fewest equal parts that fit. With a cap of 8 million and a smallest order of 5, a purchase of 10 goes out as 5 and 5, one of 17 in thirds, and one of 9, which has no split, as 8 alone.
+- A purchase isn't held back if the cash covers all that its cap lets out. If the cash covers less, it's also held back where it would leave a rest that has no split, with the same exceptions as for a small rest.
 - A holding whose open orders leave no room for another shows as on order.
-- A cap bars a trade if no order would fit even with none open. Nothing is sold, held or converted for that trade, and no money is expected from it. The holding shows as too small to order, and the fund is stalled once nothing else is awaited.
+- A cap bars a trade if no order would fit even with none open, because it's less than a lot or the smallest order. That includes an asset with a weight of 0 whose cap is less than a lot, unless all that's left of it fits. Nothing is sold, held or converted for that trade, and no money is expected from it. The holding shows as too small to order, and the fund is stalled once nothing else is awaited.
 - A purchase has first call on no more cash than its next order can use, whether to hold or to convert. For a monthly fund, that's the order that would fit by its next cutoff. What the other purchases leave is still converted for the rest.
 - For a shortfall, a deficit or a cutoff, a sale counts only as far as its cap lets it be sold and settled in time. Each order is taken to be filled after the run on its dealing day, or after today's if that's past, but one that's late keeps its room. A rest that would be left within the tolerance counts only while holdings are being sold down to their targets.

@@ -31,7 +31,7 @@ pub fn Pacing.units(
   rest = position.max_cost(position.units_to_buy() - covered)
   if 2 * (cash.to_come(desk, currency) - arrived) < rest { return covered }
 
-  fewer = position.units_leaving_rest()
+  fewer = position.units_leaving_rest(up_to: covered)
   if @could_be_served_last(desk, position.after_buying(fewer)) { fewer } else { covered }
 }
 

@@ -94,7 +94,11 @@ pub fn Position.units_to_buy(self) -> Units {
   if gap <= 0 or @selling > 0 { 0 } else { @orderable(Units(gap)) }
 }
 
-// Returns as much of that sale or purchase as the cap has room for.
+fn Position.units_to_trade(self) -> Units { max(@units_to_sell(), @units_to_buy()) }
+
+fn Position.cap_in_units(self) -> i128? { i128(try @asset.cap) * quote_scale / @price.units }
+
+// Returns as much of that sale or purchase as the cap has room for, and as lets the rest go out.
 pub fn Position.next_order(self) -> Units {
   claim if succeeds and result > 0 { rules.fits_cap(@asset, @on_order + result, @price.units) }
 
@@ -102,23 +106,46 @@ pub fn Position.next_order(self) -> Units {
   spec whole = max(@units_to_sell(), @units_to_buy())
   claim if succeeds and rules.fits_cap(@asset, @on_order + whole, @price.units) { result == whole }
 
-  wanted = max(@units_to_sell(), @units_to_buy())
-  cap = @asset.cap else return wanted
-  room = max(i128(cap) * quote_scale / @price.units - @on_order, 0)
+  wanted = @units_to_trade()
+  room = max((@cap_in_units() else return wanted) - @on_order, 0)
   if wanted <= room { return wanted }
   if @asset.weight == 0 { return Units(room - room % @asset.lot) }
-  @sparing_rest(@orderable(Units(room)), wanted)
+
+  fit = @orderable(Units(room))
+  if fit == 0 or @comes_within_tolerance(fit) { return fit }
+  cut = @sparing_rest(fit, wanted)
+  if cut == 0 or not @spoils_split(cut) { return cut }
+
+  // Equal parts leave the most room for prices to move either way.
+  if @on_order > 0 { 0 } else { @even_part(wanted) }
 }
 
 // Cuts the units that fit further, if the rest of the trade would be too small ever to go out.
 fn Position.sparing_rest(self, fit: Units, wanted: Units) -> Units {
-  if fit == 0 or @orderable(wanted - fit) > 0 or @comes_within_tolerance(fit) { return fit }
+  if @orderable(wanted - fit) > 0 { return fit }
 
   // There will be more room once the open orders are filled.
   if @on_order > 0 { return 0 }
 
   fewer = @orderable(wanted - min(@safe_rest(), wanted.ceil_div(2)))
   if 0 < fewer < fit { fewer } else { fit }
+}
+
+// Returns whether the trade could be split into orders that each fit the cap and are large enough,
+// but its rest after these units couldn't.
+fn Position.spoils_split(self, units: Units) -> Bool {
+  wanted = @units_to_trade()
+  @is_over_cap() and units < wanted and @even_part(wanted) > 0 and @even_part(wanted - units) == 0
+}
+
+// Returns whether the trade takes more than one order.
+fn Position.is_over_cap(self) -> Bool { @cap_in_units() is some(most) and @units_to_trade() > most }
+
+// Splits some whole lots evenly into the fewest orders that fit the cap, and returns the smallest.
+// If that's too small to order, no other split would do either, so it returns 0.
+fn Position.even_part(self, units: Units) -> Units {
+  most = @orderable(Units(min(@cap_in_units() else units, units)))
+  if most == 0 { 0 } else { @orderable(units / units.ceil_div(most)) }
 }
 
 fn Position.comes_within_tolerance(self, units: Units) -> Bool {
@@ -138,7 +165,7 @@ pub fn Position.is_barred(self) -> Bool {
   }
 
   @asset.cap is not none
-    and max(@units_to_sell(), @units_to_buy()) > 0
+    and @units_to_trade() > 0
     and Position { ..self, on_order: 0 }.next_order() == 0
 }
 
@@ -154,10 +181,12 @@ pub fn Position.units_within(self, budget: i128) -> Units {
 }
 
 // Returns whether buying just these units would leave the holding outside its tolerance, with a
-// rest that's worth less than twice the smallest order. That's a margin for prices and headroom.
+// rest that its cap won't let out, or that's worth less than twice the smallest order. That's a
+// margin for prices and headroom.
 pub fn Position.would_strand_rest(self, units: Units) -> Bool {
   rest = @units_to_buy() - units
-  if units == 0 or rest == 0 or worth(rest, @price) / 2 >= @asset.min_order { return false }
+  if units == 0 or rest == 0 { return false }
+  if worth(rest, @price) / 2 >= @asset.min_order and not @spoils_split(units) { return false }
   not @after_buying(units).is_near_target()
 }
 
@@ -176,9 +205,11 @@ pub fn Position.with_room_on(self, day: Date, today: Date, orders: [Order]) -> P
   Position { ..self, on_order: units_selling(open, @id) + units_buying(open, @id) }
 }
 
-// Returns the largest purchase that leaves a rest worth twice the smallest order.
-pub fn Position.units_leaving_rest(self) -> Units {
-  @orderable(max(@units_to_buy() - @safe_rest(), 0))
+// Returns the largest purchase within a limit that leaves a rest worth twice the smallest order, or
+// 0 if the cap wouldn't let that rest out.
+pub fn Position.units_leaving_rest(self, up_to: Units) -> Units {
+  units = @orderable(min(max(@units_to_buy() - @safe_rest(), 0), up_to))
+  if @spoils_split(units) { 0 } else { units }
 }
 
 fn Position.safe_rest(self) -> Units { count_to_reach(narrow(2 * i128(@asset.min_order)), @price) }
