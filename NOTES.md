@@ -7,7 +7,8 @@
 4. **Once only.** Running the batch again doesn't spend the same cash twice, book the same report twice, or give two orders the same id.
 5. **Dealing days.** An order for a monthly fund is released only in time for its dealing day.
 6. **Progress.** If orders are filled and the money comes, however late, the fund reaches its new mix, or is told that it has stalled. Holding back a purchase never stalls a fund or keeps it under way for ever. A fund with a deficit, or a shortfall in any currency, is never called complete.
-7. **Caps.** No order takes what an asset has on order above its cap, at the latest price. With no caps, nothing under "Caps" below changes an order or a status.
+7. **Caps.** No order takes what an asset has on order above its cap, at the latest price. At steady prices, a cap never strands a needed part of a trade that could have gone out in allowed orders. With no caps, nothing under "Caps" below changes an order or a status.
+8. **Small cash.** Foreign cash that's too small to convert never takes the place of cash that can be converted.
 
 ## Other rules
 - The pension reserve is one amount in francs, and lies outside the mix.
@@ -39,7 +40,7 @@
 - For a purchase, a currency is converted only if it will have more than its own purchases need. Once no purchase keeps the transition from being complete, foreign cash that none needs is converted to francs.
 - If a purchase leaves a rest that's within the tolerance or too small to order, no cash is converted or held back for that rest.
 - A conversion below the smallest one waits. If the fund would otherwise stall, it's rounded up to the smallest, from one currency that has that much to spare and no purchase that it has to make. What's left over stays where it went, as does cash that was converted for a last order and doesn't cover its headroom. Foreign cash that's worth less than the smallest conversion stays where it is, unless a shortfall or a deficit needs it.
-- Foreign cash that's too small to convert never takes the place of cash that can be converted, and nor does what other purchases leave of a larger amount. It's only held for what the other currencies can't supply, since more may join it.
+- Cash that's too small to convert, or that other purchases leave so, is only held for what the other currencies can't supply, since more may join it.
 - A conversion aims at no less than two minor units, so that the spread can't round it down to nothing.
 - Two currencies that each lack cash for a purchase don't pool it to pay for one.
 - Once nothing is awaited, a fund with no shortfall, no deficit and no cap that bars a trade is complete if each gap is within the tolerance or wouldn't pay for one order with its headroom. It's also complete if the other gaps, valued in francs, add up to at most a ten-thousandth of the mix, and those holdings show as too small to order. Otherwise it's stalled, and they show that they await cash.
@@ -63,6 +64,7 @@
 - An order that would go over the cap is cut to fit, in whole lots, even for a shortfall or a deficit. The rest goes out as the open orders are filled or closed, unless the holding has come within its tolerance. Open orders that a rise in price puts over the cap stay as they are.
 - If a cut would leave a rest that's too small to order, and wouldn't bring the holding within its tolerance, the order waits for any that are open. With none open, it leaves twice the smallest order, or half of the trade if that's less. If half is too small to order, all that fits goes out.
 - A trade has a split if it could all go out in orders that each fit the cap and are large enough. If a cut would leave such a trade with a rest that has none, and wouldn't bring the holding within its tolerance, the order waits for any that are open. With none open, it's one of the fewest equal parts that fit. With a cap of 8 million and a smallest order of 5, a purchase of 10 goes out as 5 and 5, one of 17 in thirds, and one of 9, which has no split, as 8 alone.
+- Both of those exceptions for the tolerance hold for a purchase, and for a trade that has no split. Any other sale may strand its rest only if no order for it is open, holdings aren't being sold down, and the fund can do without all such rests. That takes money for the reserve, the pensions in view, every overdraft and all of every purchase with its headroom, where a currency's surplus counts only if it's enough to convert, and its lack as at least the smallest conversion.
 - A purchase isn't held back if the cash covers all that its cap lets out. If the cash covers less, it's also held back where it would leave a rest that has no split, with the same exceptions as for a small rest.
 - A holding whose open orders leave no room for another shows as on order.
 - A cap bars a trade if no order would fit even with none open, because it's less than a lot or the smallest order. That includes an asset with a weight of 0 whose cap is less than a lot, unless all that's left of it fits. Nothing is sold, held or converted for that trade, and no money is expected from it. The holding shows as too small to order, and the fund is stalled once nothing else is awaited.

@@ -159,7 +159,7 @@ export fn release(mandate: Mandate, market: Market, edit books: Books) -> Batch 
 
   var desk = Desk.new(mandate, market, books)
   agenda = Agenda.new(desk)
-  for position in agenda.sales { desk.sell(position.id) }
+  for position in agenda.sales { desk.sell(position.id, position.next_order()) }
   funding.spend(edit desk, agenda)
 
   batch = Batch.new(desk, agenda)

@@ -3,6 +3,7 @@
 import time { Date }
 import ./desk { Desk }
 import ./inflows { Inflow }
+import ./leeway
 import ./money { Currency, Money, francs, narrow, quote_scale, worth }
 import ./position { Position }
 import ./rules { has_sold_off, has_sold_what_caps_allow, is_gone_or_barred }
@@ -59,7 +60,10 @@ pub fn Agenda.new(desk: Desk) -> Agenda {
       continue
     }
 
-    if position.units_to_sell() > 0 { overweight.push(position) }
+    if position.units_to_sell() > 0 {
+      overweight.push(Position { ..position, is_all_needed: true })
+    }
+
     if Need.of(desk, position) is some(need) { needs.push(need) }
   }
 
@@ -68,7 +72,7 @@ pub fn Agenda.new(desk: Desk) -> Agenda {
   today = desk.market.today
   needs.sort_by(need => (need.cutoff is none, need.cutoff else today, -need.cost_in_francs))
 
-  sales = overweight.filter(position => not position.can_be_left())
+  sales = leeway.plan_sales(desk, overweight.filter(position => not position.can_be_left()), needs)
   prove if sales.is_empty() {
     every position in overweight { position.asset.weight > 0 }
   }

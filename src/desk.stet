@@ -133,11 +133,12 @@ pub fn Desk.conversion_settles(self) -> Date {
   @mandate.calendar.days_after(@market.today, @mandate.conversion_days)
 }
 
-// Sells an asset down to its target, as far as its cap allows, if it takes orders today.
-pub fn Desk.sell(edit self, id: AssetId) {
+// Sells as many of some units as the target and the cap allow, if the asset takes orders today.
+pub fn Desk.sell(edit self, id: AssetId, up_to: Units) {
   position = @position(id)
   asset = position.asset
-  units = min(position.units_to_sell(), position.next_order())
+  most = min(min(position.units_to_sell(), position.units_that_fit()), up_to)
+  units = if asset.weight == 0 { most } else { position.orderable(most) }
   if units == 0 { return }
   prove fits_cap(asset, on_order(@orders, id) + units, fine_price(@market, id))
   prove fine_value(@market, @books, id, -sold(@orders, id) - units)

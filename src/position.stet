@@ -24,6 +24,8 @@ pub data Position {
   buying: i128,
   // The units that count toward the cap. A plan for a later day leaves out those filled by then.
   on_order: i128,
+  // Whether the fund needs all that a sale can bring, so that a cut may strand none of it.
+  is_all_needed: Bool = false,
 }
 
 pub fn Position.new(
@@ -98,7 +100,17 @@ fn Position.units_to_trade(self) -> Units { max(@units_to_sell(), @units_to_buy(
 
 fn Position.cap_in_units(self) -> i128? { i128(try @asset.cap) * quote_scale / @price.units }
 
-// Returns as much of that sale or purchase as the cap has room for, and as lets the rest go out.
+// Returns as much of that sale or purchase as the cap has room for.
+pub fn Position.units_that_fit(self) -> Units {
+  claim if succeeds and result > 0 { rules.fits_cap(@asset, @on_order + result, @price.units) }
+
+  wanted = @units_to_trade()
+  room = max((@cap_in_units() else return wanted) - @on_order, 0)
+  if wanted <= room { return wanted }
+  if @asset.weight == 0 { Units(room - room % @asset.lot) } else { @orderable(Units(room)) }
+}
+
+// Returns as many of those units as let the rest go out later.
 pub fn Position.next_order(self) -> Units {
   claim if succeeds and result > 0 { rules.fits_cap(@asset, @on_order + result, @price.units) }
 
@@ -107,17 +119,34 @@ pub fn Position.next_order(self) -> Units {
   claim if succeeds and rules.fits_cap(@asset, @on_order + whole, @price.units) { result == whole }
 
   wanted = @units_to_trade()
-  room = max((@cap_in_units() else return wanted) - @on_order, 0)
-  if wanted <= room { return wanted }
-  if @asset.weight == 0 { return Units(room - room % @asset.lot) }
+  fit = @units_that_fit()
+  if fit == wanted or fit == 0 or @asset.weight == 0 or @may_stop_at(fit) { return fit }
 
-  fit = @orderable(Units(room))
-  if fit == 0 or @comes_within_tolerance(fit) { return fit }
   cut = @sparing_rest(fit, wanted)
   if cut == 0 or not @spoils_split(cut) { return cut }
 
   // Equal parts leave the most room for prices to move either way.
   if @on_order > 0 { 0 } else { @even_part(wanted) }
+}
+
+// Returns whether these units bring the holding within its tolerance, and the rest may be stranded.
+// An open sale may have been cut to spare that rest, so the next one doesn't strand it.
+fn Position.may_stop_at(self, units: Units) -> Bool {
+  is_sale = @units_to_buy() == 0
+  after = if is_sale { @after_selling(units) } else { @after_buying(units) }
+  if @is_near_target() or not after.is_near_target() { return false }
+  not (is_sale and (@is_all_needed or @on_order > 0) and @spoils_split(units))
+}
+
+// Returns the most units that the trade's last cut may leave, and that are too few to order.
+pub fn Position.units_left_over(self) -> Units {
+  if @asset.weight == 0 or not @is_over_cap() { return 0 }
+  wanted = @units_to_trade()
+  if @is_all_needed and @even_part(wanted) > 0 { return 0 }
+
+  most = Position { ..self, on_order: 0 }.units_that_fit()
+  rest = if most == 0 { wanted } else { wanted % most }
+  if @orderable(rest) > 0 { 0 } else { rest }
 }
 
 // Cuts the units that fit further, if the rest of the trade would be too small ever to go out.
@@ -135,7 +164,7 @@ fn Position.sparing_rest(self, fit: Units, wanted: Units) -> Units {
 // but its rest after these units couldn't.
 fn Position.spoils_split(self, units: Units) -> Bool {
   wanted = @units_to_trade()
-  @is_over_cap() and units < wanted and @even_part(wanted) > 0 and @even_part(wanted - units) == 0
+  units < wanted and @even_part(wanted) > 0 and @even_part(wanted - units) == 0
 }
 
 // Returns whether the trade takes more than one order.
@@ -146,11 +175,6 @@ fn Position.is_over_cap(self) -> Bool { @cap_in_units() is some(most) and @units
 fn Position.even_part(self, units: Units) -> Units {
   most = @orderable(Units(min(@cap_in_units() else units, units)))
   if most == 0 { 0 } else { @orderable(units / units.ceil_div(most)) }
-}
-
-fn Position.comes_within_tolerance(self, units: Units) -> Bool {
-  after = if @units_to_buy() > 0 { @after_buying(units) } else { @after_selling(units) }
-  after.is_near_target() and not @is_near_target()
 }
 
 // Returns whether there's a trade to make, and no order for it would fit even with none open.
@@ -166,7 +190,7 @@ pub fn Position.is_barred(self) -> Bool {
 
   @asset.cap is not none
     and @units_to_trade() > 0
-    and Position { ..self, on_order: 0 }.next_order() == 0
+    and Position { ..self, on_order: 0 }.units_that_fit() == 0
 }
 
 // Returns as much of the whole purchase as a budget is sure to pay for.
@@ -186,7 +210,8 @@ pub fn Position.units_within(self, budget: i128) -> Units {
 pub fn Position.would_strand_rest(self, units: Units) -> Bool {
   rest = @units_to_buy() - units
   if units == 0 or rest == 0 { return false }
-  if worth(rest, @price) / 2 >= @asset.min_order and not @spoils_split(units) { return false }
+  is_small = worth(rest, @price) / 2 < @asset.min_order
+  if not is_small and not (@is_over_cap() and @spoils_split(units)) { return false }
   not @after_buying(units).is_near_target()
 }
 

@@ -8,15 +8,16 @@ import /src/mandate { Asset, Mandate }
 import /src/money { Money }
 import /src/outlook { Forecast }
 import /src/reports { Report }
-import /src/samples {
-  at_par, daily, day, million, mix, opening, outlook_from, owed, pension, schedule, sell,
-}
+import /src/samples { at_par, daily, day, million, mix, opening, owed, pension, schedule, sell }
 
 fn capped(weight: Int, cap: Money, min_order: Money) -> Asset {
   Asset { ..daily("CHF", weight), cap, min_order }
 }
 
-fn foreseen(mandate: Mandate, books: Books) -> Forecast { outlook_from(day(1, 11), mandate, books) }
+fn foreseen(mandate: Mandate, books: Books) -> Forecast {
+  until = Date.of(2050, 1, 1) else panic("no such day")
+  pacer.forecast(mandate, at_par(mandate, day(1, 11)), books, day(1, 12), until)
+}
 
 // Returns the units of each order for an asset.
 fn parts(forecast: Forecast, id: Str) -> List<Int> {
@@ -54,6 +55,15 @@ test "it's sold if a purchase needs it, and left if it would only be cash" {
   expect parts(forecast, "bonds").sum() == sold and parts(forecast, "shares").sum() == shares * 100
   expect forecast.ending is :completes(_)
   if shares == 0 { expect forecast.ending == :completes(day(1, 13)) }
+}
+
+test "a second run in a monthly fund's window doesn't strand the rest either" {
+  (start, opened) = tolerant_bonds(10_000)
+  var mandate = copy start
+  mandate.assets["bonds"].dealing = :monthly(day: 29, notice: 5)
+  books = Books { ..opened, pensions: [pension(5_800_000_00, day(3, 25))] }
+  expect schedule(foreseen(mandate, books))
+    == [(day(1, 20), sell("bonds", 38_000)), (day(2, 17), sell("bonds", 20_000))]
 }
 
 test "a sale of 17 million goes out in three orders of 5 to 8 million" {
@@ -179,8 +189,5 @@ test "caps that every sale fits in parts leave nothing unfunded" (_seed: u8) {
   others = 10_000 - in_cash - mandate.assets.values().sum(asset => Int(asset.weight))
   mandate.assets["others"] = daily("CHF", others)
   books.holdings["others"] = others
-  forecast = pacer.forecast(mandate, at_par(mandate, day(1, 11)), books, day(1, 12), far_off())
-  expect forecast.ending is :completes(_)
+  expect foreseen(mandate, books).ending is :completes(_)
 }
-
-fn far_off() -> Date { Date.of(2050, 1, 1) else panic("no such day") }
