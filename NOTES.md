@@ -64,7 +64,8 @@
 - An order that would go over the cap is cut to fit, in whole lots, even for a shortfall or a deficit. The rest goes out as the open orders are filled or closed, unless the holding has come within its tolerance. Open orders that a rise in price puts over the cap stay as they are.
 - If a cut would leave a rest that's too small to order, and wouldn't bring the holding within its tolerance, the order waits for any that are open. With none open, it leaves twice the smallest order, or half of the trade if that's less. If half is too small to order, all that fits goes out.
 - A trade has a split if it could all go out in orders that each fit the cap and are large enough. If a cut would leave such a trade with a rest that has none, and wouldn't bring the holding within its tolerance, the order waits for any that are open. With none open, it's one of the fewest equal parts that fit. With a cap of 8 million and a smallest order of 5, a purchase of 10 goes out as 5 and 5, one of 17 in thirds, and one of 9, which has no split, as 8 alone.
-- Both of those exceptions for the tolerance hold for a purchase, and for a trade that has no split. Any other sale may strand its rest only if no order for it is open, holdings aren't being sold down, and the fund can do without all such rests. That takes money for the reserve, the pensions in view, every overdraft and all of every purchase with its headroom, where a currency's surplus counts only if it's enough to convert, and its lack as at least the smallest conversion.
+- If the fund couldn't pay for all its purchases even with every excess sold, a capped purchase is split as if it were smaller by all that's lacking. That includes the headroom of its last order, taken to be a smallest one.
+- A cut that brings a holding within its tolerance may strand the rest of a purchase, or of a trade that has no split. Any other sale may do so only if no order for it is open, holdings aren't being sold down, and the fund can do without all such rests. That takes money for the reserve, the pensions in view, every overdraft and all of every purchase with its headroom, where a currency's surplus counts only if it's enough to convert, and its lack as at least the smallest conversion.
 - A purchase isn't held back if the cash covers all that its cap lets out. If the cash covers less, it's also held back where it would leave a rest that has no split, with the same exceptions as for a small rest.
 - A holding whose open orders leave no room for another shows as on order.
 - A cap bars a trade if no order would fit even with none open, because it's less than a lot or the smallest order. That includes an asset with a weight of 0 whose cap is less than a lot, unless all that's left of it fits. Nothing is sold, held or converted for that trade, and no money is expected from it. The holding shows as too small to order, and the fund is stalled once nothing else is awaited.

@@ -72,6 +72,7 @@ pub fn Agenda.new(desk: Desk) -> Agenda {
   today = desk.market.today
   needs.sort_by(need => (need.cutoff is none, need.cutoff else today, -need.cost_in_francs))
 
+  leeway.plan_purchases(desk, overweight, edit needs)
   sales = leeway.plan_sales(desk, overweight.filter(position => not position.can_be_left()), needs)
   prove if sales.is_empty() {
     every position in overweight { position.asset.weight > 0 }

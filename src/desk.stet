@@ -154,7 +154,7 @@ pub fn Desk.buy(edit self, id: AssetId, up_to: Units) {
   position = @position(id)
   asset = position.asset
   covered = position.units_within(@spendable(asset.currency))
-  units = position.orderable(min(min(covered, position.next_order()), up_to))
+  units = position.orderable(min(min(covered, position.units_that_fit()), up_to))
   if units == 0 { return }
   prove fits_cap(asset, on_order(@orders, id) + units, fine_price(@market, id))
   prove fine_value(@market, @books, id, bought(@orders, id) + units)

@@ -77,7 +77,8 @@ fn fund(edit desk: Desk, edit cash: Treasury, pacing: Pacing, need: Need) -> Mon
   missing = need.cost - narrow(before - desk.spendable(currency))
 
   // The rest may be within the tolerance or less than the smallest order, and never be bought.
-  rest = Need.of(desk, desk.position(need.position.id)) else {
+  left = Position { ..desk.position(need.position.id), unaffordable: need.position.unaffordable }
+  rest = Need.of(desk, left) else {
     cash.expect_to_save(currency, missing)
     return 0
   }

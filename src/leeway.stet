@@ -31,6 +31,40 @@ fn needs_rests(desk: Desk, sales: [Position], needs: [Need]) -> Bool {
   total < 0
 }
 
+// Has each purchase that goes out in parts split only what the fund could pay for, with every
+// excess sold. It takes its cash bit by bit, so any lack of money is likely to fall on it.
+pub fn plan_purchases(desk: Desk, overweight: [Position], edit needs: List<Need>) {
+  if needs.all(need => not need.position.is_over_cap()) { return }
+
+  market = desk.market
+  var balances = balances_after(desk, overweight)
+  for need in needs {
+    position = need.position
+    balances[position.asset.currency] -= worth(position.units_to_buy(), position.price)
+      - unspent(position)
+  }
+
+  // An open purchase gives back its headroom when it's filled.
+  for order in desk.orders {
+    :buy(id, units, currency, max_cost) = order.trade else continue
+    balances[currency] += max(max_cost - worth(units, market.price(id)), 0)
+  }
+
+  var margin: i128 = 0
+  for currency, balance in balances { margin += market.in_fine_rappen(narrow(balance), currency) }
+  for edit need in needs {
+    position = need.position
+    if not position.is_over_cap() { continue }
+    rate = market.rate(position.asset.currency)
+    need.position = position.with_margin(margin.floor_div(rate.units) - unspent(position))
+  }
+}
+
+// Returns the money that a purchase leaves to the others, because it has no split.
+fn unspent(position: Position) -> Int {
+  worth(Position { ..position, is_all_needed: true }.units_left_over(), position.price)
+}
+
 // Returns what each currency will have for purchases, once all its money has come and these sales
 // have gone as far as they will.
 fn balances_after(desk: Desk, sales: [Position]) -> Map<Currency, i128> {

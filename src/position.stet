@@ -26,6 +26,9 @@ pub data Position {
   on_order: i128,
   // Whether the fund needs all that a sale can bring, so that a cut may strand none of it.
   is_all_needed: Bool = false,
+  // The last units of a purchase, that the fund won't have the money for. Its split leaves them
+  // out.
+  unaffordable: Units = 0,
 }
 
 pub fn Position.new(
@@ -126,7 +129,7 @@ pub fn Position.next_order(self) -> Units {
   if cut == 0 or not @spoils_split(cut) { return cut }
 
   // Equal parts leave the most room for prices to move either way.
-  if @on_order > 0 { 0 } else { @even_part(wanted) }
+  if @on_order > 0 { 0 } else { @even_part(@units_to_split()) }
 }
 
 // Returns whether these units bring the holding within its tolerance, and the rest may be stranded.
@@ -163,12 +166,24 @@ fn Position.sparing_rest(self, fit: Units, wanted: Units) -> Units {
 // Returns whether the trade could be split into orders that each fit the cap and are large enough,
 // but its rest after these units couldn't.
 fn Position.spoils_split(self, units: Units) -> Bool {
-  wanted = @units_to_trade()
-  units < wanted and @even_part(wanted) > 0 and @even_part(wanted - units) == 0
+  whole = @units_to_split()
+  units < whole and @even_part(whole) > 0 and @even_part(whole - units) == 0
+}
+
+fn Position.units_to_split(self) -> Units { max(@units_to_trade() - @unaffordable, 0) }
+
+// Returns the purchase as it should be split, if all the purchases would leave this much of its
+// currency. The last order has to pay for its headroom, as each earlier one's is freed by its fill.
+pub fn Position.with_margin(self, margin: i128) -> Position {
+  least = count_to_reach(@asset.min_order, @price).round_up(@asset.lot)
+  lacking = narrow(max(@max_cost(least) - cost(least, @price) - margin, 0))
+  Position { ..self, unaffordable: count_to_reach(lacking, @price).round_up(@asset.lot) }
 }
 
 // Returns whether the trade takes more than one order.
-fn Position.is_over_cap(self) -> Bool { @cap_in_units() is some(most) and @units_to_trade() > most }
+pub fn Position.is_over_cap(self) -> Bool {
+  @cap_in_units() is some(most) and @units_to_trade() > most
+}
 
 // Splits some whole lots evenly into the fewest orders that fit the cap, and returns the smallest.
 // If that's too small to order, no other split would do either, so it returns 0.

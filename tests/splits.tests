@@ -5,7 +5,7 @@ import time { Date }
 import /pacer { record, release }
 import /src/books { Books, Event }
 import /src/mandate { Asset, Mandate }
-import /src/money { Money }
+import /src/money { Money, Units }
 import /src/outlook { Forecast }
 import /src/reports { Report }
 import /src/samples { at_par, daily, day, million, mix, opening, owed, pension, schedule, sell }
@@ -159,7 +159,7 @@ test "whether or not it has a split, as much is sold as any orders could sell" (
   expect parts(foreseen(mandate, books), "fund").sum() == most_orderable(asset, units)
 }
 
-test "caps that every sale fits in parts leave nothing unfunded" (_seed: u8) {
+test "caps that every trade fits in parts leave nothing unfunded" (_seed: u8) {
   set_time_limit(120s)
   var mandate = mix([]), books = opening([], []), raised = 0
   mandate.tolerance = Sim.below(sim.one_of([100, 1000]))
@@ -175,13 +175,16 @@ test "caps that every sale fits in parts leave nothing unfunded" (_seed: u8) {
   // The money is for pensions, the reserve, an overdraft and purchases, and the rest stays in cash.
   var in_cash = raised
   for number in 0..Sim.below(4) {
-    units = sim.one_of([in_cash, Sim.below(in_cash + 1)])
+    var asset = if Sim.below(2) == 0 { some_capped(0) } else { daily("CHF", 0) }
+    asset.currency = sim.one_of(["CHF", "EUR"])
+    if Sim.below(4) == 0 { asset.dealing = :monthly(day: 15, notice: 5) }
+    units = most_orderable(asset, sim.one_of([in_cash, Sim.below(in_cash + 1)]))
     in_cash -= units
-    match Sim.below(4) {
+    match Sim.below(6) {
       0 => books.pensions.push(pension(units * price, day(2, 25)))
       1 => mandate.pension_reserve += units * price
       2 => books.cash.get_or_insert("USD", 0) -= units * price
-      else => mandate.assets["new {number}"] = daily(sim.one_of(["CHF", "EUR"]), units)
+      else => mandate.assets["new {number}"] = Asset { ..asset, weight: units }
     }
   }
 
@@ -190,4 +193,38 @@ test "caps that every sale fits in parts leave nothing unfunded" (_seed: u8) {
   mandate.assets["others"] = daily("CHF", others)
   books.holdings["others"] = others
   expect foreseen(mandate, books).ending is :completes(_)
+}
+
+test "a purchase that the fund can't quite pay for is split by what it can" {
+  // Equal thirds of the 17 million would leave too little cash for the last.
+  var mandate = mix([("fund", capped(1700, 8 * million, 5 * million))])
+  mandate.assets["gold"] = Asset { ..daily("CHF", 8300), lot: 1_000_000 }
+  mandate.tolerance = 600
+  forecast = foreseen(mandate, opening([("CHF", 16 * million)], [("gold", 840_000)]))
+  expect parts(forecast, "fund") == [80_000, 80_000] and forecast.ending is :completes(_)
+}
+
+test "that's so even if the whole purchase has no split" {
+  var mandate = mix([("fund", capped(1400, 6 * million, 5 * million))])
+  mandate.assets["gold"] = Asset { ..daily("CHF", 8600), lot: 1_000_000 }
+  forecast = foreseen(mandate, opening([("CHF", 10 * million)], [("gold", 900_000)]))
+  expect parts(forecast, "fund") == [50_000, 50_000]
+}
+
+test "a split leaves the cash for its last order's headroom" {
+  fund = Asset { ..capped(10_000, 8 * million, 5 * million), headroom: 100 }
+  bought = parts(foreseen(mix([("fund", fund)]), opening([("CHF", 18 * million)], [])), "fund")
+  expect bought.size == 3 and bought.sum() >= 179_000
+}
+
+test "all that the money pays for is bought, if that has a split" (_seed: u8) {
+  set_time_limit(120s)
+  asset = some_capped(5000)
+  units = Sim.below(300)
+  affordable = units - Sim.below(min(units, 60) + 1)
+  mandate = mix([("fund", asset), ("gold", Asset { ..daily("CHF", 5000), lot: 10_000 })])
+  holdings: List<(Text, Units)> = [("fund", 5000 - units), ("gold", 5000 + units - affordable)]
+  books = opening([(sim.one_of(["CHF", "USD"]), affordable * price)], holdings)
+  bought = parts(foreseen(mandate, books), "fund").sum()
+  expect not has_split(asset, affordable) or bought == affordable - affordable % asset.lot
 }
