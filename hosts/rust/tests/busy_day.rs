@@ -84,3 +84,52 @@ fn a_hundred_fills_of_each_of_a_thousand_sales_are_recorded_and_so_are_their_rec
     assert_eq!(books.cash["CHF"], 5_000_000_000_000);
     assert!(books.open_orders.is_empty() && books.receivables.is_empty());
 }
+
+const COUNT: i64 = 150_000;
+const DUE: TimeDate = TimeDate { year: 2027, month: 1, day: 13 };
+
+/// Each list of the books has `COUNT` entries, and each name is shared by `sharing` of them.
+fn full_books(sharing: i64) -> Books {
+    let mut books = Books::with_defaults([].into(), [("bonds".into(), 2 * COUNT)].into());
+    for id in 0..COUNT {
+        let reference = format!("entry {}", id / sharing);
+        let (francs, asset) = (String::from("CHF"), String::from("bonds"));
+        let trade = match id % 3 {
+            0 => Trade::Sell { asset, units: 2 },
+            1 => Trade::Buy { asset, units: 2, currency: francs.clone(), max_cost: 2 },
+            _ => Trade::Convert { from: francs.clone(), to: "USD".into(), amount: 2 },
+        };
+        books.open_orders.push(Order { id, trade, deals: DUE, settles: DUE });
+        books.pensions.push(Pension { reference: reference.clone(), amount: 2, due: DUE });
+        books.payables.push(Payment { reference, currency: francs, amount: 2, due: DUE });
+    }
+    books.receivables = books.payables.clone();
+    books
+}
+
+/// A search or a shift of a list for each report would take minutes.
+#[test]
+fn every_kind_of_report_is_quick_in_any_order_and_with_shared_references() {
+    let asset = Asset::with_defaults("CHF".into(), 10_000);
+    let mandate = Mandate::with_defaults([("bonds".into(), asset)].into(), 0);
+    let kinds: [fn(i64, String, i64) -> Event; 5] = [
+        |order, _, amount| Event::Filled { order, quantity: amount, amount, due: DUE },
+        |order, _, _| Event::Closed { order },
+        |_, receivable, amount| Event::Received { receivable, amount },
+        |_, payable, amount| Event::Paid { payable, amount },
+        |_, pension, amount| Event::PensionPaid { pension, amount },
+    ];
+
+    // The steps go forward, backward and all over the lists. An amount of 2 settles an entry.
+    for (step, sharing, amount) in [(1, 1, 2), (COUNT - 1, 1, 2), (7919, 1, 1), (1, COUNT, 2)] {
+        let opening = full_books(sharing);
+        for kind in kinds {
+            let reports: Vec<_> = (0..COUNT)
+                .map(|at| at * step % COUNT)
+                .map(|id| (id, kind(id, format!("entry {}", id / sharing), amount)))
+                .map(|(id, event)| report(format!("report {id}"), event))
+                .collect();
+            assert_eq!(record_in_time(&mandate, &reports, &mut opening.clone()), None);
+        }
+    }
+}
