@@ -60,6 +60,8 @@ pub fn Treasury.spare(self, desk: Desk, currency: Currency) -> Money {
 
 // Returns the spare cash that the currency's own purchases won't need.
 fn Treasury.unneeded(self, desk: Desk, currency: Currency) -> Money {
+  // Most currencies have no surplus, and working out what's spare goes through every order.
+  if @purse(currency).surplus <= 0 { return 0 }
   @within_surplus(currency, @spare(desk, currency))
 }
 
