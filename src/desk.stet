@@ -163,6 +163,7 @@ pub fn Desk.buy(edit self, id: AssetId, up_to: Units) {
   prove position.max_cost(units) <= position.max_cost(covered)
 
   trade = Trade.buy(id, units, asset.currency, position.max_cost(units))
+  prove is_sound(@mandate, @market, trade)
   order = @ticket(trade, asset.dealing, asset.settlement_days) else return
   @orders.push(order)
 }

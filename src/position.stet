@@ -107,6 +107,9 @@ fn Position.cap_in_units(self) -> i128? { i128(try @asset.cap) * quote_scale / @
 pub fn Position.units_that_fit(self) -> Units {
   claim if succeeds and result > 0 { rules.fits_cap(@asset, @on_order + result, @price.units) }
 
+  spec whole = max(@units_to_sell(), @units_to_buy())
+  claim if succeeds and rules.fits_cap(@asset, @on_order + whole, @price.units) { result == whole }
+
   wanted = @units_to_trade()
   room = max((@cap_in_units() else return wanted) - @on_order, 0)
   if wanted <= room { return wanted }
@@ -188,6 +191,8 @@ pub fn Position.is_over_cap(self) -> Bool {
 // Splits some whole lots evenly into the fewest orders that fit the cap, and returns the smallest.
 // If that's too small to order, no other split would do either, so it returns 0.
 fn Position.even_part(self, units: Units) -> Units {
+  claim if succeeds and result > 0 { rules.fits_cap(@asset, result, @price.units) }
+
   most = @orderable(Units(min(@cap_in_units() else units, units)))
   if most == 0 { 0 } else { @orderable(units / units.ceil_div(most)) }
 }
