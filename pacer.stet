@@ -8,6 +8,7 @@ import ./src/books { Books }
 import ./src/dealing_rules { is_timely }
 import ./src/desk { Desk }
 import ./src/funding
+import ./src/ledger { Ledger }
 import ./src/mandate { Mandate }
 import ./src/market { Market }
 import ./src/money { Currency, francs }
@@ -232,15 +233,15 @@ export fn record(mandate: Mandate, reports: [Report], edit books: Books) fails R
     books.pensions == (old books).pensions
   }
 
-  var draft = copy books
+  var draft = Ledger.new(books, reports)
   for at, report in reports {
     // The draft is the books with the reports so far booked.
-    invariant are_booked(mandate, reports[..at], books, draft)
+    invariant are_booked(mandate, reports[..at], books, draft.books())
     invariant every done in reports[..at] { draft.recorded.has(done.reference) }
     invariant every reference, _ in books.recorded { draft.recorded.has(reference) }
     invariant every currency: Currency {
-      uncommitted(draft, currency)
-        >= uncommitted(books, currency) - pension_cost(books, draft, currency)
+      uncommitted(draft.books(), currency)
+        >= uncommitted(books, currency) - pension_cost(books, draft.books(), currency)
     }
 
     invariant every done in reports[..at] { draft.recorded.get(done.reference) == done.event }
@@ -249,10 +250,28 @@ export fn record(mandate: Mandate, reports: [Report], edit books: Books) fails R
         or (not books.recorded.has(reference) and reports.any(each => each.reference == reference))
     }
 
+    invariant if reports.all(each => books.recorded.has(each.reference)) {
+      identical(draft.books(), books)
+    }
+
+    invariant if reports.all(
+      each => books.recorded.has(each.reference) or each.event is not :received(_, _)
+    ) {
+      every currency: Currency { cash_in(draft.books(), currency) <= cash_in(books, currency) }
+    }
+
+    invariant draft.cash.values().sum() - books.cash.values().sum()
+      == net_settled(draft.books()) - net_settled(books)
+    invariant if reports.all(
+      each => books.recorded.has(each.reference) or each.event is not :pension_paid(_, _)
+    ) {
+      draft.books().pensions == books.pensions
+    }
+
     report.book_once(mandate, edit draft)
   }
 
-  books = draft
+  books = draft.close()
 }
 
 // Says what would be released on each day through `until`, if prices stayed as they are, and every

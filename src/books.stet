@@ -1,6 +1,7 @@
 import time { Date }
 import ./money { AssetId, Currency, Money, Units }
 import ./order { Order, OrderId }
+import ./pile { Keyed }
 import ./rules
 
 // The fund's books. They're plain data, which the caller keeps from one run to the next.
@@ -25,8 +26,16 @@ pub data Books {
 // Money that hasn't settled yet.
 pub data Payment { reference: Text, currency: Currency, amount: Money, due: Date }
 
+pub Payment is Keyed<Text> {
+  fn key(self) -> read Text { @reference }
+}
+
 // A payment of Rappen. It's made on its due date, or if that's closed, on the business day before.
 pub data Pension { reference: Text, amount: Money, due: Date }
+
+pub Pension is Keyed<Text> {
+  fn key(self) -> read Text { @reference }
+}
 
 pub type Event =
   // Some or all of an order was dealt. `quantity` is the units, or for a conversion the amount

@@ -1,5 +1,6 @@
 import time { Date }
 import ./money { AssetId, Currency, Money, Units }
+import ./pile { Keyed }
 import ./rules
 
 pub type OrderId = Int
@@ -26,6 +27,10 @@ pub data Order {
   deals: Date,
   // The day on which its money should move.
   settles: Date,
+}
+
+pub Order is Keyed<OrderId> {
+  fn key(self) -> read OrderId { @id }
 }
 
 pub fn Order.is_for(self, id: AssetId) -> Bool {

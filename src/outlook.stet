@@ -2,6 +2,7 @@
 
 import time { Date }
 import ./books { Books, Pension }
+import ./ledger { Ledger }
 import ./mandate { Mandate }
 import ./market { Market }
 import ./money { cost, francs, narrow, worth }
@@ -26,13 +27,20 @@ pub type Ending = completes(Date) | stalls(Date) | still_under_way
 
 // Fills the open orders that deal before the market's day.
 pub fn fill_orders(mandate: Mandate, market: Market, edit books: Books) {
-  for order in books.open_orders.filter(order => order.deals < market.today) {
-    fill(mandate, market, order, edit books)
-  }
+  dealt = books.open_orders.filter(order => order.deals < market.today)
+  if dealt.is_empty() { return }
+
+  // These may be very long, and would be copied for nothing each day.
+  pensions = replace(edit books.pensions, [])
+  recorded = replace(edit books.recorded, Map())
+
+  var ledger = Ledger.new(books, [])
+  for order in dealt { fill(mandate, market, order, edit ledger) }
+  books = Books { ..ledger.close(), pensions, recorded }
 }
 
 // Fills an order at the latest prices. A purchase that they've put beyond its limit lapses.
-fn fill(mandate: Mandate, market: Market, order: Order, edit books: Books) {
+fn fill(mandate: Mandate, market: Market, order: Order, edit ledger: Ledger) {
   amount = match order.trade {
     :sell(id, units) => worth(units, market.price(id))
     :convert(from, to, sold) => market.exchanged(sold, from, to, :floor)
@@ -40,7 +48,7 @@ fn fill(mandate: Mandate, market: Market, order: Order, edit books: Books) {
   }
 
   if order.trade is :buy(_, _, _, max_cost) and amount > max_cost {
-    books.open_orders.retain(other => other.id != order.id)
+    ledger.open_orders.remove_first(order.id)
     return
   }
 
@@ -53,7 +61,7 @@ fn fill(mandate: Mandate, market: Market, order: Order, edit books: Books) {
     due: order.settles,
   }
 
-  book_fill(mandate, whole, edit books) catch reason { fail Rejected { reference, reason } }
+  book_fill(mandate, whole, edit ledger) catch reason { fail Rejected { reference, reason } }
 }
 
 // Settles what's due by today. Money that's owed to the fund comes on the `arrival` of its due

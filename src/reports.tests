@@ -1,3 +1,4 @@
+import ./books { Books }
 import ./samples {
   buy, convert, daily, day, flat_market, million, mix, open, opening, sell, trades_on,
 }
