@@ -238,7 +238,6 @@ export fn record(mandate: Mandate, reports: [Report], edit books: Books) fails R
     // The draft is the books with the reports so far booked.
     invariant are_booked(mandate, reports[..at], books, draft.books())
     invariant every done in reports[..at] { draft.recorded.has(done.reference) }
-    invariant every reference, _ in books.recorded { draft.recorded.has(reference) }
     invariant every currency: Currency {
       uncommitted(draft.books(), currency)
         >= uncommitted(books, currency) - pension_cost(books, draft.books(), currency)

@@ -164,6 +164,7 @@ pub fn Desk.buy(edit self, id: AssetId, up_to: Units) {
 
   trade = Trade.buy(id, units, asset.currency, position.max_cost(units))
   prove is_sound(@mandate, @market, trade)
+  prove is_within_cap(@mandate, @market, trade)  // The proof takes a long search without it.
   order = @ticket(trade, asset.dealing, asset.settlement_days) else return
   @orders.push(order)
 }

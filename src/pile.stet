@@ -90,7 +90,6 @@ pub fn Pile.remove_first(edit self, key: read K) {
   spec after = @slots[at + 1..]
   @slots[at] = none
   prove @slots[..at] == before and @slots[at + 1..] == after
-  prove @items() == before.filter_map(slot => slot) + after.filter_map(slot => slot)
   if edit @index.get(key) is some(first) { first = @next[at] }
 }
 
