@@ -34,7 +34,7 @@ fn needs_rests(desk: Desk, sales: [Position], needs: [Need]) -> Bool {
 // Has each purchase that goes out in parts split only what the fund could pay for, with every
 // excess sold. It takes its cash bit by bit, so any lack of money is likely to fall on it.
 pub fn plan_purchases(desk: Desk, overweight: [Position], edit needs: List<Need>) {
-  if needs.all(need => not need.position.is_over_cap()) { return }
+  if needs.all(need => not need.position.is_cut()) { return }
 
   market = desk.market
   var balances = balances_after(desk, overweight)
@@ -54,7 +54,7 @@ pub fn plan_purchases(desk: Desk, overweight: [Position], edit needs: List<Need>
   for currency, balance in balances { margin += market.in_fine_rappen(narrow(balance), currency) }
   for edit need in needs {
     position = need.position
-    if not position.is_over_cap() { continue }
+    if not position.is_cut() { continue }
     rate = market.rate(position.asset.currency)
     need.position = position.with_margin(margin.floor_div(rate.units) - unspent(position))
   }

@@ -146,7 +146,7 @@ fn Position.may_stop_at(self, units: Units) -> Bool {
 
 // Returns the most units that the trade's last cut may leave, and that are too few to order.
 pub fn Position.units_left_over(self) -> Units {
-  if @asset.weight == 0 or not @is_over_cap() { return 0 }
+  if @asset.weight == 0 or not @is_cut() { return 0 }
   wanted = @units_to_trade()
   if @is_all_needed and @even_part(wanted) > 0 { return 0 }
 
@@ -183,10 +183,8 @@ pub fn Position.with_margin(self, margin: i128) -> Position {
   Position { ..self, unaffordable: count_to_reach(lacking, @price).round_up(@asset.lot) }
 }
 
-// Returns whether the trade takes more than one order.
-pub fn Position.is_over_cap(self) -> Bool {
-  @cap_in_units() is some(most) and @units_to_trade() > most
-}
+// Returns whether the cap has no room for the whole trade.
+pub fn Position.is_cut(self) -> Bool { @units_that_fit() < @units_to_trade() }
 
 // Splits some whole lots evenly into the fewest orders that fit the cap, and returns the smallest.
 // If that's too small to order, no other split would do either, so it returns 0.
@@ -231,7 +229,7 @@ pub fn Position.would_strand_rest(self, units: Units) -> Bool {
   rest = @units_to_buy() - units
   if units == 0 or rest == 0 { return false }
   is_small = worth(rest, @price) / 2 < @asset.min_order
-  if not is_small and not (@is_over_cap() and @spoils_split(units)) { return false }
+  if not is_small and not (@is_cut() and @spoils_split(units)) { return false }
   not @after_buying(units).is_near_target()
 }
 

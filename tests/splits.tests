@@ -211,6 +211,13 @@ test "that's so even if the whole purchase has no split" {
   expect parts(forecast, "fund") == [50_000, 50_000]
 }
 
+test "and if the rest would fit the cap, but for an open order" {
+  fund = Asset { ..capped(1300, 10 * million, 3 * million), dealing: :monthly(day: 29, notice: 5) }
+  mandate = mix([("fund", fund), ("gold", Asset { ..daily("CHF", 8700), lot: 1_000_000 })])
+  forecast = foreseen(mandate, opening([("CHF", 12_500_000_00)], [("gold", 875_000)]))
+  expect parts(forecast, "fund").sum() == 125_000
+}
+
 test "a split leaves the cash for its last order's headroom" {
   fund = Asset { ..capped(10_000, 8 * million, 5 * million), headroom: 100 }
   bought = parts(foreseen(mix([("fund", fund)]), opening([("CHF", 18 * million)], [])), "fund")
@@ -219,7 +226,7 @@ test "a split leaves the cash for its last order's headroom" {
 
 test "all that the money pays for is bought, if that has a split" (_seed: u8) {
   set_time_limit(120s)
-  asset = some_capped(5000)
+  asset = Asset { ..some_capped(5000), dealing: each(:daily, :monthly(day: 29, notice: 5)) }
   units = Sim.below(300)
   affordable = units - Sim.below(min(units, 60) + 1)
   mandate = mix([("fund", asset), ("gold", Asset { ..daily("CHF", 5000), lot: 10_000 })])
