@@ -45,14 +45,14 @@ fn main() -> Result<(), Box<dyn std::error::Error>> {
 
 Enter the pensions that are coming in the books' `pensions`. Runs plan for those whose pay day is within the mandate's `look_ahead_days`, which is 90 by default.
 
-To limit how much of an asset is on order at once, set its `cap`, in minor units of its own currency. A larger trade then goes out in parts, as the open orders are filled or closed.
+To limit how much of an asset is on order at once, set its `cap`, in minor units of its own currency. A larger trade then goes out in parts, as the open orders are filled or closed. The parts are sized so that the last is still large enough to order, where that's possible.
 
 On each business day:
 1. **`record`** the fills, closed orders, settlements and scheduled pensions paid (`Event::PensionPaid`) since the last run. Put anything else, such as dividends, straight into the books.
 2. **`release`** with the latest prices. It returns the orders, each holding's progress, any shortfall or late money, the pay days that have a deficit, and whether the transition is complete or stalled.
 3. **Save the books, and then send the orders,** with each purchase's `max_cost` as its limit. After a crash, the books' `open_orders` and their ids say what should have gone out.
 
-**`forecast`** gives the remaining orders day by day, the date of completion and the lowest balance of francs until then, for a day on which you expect late money. It changes nothing. Today's orders come from the books as they are, so money that isn't recorded yet is spent tomorrow at the earliest.
+**`forecast`** gives the remaining orders day by day, the date of completion and the lowest balance of francs until then, for a day on which you expect the late money that you're owed. It changes nothing. Today's orders come from the books as they are, so money that isn't recorded yet is spent tomorrow at the earliest.
 
 For a real fund, set these four, which are 0 by default:
 - The mandate's `tolerance`, so that moving prices don't bring new orders for ever.
@@ -67,7 +67,7 @@ For a real fund, set these four, which are 0 by default:
 - **A deficit can remain where only passing a target would cure it,** for the same reasons. It also remains if what's sold for it can't deal and settle before the pay day, which a cap makes likelier.
 - **A pension that comes into view can force a sale of what was just bought.** It comes off the mix only then, and a fund that was complete is under way again. If pensions come into view faster than those sales settle, the fund stays under way until the schedule runs out. A longer look-ahead or a `cash_weight` helps.
 - **A cap isn't a daily limit.** It counts only what's unfilled, so a run after a fill can release more on the same day.
-- **A cap that's less than a lot or the smallest order stalls the fund,** and that holding shows as too small to order. One that's less than twice the smallest order can leave a rest that's never ordered.
+- **A cap that's less than a lot or the smallest order stalls the fund,** and that holding shows as too small to order. One that's less than twice the smallest order can leave a rest that's never ordered, if the trade can't be split into allowed orders, or if prices or fees change what's left of it.
 - **A transition may not end if fees take all that a sale brings.** The mandate carries no fees, so a sale for the reserve is then repeated every day.
 - **A spread can be paid twice.** A holding within its tolerance isn't bought further, so foreign cash that was on its way for it is changed back.
 - **A fund can stall though an order would help,** if two currencies could only pay for a purchase together. It also stalls if more than a ten-thousandth of its mix is lacking, and that money is in holdings or amounts that are too small to sell or convert.
@@ -94,18 +94,17 @@ The claims are on `release` and `record` in pacer.stet, in the terms of src/rule
 It isn't proved that pensions can be paid. A run may invest the francs in hand because others are due before the pay day, and those can come late. The rules on the reserve and deficits also say nothing about spending other currencies.
 
 **Only tested:**
-- That any order is released at all, no day of a window is missed, and a valid new report is accepted.
+- That any order is released at all, and no day of a window is missed.
+- That a valid new report is accepted, the reason for refusing another, and how long recording takes.
 - That a run is refused if a price or a rate is missing, a holding isn't in the mandate, or the weights don't add up. Targets and caps rely on that.
 - That a transition ends, that a complete fund has reached its new mix, and that a stalled one can get no nearer.
 - When a purchase is held back, that this doesn't keep it from ever being made, and when a monthly fund has first call on cash.
 - That no more francs are kept than the pay days need, what's sold or converted for a deficit, and that deficits are listed once each and in order.
-- That a cut order is as large as NOTES.md says and its rest goes out, what a capped sale is counted on to bring by a day, and that a cap that's never reached changes nothing.
-- Who gets scarce cash, how much is converted and to which currency, that a purchase's limit is no higher than its headroom allows, the size of shortfalls in other currencies, each holding's progress, forecasts, and the Rust caller.
+- That a cut order is as large as NOTES.md says, that a trade that can be split all goes out, when a rest within the tolerance is needed, what a capped sale is counted on to bring by a day, and that a cap that's never reached changes nothing.
+- Who gets scarce cash, how much is converted and between which currencies, that a purchase's limit is no higher than its headroom allows, the size of shortfalls in other currencies, each holding's progress, forecasts, and the Rust caller.
 - That calls return, and don't panic.
 
-REVIEWS.md has three bugs that the tests miss: a cap can leave part of a pension unfunded, recording many pensions takes minutes, and a forecast's lowest balance can leave out an overdue bill.
-
-The tests run generated funds through whole transitions, with varied tolerances and smallest conversions, moving prices, an unreliable broker and pensions paid on the way, with a schedule and without, and with caps and without. Others have large smallest orders and money that comes in installments, or prices and amounts of a few minor units. One fund has 2,000 assets, and a run takes about 40 ms. That time grows with the square of the number of assets. A schedule of 100,000 pensions adds about 120 ms. Caps that spread every sale over the whole look-ahead add about as much again, and a forecast takes one run for each day that they add.
+The tests run generated funds through whole transitions, with varied tolerances and smallest conversions, moving prices, an unreliable broker and pensions paid on the way, with a schedule and without, and with caps and without. Others have large smallest orders and money that comes in installments, or prices and amounts of a few minor units. Splits are checked against a search of all possible orders, and `record` against a slow model. One fund has 2,000 assets, and a run takes about 40 ms. That time grows with the square of the number of assets. A schedule of 100,000 pensions adds about 120 ms. Caps that spread every sale over the whole look-ahead add about as much again, and a forecast takes one run for each day that they add. `record` takes time in step with the reports and the books: under a second for 100,000 pensions on a schedule of 1.2 million.
 
 ## Layout
 
@@ -113,10 +112,11 @@ The tests run generated funds through whole transitions, with varied tolerances 
 |-|-|
 | pacer.stet | The three calls |
 | src/mandate, books, order, market, batch | What goes in and comes out |
-| src/agenda, funding, pacing, treasury, inflows | What to trade, and who gets the cash |
+| src/agenda, funding, pacing, treasury, inflows, leeway | What to trade, and who gets the cash |
 | src/pensions | The pensions in view, and what their pay days need |
 | src/desk, position, valuation, calendar | The size and dates of each order |
-| src/reports, outlook | Booking what happened, or what a forecast assumes |
+| src/reports, ledger, pile, outlook | Booking what happened, or what a forecast assumes |
 | src/rules, booking_rules, dealing_rules, pension_rules, proofs/ | The terms of the claims, and lemmas |
 | tests/, and beside each module | The library's tests |
 | hosts/rust/ | The Rust caller and its tests, which test/hosts.sh runs |
+| REVIEWS.md | What past reviews found. Their five bugs are fixed |
