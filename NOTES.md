@@ -1,9 +1,5 @@
 # Notes
 
-## Open questions
-- **Should a larger currency be used first, so that no rest is too small to convert?** Currencies are drawn on in the order of their rates. For a purchase of CHF 10 million, EUR 9.95 million are converted, and the last 50,000 wait though there are dollars for it all. The euros aren't too small to convert, and a rest that is has always waited, so this stays.
-- **Should a split put the most first when a pension is near?** Any split will do, so the parts are equal, which best survives a move in prices. A sale of 17 million then brings 5.67 million by its first settlement, where 7 was possible.
-
 ## Rules that must always hold
 1. **Settled cash.** A purchase or a conversion is released only against settled, uncommitted cash in its own currency, counted in whole minor units.
 2. **Pensions.** The pension reserve is never spent on investments. A run that spends francs leaves no deficit on any pay day in view. Only a report that a pension was paid may lower uncommitted cash.

@@ -72,6 +72,8 @@ For a real fund, set these four, which are 0 by default:
 - **A spread can be paid twice.** A holding within its tolerance isn't bought further, so foreign cash that was on its way for it is changed back.
 - **A fund can stall though an order would help,** if two currencies could only pay for a purchase together. It also stalls if more than a ten-thousandth of its mix is lacking, and that money is in holdings or amounts that are too small to sell or convert.
 - **A complete fund can lack almost one smallest order of each asset,** and a ten-thousandth of its mix besides. A purchase waits for the rest of its cash to avoid that, but only if enough is still to come.
+- **Currencies are converted in the order of the market's `rates`,** and not by size. For a purchase of CHF 10 million, EUR 9.95 million may be converted first. The last 50,000 are then too small to convert, and wait, though there were dollars for it all.
+- **A split doesn't put the most first, even when a pension is near.** Its parts are equal, which best survives a move in prices. With a cap of 8 million and a smallest order of 5 million, a sale of 17 million brings 5.67 million by its first settlement, where 7 million was possible.
 
 ## What's proved
 
