@@ -74,6 +74,13 @@ For a real fund, set these four, which are 0 by default:
 - **A complete fund can lack almost one smallest order of each asset,** and a ten-thousandth of its mix besides. A purchase waits for the rest of its cash to avoid that, but only if enough is still to come.
 - **Currencies are converted in the order of the market's `rates`,** and not by size. For a purchase of CHF 10 million, EUR 9.95 million may be converted first. The last 50,000 are then too small to convert, and wait, though there were dollars for it all.
 - **A split doesn't put the most first, even when a pension is near.** Its parts are equal, which best survives a move in prices. With a cap of 8 million and a smallest order of 5 million, a sale of 17 million brings 5.67 million by its first settlement, where 7 million was possible.
+- **Foreign cash may be invested because a sale that isn't filled yet would pay a pension.** If that sale finds no buyer, each run lists the deficit, but nothing is left to convert.
+- **Pensions that share a reference are paid in the order of the list,** whatever their dates. List the earliest first, or give each its own reference.
+- **A forecast ends at the first completion,** even with pensions still to come into view. Its orders and its lowest balance leave those out.
+- **An order that misses its dealing day is listed as late only after its settlement day.** If a monthly fund settles slowly, its next window can pass without a warning.
+- **A fill is rejected once its order is closed,** and so are the other reports in that call. Report an order as closed only after its last fill.
+- **A cap that only just equals the smallest order can stall the fund.** With both at 1 million and a price of 104.25, no whole number of units fits.
+- **A purchase can wait for a rest that's too small to convert,** such as one that the spread leaves. It may wait until all other money has come, and then buy no more than it could have at first.
 
 ## What's proved
 
@@ -121,4 +128,3 @@ The tests run generated funds through whole transitions, with varied tolerances 
 | src/rules, booking_rules, dealing_rules, pension_rules, proofs/ | The terms of the claims, and lemmas |
 | tests/, and beside each module | The library's tests |
 | hosts/rust/ | The Rust caller and its tests, which test/hosts.sh runs |
-| REVIEWS.md | What past reviews found. Their five bugs are fixed |
