@@ -229,3 +229,11 @@ test "a pension that would overflow the account is rejected" {
     ..,
   }
 }
+
+test "pensions that share a reference are paid in the order of the list, whatever their dates" {
+  january = Pension { reference: "ann", amount: million, due: day(1, 25) }
+  december = Pension { ..january, due: day(12, 23) }
+  var books = Books { ..opening([("CHF", 10 * million)], []), pensions: [december, january] }
+  report(edit books, "debit", Event.pension_paid("ann", million))
+  expect books.settled("CHF") == 9 * million and books.pensions == [january]
+}

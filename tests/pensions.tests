@@ -307,3 +307,21 @@ test "a purchase isn't held back for francs that a pension needs" {
   books.holdings["gold"] = (12 * million - arrives) / 100_00
   expect first_trades(mandate, books) == [shares(units)]
 }
+
+test "a forecast ends at the first completion, though a later pension will force a sale" {
+  mandate = mix([("shares", daily("CHF", 10_000))])
+  var books = books_with(10 * million, [], [pension(3 * million, day(4, 23))])
+  forecast = outlook_from(day(1, 11), mandate, books)
+  expect forecast.ending == :completes(day(1, 12))
+  expect forecast.lowest_francs == Balance { date: day(1, 11), amount: 10 * million }
+
+  var batches = Map<Date, Batch>()
+  for today in day(1, 11).through(day(4, 30)).filter(date => date.weekday() < 6) {
+    outlook.fill_orders(mandate, at_par(mandate, today), edit books)
+    outlook.settle(edit books, today, due => due)
+    outlook.pay_pensions(mandate, today, edit books)
+    batches[today] = run_on(today, mandate, edit books)
+  }
+
+  expect trades(batches) == [(day(1, 11), shares(100_000)), (day(1, 25), sell("shares", 30_000))]
+}

@@ -1,7 +1,7 @@
 // Cash that's too small to convert never takes the place of cash that can be converted.
 
 import sim
-import /pacer { release }
+import /pacer { forecast, release }
 import /src/books { Books }
 import /src/mandate { Asset, Mandate }
 import /src/market { Market }
@@ -141,4 +141,16 @@ test "with dollars to spare, a purchase never waits for what's left of other cas
     // Only a rest that's too small for a conversion of its own may wait.
     expect 0 <= lacking < if has_dollars { 1 } else { smallest }
   }
+}
+
+test "currencies are converted in the order of their rates, even if that leaves too small a rest" {
+  mandate = with_small_cash("EUR", "USD").0
+  var books = opening([("EUR", 9_950_000_00), ("USD", 1_050_000_00)], [("bonds", 880_000)])
+  books.receivables = [owed("USD", million, day(6, 1))]
+  trades =
+    schedule(forecast(mandate, market_with(mandate, ["EUR", "USD"]), books, day(6, 1), day(12, 31)))
+  expect trades.filter(entry => entry.0 < day(2, 1))
+    == [(day(1, 11), convert("EUR", "CHF", 9_950_000_00))]
+  expect trades.filter(entry => entry.1 is :buy(_, _, _, _))
+    == [(day(6, 1), buy("property", 99_500, "CHF", 9_950_000_00))]
 }

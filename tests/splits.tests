@@ -6,9 +6,11 @@ import /pacer { record, release }
 import /src/books { Books, Event }
 import /src/mandate { Asset, Mandate }
 import /src/money { Money, Units }
-import /src/outlook { Forecast }
+import /src/outlook { Balance, Forecast }
 import /src/reports { Report }
-import /src/samples { at_par, daily, day, million, mix, opening, owed, pension, schedule, sell }
+import /src/samples {
+  at_par, buy, daily, day, million, mix, opening, owed, pension, schedule, sell,
+}
 
 fn capped(weight: Int, cap: Money, min_order: Money) -> Asset {
   Asset { ..daily("CHF", weight), cap, min_order }
@@ -234,4 +236,75 @@ test "all that the money pays for is bought, if that has a split" (_seed: u8) {
   books = opening([(sim.one_of(["CHF", "USD"]), affordable * price)], holdings)
   bought = parts(foreseen(mandate, books), "fund").sum()
   expect not has_split(asset, affordable) or bought == affordable - affordable % asset.lot
+}
+
+test "a purchase waits for its cash if buying now would leave a rest that has no split" {
+  mandate = mix([("fund", capped(10_000, 6 * million, 5 * million))])
+  var books = opening([("CHF", 5 * million)], [])
+  books.receivables = [owed("CHF", 13 * million, day(6, 1))]
+  forecast = foreseen(mandate, books)
+  expect schedule(forecast)
+    == [1, 2, 3].map(number => (day(6, number), buy("fund", 60_000, "CHF", 6 * million)))
+  expect forecast.ending == :completes(day(6, 4))
+}
+
+test "a rest within the tolerance is sold if the cash that could replace it is too small to convert" {
+  (start, _) = tolerant_bonds(9330)
+  min_conversion = each(million, million / 2)
+  var mandate = Mandate { ..start, cash_weight: 90, min_conversion }
+  mandate.assets["shares"] = daily("CHF", 580)
+  forecast = foreseen(mandate, opening([("USD", 900_000_00)], [("bonds", 991_000)]))
+  expect schedule(forecast).filter(entry => entry.1 is :sell(_, _))
+    == if min_conversion == million {
+      [(day(1, 11), sell("bonds", 38_000)), (day(1, 12), sell("bonds", 20_000))]
+    } else {
+      [(day(1, 11), sell("bonds", 50_000))]
+    }
+
+  expect parts(forecast, "shares").sum() == 58_000 and forecast.ending is :completes(_)
+}
+
+test "a split counts on the headroom that another asset's open purchase will give back" {
+  property = Asset { ..daily("CHF", 5500), headroom: 100, dealing: :monthly(day: 29, notice: 5) }
+  mandate = mix([("property", property), ("shares", capped(4500, 2 * million, million))])
+  books = opening([("CHF", 29 * million)], [("property", 450_000), ("shares", 260_000)])
+  forecast = foreseen(mandate, books)
+  full = buy("shares", 20_000, "CHF", 2 * million)
+  expect schedule(forecast)
+    == [11, 12, 13, 14, 15, 18, 19].map(number => (day(1, number), full)) + [
+      (day(1, 20), buy("property", 100_000, "CHF", 10_100_000_00)),
+      (day(1, 20), full),
+      (day(1, 21), full),
+      (day(2, 1), buy("shares", 10_000, "CHF", million)),
+    ]
+
+  expect forecast.ending == :completes(day(2, 2))
+}
+
+test "a split counts on the money that another purchase leaves for lack of a split" {
+  shares = Asset { ..capped(6700, 6 * million, 3 * million), headroom: 100 }
+  mandate = mix([("gold", capped(3300, 6 * million, 5 * million)), ("shares", shares)])
+  books = opening([("CHF", 18 * million)], [("gold", 240_000), ("shares", 580_000)])
+  forecast = foreseen(mandate, books)
+  expect schedule(forecast) == [
+    (day(1, 11), buy("shares", 60_000, "CHF", 6_060_000_00)),
+    (day(1, 11), buy("gold", 60_000, "CHF", 6 * million)),
+    (day(1, 12), buy("shares", 30_000, "CHF", 3_030_000_00)),
+  ]
+
+  expect forecast.ending == :completes(day(1, 13))
+}
+
+test "a sale is split into equal parts, even if a larger first one would help a pension" {
+  mandate = mix([("bonds", capped(10_000, 8 * million, 5 * million))])
+  var books = opening([], [("bonds", 1_000_000)])
+  books.pensions = [pension(17 * million, day(1, 14))]
+  forecast = foreseen(mandate, books)
+  expect schedule(forecast) == [
+    (day(1, 11), sell("bonds", 56_666)),
+    (day(1, 12), sell("bonds", 56_667)),
+    (day(1, 13), sell("bonds", 56_667)),
+  ]
+
+  expect forecast.lowest_francs == Balance { date: day(1, 14), amount: -5_666_700_00 }
 }
