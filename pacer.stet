@@ -160,7 +160,7 @@ export fn release(mandate: Mandate, market: Market, edit books: Books) -> Batch 
 
   var desk = Desk.new(mandate, market, books)
   agenda = Agenda.new(desk)
-  for position in agenda.sales { desk.sell(position.id, position.next_order()) }
+  for sale in agenda.sales { desk.sell(sale.position.id, sale.next_order()) }
   funding.spend(edit desk, agenda)
 
   batch = Batch.new(desk, agenda)

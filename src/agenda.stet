@@ -1,16 +1,18 @@
 // Chooses which holdings to trade, and in what order.
 
 import time { Date }
+import ./caps
 import ./desk { Desk }
 import ./inflows { Inflow }
 import ./leeway
 import ./money { Currency, Money, francs, narrow, quote_scale, worth }
+import ./plan { Plan }
 import ./position { Position }
 import ./rules { has_sold_off, has_sold_what_caps_allow, is_gone_or_barred }
 
 // A purchase that's still to be made.
 pub data Need {
-  position: Position,
+  plan: Plan,
   cost: Money,
   cost_in_francs: Int,
   // A monthly fund's next cutoff.
@@ -19,9 +21,11 @@ pub data Need {
   is_optional: Bool,
 }
 
+pub fn Need.position(self) -> read Position { @plan.position }
+
 // What's left to do at the start of a run, whether or not it can be done today.
 pub data Agenda {
-  sales: List<Position>,
+  sales: List<Plan>,
   // The most urgent is first.
   needs: List<Need>,
   inflows: List<Inflow>,
@@ -55,15 +59,12 @@ pub fn Agenda.new(desk: Desk) -> Agenda {
     }
 
     position = desk.position(id)
-    if position.is_barred() {
+    if caps.bars_trade(position) {
       is_barred = is_barred or not position.can_be_left()
       continue
     }
 
-    if position.units_to_sell() > 0 {
-      overweight.push(Position { ..position, is_all_needed: true })
-    }
-
+    if position.units_to_sell() > 0 { overweight.push(position) }
     if Need.of(desk, position) is some(need) { needs.push(need) }
   }
 
@@ -85,7 +86,8 @@ pub fn Agenda.new(desk: Desk) -> Agenda {
   }
 
   horizon = last_deadline(desk, needs)
-  all_inflows = inflows.expected(desk, overweight, horizon, sells_down: true)
+  all_sales = overweight.map(position => Plan.new(position, :sell_all))
+  all_inflows = inflows.expected(desk, all_sales, horizon, sells_down: true)
   margin = funds(desk, all_inflows) - needs.sum(need => i128(need.value_in_francs(desk)))
   expected = inflows.expected(desk, sales, horizon, sells_down: false)
   agenda = Agenda { sales, needs, inflows: expected, margin, is_barred }
@@ -96,7 +98,7 @@ pub fn Agenda.new(desk: Desk) -> Agenda {
   if agenda.is_funded(desk) and is_in_time and not agenda.would_stall(desk) { return agenda }
 
   // The money that's lacking is in holdings that are a little over their targets.
-  Agenda { sales: overweight, needs, inflows: all_inflows, margin, is_barred }
+  Agenda { sales: all_sales, needs, inflows: all_inflows, margin, is_barred }
 }
 
 // Returns the last day by which this run may count on money, for a shortfall, a deficit or a
@@ -113,7 +115,9 @@ fn last_deadline(desk: Desk, needs: [Need]) -> Date {
 pub fn Agenda.is_idle(self, desk: Desk) -> Bool {
   if not desk.orders.is_empty() or not @inflows.is_empty() { return false }
   for need in @needs {
-    if need.position.units_within(desk.spendable(need.position.asset.currency)) > 0 { return false }
+    if need.position().units_within(desk.spendable(need.position().asset.currency)) > 0 {
+      return false
+    }
   }
 
   true
@@ -129,7 +133,7 @@ pub fn Agenda.lacks_more_than_rounding(self, desk: Desk) -> Bool {
   var gaps: i128 = 0
   for need in @needs {
     if need.is_optional { continue }
-    position = need.position
+    position = need.position()
     gaps += desk.market.in_fine_rappen(narrow(position.distance()), position.asset.currency)
   }
 
@@ -140,12 +144,12 @@ pub fn Agenda.lacks_more_than_rounding(self, desk: Desk) -> Bool {
 pub fn Agenda.source_for(self, desk: Desk, need: Need) -> Currency? {
   market = desk.market
   for from in market.currencies() {
-    if @needs.any(other => other.position.asset.currency == from and not other.is_optional) {
+    if @needs.any(other => other.position().asset.currency == from and not other.is_optional) {
       continue
     }
 
     spare = narrow(max(desk.spendable(from), 0))
-    is_dust = market.is_dust(spare, from, need.position.asset.currency)
+    is_dust = market.is_dust(spare, from, need.position().asset.currency)
     if not is_dust and market.in_francs(spare, from) >= desk.mandate.min_conversion { return from }
   }
 
@@ -173,7 +177,7 @@ fn Agenda.is_funded(self, desk: Desk) -> Bool {
   market = desk.market
   var balance = funds(desk, @inflows)
   for need in @needs {
-    balance -= market.in_francs(need.position.least_useful_cost(), need.position.asset.currency)
+    balance -= market.in_francs(need.position().least_useful_cost(), need.position().asset.currency)
   }
 
   balance >= 0 and desk.above_reserve(francs) >= 0
@@ -192,18 +196,21 @@ fn funds(desk: Desk, expected: [Inflow]) -> i128 {
 }
 
 fn Need.value_in_francs(self, desk: Desk) -> Int {
-  desk.market.in_francs(worth(@position.units_to_buy(), @position.price), @position.asset.currency)
+  desk.market.in_francs(
+    worth(@position().units_to_buy(), @position().price),
+    @position().asset.currency,
+  )
 }
 
-pub fn Need.of(desk: Desk, position: Position) -> Need? {
+fn Need.of(desk: Desk, position: Position) -> Need? {
   cost = position.max_cost(position.units_to_buy())
-  if cost == 0 or position.is_near_target() { return none }
+  if not position.needs_purchase() { return none }
 
   asset = position.asset
   window = desk.mandate.calendar.next_window(asset.dealing, desk.market.today)
   cutoff: Date? = if asset.dealing is :daily { none } else { window.cutoff }
   Need {
-    position,
+    plan: Plan.new(position, :buy(0)),
     cost,
     cost_in_francs: desk.market.in_francs(cost, asset.currency),
     cutoff,

@@ -6,6 +6,7 @@ import ./desk { Desk }
 import ./money { AssetId, Currency, Money, francs, narrow, worth }
 import ./order { Order, OrderId }
 import ./pension_rules { lists_deficits }
+import ./plan { Goal, Plan }
 import ./position { Position }
 import ./rules { cash_after, has_rate, reserve_in }
 
@@ -97,7 +98,7 @@ pub fn Batch.new(desk: Desk, agenda: Agenda) -> Batch {
 
   deficits = deficits_of(desk)
   status = status_of(desk, agenda, is_short: not (shortfalls.is_empty() and deficits.is_empty()))
-  for_sale = Set.of(agenda.sales.map(position => position.id))
+  for_sale = Set.of(agenda.sales.map(sale => sale.position.id))
   is_idle = agenda.is_idle(desk)
   var holdings = Map<AssetId, Progress>()
   for id, _ in desk.mandate.assets {
@@ -173,13 +174,15 @@ fn next_step(
     position.units_to_buy()
   }
 
-  if left > 0 and position.next_order() > 0 {
+  // A step goes by the holding alone, and not by what money the rest of the fund has or needs.
+  goal = if is_for_sale { Goal.sell_most } else { Goal.buy(0) }
+  if left > 0 and Plan.new(position, goal).next_order() > 0 {
     dealing = position.asset.dealing
     if status is :stalled or desk.is_open(dealing) { return :awaits_cash }
     return :awaits_window(desk.mandate.calendar.next_order_day(dealing, desk.market.today))
   }
 
-  if position.selling > 0 or position.buying > 0 { return :on_order }
+  if position.on_order() > 0 { return :on_order }
   if is_near { :on_target } else { :too_small_to_order }
 }
 

@@ -4,6 +4,7 @@
 import time { Date }
 import ./books { Books, total_in }
 import ./calendar { BusinessDays, Dealing }
+import ./caps
 import ./dealing_rules { is_days_after, is_in_time, is_timely }
 import ./mandate { Mandate }
 import ./market { Market }
@@ -137,7 +138,8 @@ pub fn Desk.conversion_settles(self) -> Date {
 pub fn Desk.sell(edit self, id: AssetId, up_to: Units) {
   position = @position(id)
   asset = position.asset
-  most = min(min(position.units_to_sell(), position.units_that_fit()), up_to)
+  fit = caps.units_that_fit(position, position.on_order())
+  most = min(min(position.units_to_sell(), fit), up_to)
   units = if asset.weight == 0 { most } else { position.orderable(most) }
   if units == 0 { return }
   prove fits_cap(asset, on_order(@orders, id) + units, fine_price(@market, id))
@@ -149,13 +151,14 @@ pub fn Desk.sell(edit self, id: AssetId, up_to: Units) {
 }
 
 // Buys as many of some units as the target, the cap and the cash allow, if the asset takes orders
-// today.
-pub fn Desk.buy(edit self, id: AssetId, up_to: Units) {
+// today. Returns how many that was.
+pub fn Desk.buy(edit self, id: AssetId, up_to: Units) -> Units {
   position = @position(id)
   asset = position.asset
   covered = position.units_within(@spendable(asset.currency))
-  units = position.orderable(min(min(covered, position.units_that_fit()), up_to))
-  if units == 0 { return }
+  fit = caps.units_that_fit(position, position.on_order())
+  units = position.orderable(min(min(covered, fit), up_to))
+  if units == 0 { return 0 }
   prove fits_cap(asset, on_order(@orders, id) + units, fine_price(@market, id))
   prove fine_value(@market, @books, id, bought(@orders, id) + units)
     <= fine_target(@market, @investable, asset)
@@ -165,8 +168,9 @@ pub fn Desk.buy(edit self, id: AssetId, up_to: Units) {
   trade = Trade.buy(id, units, asset.currency, position.max_cost(units))
   prove is_sound(@mandate, @market, trade)
   prove is_within_cap(@mandate, @market, trade)  // The proof takes a long search without it.
-  order = @ticket(trade, asset.dealing, asset.settlement_days) else return
+  order = @ticket(trade, asset.dealing, asset.settlement_days) else return 0
   @orders.push(order)
+  units
 }
 
 // Converts as much of an amount as is spendable, if today is a business day.

@@ -6,7 +6,7 @@ import ./desk { Desk }
 import ./inflows
 import ./money { Currency, Money, francs, narrow }
 import ./pacing { Pacing }
-import ./position { Position }
+import ./plan { Plan }
 import ./problem { Problem }
 import ./treasury { Treasury }
 
@@ -25,7 +25,9 @@ fn share_out(edit desk: Desk, agenda: Agenda, may_wait: Bool) {
   needs = agenda.needs
   pacing = Pacing { may_wait, margin: agenda.margin }
   var cash = Treasury.new(desk, agenda.inflows)
-  for need in needs { cash.expect_to_pay(need.position.asset.currency, need.cost) }
+  for need in needs {
+    cash.expect_to_pay(need.position().asset.currency, need.cost)
+  }
 
   cover_shortfalls(desk, edit cash)
   cover_deficits(desk, edit cash, agenda)
@@ -33,7 +35,7 @@ fn share_out(edit desk: Desk, agenda: Agenda, may_wait: Bool) {
 
   var deferred = List<(Currency, Money)>()
   for need in needs {
-    deferred.push((need.position.asset.currency, fund(edit desk, edit cash, pacing, need)))
+    deferred.push((need.position().asset.currency, fund(edit desk, edit cash, pacing, need)))
   }
 
   for (currency, amount) in deferred { cash.raise(desk, currency, amount) }
@@ -71,23 +73,23 @@ fn with_spread(amount: Money) -> Money { narrow(i128(amount) + amount.ceil_div(1
 // Buys what it can today, and then provides for its next order before any less urgent need is
 // served. Returns the part that it can't use yet, which comes after every other purchase.
 fn fund(edit desk: Desk, edit cash: Treasury, pacing: Pacing, need: Need) -> Money {
-  currency = need.position.asset.currency
-  before = desk.spendable(currency)
-  desk.buy(need.position.id, pacing.units(desk, cash, need.position))
-  missing = need.cost - narrow(before - desk.spendable(currency))
+  position = need.position()
+  currency = position.asset.currency
+  bought = desk.buy(position.id, pacing.units(desk, cash, need.plan))
+  missing = need.cost - position.max_cost(bought)
 
   // The rest may be within the tolerance or less than the smallest order, and never be bought.
-  left = Position { ..desk.position(need.position.id), unaffordable: need.position.unaffordable }
-  rest = Need.of(desk, left) else {
+  var rest = need.plan.after_order(bought)
+  if not rest.position.needs_purchase() {
     cash.expect_to_save(currency, missing)
     return 0
   }
 
   today = desk.market.today
-  position = rest.position.with_room_on(need.cutoff else today, today, desk.orders)
-  usable = min(missing, position.max_cost(position.next_order()))
+  rest.advance_to(need.cutoff else today, today, desk.orders)
+  usable = min(missing, position.max_cost(rest.next_order()))
   if need.cutoff is some(cutoff) {
-    return missing - provide_by(desk, edit cash, pacing, position, usable, cutoff)
+    return missing - provide_by(desk, edit cash, pacing, rest, usable, cutoff)
   }
 
   cash.raise(desk, currency, usable)
@@ -100,10 +102,11 @@ fn provide_by(
   desk: Desk,
   edit cash: Treasury,
   pacing: Pacing,
-  position: Position,
+  plan: Plan,
   cost: Money,
   cutoff: Date,
 ) -> Money {
+  position = plan.position
   currency = position.asset.currency
   calendar = desk.mandate.calendar
 
@@ -114,7 +117,7 @@ fn provide_by(
   var in_time = cash.due_by(currency, eve)
   if can_convert { in_time += cash.convertible_by(desk, currency, convert_by) }
 
-  units = pacing.units(desk, cash, position, arrived: in_time)
+  units = pacing.units(desk, cash, plan, arrived: in_time)
   if units == 0 { return 0 }
 
   is_held_back = units < position.units_within(cash.spare(desk, currency) + in_time)
@@ -132,7 +135,7 @@ fn provide_by(
 fn avoid_stall(edit desk: Desk, agenda: Agenda) {
   need = agenda.stuck_need(desk) else return
   from = agenda.source_for(desk, need) else return
-  to = need.position.asset.currency
+  to = need.position().asset.currency
   lacking = desk.market.needed_for(narrow(need.cost - desk.spendable(to)), to, from)
   smallest = desk.market.exchanged(desk.mandate.min_conversion, francs, from, :ceiling)
   desk.convert(from, to, max(lacking, smallest))

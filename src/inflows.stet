@@ -4,6 +4,7 @@ import time { Date }
 import ./desk { Desk }
 import ./money { Currency, Money, Units, francs, narrow, worth }
 import ./order { Order }
+import ./plan { Plan }
 import ./position { Position }
 
 pub data Inflow {
@@ -28,7 +29,7 @@ pub fn Inflow.comes_by(self, deadline: Date, to_convert: Bool) -> Bool {
 // Lists what's owed, what open orders will bring at the latest prices, and what will come of the
 // sales that are still to be released. The run has no deadline after `horizon`. With `sells_down`,
 // a sale in parts goes on even once it's within the tolerance.
-pub fn expected(desk: Desk, sales: [Position], horizon: Date, sells_down: Bool) -> List<Inflow> {
+pub fn expected(desk: Desk, sales: [Plan], horizon: Date, sells_down: Bool) -> List<Inflow> {
   claim if succeeds and result.is_empty() {
     sales.is_empty() and every owed in desk.books.receivables { owed.amount == 0 }
   }
@@ -56,12 +57,13 @@ pub fn expected(desk: Desk, sales: [Position], horizon: Date, sells_down: Bool) 
     inflows.push(Inflow.of(order, currency, amount))
   }
 
-  for position in sales {
+  for plan in sales {
+    position = plan.position
     units = position.units_to_sell()
-    if position.next_order() == units {
+    if plan.next_order() == units {
       inflows.push(proceeds(position, sale_on(desk, position, units, market.today)))
     } else {
-      inflows.extend(in_parts(desk, position, horizon, sells_down))
+      inflows.extend(in_parts(desk, plan, horizon, sells_down))
     }
   }
 
@@ -70,26 +72,29 @@ pub fn expected(desk: Desk, sales: [Position], horizon: Date, sells_down: Bool) 
 
 // Lists the proceeds of a sale that its cap cuts, as the runs through `horizon` would release it.
 // All that they'd leave is listed last, as due after that day.
-fn in_parts(desk: Desk, position: Position, horizon: Date, sells_down: Bool) -> List<Inflow> {
+fn in_parts(desk: Desk, plan: Plan, horizon: Date, sells_down: Bool) -> List<Inflow> {
   calendar = desk.mandate.calendar
   today = desk.market.today
-  var inflows = List<Inflow>(), rest = copy position
+  position = plan.position
+  var inflows = List<Inflow>(), rest = copy plan
   var open = desk.orders.filter(order => order.is_for(position.id))
   var day = calendar.next_order_day(position.asset.dealing, today)
-  while day <= horizon and rest.units_to_sell() > 0 and (sells_down or not rest.can_be_left()) {
+  while day <= horizon and rest.position.units_to_sell() > 0 {
+    if not sells_down and rest.position.can_be_left() { break }
     open.retain(order => order.is_open_on(day, today))
-    units = rest.with_room_on(day, today, open).next_order()
+    rest.advance_to(day, today, open)
+    units = rest.next_order()
     if units > 0 {
       sale = sale_on(desk, position, units, day)
       inflows.push(proceeds(position, sale))
       open.push(sale)
-      rest = rest.after_selling(units)
+      rest = rest.after_order(units)
     }
 
     day = calendar.next_order_day(position.asset.dealing, calendar.days_after(day, 1))
   }
 
-  amount = worth(rest.units_to_sell(), position.price)
+  amount = worth(rest.position.units_to_sell(), position.price)
   due = calendar.days_after(horizon, 1)
   inflows.push(Inflow { currency: position.asset.currency, amount, due })
   inflows

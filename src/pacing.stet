@@ -2,6 +2,7 @@
 
 import ./desk { Desk }
 import ./money { Units, francs, narrow, worth }
+import ./plan { Plan }
 import ./position { Position }
 import ./treasury { Treasury }
 
@@ -13,26 +14,41 @@ pub data Pacing {
 }
 
 // Returns how much to buy with the spare cash, once `arrived` of the money to come is added to it.
-pub fn Pacing.units(
-  self,
-  desk: Desk,
-  cash: Treasury,
-  position: Position,
-  arrived: i128 = 0,
-) -> Units {
+pub fn Pacing.units(self, desk: Desk, cash: Treasury, plan: Plan, arrived: i128 = 0) -> Units {
+  position = plan.position
   currency = position.asset.currency
   covered = position.units_within(cash.spare(desk, currency) + arrived)
 
   // More cash wouldn't make this order any larger, so there's nothing to wait for.
-  next_order = position.next_order()
+  next_order = plan.next_order()
   if covered >= next_order { return next_order }
-  if not @may_wait or not position.would_strand_rest(covered) { return covered }
+  if not @may_wait or not would_strand_rest(plan, covered) { return covered }
 
   rest = position.max_cost(position.units_to_buy() - covered)
   if 2 * (cash.to_come(desk, currency) - arrived) < rest { return covered }
 
-  fewer = position.units_leaving_rest(up_to: covered)
-  if @could_be_served_last(desk, position.after_buying(fewer)) { fewer } else { covered }
+  fewer = units_leaving_safe_rest(plan, up_to: covered)
+  if @could_be_served_last(desk, plan.after_order(fewer).position) { fewer } else { covered }
+}
+
+// Returns whether buying just these units would leave the holding outside its tolerance, with a
+// rest that's worth less than twice the smallest order, or that its cap won't let out.
+fn would_strand_rest(plan: Plan, units: Units) -> Bool {
+  position = plan.position
+  rest = position.units_to_buy() - units
+  if units == 0 or rest == 0 { return false }
+
+  is_small = worth(rest, position.price) / 2 < position.asset.min_order
+  is_at_risk = is_small or (plan.is_cut() and not plan.keeps_split(units))
+  is_at_risk and not plan.after_order(units).position.is_near_target()
+}
+
+// Returns the largest purchase within a limit that leaves a safe rest, or 0 if the cap wouldn't let
+// that rest out.
+fn units_leaving_safe_rest(plan: Plan, up_to: Units) -> Units {
+  position = plan.position
+  units = position.orderable(min(max(position.units_to_buy() - position.safe_rest(), 0), up_to))
+  if plan.keeps_split(units) { units } else { 0 }
 }
 
 // Other purchases may take the cash while this one waits. Returns whether they'd leave it enough
