@@ -1,27 +1,13 @@
 // Chooses which holdings to trade, and in what order.
 
 import time { Date }
-import ./caps
 import ./desk { Desk }
 import ./inflows { Inflow }
 import ./leeway
-import ./money { Currency, Money, francs, narrow, quote_scale, worth }
+import ./money { Currency, francs, narrow, quote_scale }
 import ./plan { Plan }
-import ./position { Position }
-import ./rules { has_sold_off, has_sold_what_caps_allow, is_gone_or_barred }
-
-// A purchase that's still to be made.
-pub data Need {
-  plan: Plan,
-  cost: Money,
-  cost_in_francs: Int,
-  // A monthly fund's next cutoff.
-  cutoff: Date?,
-  // Whether the transition can be complete without it.
-  is_optional: Bool,
-}
-
-pub fn Need.position(self) -> read Position { @plan.position }
+import ./rules { has_sold_off, has_sold_what_caps_allow }
+import ./survey { Need, Survey }
 
 // What's left to do at the start of a run, whether or not it can be done today.
 pub data Agenda {
@@ -46,59 +32,34 @@ pub fn Agenda.new(desk: Desk) -> Agenda {
       and (result.is_barred or has_sold_off(desk.mandate, desk.books))
   }
 
-  var overweight = List<Position>(), needs = List<Need>(), is_barred = false
-  ids = desk.mandate.assets.keys()
-  for at, id in ids {
-    invariant if desk.orders.is_empty() and overweight.all(position => position.asset.weight > 0) {
-      every done in ids[..at] {
-        if desk.mandate.assets[done].weight == 0 {
-          is_gone_or_barred(desk.market, desk.books, done, desk.mandate.assets[done])
-            and (is_barred or desk.books.held(done) == 0)
-        }
-      }
-    }
-
-    position = desk.position(id)
-    if caps.bars_trade(position) {
-      is_barred = is_barred or not position.can_be_left()
-      continue
-    }
-
-    if position.units_to_sell() > 0 { overweight.push(position) }
-    if Need.of(desk, position) is some(need) { needs.push(need) }
-  }
-
-  // Monthly funds come first, by cutoff, since one that misses its turn waits a month. Otherwise
-  // the largest gap comes first.
-  today = desk.market.today
-  needs.sort_by(need => (need.cutoff is none, need.cutoff else today, -need.cost_in_francs))
-
-  leeway.plan_purchases(desk, overweight, edit needs)
+  Survey { overweight, needs: ranked, is_barred } = take Survey.new(desk)
+  needs = leeway.plan_purchases(desk, overweight, ranked)
   sales = leeway.plan_sales(desk, overweight.filter(position => not position.can_be_left()), needs)
   prove if sales.is_empty() {
     every position in overweight { position.asset.weight > 0 }
   }
 
-  prove every id, _ in desk.mandate.assets { ids.has(id) }
-  prove if sales.is_empty() and desk.orders.is_empty() {
-    has_sold_what_caps_allow(desk.mandate, desk.market, desk.books)
-      and (is_barred or has_sold_off(desk.mandate, desk.books))
+  horizon = last_deadline(desk, needs)
+  every_sale = overweight.map(position => Plan.new(position, :sell_all))
+  every_inflow = inflows.expected(desk, every_sale, horizon, sells_down: true)
+  margin = funds(desk, every_inflow) - needs.sum(need => i128(need.value_in_francs(desk)))
+  expected = inflows.expected(desk, sales, horizon, sells_down: false)
+
+  var agenda = Agenda { sales, needs, inflows: expected, margin, is_barred }
+  if agenda.has_to_sell_down(desk) {
+    agenda.sales = every_sale
+    agenda.inflows = every_inflow
   }
 
-  horizon = last_deadline(desk, needs)
-  all_sales = overweight.map(position => Plan.new(position, :sell_all))
-  all_inflows = inflows.expected(desk, all_sales, horizon, sells_down: true)
-  margin = funds(desk, all_inflows) - needs.sum(need => i128(need.value_in_francs(desk)))
-  expected = inflows.expected(desk, sales, horizon, sells_down: false)
-  agenda = Agenda { sales, needs, inflows: expected, margin, is_barred }
+  agenda
+}
 
-  // There may be enough cash in all, but too late for a pay day, or in amounts that are too small
-  // to convert.
-  is_in_time = inflows.uncovered(desk, agenda.inflows) == 0
-  if agenda.is_funded(desk) and is_in_time and not agenda.would_stall(desk) { return agenda }
-
-  // The money that's lacking is in holdings that are a little over their targets.
-  Agenda { sales: all_sales, needs, inflows: all_inflows, margin, is_barred }
+// Returns whether the holdings within their tolerance have to be sold to their targets too. There
+// may be too little money without them, or enough that's too late for a pay day, or that's in
+// amounts too small to convert.
+fn Agenda.has_to_sell_down(self, desk: Desk) -> Bool {
+  is_in_time = inflows.uncovered(desk, @inflows) == 0
+  not @is_funded(desk) or not is_in_time or @would_stall(desk)
 }
 
 // Returns the last day by which this run may count on money, for a shortfall, a deficit or a
@@ -193,27 +154,4 @@ fn funds(desk: Desk, expected: [Inflow]) -> i128 {
 
   for inflow in expected { total += market.in_francs(inflow.amount, inflow.currency) }
   total
-}
-
-fn Need.value_in_francs(self, desk: Desk) -> Int {
-  desk.market.in_francs(
-    worth(@position().units_to_buy(), @position().price),
-    @position().asset.currency,
-  )
-}
-
-fn Need.of(desk: Desk, position: Position) -> Need? {
-  cost = position.max_cost(position.units_to_buy())
-  if not position.needs_purchase() { return none }
-
-  asset = position.asset
-  window = desk.mandate.calendar.next_window(asset.dealing, desk.market.today)
-  cutoff: Date? = if asset.dealing is :daily { none } else { window.cutoff }
-  Need {
-    plan: Plan.new(position, :buy(0)),
-    cost,
-    cost_in_francs: desk.market.in_francs(cost, asset.currency),
-    cutoff,
-    is_optional: position.lacks_less_than_an_order(),
-  }
 }

@@ -1,13 +1,14 @@
 // Shares out the settled cash, when there isn't enough for every purchase.
 
 import time { Date }
-import ./agenda { Agenda, Need }
+import ./agenda { Agenda }
 import ./desk { Desk }
 import ./inflows
 import ./money { Currency, Money, francs, narrow }
 import ./pacing { Pacing }
 import ./plan { Plan }
 import ./problem { Problem }
+import ./survey { Need }
 import ./treasury { Treasury }
 
 pub fn spend(edit desk: Desk, agenda: Agenda) {

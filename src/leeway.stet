@@ -1,6 +1,5 @@
 // Weighs the fund's money against its trades, to see how those that go out in parts should be cut.
 
-import ./agenda { Need }
 import ./caps
 import ./desk { Desk }
 import ./inflows
@@ -8,6 +7,7 @@ import ./money { Currency, Units, cost, count_to_reach, narrow, worth }
 import ./plan { Goal, Plan }
 import ./position { Position }
 import ./problem { Problem }
+import ./survey { Need }
 
 // Lets these sales strand their rests within the tolerance, if the fund can do without them all.
 pub fn plan_sales(desk: Desk, positions: [Position], needs: [Need]) -> List<Plan> {
@@ -36,8 +36,8 @@ fn needs_rests(desk: Desk, sales: [Position], needs: [Need]) -> Bool {
 
 // Has each purchase that goes out in parts split only what the fund could pay for, with every
 // excess sold. It takes its cash bit by bit, so any lack of money is likely to fall on it.
-pub fn plan_purchases(desk: Desk, overweight: [Position], edit needs: List<Need>) {
-  if needs.all(need => not need.plan.is_cut()) { return }
+pub fn plan_purchases(desk: Desk, overweight: [Position], take needs: List<Need>) -> List<Need> {
+  if needs.all(need => not need.plan.is_cut()) { return needs }
 
   market = desk.market
   var balances = balances_after(desk, overweight, caps.unavoidable_rest)
@@ -62,6 +62,8 @@ pub fn plan_purchases(desk: Desk, overweight: [Position], edit needs: List<Need>
     units = unaffordable(position, margin.floor_div(rate.units) - unspent(position))
     need.plan = Plan.new(position, :buy(units))
   }
+
+  needs
 }
 
 // Returns the last units that a purchase has to do without, if all the purchases would leave this
