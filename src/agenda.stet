@@ -1,6 +1,7 @@
 // Chooses which holdings to trade, and in what order.
 
 import time { Date }
+import ./budget
 import ./desk { Desk }
 import ./inflows { Inflow }
 import ./leeway
@@ -15,9 +16,9 @@ pub data Agenda {
   // The most urgent is first.
   needs: List<Need>,
   inflows: List<Inflow>,
-  // The Rappen that all the needs would leave at the latest prices, if every excess were sold. It's
-  // negative if money that they need is in holdings that are too little over their targets to sell.
-  margin: i128,
+  // What all the needs would leave at the latest prices, if every excess were sold. It's negative
+  // if money that they need is in holdings that are too little over their targets to sell.
+  spare_rappen: i128,
   // Whether a cap bars a trade that has to be made. That trade is left out of all the above.
   is_barred: Bool,
 }
@@ -42,10 +43,10 @@ pub fn Agenda.new(desk: Desk) -> Agenda {
   horizon = last_deadline(desk, needs)
   every_sale = overweight.map(position => Plan.new(position, :sell_all))
   every_inflow = inflows.expected(desk, every_sale, horizon, sells_down: true)
-  margin = funds(desk, every_inflow) - needs.sum(need => i128(need.value_in_francs(desk)))
+  spare_rappen = budget.rappen_after_whole_purchases(desk, every_inflow, needs)
   expected = inflows.expected(desk, sales, horizon, sells_down: false)
 
-  var agenda = Agenda { sales, needs, inflows: expected, margin, is_barred }
+  var agenda = Agenda { sales, needs, inflows: expected, spare_rappen, is_barred }
   if agenda.has_to_sell_down(desk) {
     agenda.sales = every_sale
     agenda.inflows = every_inflow
@@ -59,7 +60,9 @@ pub fn Agenda.new(desk: Desk) -> Agenda {
 // amounts too small to convert.
 fn Agenda.has_to_sell_down(self, desk: Desk) -> Bool {
   is_in_time = inflows.uncovered(desk, @inflows) == 0
-  not @is_funded(desk) or not is_in_time or @would_stall(desk)
+  is_funded =
+    budget.covers_least_purchases(desk, @inflows, @needs) and desk.above_reserve(francs) >= 0
+  not is_funded or not is_in_time or @would_stall(desk)
 }
 
 // Returns the last day by which this run may count on money, for a shortfall, a deficit or a
@@ -130,28 +133,4 @@ fn has_stuck_shortfall(desk: Desk) -> Bool {
     desk.above_reserve(to) < 0
       and currencies.all(from => market.is_dust(narrow(max(desk.spendable(from), 0)), from, to))
   })
-}
-
-// Returns whether the reserve is full, and there will be enough to bring each need within its
-// tolerance.
-fn Agenda.is_funded(self, desk: Desk) -> Bool {
-  market = desk.market
-  var balance = funds(desk, @inflows)
-  for need in @needs {
-    balance -= market.in_francs(need.position().least_useful_cost(), need.position().asset.currency)
-  }
-
-  balance >= 0 and desk.above_reserve(francs) >= 0
-}
-
-// Returns the Rappen that there will be to spend, once some money has come.
-fn funds(desk: Desk, expected: [Inflow]) -> i128 {
-  market = desk.market
-  var total: i128 = 0
-  for currency in market.currencies() {
-    total += market.in_francs(narrow(desk.after_pensions(currency)), currency)
-  }
-
-  for inflow in expected { total += market.in_francs(inflow.amount, inflow.currency) }
-  total
 }

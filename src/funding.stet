@@ -24,12 +24,8 @@ pub fn spend(edit desk: Desk, agenda: Agenda) {
 
 fn share_out(edit desk: Desk, agenda: Agenda, may_wait: Bool) {
   needs = agenda.needs
-  pacing = Pacing { may_wait, margin: agenda.margin }
-  var cash = Treasury.new(desk, agenda.inflows)
-  for need in needs {
-    cash.expect_to_pay(need.position().asset.currency, need.cost)
-  }
-
+  pacing = Pacing { may_wait, spare_rappen: agenda.spare_rappen }
+  var cash = Treasury.new(desk, agenda.inflows, needs)
   cover_shortfalls(desk, edit cash)
   cover_deficits(desk, edit cash, agenda)
   cash.release_conversions(edit desk)

@@ -26,12 +26,10 @@ pub fn Inflow.comes_by(self, deadline: Date, to_convert: Bool) -> Bool {
   if to_convert and @is_after_run { @due < deadline } else { @due <= deadline }
 }
 
-// Lists what's owed, what open orders will bring at the latest prices, and what will come of the
-// sales that are still to be released. The run has no deadline after `horizon`. With `sells_down`,
-// a sale in parts goes on even once it's within the tolerance.
-pub fn expected(desk: Desk, sales: [Plan], horizon: Date, sells_down: Bool) -> List<Inflow> {
+// Lists what's owed, and what the open orders will bring at the latest prices.
+pub fn awaited(desk: Desk) -> List<Inflow> {
   claim if succeeds and result.is_empty() {
-    sales.is_empty() and every owed in desk.books.receivables { owed.amount == 0 }
+    every owed in desk.books.receivables { owed.amount == 0 }
   }
 
   market = desk.market
@@ -57,11 +55,23 @@ pub fn expected(desk: Desk, sales: [Plan], horizon: Date, sells_down: Bool) -> L
     inflows.push(Inflow.of(order, currency, amount))
   }
 
+  inflows
+}
+
+// Lists the money that's awaited, and what will come of the sales that are still to be released.
+// The run has no deadline after `horizon`. With `sells_down`, a sale in parts goes on even once
+// it's within the tolerance.
+pub fn expected(desk: Desk, sales: [Plan], horizon: Date, sells_down: Bool) -> List<Inflow> {
+  claim if succeeds and result.is_empty() {
+    sales.is_empty() and every owed in desk.books.receivables { owed.amount == 0 }
+  }
+
+  var inflows = awaited(desk)
   for plan in sales {
     position = plan.position
     units = position.units_to_sell()
     if plan.next_order() == units {
-      inflows.push(proceeds(position, sale_on(desk, position, units, market.today)))
+      inflows.push(proceeds(position, sale_on(desk, position, units, desk.market.today)))
     } else {
       inflows.extend(in_parts(desk, plan, horizon, sells_down))
     }

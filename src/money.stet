@@ -56,6 +56,6 @@ pub fn share_of(amount: Money, share: BasisPoints) -> Money {
   Int(i128(amount) * share / hundred_percent)
 }
 
-pub fn marked_up(price: Price, margin: BasisPoints) -> Price {
-  Quote.units(narrow(i128(price.units) + share_of(price.units, margin)))
+pub fn marked_up(price: Price, markup: BasisPoints) -> Price {
+  Quote.units(narrow(i128(price.units) + share_of(price.units, markup)))
 }

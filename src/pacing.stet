@@ -9,8 +9,8 @@ import ./treasury { Treasury }
 pub data Pacing {
   // It's false if nothing would be awaited after this run.
   may_wait: Bool,
-  // The Rappen that all the purchases would leave, or negative for what they'd lack.
-  margin: i128,
+  // What all the purchases would leave, or negative for what they'd lack.
+  spare_rappen: i128,
 }
 
 // Returns how much to buy with the spare cash, once `arrived` of the money to come is added to it.
@@ -54,7 +54,8 @@ fn units_leaving_safe_rest(plan: Plan, up_to: Units) -> Units {
 // Other purchases may take the cash while this one waits. Returns whether they'd leave it enough
 // for an order.
 fn Pacing.could_be_served_last(self, desk: Desk, position: Position) -> Bool {
-  margin = desk.market.exchanged(narrow(@margin.abs()), francs, position.asset.currency, :floor)
+  currency = position.asset.currency
+  difference = desk.market.exchanged(narrow(@spare_rappen.abs()), francs, currency, :floor)
   own = i128(worth(position.units_to_buy(), position.price))
-  position.units_within(if @margin < 0 { own - margin } else { own + margin }) > 0
+  position.units_within(if @spare_rappen < 0 { own - difference } else { own + difference }) > 0
 }

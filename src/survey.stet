@@ -88,9 +88,8 @@ fn Need.of(desk: Desk, position: Position) -> Need? {
   }
 }
 
-pub fn Need.value_in_francs(self, desk: Desk) -> Int {
-  desk.market.in_francs(
-    worth(@position().units_to_buy(), @position().price),
-    @position().asset.currency,
-  )
-}
+// Returns what it's worth at the latest price, in its own currency.
+pub fn Need.value(self) -> Int { worth(@position().units_to_buy(), @position().price) }
+
+// Returns how much of that value is left to the other purchases, because it has no split.
+pub fn Need.unspent(self) -> Int { worth(caps.unavoidable_rest(@position()), @position().price) }

@@ -1,17 +1,20 @@
 // Keeps track, during one run, of which cash is spoken for and which currencies have too much.
 
 import time { Date }
+import ./budget
 import ./desk { Desk }
 import ./inflows { Inflow }
 import ./money { Currency, Money, francs, narrow }
 import ./problem { Problem }
+import ./survey { Need }
 
 type Purse {
   // Settled cash that this run has set aside, though no order has committed it yet.
   kept: i128 = 0,
   // The money that's still to come, late or not, and that no pension needs.
   expected: i128 = 0,
-  // What will be left after every sale, purchase and pension in view. It's negative for a lack.
+  // What `budget.surpluses` says will be left, as this run's conversions change it. It's negative
+  // for a lack.
   surplus: i128,
 }
 
@@ -34,16 +37,15 @@ pub type Treasury {
   conversions: Map<(Currency, Currency), Money> = Map(),
 }
 
-pub fn Treasury.new(desk: Desk, expected: [Inflow]) -> Treasury {
+pub fn Treasury.new(desk: Desk, expected: [Inflow], needs: [Need]) -> Treasury {
   var treasury = Treasury { purses: Map() }
-  for currency in desk.market.currencies() {
-    treasury.purses[currency] = Purse { surplus: desk.after_pensions(currency) }
+  for currency, surplus in budget.surpluses(desk, expected, needs) {
+    treasury.purses[currency] = Purse { surplus }
   }
 
   // Late money is still owed, so it counts toward a surplus. But no deadline may depend on it.
   for inflow in expected.sorted_by(inflow => inflow.due) {
     treasury.purse(inflow.currency).expected += inflow.amount
-    treasury.purse(inflow.currency).surplus += inflow.amount
     if inflow.due >= desk.market.today { treasury.unclaimed.push(inflow) }
   }
 
@@ -137,10 +139,7 @@ pub fn Treasury.keep(edit self, desk: Desk, currency: Currency, amount: Money) -
   kept
 }
 
-pub fn Treasury.expect_to_pay(edit self, currency: Currency, amount: Money) {
-  @purse(currency).surplus -= amount
-}
-
+// Gives back what was budgeted for the rest of a purchase, once that won't be bought.
 pub fn Treasury.expect_to_save(edit self, currency: Currency, amount: Money) {
   @purse(currency).surplus += amount
 }
