@@ -51,7 +51,7 @@ fn cover_shortfalls(desk: Desk, edit cash: Treasury) {
   arrival = desk.conversion_settles()
   for currency in desk.market.currencies() {
     shortfall = narrow(max(-desk.above_reserve(currency), 0))
-    missing = shortfall - cash.count_on(currency, shortfall, arrival)
+    missing = shortfall - cash.count_on(currency, shortfall, :end_of(arrival))
     cash.raise_urgently(desk, currency, with_spread(missing))
   }
 }
@@ -111,7 +111,7 @@ fn provide_by(
   eve = cutoff.plus_days(-1) else fail Problem.date_out_of_range
   convert_by = calendar.days_before(calendar.days_before(cutoff, 1), desk.mandate.conversion_days)
   can_convert = desk.market.today <= convert_by
-  var in_time = cash.due_by(currency, eve)
+  var in_time = cash.due_by(currency, :end_of(eve))
   if can_convert { in_time += cash.convertible_by(desk, currency, convert_by) }
 
   units = pacing.units(desk, cash, plan, arrived: in_time)
@@ -119,7 +119,7 @@ fn provide_by(
 
   is_held_back = units < position.units_within(cash.spare(desk, currency) + in_time)
   wanted = if is_held_back { position.max_cost(units) } else { cost }
-  var missing = wanted - cash.count_on(currency, wanted, eve)
+  var missing = wanted - cash.count_on(currency, wanted, :end_of(eve))
   missing -= cash.keep(desk, currency, missing)
   if not can_convert { return wanted - missing }
 

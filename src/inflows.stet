@@ -21,9 +21,23 @@ fn Inflow.of(order: Order, currency: Currency, amount: Money) -> Inflow {
   Inflow { currency, amount, due: order.settles, is_after_run: order.settles == order.deals }
 }
 
-// Returns whether it comes by a deadline. To be converted, it has to come before that day's run.
-pub fn Inflow.comes_by(self, deadline: Date, to_convert: Bool) -> Bool {
-  if to_convert and @is_after_run { @due < deadline } else { @due <= deadline }
+pub type Deadline =
+  // The money has to be in the account by the end of this day.
+  | end_of(Date)
+  // The run on this day has to find the money there, so as to convert it.
+  | run_on(Date)
+
+pub fn Deadline.day(self) -> Date {
+  match self {
+    :end_of(day) | :run_on(day) => day
+  }
+}
+
+pub fn Inflow.comes_by(self, deadline: Deadline) -> Bool {
+  match deadline {
+    :end_of(day) => @due <= day
+    :run_on(day) => if @is_after_run { @due < day } else { @due <= day }
+  }
 }
 
 // Lists what's owed, and what the open orders will bring at the latest prices.

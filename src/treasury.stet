@@ -3,7 +3,7 @@
 import time { Date }
 import ./budget
 import ./desk { Desk }
-import ./inflows { Inflow }
+import ./inflows { Deadline, Inflow }
 import ./money { Currency, Money, francs, narrow }
 import ./problem { Problem }
 import ./survey { Need }
@@ -85,9 +85,9 @@ pub fn Treasury.to_come(self, desk: Desk, to: Currency) -> i128 {
 }
 
 // Returns the money that's expected by a deadline, and that nothing counts on yet.
-pub fn Treasury.due_by(self, currency: Currency, deadline: Date, to_convert: Bool = false) -> i128 {
+pub fn Treasury.due_by(self, currency: Currency, deadline: Deadline) -> i128 {
   @unclaimed.sum(inflow => {
-    is_counted = inflow.currency == currency and inflow.comes_by(deadline, to_convert)
+    is_counted = inflow.currency == currency and inflow.comes_by(deadline)
     if is_counted { i128(inflow.amount) } else { 0 }
   })
 }
@@ -100,7 +100,7 @@ pub fn Treasury.convertible_by(self, desk: Desk, to: Currency, deadline: Date) -
 }
 
 fn Treasury.unneeded_by(self, desk: Desk, currency: Currency, deadline: Date) -> Money {
-  @within_surplus(currency, @spare(desk, currency) + @due_by(currency, deadline, to_convert: true))
+  @within_surplus(currency, @spare(desk, currency) + @due_by(currency, :run_on(deadline)))
 }
 
 // Returns what `raise` could bring in, by conversions that are large enough to be released.
@@ -149,13 +149,12 @@ pub fn Treasury.count_on(
   edit self,
   currency: Currency,
   amount: Money,
-  deadline: Date,
-  to_convert: Bool = false,
+  deadline: Deadline,
 ) -> Money {
   var missing = amount
   for edit inflow in @unclaimed {
-    if missing == 0 or inflow.due > deadline { break }
-    if inflow.currency != currency or not inflow.comes_by(deadline, to_convert) { continue }
+    if missing == 0 or inflow.due > deadline.day() { break }
+    if inflow.currency != currency or not inflow.comes_by(deadline) { continue }
     claimed = min(inflow.amount, missing)
     inflow.amount -= claimed
     missing -= claimed
@@ -176,7 +175,7 @@ pub fn Treasury.leave_for_pensions(edit self, desk: Desk, raised: Money) {
   }
 
   missing = narrow(max(done - claimed - max(desk.above_reserve(francs), 0) - raised, 0))
-  claimed += @count_on(francs, missing, max(last.date, desk.conversion_settles()))
+  claimed += @count_on(francs, missing, :end_of(max(last.date, desk.conversion_settles())))
   @purse(francs).expected -= claimed
 }
 
@@ -215,7 +214,7 @@ pub fn Treasury.raise_by(edit self, desk: Desk, to: Currency, amount: Money, dea
     if missing > 0 { missing -= @supply(desk, from, to, missing, :unneeded) }
     if missing == 0 { break }
     wanted = @within_surplus(from, market.needed_for(missing, to, from))
-    counted = @count_on(from, wanted, deadline, to_convert: true)
+    counted = @count_on(from, wanted, :run_on(deadline))
     missing -= min(market.exchanged(counted, from, to, :floor), missing)
   }
 }
