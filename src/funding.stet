@@ -35,7 +35,7 @@ fn share_out(edit desk: Desk, agenda: Agenda, may_wait: Bool) {
     deferred.push((need.position().asset.currency, fund(edit desk, edit cash, pacing, need)))
   }
 
-  for (currency, amount) in deferred { cash.raise(desk, currency, amount) }
+  for (currency, amount) in deferred { cash.raise(desk, currency, amount, :purchase) }
   cash.drop_small_conversions(desk)
   cash.release_conversions(edit desk)
   if needs.all(need => need.is_optional) {
@@ -52,7 +52,7 @@ fn cover_shortfalls(desk: Desk, edit cash: Treasury) {
   for currency in desk.market.currencies() {
     shortfall = narrow(max(-desk.above_reserve(currency), 0))
     missing = shortfall - cash.count_on(currency, shortfall, :end_of(arrival))
-    cash.raise_urgently(desk, currency, with_spread(missing))
+    cash.raise(desk, currency, with_spread(missing), :debt)
   }
 }
 
@@ -60,7 +60,7 @@ fn cover_shortfalls(desk: Desk, edit cash: Treasury) {
 fn cover_deficits(desk: Desk, edit cash: Treasury, agenda: Agenda) {
   for_shortfall = cash.planned_into(desk, francs)
   missing = max(inflows.uncovered(desk, agenda.inflows) - for_shortfall, 0)
-  cash.raise_urgently(desk, francs, with_spread(missing))
+  cash.raise(desk, francs, with_spread(missing), :debt)
   cash.leave_for_pensions(desk, raised: cash.planned_into(desk, francs) - for_shortfall)
 }
 
@@ -89,7 +89,7 @@ fn fund(edit desk: Desk, edit cash: Treasury, pacing: Pacing, need: Need) -> Mon
     return missing - provide_by(desk, edit cash, pacing, rest, usable, cutoff)
   }
 
-  cash.raise(desk, currency, usable)
+  cash.raise(desk, currency, usable, :purchase)
   missing - usable
 }
 
@@ -112,7 +112,7 @@ fn provide_by(
   convert_by = calendar.days_before(calendar.days_before(cutoff, 1), desk.mandate.conversion_days)
   can_convert = desk.market.today <= convert_by
   var in_time = cash.due_by(currency, :end_of(eve))
-  if can_convert { in_time += cash.convertible_by(desk, currency, convert_by) }
+  if can_convert { in_time += cash.could_raise_by(desk, currency, convert_by) }
 
   units = pacing.units(desk, cash, plan, arrived: in_time)
   if units == 0 { return 0 }
@@ -123,7 +123,7 @@ fn provide_by(
   missing -= cash.keep(desk, currency, missing)
   if not can_convert { return wanted - missing }
 
-  cash.raise_by(desk, currency, missing, convert_by)
+  cash.raise(desk, currency, missing, :cutoff(convert_by))
   wanted
 }
 

@@ -1,5 +1,7 @@
 // Keeps track, during one run, of which cash is spoken for and which currencies have too much.
 
+part conversions
+
 import time { Date }
 import ./budget
 import ./desk { Desk }
@@ -17,17 +19,6 @@ type Purse {
   // for a lack.
   surplus: i128,
 }
-
-// Which of another currency's cash may be converted.
-type Source =
-  // All that's spare, even if its own purchases were to use it.
-  | spare
-  // What its own purchases won't need.
-  | unneeded
-  // The same, if there's enough of it for the smallest conversion.
-  | convertible
-  // The same, if as much as is wanted makes the conversion large enough to release.
-  | releasable
 
 pub type Treasury {
   purses: Map<Currency, Purse>,
@@ -76,7 +67,7 @@ fn Treasury.lacking(self, currency: Currency) -> i128 { max(-@purse(currency).su
 
 // Returns all the money that's still to come, and the cash that could be converted, in `to`.
 pub fn Treasury.to_come(self, desk: Desk, to: Currency) -> i128 {
-  var total: i128 = @convertible(desk, to, from => @unneeded(desk, from))
+  var total: i128 = @could_raise(desk, to)
   for from, purse in @purses {
     total += desk.market.exchanged(narrow(purse.expected), from, to, :floor)
   }
@@ -90,46 +81,6 @@ pub fn Treasury.due_by(self, currency: Currency, deadline: Deadline) -> i128 {
     is_counted = inflow.currency == currency and inflow.comes_by(deadline)
     if is_counted { i128(inflow.amount) } else { 0 }
   })
-}
-
-// Returns what could be converted by a deadline, from the cash in hand and what's due until then.
-pub fn Treasury.convertible_by(self, desk: Desk, to: Currency, deadline: Date) -> Money {
-  // Counting on a little money to come may leave too small a conversion for the cash in hand.
-  in_hand = @convertible(desk, to, from => @unneeded(desk, from))
-  max(in_hand, @convertible(desk, to, from => @unneeded_by(desk, from, deadline)))
-}
-
-fn Treasury.unneeded_by(self, desk: Desk, currency: Currency, deadline: Date) -> Money {
-  @within_surplus(currency, @spare(desk, currency) + @due_by(currency, :run_on(deadline)))
-}
-
-// Returns what `raise` could bring in, by conversions that are large enough to be released.
-fn Treasury.convertible(
-  self,
-  desk: Desk,
-  to: Currency,
-  available: fn(Currency) -> Money fails Problem,
-) -> Money {
-  market = desk.market
-  var lacking = narrow(@lacking(to)), total = 0
-  for from in market.currencies() {
-    if from == to or lacking == 0 { continue }
-    sold = min(available(from), market.needed_for(lacking, to, from))
-    if market.is_dust(sold, from, to) or @is_too_small(desk, from, to, sold) { continue }
-
-    bought = min(market.exchanged(sold, from, to, :floor), lacking)
-    lacking -= bought
-    total += bought
-  }
-
-  total
-}
-
-// Returns whether a conversion would be less than the smallest, with `more` added to what's
-// planned.
-fn Treasury.is_too_small(self, desk: Desk, from: Currency, to: Currency, more: Money) -> Bool {
-  planned = @conversions.get((from, to)) else 0
-  desk.market.in_francs(planned + more, from) < desk.mandate.min_conversion
 }
 
 // Sets aside up to `amount` of the spare cash, and returns how much that was.
@@ -190,121 +141,4 @@ fn Treasury.count_on_last_owed(edit self, amount: Money, pay_day: Date) -> Money
   }
 
   amount - missing
-}
-
-// Plans conversions toward a purchase. They only move a surplus to a currency that will lack it, so
-// that no money has to be changed back. Cash that's too small to convert is held for what the rest
-// can't supply, since more may join it.
-pub fn Treasury.raise(edit self, desk: Desk, to: Currency, amount: Money) {
-  missing = @draw(desk, to, narrow(min(amount, @lacking(to))), :convertible)
-  _ = @draw(desk, to, missing, :unneeded)
-}
-
-// Does as `raise` does, and for the rest counts on money that can be converted by a deadline.
-pub fn Treasury.raise_by(edit self, desk: Desk, to: Currency, amount: Money, deadline: Date) {
-  market = desk.market
-  var missing = @draw(desk, to, narrow(min(amount, @lacking(to))), :convertible)
-  if missing == 0 { return }
-
-  // A currency that will have too little for a conversion even by then comes last.
-  others = market.currencies().filter(from => from != to)
-  too_small =
-    others.filter(from => @is_too_small(desk, from, to, @unneeded_by(desk, from, deadline)))
-  for from in others.filter(from => not too_small.has(from)) + too_small {
-    if missing > 0 { missing -= @supply(desk, from, to, missing, :unneeded) }
-    if missing == 0 { break }
-    wanted = @within_surplus(from, market.needed_for(missing, to, from))
-    counted = @count_on(from, wanted, :run_on(deadline))
-    missing -= min(market.exchanged(counted, from, to, :floor), missing)
-  }
-}
-
-// Plans conversions for something that can't wait, even from cash that purchases were to use.
-pub fn Treasury.raise_urgently(edit self, desk: Desk, to: Currency, amount: Money) {
-  missing = @draw(desk, to, amount, :unneeded)
-  _ = @draw(desk, to, missing, :spare)
-}
-
-// Plans to convert to francs all the foreign cash that no purchase needs.
-pub fn Treasury.bring_home(edit self, desk: Desk) {
-  for from in desk.market.currencies() {
-    if from != francs { _ = @plan(desk, from, francs, @unneeded(desk, from)) }
-  }
-}
-
-// Returns what the planned conversions should bring in a currency.
-pub fn Treasury.planned_into(self, desk: Desk, currency: Currency) -> Money {
-  var total: i128 = 0
-  for (from, to), amount in @conversions {
-    if to == currency { total += desk.market.exchanged(amount, from, to, :floor) }
-  }
-
-  narrow(total)
-}
-
-// Releases the planned conversions, however small.
-pub fn Treasury.release_conversions(edit self, edit desk: Desk) {
-  for (from, to), amount in replace(edit @conversions, Map()) {
-    @purse(from).kept -= amount
-    desk.convert(from, to, amount)
-  }
-}
-
-// Drops the planned conversions that are less than the smallest. A currency may have had too little
-// left after other purchases, so what they were to bring is drawn from any that can still supply
-// it.
-pub fn Treasury.drop_small_conversions(edit self, desk: Desk) {
-  var unsold = List<(Currency, Money)>()
-  for (from, to) in @conversions.keys() {
-    if not @is_too_small(desk, from, to, 0) { continue }
-    amount = replace(edit @conversions[(from, to)], 0)
-    unsold.push((from, amount))
-    bought = desk.market.exchanged(amount, from, to, :floor)
-    @purse(to).surplus -= bought
-    _ = @draw(desk, to, narrow(min(bought, @lacking(to))), :releasable)
-  }
-
-  // Until now it stayed held, so that no less urgent purchase could draw on it.
-  for (from, amount) in unsold {
-    @purse(from).kept -= amount
-    @purse(from).surplus += amount
-  }
-}
-
-// Returns how much of the amount the other currencies couldn't supply.
-fn Treasury.draw(edit self, desk: Desk, to: Currency, amount: Money, source: Source) -> Money {
-  var missing = amount
-  for from in desk.market.currencies() {
-    if from != to and missing > 0 { missing -= @supply(desk, from, to, missing, source) }
-  }
-
-  missing
-}
-
-// Plans a conversion toward an amount, and returns how much of that it should bring.
-fn Treasury.supply(
-  edit self,
-  desk: Desk,
-  from: Currency,
-  to: Currency,
-  amount: Money,
-  source: Source,
-) -> Money {
-  available = if source is :spare { @spare(desk, from) } else { @unneeded(desk, from) }
-  sold = min(available, desk.market.needed_for(amount, to, from))
-  if source is :convertible and @is_too_small(desk, from, to, available) { return 0 }
-  if source is :releasable and @is_too_small(desk, from, to, sold) { return 0 }
-  min(@plan(desk, from, to, sold), amount)
-}
-
-// Returns what the conversion should bring. Dust stays where it is.
-fn Treasury.plan(edit self, desk: Desk, from: Currency, to: Currency, sold: Money) -> Money {
-  if desk.market.is_dust(sold, from, to) { return 0 }
-
-  bought = desk.market.exchanged(sold, from, to, :floor)
-  @conversions.get_or_insert((from, to), 0) += sold
-  @purse(from).kept += sold
-  @purse(from).surplus -= sold
-  @purse(to).surplus += bought
-  bought
 }
