@@ -3,6 +3,7 @@
 import time { Date }
 import ./src/agenda { Agenda }
 import ./src/batch { Batch }
+import ./src/booking { book_once }
 import ./src/booking_rules { are_booked, cash_in, net_settled, pension_cost }
 import ./src/books { Books }
 import ./src/dealing_rules { is_timely }
@@ -267,7 +268,7 @@ export fn record(mandate: Mandate, reports: [Report], edit books: Books) fails R
       draft.books().pensions == books.pensions
     }
 
-    report.book_once(mandate, edit draft)
+    book_once(mandate, report, edit draft)
   }
 
   books = draft.close()

@@ -1,13 +1,14 @@
 // The perfect broker and custodian that a forecast assumes.
 
 import time { Date }
+import ./booking { book_fill }
 import ./books { Books, Pension }
 import ./ledger { Ledger }
 import ./mandate { Mandate }
 import ./market { Market }
 import ./money { cost, francs, narrow, worth }
 import ./order { Order }
-import ./reports { Fill, Rejected, book_fill }
+import ./reports { Fill, Rejected }
 
 pub data Forecast {
   // The days that have orders, starting with any that `release` would give today.

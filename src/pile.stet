@@ -108,10 +108,12 @@ pub fn Pile.replace_first(edit self, take item: T) {
   prove @items() == before.filter_map(slot => slot) + [old item] + after.filter_map(slot => slot)
 }
 
-// If another item has its key, that key leaves the index.
 pub fn Pile.push(edit self, take item: T) {
   claim @items() == (old self).items() + [old item]
 
+  // Linking it behind other items with its key would take a walk to the last of them. That key
+  // leaves the index instead, and is searched for. It costs `record` nothing, since a fill is
+  // rejected if its reference is in use.
   if @index.get(item.key()) is some(first) {
     if first is none { @index[item.key()] = @slots.size } else { @index.swap_remove(item.key()) }
   }

@@ -1,4 +1,5 @@
-import ./books { Books }
+import ./books { Books, Event, Payment, Pension }
+import ./order { OrderId }
 import ./samples {
   buy, convert, daily, day, flat_market, million, mix, open, opening, sell, trades_on,
 }
