@@ -1,5 +1,6 @@
 // Books what the brokers and the custodian report.
 
+import ./blotter { Blotter }
 import ./booking_rules { cash_in, is_booked, is_filled, net_settled, pension_cost, takes_effect }
 import ./dues { take_off }
 import ./ledger { Ledger }
@@ -52,24 +53,33 @@ fn apply(mandate: Mandate, report: Report, edit ledger: Ledger) {
     takes_effect(mandate, report, (old ledger).books(), ledger.books())
   }
 
+  claim if succeeds {
+    every currency: Currency {
+      uncommitted(ledger.books(), currency)
+        >= uncommitted((old ledger).books(), currency)
+          - pension_cost((old ledger).books(), ledger.books(), currency)
+    }
+  }
+
   reference = report.reference
+  edit blotter = ledger.blotter
   match report.event {
     :filled(order, quantity, amount, due) => {
-      is_taken = ledger.receivables.has(reference) or ledger.payables.has(reference)
+      is_taken = blotter.receivables.has(reference) or blotter.payables.has(reference)
       if is_taken { fail Reason.reference_reused }
-      book_fill(mandate, Fill { reference, order, quantity, amount, due }, edit ledger)
+      book_fill(mandate, Fill { reference, order, quantity, amount, due }, edit blotter)
     }
     :closed(order) => {
-      if ledger.open_orders.first(order) is none { fail Reason.unknown_order }
-      ledger.open_orders.remove_first(order)
+      if blotter.open_orders.first(order) is none { fail Reason.unknown_order }
+      blotter.open_orders.remove_first(order)
     }
     :received(owed, amount) => {
-      currency = ledger.receivables.reduce(owed, amount)
+      currency = blotter.receivables.reduce(owed, amount)
       ledger.cash[currency] =
         ledger.settled(currency).checked_add(amount) else fail Reason.too_large
     }
     :paid(owed, amount) => {
-      currency = ledger.payables.reduce(owed, amount)
+      currency = blotter.payables.reduce(owed, amount)
       ledger.cash[currency] =
         ledger.settled(currency).checked_sub(amount) else fail Reason.too_large
     }
@@ -81,42 +91,42 @@ fn apply(mandate: Mandate, report: Report, edit ledger: Ledger) {
 }
 
 // Moves the filled part of an order into the holdings and what's owed. No cash moves yet.
-pub fn book_fill(mandate: Mandate, fill: Fill, edit ledger: Ledger) {
+pub fn book_fill(mandate: Mandate, fill: Fill, edit blotter: Blotter) {
   claim if succeeds {
-    is_filled(mandate, fill, (old ledger).books(), ledger.books())
+    is_filled(mandate, fill, (old blotter).books(), blotter.books())
   }
 
   claim if succeeds {
     every currency: Currency {
-      uncommitted(ledger.books(), currency) >= uncommitted((old ledger).books(), currency)
+      uncommitted(blotter.books(), currency) >= uncommitted((old blotter).books(), currency)
     }
   }
 
-  order = copy (ledger.open_orders.first(fill.order) else fail Reason.unknown_order)
+  order = copy (blotter.open_orders.first(fill.order) else fail Reason.unknown_order)
   left = Units.of(order.trade.quantity() - fill.quantity) else fail Reason.overfilled
   rest = match order.trade {
     :sell(id, _) => {
       asset = mandate.assets.get(id) else fail Reason.unlisted_asset
-      ledger.holdings[id] = Units.of(ledger.held(id) - fill.quantity) else fail Reason.oversold
-      ledger.receivables.push(fill.payment(asset.currency, fill.amount))
+      blotter.holdings[id] = Units.of(blotter.held(id) - fill.quantity) else fail Reason.oversold
+      blotter.receivables.push(fill.payment(asset.currency, fill.amount))
       Trade.sell(id, left)
     }
     :convert(from, to, _) => {
-      ledger.payables.push(fill.payment(from, fill.quantity))
-      ledger.receivables.push(fill.payment(to, fill.amount))
+      blotter.payables.push(fill.payment(from, fill.quantity))
+      blotter.receivables.push(fill.payment(to, fill.amount))
       Trade.convert(from, to, left)
     }
     :buy(id, _, currency, max_cost) => {
       unspent = Money.of(max_cost - fill.amount) else fail Reason.over_limit
-      ledger.holdings[id] = ledger.held(id).checked_add(fill.quantity) else fail Reason.too_large
-      ledger.payables.push(fill.payment(currency, fill.amount))
+      blotter.holdings[id] = blotter.held(id).checked_add(fill.quantity) else fail Reason.too_large
+      blotter.payables.push(fill.payment(currency, fill.amount))
       Trade.buy(id, left, currency, unspent)
     }
   }
 
   if left == 0 {
-    ledger.open_orders.remove_first(fill.order)
+    blotter.open_orders.remove_first(fill.order)
   } else {
-    ledger.open_orders.replace_first(Order { ..order, trade: rest })
+    blotter.open_orders.replace_first(Order { ..order, trade: rest })
   }
 }

@@ -160,10 +160,11 @@ pub fn Desk.buy(edit self, id: AssetId, up_to: Units) -> Units {
   units = position.orderable(min(min(covered, fit), up_to))
   if units == 0 { return 0 }
   prove fits_cap(asset, on_order(@orders, id) + units, fine_price(@market, id))
+  prove units * position.price.units <= covered * position.price.units
   prove fine_value(@market, @books, id, bought(@orders, id) + units)
     <= fine_target(@market, @investable, asset)
-  prove position.max_cost(covered) <= @spendable(asset.currency)
-  prove position.max_cost(units) <= position.max_cost(covered)
+  prove units <= covered and position.fine_limit() >= position.price.units
+  prove units * position.fine_limit() <= covered * position.fine_limit()
 
   trade = Trade.buy(id, units, asset.currency, position.max_cost(units))
   prove is_sound(@mandate, @market, trade)

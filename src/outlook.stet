@@ -1,9 +1,9 @@
 // The perfect broker and custodian that a forecast assumes.
 
 import time { Date }
+import ./blotter { Blotter }
 import ./booking { book_fill }
 import ./books { Books, Pension }
-import ./ledger { Ledger }
 import ./mandate { Mandate }
 import ./market { Market }
 import ./money { cost, francs, narrow, worth }
@@ -31,17 +31,13 @@ pub fn fill_orders(mandate: Mandate, market: Market, edit books: Books) {
   dealt = books.open_orders.filter(order => order.deals < market.today)
   if dealt.is_empty() { return }
 
-  // These may be very long, and would be copied for nothing each day.
-  pensions = replace(edit books.pensions, [])
-  recorded = replace(edit books.recorded, Map())
-
-  var ledger = Ledger.new(books, [])
-  for order in dealt { fill(mandate, market, order, edit ledger) }
-  books = Books { ..ledger.close(), pensions, recorded }
+  var blotter = Blotter.new(books)
+  for order in dealt { fill(mandate, market, order, edit blotter) }
+  blotter.write_to(edit books)
 }
 
 // Fills an order at the latest prices. A purchase that they've put beyond its limit lapses.
-fn fill(mandate: Mandate, market: Market, order: Order, edit ledger: Ledger) {
+fn fill(mandate: Mandate, market: Market, order: Order, edit blotter: Blotter) {
   amount = match order.trade {
     :sell(id, units) => worth(units, market.price(id))
     :convert(from, to, sold) => market.exchanged(sold, from, to, :floor)
@@ -49,7 +45,7 @@ fn fill(mandate: Mandate, market: Market, order: Order, edit ledger: Ledger) {
   }
 
   if order.trade is :buy(_, _, _, max_cost) and amount > max_cost {
-    ledger.open_orders.remove_first(order.id)
+    blotter.open_orders.remove_first(order.id)
     return
   }
 
@@ -62,7 +58,7 @@ fn fill(mandate: Mandate, market: Market, order: Order, edit ledger: Ledger) {
     due: order.settles,
   }
 
-  book_fill(mandate, whole, edit ledger) catch reason { fail Rejected { reference, reason } }
+  book_fill(mandate, whole, edit blotter) catch reason { fail Rejected { reference, reason } }
 }
 
 // Settles what's due by today. Money that's owed to the fund comes on the `arrival` of its due

@@ -102,6 +102,8 @@ pub fn Position.units_within(self, budget: i128) -> Units {
     (@held + @buying + result) * @price.units <= @target * rules.fine
   }
 
+  claim if succeeds and result > 0 { result * @fine_limit() <= budget * rules.fine }
+
   wanted = @units_to_buy()
   if budget >= @max_cost(wanted) { return wanted }
   if budget <= 0 { 0 } else { @orderable(count_for(Money(budget), @limit_price())) }
@@ -127,7 +129,16 @@ pub fn Position.least_useful_cost(self) -> Money {
 
 pub fn Position.max_cost(self, units: Units) -> Money { cost(units, @limit_price()) }
 
-fn Position.limit_price(self) -> Price { marked_up(@price, @asset.headroom) }
+fn Position.limit_price(self) -> Price {
+  claim if succeeds { result.units == @fine_limit() }
+
+  marked_up(@price, @asset.headroom)
+}
+
+// The price with its headroom, in hundred-millionths of a minor unit.
+pub spec fn Position.fine_limit(self) -> Int {
+  @price.units + @price.units * @asset.headroom / 10_000
+}
 
 // Rounds down to whole lots, or to nothing if those come to less than the smallest order. A sale
 // that's worth less than a minor unit would bring nothing, and be asked for again each day.
