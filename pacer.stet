@@ -176,7 +176,7 @@ export fn record(mandate: Mandate, reports: [Report], edit books: Books) fails R
   // **Once only.** Each report is remembered, and those that are remembered change nothing.
   claim if fails { identical(books, old books) }
   claim if succeeds {
-    every report in reports { books.recorded.has(report.reference) }
+    every report in reports { books.recorded.get(report.reference) == report.event }
   }
 
   claim every reference, _ in (old books).recorded { books.recorded.has(reference) }
@@ -187,10 +187,6 @@ export fn record(mandate: Mandate, reports: [Report], edit books: Books) fails R
   // **Once only.** In any mix of old, new and repeated reports, each new one has just its own
   // effect, the first time that it comes.
   claim if succeeds { are_booked(mandate, reports, old books, books) }
-  claim if succeeds {
-    every report in reports { books.recorded.get(report.reference) == report.event }
-  }
-
   claim every reference: Text {
     books.recorded.get(reference) == (old books).recorded.get(reference)
       or (not (old books).recorded.has(reference)
@@ -238,7 +234,6 @@ export fn record(mandate: Mandate, reports: [Report], edit books: Books) fails R
   for at, report in reports {
     // The draft is the books with the reports so far booked.
     invariant are_booked(mandate, reports[..at], books, draft.books())
-    invariant every done in reports[..at] { draft.recorded.has(done.reference) }
     invariant every currency: Currency {
       uncommitted(draft.books(), currency)
         >= uncommitted(books, currency) - pension_cost(books, draft.books(), currency)

@@ -19,7 +19,8 @@ pub data Books {
   next_order_id: OrderId = 1,
   // The reports that have been booked, by reference.
   recorded: Map<Text, Event> = Map(),
-  // The schedule of pensions that are still to be paid, in any order.
+  // The schedule of pensions that are still to be paid. It needn't be sorted by date, but of those
+  // that share a reference, a report pays the first in this list.
   pensions: List<Pension> = [],
 }
 

@@ -152,7 +152,8 @@ pub spec fn has_sold_off(mandate: Mandate, books: Books) -> Bool {
   }
 }
 
-// The same, but for holdings that are over their caps, when a single lot is too.
+// Each asset that leaves the mix is sold off, unless its cap bars any sale. It does if neither one
+// lot nor all that's held would fit.
 pub spec fn has_sold_what_caps_allow(mandate: Mandate, market: Market, books: Books) -> Bool {
   every id, asset in mandate.assets {
     if asset.weight == 0 { is_gone_or_barred(market, books, id, asset) }
