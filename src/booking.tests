@@ -1,13 +1,9 @@
 import ./books { Books, Event, Payment, Pension }
 import ./order { OrderId }
 import ./samples {
-  buy, convert, daily, day, flat_market, million, mix, open, opening, sell, trades_on,
+  all_shares, buy, convert, day, flat_market, million, open, opening, sell, trades_on,
 }
 import /pacer { record, release }
-
-fn all_shares() -> Mandate {
-  mix([("bonds", daily("CHF", 0)), ("shares", daily("CHF", 10_000))])
-}
 
 // Order 1 is a sale, 2 is a purchase and 3 is a conversion.
 fn trading() -> Books {
@@ -18,7 +14,7 @@ fn trading() -> Books {
   books
 }
 
-fn report(edit books: Books, reference: Str, event: Event) {
+fn report_as(edit books: Books, reference: Str, event: Event) {
   record(all_shares(), [Report { reference, event }], edit books)
 }
 
@@ -28,43 +24,43 @@ fn filled(order: OrderId, quantity: Units, amount: Money) -> Event {
 
 test "a partial sale's proceeds are spent as each part of them settles" {
   var books = trading()
-  report(edit books, "sale", filled(1, 20, 1990))
+  report_as(edit books, "sale", filled(1, 20, 1990))
   expect books.held("bonds") == 30 and books.open_orders[0].trade == sell("bonds", 30)
   expect trades_on(day(1, 6), all_shares(), edit books) == []
 
-  report(edit books, "most", Event.received("sale", 1500))
+  report_as(edit books, "most", Event.received("sale", 1500))
   expect trades_on(day(1, 6), all_shares(), edit books) == [buy("shares", 15, "CHF", 1500)]
-  report(edit books, "rest", Event.received("sale", 490))
+  report_as(edit books, "rest", Event.received("sale", 490))
   expect trades_on(day(1, 7), all_shares(), edit books) == [buy("shares", 4, "CHF", 400)]
   expect books.receivables == []
 }
 
 test "a purchase's cash stays committed until it's paid, and what it saved is freed" {
   var books = trading()
-  report(edit books, "first", filled(2, 4, 400))
+  report_as(edit books, "first", filled(2, 4, 400))
   expect books.open_orders[1].trade == buy("shares", 6, "CHF", 600)
   expect trades_on(day(1, 5), all_shares(), edit books) == []
 
-  report(edit books, "second", filled(2, 6, 500))
-  report(edit books, "debit", Event.paid("first", 400))
+  report_as(edit books, "second", filled(2, 6, 500))
+  report_as(edit books, "debit", Event.paid("first", 400))
   expect books.held("shares") == 10 and books.settled("CHF") == 1400
   expect trades_on(day(1, 6), all_shares(), edit books) == [buy("shares", 1, "CHF", 100)]
 }
 
 test "the two legs of a conversion settle apart" {
   var books = trading()
-  report(edit books, "spot", filled(3, 800, 995))
-  report(edit books, "out", Event.paid("spot", 800))
+  report_as(edit books, "spot", filled(3, 800, 995))
+  report_as(edit books, "out", Event.paid("spot", 800))
   expect books.settled("CHF") == 1000 and books.settled("USD") == 0
-  report(edit books, "in", Event.received("spot", 995))
+  report_as(edit books, "in", Event.received("spot", 995))
   expect books.settled("USD") == 995 and books.open_orders.size == 2
 }
 
 test "what's left of a closed order is released again" {
   var books = trading()
-  report(edit books, "sale", filled(1, 20, 2000))
-  report(edit books, "sale lapsed", Event.closed(1))
-  report(edit books, "purchase lapsed", Event.closed(2))
+  report_as(edit books, "sale", filled(1, 20, 2000))
+  report_as(edit books, "sale lapsed", Event.closed(1))
+  report_as(edit books, "purchase lapsed", Event.closed(2))
   expect trades_on(day(1, 5), all_shares(), edit books)
     == [sell("bonds", 30), buy("shares", 10, "CHF", 1000)]
 }
@@ -72,7 +68,7 @@ test "what's left of a closed order is released again" {
 test "a sale that brought nothing leaves no money to wait for" {
   var books = opening([], [("bonds", 1), ("shares", 10)])
   open(edit books, sell("bonds", 1))
-  report(edit books, "sale", filled(1, 1, 0))
+  report_as(edit books, "sale", filled(1, 1, 0))
   batch = release(all_shares(), flat_market(all_shares(), day(1, 11)), edit books)
   expect batch.status == :complete and batch.late_receivables == []
 }
@@ -168,12 +164,12 @@ fn owed_twice(first: Str, second: Str) -> Books {
 test "a settlement that could be in either of two currencies is rejected" {
   var books = owed_twice("USD", "CHF")
   event = each(Event.received("owed", 5000), Event.paid("owed", 5000))
-  expect report(edit books, "settled", event) fails Rejected { reason: :unclear_currency, .. }
+  expect report_as(edit books, "settled", event) fails Rejected { reason: :unclear_currency, .. }
 }
 
 test "payments in one currency may share a reference, and settle in turn" {
   var books = owed_twice("CHF", "CHF")
-  report(edit books, "credit", Event.received("owed", 5000))
+  report_as(edit books, "credit", Event.received("owed", 5000))
   expect books.settled("CHF") == 5000
   expect books.receivables.map(owed => owed.due) == [day(1, 15)]
 }
@@ -190,51 +186,52 @@ test "a pension is paid in parts, even out of view and from the reserve" {
   before = copy books
   record(mandate, [most], edit books)
   expect books == before
-  expect report(edit books, "more", Event.pension_paid("june", 600_000_00)) fails Rejected {
+  expect report_as(edit books, "more", Event.pension_paid("june", 600_000_00)) fails Rejected {
     reason: :overpaid,
     ..,
   }
 
-  expect report(edit books, "july", Event.pension_paid("july", 1)) fails Rejected {
+  expect report_as(edit books, "july", Event.pension_paid("july", 1)) fails Rejected {
     reason: :unknown_payment,
     ..,
   }
 
   expect books == before
 
-  report(edit books, "rest", Event.pension_paid("june", 500_000_00))
+  report_as(edit books, "rest", Event.pension_paid("june", 500_000_00))
   expect books.settled("CHF") == million and books.pensions == []
 }
 
 test "pensions may share a reference, and are paid in turn" {
   var books = Books { ..opening([], []), pensions: [june(100), june(300)] }
-  expect report(edit books, "both", Event.pension_paid("june", 400)) fails Rejected {
+  expect report_as(edit books, "both", Event.pension_paid("june", 400)) fails Rejected {
     reason: :overpaid,
     ..,
   }
 
-  report(edit books, "first", Event.pension_paid("june", 100))
+  report_as(edit books, "first", Event.pension_paid("june", 100))
   expect books.settled("CHF") == -100 and books.pensions == [june(300)]
 }
 
 test "a pension isn't paid as a payable, nor a payable as a pension" {
   var books = Books { ..owed_twice("CHF", "CHF"), pensions: [june(100)] }
   event = each(Event.paid("june", 100), Event.pension_paid("owed", 100))
-  expect report(edit books, "debit", event) fails Rejected { reason: :unknown_payment, .. }
+  expect report_as(edit books, "debit", event) fails Rejected { reason: :unknown_payment, .. }
 }
 
 test "a pension that would overflow the account is rejected" {
   var books = Books { ..opening([("CHF", -2)], []), pensions: [june(Int.max_value())] }
-  expect report(edit books, "debit", Event.pension_paid("june", Int.max_value())) fails Rejected {
-    reason: :too_large,
-    ..,
-  }
+  expect report_as(
+    edit books,
+    "debit",
+    Event.pension_paid("june", Int.max_value()),
+  ) fails Rejected { reason: :too_large, .. }
 }
 
 test "pensions that share a reference are paid in the order of the list, whatever their dates" {
   january = Pension { reference: "ann", amount: million, due: day(1, 25) }
   december = Pension { ..january, due: day(12, 23) }
   var books = Books { ..opening([("CHF", 10 * million)], []), pensions: [december, january] }
-  report(edit books, "debit", Event.pension_paid("ann", million))
+  report_as(edit books, "debit", Event.pension_paid("ann", million))
   expect books.settled("CHF") == 9 * million and books.pensions == [january]
 }

@@ -1,8 +1,4 @@
-import ./samples { daily, day, flat_market, mix, opening, owed }
-
-fn half_abroad(reserve: Money) -> Mandate {
-  mix([("swiss", daily("CHF", 5000)), ("world", daily("USD", 5000))], reserve)
-}
+import ./samples { day, flat_market, half_abroad, mix, opening, owed }
 
 test "the mix shares out holdings, cash and unsettled money, less the reserve" {
   mandate = half_abroad(300)

@@ -1,48 +1,18 @@
 // A cap limits how much of an asset is on order at once.
 
 import time { Date }
-import /pacer { record, release }
-import /src/batch { Batch }
+import /pacer { release }
 import /src/books { Books, Event }
 import /src/mandate { Asset, Mandate }
 import /src/money { Money }
-import /src/order { Order, Trade }
-import /src/outlook { Forecast }
-import /src/reports { Report }
+import /src/order { Order }
+import /src/outlook
 import /src/samples {
-  at_par, buy, convert, daily, day, million, mix, open, opening, outlook_from, owed, pension,
-  schedule, sell,
-}
-
-fn capped(currency: Str, weight: Int, cap: Money) -> Asset {
-  Asset { ..daily(currency, weight), cap }
-}
-
-fn bought(id: Str, units: Int, currency: Str = "CHF") -> Trade {
-  buy(id, units, currency, units * 100_00)
+  at_par, awaiting_june, bought, buy, capped, convert, daily, day, first_trades, foreseen, halves,
+  million, mix, open, opening, pension, report, run_on, schedule, sell, trades,
 }
 
 fn in_cash(amount: Money) -> Books { opening([("CHF", amount)], []) }
-
-fn awaiting_june(cash: Money, amount: Money) -> Books {
-  Books { ..in_cash(cash), receivables: [owed("CHF", amount, day(6, 1))] }
-}
-
-fn run_on(today: Date, mandate: Mandate, edit books: Books) -> Batch {
-  release(mandate, at_par(mandate, today), edit books)
-}
-
-fn trades(batch: Batch) -> List<Trade> { batch.orders.map(order => order.trade) }
-
-fn first_trades(mandate: Mandate, take books: Books) -> List<Trade> {
-  trades(run_on(day(1, 11), mandate, edit books))
-}
-
-fn foreseen(mandate: Mandate, books: Books) -> Forecast { outlook_from(day(1, 11), mandate, books) }
-
-fn report(mandate: Mandate, event: Event, edit books: Books) {
-  record(mandate, [Report { reference: "report {books.recorded.size}", event }], edit books)
-}
 
 fn leaving_bonds() -> (Mandate, Books) {
   (
@@ -221,14 +191,10 @@ test "an odd lot that leaves the mix is sold if it fits a cap of less than a lot
   expect first_trades(mandate, opening([], [("bonds", 10_000)])) == [sell("bonds", 10_000)]
 }
 
-// Property and shares have half each. January's window is from the 20th to the 22nd.
-fn halves(currency: Str = "CHF") -> Mandate {
-  property = Asset { ..capped(currency, 5000, 3 * million), dealing: :monthly(29, 5) }
-  mix([("property", property), ("shares", daily("CHF", 5000))])
-}
+fn capped_property(currency: Str = "CHF") -> Mandate { halves(currency, cap: 3 * million) }
 
 test "a monthly fund has first call on no more than its next order can use" {
-  forecast = foreseen(halves(), awaiting_june(10 * million, 10 * million))
+  forecast = foreseen(capped_property(), awaiting_june(10 * million, 10 * million))
   expect forecast.ending == :completes(day(8, 31))
   expect schedule(forecast) == [
     (day(1, 11), bought("shares", 70_000)),
@@ -253,17 +219,18 @@ test "that order has the room that there will be by its cutoff" {
 
   var books = Books { ..awaiting_june(6 * million, 14 * million), next_order_id: 2 }
   books.open_orders = [Order { id: 1, trade: bought("property", 20_000), deals, settles }]
-  expect trades(run_on(today, halves(), edit books)).last() == bought("shares", for_shares)
+  expect trades(run_on(today, capped_property(), edit books)).last() == bought("shares", for_shares)
 }
 
 test "a monthly fund whose cap is full shows as on order, even between its windows" {
   var books = in_cash(20 * million)
-  _ = run_on(day(1, 20), halves(), edit books)
-  expect run_on(day(1, each(21, 25)), halves(), edit books).holdings["property"].step == :on_order
+  _ = run_on(day(1, 20), capped_property(), edit books)
+  expect run_on(day(1, each(21, 25)), capped_property(), edit books).holdings["property"].step
+    == :on_order
 }
 
 test "only the next order's cash is converted ahead of other purchases, and then what they leave" {
-  var mandate = halves("USD")
+  var mandate = capped_property("USD")
   if each(false, true) { mandate.assets["property"].dealing = :daily }
   mandate.assets["property"].weight = 6000
   mandate.assets["shares"] = daily("EUR", 4000)
@@ -338,7 +305,7 @@ test "a shortfall counts only on the parts that settle as soon as a conversion" 
 test "a cutoff counts only on the parts that settle before it" {
   // Seven parts settle from the 13th through the 21st, and the cash has to make up 3 million.
   (cap, is_enough) = each((300_000_00, true), (299_900_00, false))
-  var mandate = halves()
+  var mandate = capped_property()
   mandate.assets["property"].min_order = 3 * million
   mandate.assets["bonds"] = capped("CHF", 0, cap)
   books = opening([("CHF", 900_000_00)], [("bonds", 191_000)])
@@ -349,7 +316,7 @@ test "a cutoff counts only on the parts that settle before it" {
 }
 
 test "a cutoff doesn't count on a part that would be left within the tolerance" {
-  var mandate = Mandate { ..halves(), tolerance: each(0, 500) }
+  var mandate = Mandate { ..capped_property(), tolerance: each(0, 500) }
   mandate.assets["property"] = Asset {
     ..mandate.assets["property"],
     weight: 3000,
@@ -415,7 +382,7 @@ test "a sale for the reserve leaves a rest that can be sold, even within the tol
 test "a part that settles after the last run that could convert it doesn't count for a cutoff" {
   // The last conversion in time is on the 19th, when six parts have settled and a seventh is sold.
   (cap, is_enough) = each((400_000_00, true), (399_900_00, false))
-  var mandate = halves("USD")
+  var mandate = capped_property("USD")
   mandate.assets["property"].min_order = 3 * million
   mandate.assets["bonds"] = Asset { ..capped("CHF", 0, cap), settlement_days: 0 }
   books = opening([("CHF", 600_000_00)], [("bonds", 194_000)])

@@ -2,12 +2,8 @@ import /pacer { release }
 import /src/mandate { Asset, Mandate }
 import /src/order { Order }
 import /src/samples {
-  buy, convert, daily, day, flat_market, million, mix, monthly, open, opening, outlook_from, owed,
-  schedule, trades_on,
-}
-
-fn half_abroad() -> Mandate {
-  mix([("swiss", daily("CHF", 5000)), ("world", daily("USD", 5000))])
+  buy, convert, daily, day, flat_market, foreseen, half_abroad, million, mix, monthly, open,
+  opening, owed, schedule, trades_on,
 }
 
 test "francs never pay for a purchase in dollars, and are converted once" {
@@ -177,7 +173,7 @@ test "dollars that a last purchase needs aren't brought home while it waits for 
   world = Asset { ..daily("USD", 5000), min_order: million, headroom: 50 }
   mandate = Mandate { ..mix([("world", world)]), cash_weight: 5000 }
   books = opening([("CHF", 10 * million), ("USD", million)], [("world", 90_000)])
-  outlook = outlook_from(day(1, 11), mandate, books)
+  outlook = foreseen(mandate, books)
   expect schedule(outlook) == [
     (day(1, 11), convert("CHF", "USD", 5000_00)),
     (day(1, 13), buy("world", 10_000, "USD", 1_005_000_00)),

@@ -2,20 +2,10 @@
 
 import /src/books { Books }
 import /src/mandate { Asset, Mandate }
-import /src/money { Money }
 import /src/order { Trade }
 import /src/samples {
-  buy, convert, daily, day, million, mix, opening, outlook_from, owed, pension, schedule, sell,
-}
-
-// Property and shares have half each. January's window is from the 20th to the 22nd.
-fn halves(currency: Str, min_order: Money) -> Mandate {
-  property = Asset { currency, weight: 5000, dealing: :monthly(day: 29, notice: 5), min_order }
-  mix([("property", property), ("shares", daily("CHF", 5000))])
-}
-
-fn awaiting_june(cash: Money, amount: Money) -> Books {
-  Books { ..opening([("CHF", cash)], []), receivables: [owed("CHF", amount, day(6, 1))] }
+  awaiting_june, bought, buy, convert, daily, day, halves, million, opening, outlook_from, owed,
+  pension, schedule, sell, shares,
 }
 
 fn january(first_run: Int, mandate: Mandate, books: Books) -> List<(Int, Trade)> {
@@ -24,11 +14,7 @@ fn january(first_run: Int, mandate: Mandate, books: Books) -> List<(Int, Trade)>
     .map(((date, trade)) => (Int(date.day), trade))
 }
 
-fn shares(units: Int) -> Trade { buy("shares", units, "CHF", units * 100_00) }
-
-fn property(units: Int, currency: Str = "CHF") -> Trade {
-  buy("property", units, currency, units * 100_00)
-}
+fn property(units: Int, currency: Str = "CHF") -> Trade { bought("property", units, currency) }
 
 test "cash isn't held for a monthly fund that can't reach its smallest order by the cutoff" {
   expect january(11, halves("CHF", 5 * million), awaiting_june(4 * million, 16 * million))

@@ -1,39 +1,23 @@
 // Pensions that fall due during a transition.
 
 import time { Date }
-import /pacer { record, release }
 import /src/batch { Batch, Deficit }
 import /src/books { Books, Event, Payment, Pension }
 import /src/mandate { Asset, Mandate }
 import /src/money { Money }
 import /src/order { Trade }
 import /src/outlook { Balance }
-import /src/reports { Report }
 import /src/samples {
-  at_par, buy, convert, daily, day, million, mix, open, opening, outlook_from, owed, pension,
-  schedule, sell,
+  at_par, convert, daily, day, first_trades, foreseen, million, mix, opening, owed, pension, report,
+  run_on, schedule, sell, shares,
 }
 
-fn all_in(currency: Str) -> Mandate { mix([("shares", daily(currency, 10_000))], 3 * million) }
+fn all_in_shares(currency: Str) -> Mandate {
+  mix([("shares", daily(currency, 10_000))], 3 * million)
+}
 
 fn books_with(cash: Money, receivables: [Payment], pensions: [Pension]) -> Books {
   Books { ..opening([("CHF", cash)], []), receivables, pensions }
-}
-
-fn shares(units: Int, currency: Str = "CHF") -> Trade {
-  buy("shares", units, currency, units * 100_00)
-}
-
-fn run_on(today: Date, mandate: Mandate, edit books: Books) -> Batch {
-  release(mandate, at_par(mandate, today), edit books)
-}
-
-fn first_trades(mandate: Mandate, take books: Books) -> List<Trade> {
-  run_on(day(1, 11), mandate, edit books).orders.map(order => order.trade)
-}
-
-fn report(mandate: Mandate, event: Event, edit books: Books) {
-  record(mandate, [Report { reference: "report {books.recorded.size}", event }], edit books)
 }
 
 // Runs the batch on each business day from 11 January until the transition ends. Money and pensions
@@ -56,17 +40,17 @@ fn runs(mandate: Mandate, take books: Books) -> Map<Date, Batch> {
   panic("the transition didn't end within the year")
 }
 
-fn trades(batches: Map<Date, Batch>) -> List<(Date, Trade)> {
+fn dated_trades(batches: Map<Date, Batch>) -> List<(Date, Trade)> {
   batches.keys().flat_map(date => batches[date].orders.map(order => (date, order.trade)))
 }
 
 test "cash is kept for the pensions in view, and they aren't awaited" {
-  expect all_in("CHF").look_ahead_days == 90
-  mandate = Mandate { ..all_in("CHF"), look_ahead_days: each(90, 14) }
+  expect all_in_shares("CHF").look_ahead_days == 90
+  mandate = Mandate { ..all_in_shares("CHF"), look_ahead_days: each(90, 14) }
   pensions = [pension(2 * million, day(1, 25)), pension(2 * million, day(6, 25))]
   books = books_with(12 * million, [], pensions)
   batches = runs(mandate, books)
-  expect trades(batches) == [(day(1, 11), shares(70_000))]
+  expect dated_trades(batches) == [(day(1, 11), shares(70_000))]
   expect batches[day(1, 12)].status == :complete
   expect batches.all((_, batch) => batch.shortfalls.is_empty() and batch.deficits == [])
   expect first_trades(Mandate { ..mandate, look_ahead_days: 13 }, books) == [shares(90_000)]
@@ -81,14 +65,14 @@ test "it's the pay day that has to be in view, and it may be past" {
   )
 
   books = books_with(12 * million, [], [pension(2 * million, due)])
-  expect first_trades(Mandate { ..all_in("CHF"), look_ahead_days }, books) == [shares(units)]
+  expect first_trades(Mandate { ..all_in_shares("CHF"), look_ahead_days }, books) == [shares(units)]
 }
 
 test "no cash is kept for a pension if money is owed before its pay day" {
   (arrives, due) = each((22, 25), (25, 25), (22, 24))
   receivables = [owed("CHF", 2 * million, day(1, arrives))]
   books = books_with(12 * million, receivables, [pension(2 * million, day(1, due))])
-  expect trades(runs(all_in("CHF"), books))
+  expect dated_trades(runs(all_in_shares("CHF"), books))
     == if (arrives, due) == (22, 25) {
       [(day(1, 11), shares(90_000))]
     } else {
@@ -97,7 +81,7 @@ test "no cash is kept for a pension if money is owed before its pay day" {
 }
 
 test "late money, foreign money and an unfilled sale free no cash" {
-  var mandate = all_in("CHF")
+  var mandate = all_in_shares("CHF")
   var books = books_with(12 * million, [], [pension(2 * million, day(1, 25))])
   match each(0..3) {
     0 => books.receivables = [owed("CHF", 2 * million, day(1, 8))]
@@ -115,12 +99,12 @@ test "the pay day that needs most decides what's kept" {
   receivables = [owed("CHF", 3 * million, day(2, 1)), owed("CHF", 10 * million, day(6, 1))]
   pensions = [3, 1, 2].map(month => pension(2 * million, day(month, 25)))
   books = books_with(12 * million, receivables, pensions)
-  batches = runs(all_in("CHF"), books)
-  expect trades(batches) == [(day(1, 11), shares(60_000)), (day(6, 1), shares(100_000))]
+  batches = runs(all_in_shares("CHF"), books)
+  expect dated_trades(batches) == [(day(1, 11), shares(60_000)), (day(6, 1), shares(100_000))]
   expect batches.all((_, batch) => batch.deficits == [])
 
-  forecast = outlook_from(day(1, 11), all_in("CHF"), books)
-  expect schedule(forecast) == trades(batches) and forecast.ending == :completes(day(6, 2))
+  forecast = foreseen(all_in_shares("CHF"), books)
+  expect schedule(forecast) == dated_trades(batches) and forecast.ending == :completes(day(6, 2))
   expect forecast.lowest_francs == Balance { date: day(3, 25), amount: 3 * million }
 }
 
@@ -132,7 +116,7 @@ test "francs that a pay day needs aren't converted, even for an overdraft" {
   )
 
   books.cash["USD"] = each(0, -2 * million)
-  expect first_trades(all_in("USD"), books) == [convert("CHF", "USD", million)]
+  expect first_trades(all_in_shares("USD"), books) == [convert("CHF", "USD", million)]
 }
 
 test "a small excess is sold if pensions leave too little for a purchase" {
@@ -151,7 +135,7 @@ test "a small excess is sold if pensions leave too little for a purchase" {
 fn deficit(pay_day: Date, amount: Money) -> Deficit { Deficit { pay_day, amount } }
 
 test "money that doesn't come leaves a deficit, and then a shortfall once the pension is paid" {
-  mandate = all_in("CHF")
+  mandate = all_in_shares("CHF")
   payment = pension(2 * million, day(1, 25))
   var books = books_with(12 * million, [owed("CHF", 2 * million, day(1, 22))], [payment])
   _ = run_on(day(1, 11), mandate, edit books)
@@ -180,7 +164,7 @@ test "each pay day with a deficit is listed once, in order, and includes a short
   ]
 
   var books = books_with(3 * million - 10, [owed("CHF", 1000, day(2, 1))], pensions)
-  batch = run_on(day(1, each(10, 11)), all_in("CHF"), edit books)
+  batch = run_on(day(1, each(10, 11)), all_in_shares("CHF"), edit books)
   expect batch.shortfalls["CHF"] == 10
   expect batch.deficits
     == [deficit(day(1, 4), 60), deficit(day(1, 22), 360), deficit(day(3, 25), 760)]
@@ -204,7 +188,8 @@ test "a fund is stalled if only passing a target would cure its deficit" {
 test "holdings within their tolerance are sold to their targets for a deficit" {
   (mandate, books) = balanced()
   batches = runs(mandate, books)
-  expect trades(batches) == [(day(1, 11), sell("bonds", 1000)), (day(1, 11), sell("shares", 1000))]
+  expect dated_trades(batches)
+    == [(day(1, 11), sell("bonds", 1000)), (day(1, 11), sell("shares", 1000))]
   expect batches[day(1, 11)].deficits == [deficit(day(1, 25), 200_000_00)]
   expect batches[day(1, 12)].deficits == [] and batches[day(1, 12)].status == :under_way
   expect batches[day(1, 13)].status == :complete
@@ -233,10 +218,10 @@ fn with_dollars(due: Date) -> Books {
 }
 
 test "dollars are converted for a deficit once, and before they're invested" {
-  mandate = all_in("USD")
+  mandate = all_in_shares("USD")
   due = day(1, each(25, 12))
   var books = with_dollars(due)
-  expect trades(runs(mandate, books)) == [
+  expect dated_trades(runs(mandate, books)) == [
     (day(1, 11), convert("USD", "CHF", 2_020_000_00)),
     (day(1, 11), shares(79_800, "USD")),
     (day(1, 13), convert("CHF", "USD", 20_000_00)),
@@ -253,7 +238,7 @@ test "francs are in time if they're due before the pay day, or as soon as a conv
   var books = with_dollars(day(1, due))
   books.receivables = [owed("CHF", 2 * million, day(1, arrives))]
   is_in_time = [22, 13, 11].has(arrives)
-  expect first_trades(all_in("USD"), books)[0]
+  expect first_trades(all_in_shares("USD"), books)[0]
     == if is_in_time { shares(100_000, "USD") } else { convert("USD", "CHF", 2_020_000_00) }
 }
 
@@ -273,21 +258,22 @@ test "only what the sales won't bring is converted, however little that is" {
 test "what's converted for a shortfall of francs isn't converted again for the deficit" {
   var books = with_dollars(day(1, 25))
   books.cash["CHF"] = 2 * million
-  expect first_trades(all_in("USD"), books)[0] == convert("USD", "CHF", 1_010_000_00 + 2_009_900_00)
+  expect first_trades(all_in_shares("USD"), books)[0]
+    == convert("USD", "CHF", 1_010_000_00 + 2_009_900_00)
 }
 
 test "a shortfall in any currency comes before a deficit" {
   var books = with_dollars(day(1, 25))
   books.cash["EUR"] = -9 * million
   books.receivables = [owed("USD", 5 * million, day(6, 1))]
-  expect first_trades(all_in("USD"), books)
+  expect first_trades(all_in_shares("USD"), books)
     == [convert("USD", "EUR", 9_090_000_00), convert("USD", "CHF", 910_000_00)]
 }
 
 test "a pension that comes into view can force a sale of what was just bought" {
-  mandate = Mandate { ..all_in("CHF"), look_ahead_days: 13 }
+  mandate = Mandate { ..all_in_shares("CHF"), look_ahead_days: 13 }
   books = books_with(12 * million, [], [pension(2 * million, day(1, 25))])
-  expect trades(runs(mandate, books))
+  expect dated_trades(runs(mandate, books))
     == [(day(1, 11), shares(90_000)), (day(1, 12), sell("shares", 20_000))]
 }
 
@@ -311,7 +297,7 @@ test "a purchase isn't held back for francs that a pension needs" {
 test "a forecast ends at the first completion, though a later pension will force a sale" {
   mandate = mix([("shares", daily("CHF", 10_000))])
   var books = books_with(10 * million, [], [pension(3 * million, day(4, 23))])
-  forecast = outlook_from(day(1, 11), mandate, books)
+  forecast = foreseen(mandate, books)
   expect forecast.ending == :completes(day(1, 12))
   expect forecast.lowest_francs == Balance { date: day(1, 11), amount: 10 * million }
 
@@ -323,5 +309,6 @@ test "a forecast ends at the first completion, though a later pension will force
     batches[today] = run_on(today, mandate, edit books)
   }
 
-  expect trades(batches) == [(day(1, 11), shares(100_000)), (day(1, 25), sell("shares", 30_000))]
+  expect dated_trades(batches)
+    == [(day(1, 11), shares(100_000)), (day(1, 25), sell("shares", 30_000))]
 }

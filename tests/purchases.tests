@@ -1,8 +1,6 @@
 import /src/mandate { Asset, Mandate }
-import /src/samples { buy, daily, day, mix, monthly, open, opening, owed, sell, trades_on }
-
-fn all_shares(reserve: Size = 0) -> Mandate {
-  mix([("bonds", daily("CHF", 0)), ("shares", daily("CHF", 10_000))], reserve)
+import /src/samples {
+  all_shares, buy, daily, day, mix, monthly, open, opening, owed, sell, trades_on,
 }
 
 test "settled cash is spent once, and a sale's proceeds aren't spent ahead" {

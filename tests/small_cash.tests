@@ -8,7 +8,7 @@ import /src/market { Market }
 import /src/order { Order }
 import /src/outlook
 import /src/samples {
-  at_par, buy, convert, daily, day, million, mix, opening, outlook_from, owed, schedule,
+  at_par, buy, convert, daily, day, foreseen, million, mix, opening, outlook_from, owed, schedule,
 }
 
 // The fund has just enough of the `large` currency for its property, and 90,000 of the `small`.
@@ -23,7 +23,7 @@ test "a few euros don't hold up a large purchase, nor do a few dollars" {
   (large, small) = each(("USD", "EUR"), ("EUR", "USD"))
   (mandate, start) = with_small_cash(large, small)
   books = Books { ..start, receivables: [owed(large, million, day(6, 1))] }
-  expect schedule(outlook_from(day(1, 11), mandate, books))[..2] == [
+  expect schedule(foreseen(mandate, books))[..2] == [
     (day(1, 11), convert(large, "CHF", 10 * million)),
     (day(1, 13), buy("property", 100_000, "CHF", 10 * million)),
   ]

@@ -2,21 +2,18 @@
 
 import sim
 import time { Date }
-import /pacer { record, release }
+import /pacer { release }
 import /src/books { Books, Event }
 import /src/mandate { Asset, Mandate }
-import /src/money { Money, Units }
+import /src/money { Units }
 import /src/outlook { Balance, Forecast }
-import /src/reports { Report }
 import /src/samples {
-  at_par, buy, daily, day, million, mix, opening, owed, pension, schedule, sell,
+  at_par, awaiting_june, buy, capped, daily, day, million, mix, opening, owed, pension, report,
+  schedule, sell,
 }
 
-fn capped(weight: Int, cap: Money, min_order: Money) -> Asset {
-  Asset { ..daily("CHF", weight), cap, min_order }
-}
-
-fn foreseen(mandate: Mandate, books: Books) -> Forecast {
+// Many small orders for a monthly fund can take years.
+fn whole_forecast(mandate: Mandate, books: Books) -> Forecast {
   until = Date.of(2050, 1, 1) else panic("no such day")
   pacer.forecast(mandate, at_par(mandate, day(1, 11)), books, day(1, 12), until)
 }
@@ -29,7 +26,11 @@ fn parts(forecast: Forecast, id: Str) -> List<Int> {
 
 // The bonds are worth 100 million, and a first sale of 5 million brings them within the tolerance.
 fn tolerant_bonds(weight: Int) -> (Mandate, Books) {
-  mandate = Mandate { ..mix([("bonds", capped(weight, 5 * million, million))]), tolerance: 100 }
+  mandate = Mandate {
+    ..mix([("bonds", capped("CHF", weight, 5 * million, million))]),
+    tolerance: 100,
+  }
+
   (mandate, opening([], [("bonds", 1_000_000)]))
 }
 
@@ -42,7 +43,7 @@ test "a rest within the tolerance is sold if a pension or the reserve needs it" 
     mandate.pension_reserve = 5_800_000_00
   }
 
-  forecast = foreseen(mandate, books)
+  forecast = whole_forecast(mandate, books)
   expect schedule(forecast)
     == [(day(1, 11), sell("bonds", 38_000)), (day(1, 12), sell("bonds", 20_000))]
   expect forecast.ending == :completes(day(1, 14))
@@ -53,7 +54,7 @@ test "it's sold if a purchase needs it, and left if it would only be cash" {
   (shares, sold) = each((580, 58_000), (501, 58_000), (500, 50_000), (0, 50_000))
   var mandate = Mandate { ..start, cash_weight: 580 - shares }
   mandate.assets["shares"] = daily("CHF", shares)
-  forecast = foreseen(mandate, books)
+  forecast = whole_forecast(mandate, books)
   expect parts(forecast, "bonds").sum() == sold and parts(forecast, "shares").sum() == shares * 100
   expect forecast.ending is :completes(_)
   if shares == 0 { expect forecast.ending == :completes(day(1, 13)) }
@@ -64,13 +65,14 @@ test "a second run in a monthly fund's window doesn't strand the rest either" {
   var mandate = copy start
   mandate.assets["bonds"].dealing = :monthly(day: 29, notice: 5)
   books = Books { ..opened, pensions: [pension(5_800_000_00, day(3, 25))] }
-  expect schedule(foreseen(mandate, books))
+  expect schedule(whole_forecast(mandate, books))
     == [(day(1, 20), sell("bonds", 38_000)), (day(2, 17), sell("bonds", 20_000))]
 }
 
 test "a sale of 17 million goes out in three orders of 5 to 8 million" {
-  mandate = mix([("bonds", capped(5000, 8 * million, 5 * million)), ("shares", daily("CHF", 5000))])
-  forecast = foreseen(mandate, opening([], [("bonds", 340_000)]))
+  mandate =
+    mix([("bonds", capped("CHF", 5000, 8 * million, 5 * million)), ("shares", daily("CHF", 5000))])
+  forecast = whole_forecast(mandate, opening([], [("bonds", 340_000)]))
   expect parts(forecast, "bonds").size == 3 and parts(forecast, "bonds").sum() == 170_000
   expect parts(forecast, "shares").sum() == 170_000
   expect forecast.ending == :completes(day(1, 18))
@@ -78,8 +80,8 @@ test "a sale of 17 million goes out in three orders of 5 to 8 million" {
 
 test "so does a purchase, and one that has no split goes out as far as it fits" {
   (cash, cap, count, bought) = each((17, 8, 3, 170_000), (9, 8, 1, 80_000), (20, 6, 4, 200_000))
-  mandate = mix([("fund", capped(10_000, cap * million, 5 * million))])
-  forecast = foreseen(mandate, opening([("CHF", cash * million)], []))
+  mandate = mix([("fund", capped("CHF", 10_000, cap * million, 5 * million))])
+  forecast = whole_forecast(mandate, opening([("CHF", cash * million)], []))
   expect parts(forecast, "fund").sum() == bought
   expect schedule(forecast).map(entry => entry.0) == day(1, 11).through(day(1, 10 + count))
 }
@@ -92,7 +94,7 @@ fn some_capped(weight: Int) -> Asset {
   lot = sim.one_of([1, 1, 3, 10])
   min_order = Sim.below(60 * price)
   cap = min_order + lot * price + Sim.below(sim.one_of([10, 40, 200]) * price)
-  Asset { ..capped(weight, cap, min_order), lot }
+  Asset { ..capped("CHF", weight, cap, min_order), lot }
 }
 
 // Returns the most of some units that any orders on an asset's terms add up to, by trying them all.
@@ -124,8 +126,7 @@ fn run_slowly(mandate: Mandate, take books: Books) -> Books {
     for order in copy books.open_orders {
       whole = order.trade.quantity()
       units = sim.one_of([whole, 1 + Sim.below(whole)])
-      event = Event.filled(order.id, units, units * price, order.settles)
-      record(mandate, [Report { reference: "{books.recorded.size}", event }], edit books)
+      report(mandate, Event.filled(order.id, units, units * price, order.settles), edit books)
     }
 
     market.today = mandate.calendar.days_after(market.today, 1)
@@ -158,7 +159,7 @@ test "whether or not it has a split, as much is sold as any orders could sell" (
   units = Sim.below(300)
   mandate = Mandate { ..mix([("fund", asset)]), cash_weight: 5000 }
   books = opening([("CHF", (5000 - units) * price)], [("fund", 5000 + units)])
-  expect parts(foreseen(mandate, books), "fund").sum() == most_orderable(asset, units)
+  expect parts(whole_forecast(mandate, books), "fund").sum() == most_orderable(asset, units)
 }
 
 test "caps that every trade fits in parts leave nothing unfunded" (_seed: u8) {
@@ -194,35 +195,40 @@ test "caps that every trade fits in parts leave nothing unfunded" (_seed: u8) {
   others = 10_000 - in_cash - mandate.assets.values().sum(asset => Int(asset.weight))
   mandate.assets["others"] = daily("CHF", others)
   books.holdings["others"] = others
-  expect foreseen(mandate, books).ending is :completes(_)
+  expect whole_forecast(mandate, books).ending is :completes(_)
 }
 
 test "a purchase that the fund can't quite pay for is split by what it can" {
   // Equal thirds of the 17 million would leave too little cash for the last.
-  var mandate = mix([("fund", capped(1700, 8 * million, 5 * million))])
+  var mandate = mix([("fund", capped("CHF", 1700, 8 * million, 5 * million))])
   mandate.assets["gold"] = Asset { ..daily("CHF", 8300), lot: 1_000_000 }
   mandate.tolerance = 600
-  forecast = foreseen(mandate, opening([("CHF", 16 * million)], [("gold", 840_000)]))
+  forecast = whole_forecast(mandate, opening([("CHF", 16 * million)], [("gold", 840_000)]))
   expect parts(forecast, "fund") == [80_000, 80_000] and forecast.ending is :completes(_)
 }
 
 test "that's so even if the whole purchase has no split" {
-  var mandate = mix([("fund", capped(1400, 6 * million, 5 * million))])
+  var mandate = mix([("fund", capped("CHF", 1400, 6 * million, 5 * million))])
   mandate.assets["gold"] = Asset { ..daily("CHF", 8600), lot: 1_000_000 }
-  forecast = foreseen(mandate, opening([("CHF", 10 * million)], [("gold", 900_000)]))
+  forecast = whole_forecast(mandate, opening([("CHF", 10 * million)], [("gold", 900_000)]))
   expect parts(forecast, "fund") == [50_000, 50_000]
 }
 
 test "and if the rest would fit the cap, but for an open order" {
-  fund = Asset { ..capped(1300, 10 * million, 3 * million), dealing: :monthly(day: 29, notice: 5) }
+  fund = Asset {
+    ..capped("CHF", 1300, 10 * million, 3 * million),
+    dealing: :monthly(day: 29, notice: 5),
+  }
+
   mandate = mix([("fund", fund), ("gold", Asset { ..daily("CHF", 8700), lot: 1_000_000 })])
-  forecast = foreseen(mandate, opening([("CHF", 12_500_000_00)], [("gold", 875_000)]))
+  forecast = whole_forecast(mandate, opening([("CHF", 12_500_000_00)], [("gold", 875_000)]))
   expect parts(forecast, "fund").sum() == 125_000
 }
 
 test "a split leaves the cash for its last order's headroom" {
-  fund = Asset { ..capped(10_000, 8 * million, 5 * million), headroom: 100 }
-  bought = parts(foreseen(mix([("fund", fund)]), opening([("CHF", 18 * million)], [])), "fund")
+  fund = Asset { ..capped("CHF", 10_000, 8 * million, 5 * million), headroom: 100 }
+  bought =
+    parts(whole_forecast(mix([("fund", fund)]), opening([("CHF", 18 * million)], [])), "fund")
   expect bought.size == 3 and bought.sum() >= 179_000
 }
 
@@ -234,15 +240,13 @@ test "all that the money pays for is bought, if that has a split" (_seed: u8) {
   mandate = mix([("fund", asset), ("gold", Asset { ..daily("CHF", 5000), lot: 10_000 })])
   holdings: List<(Text, Units)> = [("fund", 5000 - units), ("gold", 5000 + units - affordable)]
   books = opening([(sim.one_of(["CHF", "USD"]), affordable * price)], holdings)
-  bought = parts(foreseen(mandate, books), "fund").sum()
+  bought = parts(whole_forecast(mandate, books), "fund").sum()
   expect not has_split(asset, affordable) or bought == affordable - affordable % asset.lot
 }
 
 test "a purchase waits for its cash if buying now would leave a rest that has no split" {
-  mandate = mix([("fund", capped(10_000, 6 * million, 5 * million))])
-  var books = opening([("CHF", 5 * million)], [])
-  books.receivables = [owed("CHF", 13 * million, day(6, 1))]
-  forecast = foreseen(mandate, books)
+  mandate = mix([("fund", capped("CHF", 10_000, 6 * million, 5 * million))])
+  forecast = whole_forecast(mandate, awaiting_june(5 * million, 13 * million))
   expect schedule(forecast)
     == [1, 2, 3].map(number => (day(6, number), buy("fund", 60_000, "CHF", 6 * million)))
   expect forecast.ending == :completes(day(6, 4))
@@ -253,7 +257,7 @@ test "a rest within the tolerance is sold if the cash that could replace it is t
   min_conversion = each(million, million / 2)
   var mandate = Mandate { ..start, cash_weight: 90, min_conversion }
   mandate.assets["shares"] = daily("CHF", 580)
-  forecast = foreseen(mandate, opening([("USD", 900_000_00)], [("bonds", 991_000)]))
+  forecast = whole_forecast(mandate, opening([("USD", 900_000_00)], [("bonds", 991_000)]))
   expect schedule(forecast).filter(entry => entry.1 is :sell(_, _))
     == if min_conversion == million {
       [(day(1, 11), sell("bonds", 38_000)), (day(1, 12), sell("bonds", 20_000))]
@@ -266,9 +270,9 @@ test "a rest within the tolerance is sold if the cash that could replace it is t
 
 test "a split counts on the headroom that another asset's open purchase will give back" {
   property = Asset { ..daily("CHF", 5500), headroom: 100, dealing: :monthly(day: 29, notice: 5) }
-  mandate = mix([("property", property), ("shares", capped(4500, 2 * million, million))])
+  mandate = mix([("property", property), ("shares", capped("CHF", 4500, 2 * million, million))])
   books = opening([("CHF", 29 * million)], [("property", 450_000), ("shares", 260_000)])
-  forecast = foreseen(mandate, books)
+  forecast = whole_forecast(mandate, books)
   full = buy("shares", 20_000, "CHF", 2 * million)
   expect schedule(forecast)
     == [11, 12, 13, 14, 15, 18, 19].map(number => (day(1, number), full)) + [
@@ -282,10 +286,10 @@ test "a split counts on the headroom that another asset's open purchase will giv
 }
 
 test "a split counts on the money that another purchase leaves for lack of a split" {
-  shares = Asset { ..capped(6700, 6 * million, 3 * million), headroom: 100 }
-  mandate = mix([("gold", capped(3300, 6 * million, 5 * million)), ("shares", shares)])
+  shares = Asset { ..capped("CHF", 6700, 6 * million, 3 * million), headroom: 100 }
+  mandate = mix([("gold", capped("CHF", 3300, 6 * million, 5 * million)), ("shares", shares)])
   books = opening([("CHF", 18 * million)], [("gold", 240_000), ("shares", 580_000)])
-  forecast = foreseen(mandate, books)
+  forecast = whole_forecast(mandate, books)
   expect schedule(forecast) == [
     (day(1, 11), buy("shares", 60_000, "CHF", 6_060_000_00)),
     (day(1, 11), buy("gold", 60_000, "CHF", 6 * million)),
@@ -296,10 +300,10 @@ test "a split counts on the money that another purchase leaves for lack of a spl
 }
 
 test "a sale is split into equal parts, even if a larger first one would help a pension" {
-  mandate = mix([("bonds", capped(10_000, 8 * million, 5 * million))])
+  mandate = mix([("bonds", capped("CHF", 10_000, 8 * million, 5 * million))])
   var books = opening([], [("bonds", 1_000_000)])
   books.pensions = [pension(17 * million, day(1, 14))]
-  forecast = foreseen(mandate, books)
+  forecast = whole_forecast(mandate, books)
   expect schedule(forecast) == [
     (day(1, 11), sell("bonds", 56_666)),
     (day(1, 12), sell("bonds", 56_667)),

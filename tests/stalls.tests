@@ -14,14 +14,14 @@ fn outlook_for(mandate: Mandate, books: Books) -> Forecast {
   outlook_from(day(1, 4), mandate, books)
 }
 
-fn trades(outlook: Forecast) -> List<Trade> {
+fn all_trades(outlook: Forecast) -> List<Trade> {
   outlook.days.flat_map(entry => entry.orders.map(order => order.trade))
 }
 
 test "a fund that lacks only the headroom on its last unit is complete" {
   mandate = mix([("shares", Asset { ..daily("CHF", 10_000), headroom: 50 })])
   outlook = outlook_for(mandate, opening([("CHF", 1_000_000_00)], []))
-  expect trades(outlook)
+  expect all_trades(outlook)
     == [buy("shares", 9950, "CHF", 999_975_00), buy("shares", 49, "CHF", 4924_50)]
 
   expect outlook.ending == :completes(day(1, 6))
@@ -55,7 +55,7 @@ test "a gap that would pay for a unit and its headroom is still a stall" {
 }
 
 // Half is in dollars, give or take a hundredth, and no less than CHF 10,000 is converted.
-fn half_abroad(reserve: Size = 0) -> Mandate {
+fn half_in_dollars(reserve: Size = 0) -> Mandate {
   Mandate {
     ..mix([("world", daily("USD", 5000))], reserve),
     cash_weight: 5000,
@@ -65,15 +65,15 @@ fn half_abroad(reserve: Size = 0) -> Mandate {
 }
 
 test "the smallest conversion is made for a smaller purchase, and the rest isn't changed back" {
-  outlook = outlook_for(half_abroad(), opening([("CHF", 508_000_00)], [("world", 4920)]))
-  expect trades(outlook) == [convert("CHF", "USD", 10_000_00), buy("world", 80, "USD", 8000_00)]
+  outlook = outlook_for(half_in_dollars(), opening([("CHF", 508_000_00)], [("world", 4920)]))
+  expect all_trades(outlook) == [convert("CHF", "USD", 10_000_00), buy("world", 80, "USD", 8000_00)]
   expect outlook.ending == :completes(day(1, 7))
 }
 
 test "one currency pays if two would each convert too little" {
   books = opening([("CHF", 7000_00), ("EUR", 505_000_00)], [("world", 4880)])
-  outlook = outlook_for(half_abroad(), books)
-  expect trades(outlook)[..2]
+  outlook = outlook_for(half_in_dollars(), books)
+  expect all_trades(outlook)[..2]
     == [convert("EUR", "USD", 12_000_00), buy("world", 120, "USD", 12_000_00)]
 
   expect outlook.ending is :completes(_)
@@ -82,18 +82,18 @@ test "one currency pays if two would each convert too little" {
 test "a conversion is never rounded up out of the reserve" {
   spare = each(9999_99, 10_000_00)
   books = opening([("CHF", 50_000_00 + spare)], [])
-  outlook = outlook_for(half_abroad(reserve: 50_000_00), books)
+  outlook = outlook_for(half_in_dollars(reserve: 50_000_00), books)
   if spare == 10_000_00 {
-    expect trades(outlook) == [convert("CHF", "USD", spare), buy("world", 50, "USD", 5000_00)]
+    expect all_trades(outlook) == [convert("CHF", "USD", spare), buy("world", 50, "USD", 5000_00)]
   } else {
-    expect trades(outlook) == [] and outlook.ending == :stalls(day(1, 4))
+    expect all_trades(outlook) == [] and outlook.ending == :stalls(day(1, 4))
   }
 }
 
 test "a conversion isn't rounded up while other money is still to come" {
   var books = opening([("CHF", 507_000_00)], [("world", 4920)])
   books.receivables = [owed("USD", 1000_00, day(1, 6))]
-  batch = release(half_abroad(), at_par(half_abroad(), day(1, 4)), edit books)
+  batch = release(half_in_dollars(), at_par(half_in_dollars(), day(1, 4)), edit books)
   expect batch.orders == [] and batch.status == :under_way
 }
 
@@ -102,7 +102,7 @@ test "a small excess is sold if the cash is too little to convert" {
   mandate.tolerance = 500
   mandate.min_conversion = 1000_00
   outlook = outlook_for(mandate, opening([("CHF", 800_00)], [("swiss", 304), ("world", 88)]))
-  expect trades(outlook)
+  expect all_trades(outlook)
     == [sell("swiss", 4), convert("CHF", "USD", 1200_00), buy("world", 12, "USD", 1200_00)]
 
   expect outlook.ending == :completes(day(1, 11))
@@ -114,7 +114,7 @@ test "a small excess is kept if a conversion can be rounded up" {
   mandate.tolerance = 500
   mandate.min_conversion = 2000_00
   outlook = outlook_for(mandate, opening([("CHF", 20_800_00)], [("swiss", 104), ("world", 88)]))
-  expect trades(outlook) == [convert("CHF", "USD", 2000_00), buy("world", 12, "USD", 1200_00)]
+  expect all_trades(outlook) == [convert("CHF", "USD", 2000_00), buy("world", 12, "USD", 1200_00)]
 }
 
 test "cash that lacks the headroom for its own currency's last unit goes to another's" {
@@ -126,7 +126,7 @@ test "cash that lacks the headroom for its own currency's last unit goes to anot
 
   books = opening([("CHF", 100_00)], [("gold", 41), ("swiss", 29), ("world", 29)])
   outlook = outlook_for(mandate, books)
-  expect trades(outlook) == [convert("CHF", "USD", 100_00), buy("world", 1, "USD", 100_00)]
+  expect all_trades(outlook) == [convert("CHF", "USD", 100_00), buy("world", 1, "USD", 100_00)]
   expect outlook.ending == :completes(day(1, 7))
 }
 
@@ -134,7 +134,8 @@ test "a last unit that's too small to convert for doesn't keep the other dollars
   swiss = Asset { ..daily("CHF", 5000), headroom: 50 }
   mandate = Mandate { ..mix([("swiss", swiss)]), cash_weight: 5000, min_conversion: 10_000_00 }
   outlook = outlook_for(mandate, opening([("USD", 1_000_100_00)], [("swiss", 9999)]))
-  expect trades(outlook) == [convert("USD", "CHF", 1_000_100_00), buy("swiss", 1, "CHF", 100_50)]
+  expect all_trades(outlook)
+    == [convert("USD", "CHF", 1_000_100_00), buy("swiss", 1, "CHF", 100_50)]
   expect outlook.ending == :completes(day(1, 7))
 }
 
@@ -142,7 +143,7 @@ test "euros aren't split into two conversions that are each too small to make" {
   world = Asset { ..daily("USD", 5000), headroom: 50 }
   mandate = Mandate { ..mix([("world", world)]), cash_weight: 5000, min_conversion: 150_00 }
   outlook = outlook_for(mandate, opening([("EUR", 200_00)], []))
-  expect trades(outlook) == [convert("EUR", "CHF", 200_00)]
+  expect all_trades(outlook) == [convert("EUR", "CHF", 200_00)]
 }
 
 // The mix is a million, so a ten-thousandth of it is one share.
