@@ -1,6 +1,7 @@
 // A cap limits how much of an asset is on order at once.
 
 import time { Date }
+import ./fund { Fund }
 import /pacer { release }
 import /src/books { Books, Event }
 import /src/mandate { Asset, Mandate }
@@ -35,11 +36,9 @@ test "a sale goes out a cap at a time, in runs and in a forecast" {
   expect schedule(foreseen(mandate, start)) == expected
   expect foreseen(mandate, start).ending == :completes(day(1, 18))
 
-  var books = copy start
+  var fund = Fund.new(mandate, start)
   for today in [11, 12, 13, 14, 15, 18].map(number => day(1, number)) {
-    outlook.fill_orders(mandate, at_par(mandate, today), edit books)
-    outlook.settle(edit books, today, due => due)
-    batch = run_on(today, mandate, edit books)
+    batch = fund.run_day()
     expect trades(batch) == expected.filter(entry => entry.0 == today).map(entry => entry.1)
     expect batch.status == if today == day(1, 18) { :complete } else { :under_way }
   }
@@ -250,14 +249,12 @@ fn slow_bonds(pension_due: Date) -> (Mandate, Books) {
 
 test "a deficit counts only on what can be sold and settled before its pay day" {
   (mandate, start) = slow_bonds(day(1, 15))
-  var books = copy start
-  expect trades(run_on(day(1, 11), mandate, edit books))
+  var fund = Fund.new(mandate, start)
+  expect trades(fund.run_day())
     == [sell("bonds", 5000), convert("USD", "CHF", 1_010_000_00), bought("fund", 39_900, "USD")]
 
   for today in [day(1, 12), day(1, 13)] {
-    outlook.fill_orders(mandate, at_par(mandate, today), edit books)
-    outlook.settle(edit books, today, due => due)
-    expect run_on(today, mandate, edit books).deficits.is_empty() == (today == day(1, 13))
+    expect fund.run_day().deficits.is_empty() == (today == day(1, 13))
   }
 
   expect foreseen(mandate, start).lowest_francs.amount == 0

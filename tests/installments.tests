@@ -3,20 +3,16 @@
 
 import sim
 import time { Date }
-import /pacer { release }
+import ./fund { Fund }
 import /src/batch { Batch }
-import /src/books { Books, total_in }
-import /src/mandate { Asset, Mandate }
-import /src/market { Market }
+import /src/books { total_in }
+import /src/mandate { Asset }
 import /src/money { narrow }
 import /src/order { cash_committed }
-import /src/outlook
 import /src/samples { daily, day, flat_market, million, mix, opening, owed, pension }
 
 const currencies: List<Text> = ["CHF", "CHF", "USD", "EUR"]
 const total = 20 * million
-
-type Fund { mandate: Mandate, market: Market, books: Books }
 
 // Splits a number into positive parts.
 fn split(whole: Int, count: Int) -> List<Int> {
@@ -43,7 +39,7 @@ fn some_day_after(date: Date) -> Date {
   date.plus_days(Sim.below(sim.one_of([15, 90]))) else panic("the calendar ended")
 }
 
-fn Fund.new(assets: [Asset]) -> Fund {
+fn Fund.paid_in_installments(assets: [Asset]) -> Fund {
   var mandate = mix([]), books = opening([], [])
   for number, asset in assets { mandate.assets["{number}"] = asset }
   mandate.conversion_days = u16(Sim.below(4))
@@ -88,28 +84,10 @@ fn Fund.add_slow_sale(edit self) {
   @books.holdings[id] = Sim.below(total / 100)
 }
 
-// Books the money that's due, runs the batch, and has its orders filled.
-fn Fund.run_day(edit self) -> Batch {
-  outlook.settle(edit @books, @market.today, due => due)
-  outlook.pay_pensions(@mandate, @market.today, edit @books)
-  batch = release(@mandate, @market, edit @books)
-  @market.today = @mandate.calendar.days_after(@market.today, 1)
-  outlook.fill_orders(@mandate, @market, edit @books)
-  batch
-}
-
-fn Fund.run_to_end(edit self) -> Batch {
-  for _ in 0..250 {
-    batch = @run_day()
-    if batch.status is :complete | :stalled { return batch }
-  }
-
-  panic("the transition didn't end within a year")
-}
-
 test "however its money comes, a fund that can pay for its mix reaches it" (_seed: u8) {
   set_time_limit(120s)
-  var fund = Fund.new(split(100, 1 + Sim.below(4)).map(percent => some_asset(percent)))
+  var fund =
+    Fund.paid_in_installments(split(100, 1 + Sim.below(4)).map(percent => some_asset(percent)))
   fund.mandate.tolerance = sim.one_of([0, 200])
   if each(false, true) { fund.schedule_pensions() }
   for id, holding in fund.run_to_end().holdings {
@@ -127,11 +105,12 @@ test "a purchase that could be made at once isn't lost by waiting, though money 
   first = Asset { ..daily("CHF", 5000), min_order: Sim.below(total * 3 / 4) }
   others =
     split(49, 1 + Sim.below(2)).map(percent => Asset { ..some_asset(percent), dealing: :daily })
-  var fund = Fund.new([first] + others + [Asset { ..daily("CHF", 100), lot: total }])
+  var fund =
+    Fund.paid_in_installments([first] + others + [Asset { ..daily("CHF", 100), lot: total }])
 
   // The last asset is over its target, by a lot that can't be split.
   fund.books.holdings["{others.size + 1}"] = Sim.below(total / 100)
-  outlook.settle(edit fund.books, fund.market.today, due => due)
+  fund.settle()
   could_buy = fund.books.settled("CHF") >= first.min_order + 100
   holding = fund.run_to_end().holdings["0"]
   expect holding.value > 0 or not could_buy or holding.target < first.min_order + 100
@@ -179,7 +158,7 @@ fn Fund.expect_no_cash_held_in_vain(edit self) {
 fn Fund.with_monthly_property() -> Fund {
   percent = 1 + Sim.below(99)
   property = Asset { ..some_asset(percent), dealing: :monthly(day: 1 + Sim.below(31), notice: 5) }
-  Fund.new([property, daily("CHF", 10_000 - percent * 100)])
+  Fund.paid_in_installments([property, daily("CHF", 10_000 - percent * 100)])
 }
 
 test "shares go without francs only for a monthly order that goes out by its cutoff" (_seed: u8) {
@@ -215,7 +194,8 @@ test "that holds when a sale's money comes just before the cutoff, or just too l
 test "foreign cash isn't changed away while a purchase still needs it" (_seed: u8) {
   set_time_limit(120s)
   currency = sim.one_of(["USD", "EUR"])
-  var fund = Fund.new([Asset { ..some_asset(50), currency, headroom: 1 + Sim.below(200) }])
+  var fund =
+    Fund.paid_in_installments([Asset { ..some_asset(50), currency, headroom: 1 + Sim.below(200) }])
   fund.mandate.cash_weight = 5000
 
   // It may be a last order, whose gap doesn't pay for its headroom.
@@ -235,7 +215,8 @@ test "foreign cash isn't changed away while a purchase still needs it" (_seed: u
 
 test "if the money comes on time, a fund with no deficit never draws on its reserve" (_seed: u8) {
   set_time_limit(120s)
-  var fund = Fund.new(split(100, 1 + Sim.below(4)).map(percent => some_asset(percent)))
+  var fund =
+    Fund.paid_in_installments(split(100, 1 + Sim.below(4)).map(percent => some_asset(percent)))
   fund.schedule_pensions()
   fund.mandate.pension_reserve = million
   fund.books.cash["CHF"] = million + Sim.below(total / 2)
@@ -253,7 +234,7 @@ test "a fund that has dollars for a pension converts just what its capped sales 
   _seed: u8,
 ) {
   set_time_limit(120s)
-  var fund = Fund.new([daily("USD", 10_000)])
+  var fund = Fund.paid_in_installments([daily("USD", 10_000)])
   fund.books = opening([("USD", total)], [])
   for _ in 0..1 + Sim.below(2) { fund.add_slow_sale() }
   pay_day = fund.mandate.calendar.days_after(fund.market.today, u16(5 + Sim.below(55)))

@@ -1,6 +1,7 @@
 // Pensions that fall due during a transition.
 
 import time { Date }
+import ./fund { Fund }
 import /src/batch { Batch, Deficit }
 import /src/books { Books, Event, Payment, Pension }
 import /src/mandate { Asset, Mandate }
@@ -8,8 +9,8 @@ import /src/money { Money }
 import /src/order { Trade }
 import /src/outlook { Balance }
 import /src/samples {
-  at_par, convert, daily, day, first_trades, foreseen, million, mix, opening, owed, pension, report,
-  run_on, schedule, sell, shares,
+  convert, daily, day, first_trades, foreseen, million, mix, opening, owed, pension, report, run_on,
+  schedule, sell, shares,
 }
 
 fn all_in_shares(currency: Str) -> Mandate {
@@ -20,24 +21,11 @@ fn books_with(cash: Money, receivables: [Payment], pensions: [Pension]) -> Books
   Books { ..opening([("CHF", cash)], []), receivables, pensions }
 }
 
-// Runs the batch on each business day from 11 January until the transition ends. Money and pensions
-// are recorded before the run on their day, and orders are filled after it.
-fn runs(mandate: Mandate, take books: Books) -> Map<Date, Batch> {
-  var batches = Map<Date, Batch>(), today = day(1, 11)
-  while today < day(12, 31) {
-    tomorrow = mandate.calendar.days_after(today, 1)
-    outlook.settle(edit books, today, due => due)
-    for payment in books.pensions.filter(payment => payment.due < tomorrow) {
-      report(mandate, Event.pension_paid(payment.reference, payment.amount), edit books)
-    }
-
-    batches[today] = run_on(today, mandate, edit books)
-    if batches[today].status is :complete | :stalled { return batches }
-    today = tomorrow
-    outlook.fill_orders(mandate, at_par(mandate, today), edit books)
-  }
-
-  panic("the transition didn't end within the year")
+// Returns the batch of each business day from 11 January until the transition ends.
+fn runs(mandate: Mandate, books: Books) -> Map<Date, Batch> {
+  var fund = Fund.new(mandate, books)
+  _ = fund.run_to_end()
+  fund.batches
 }
 
 fn dated_trades(batches: Map<Date, Batch>) -> List<(Date, Trade)> {
@@ -137,10 +125,10 @@ fn deficit(pay_day: Date, amount: Money) -> Deficit { Deficit { pay_day, amount 
 test "money that doesn't come leaves a deficit, and then a shortfall once the pension is paid" {
   mandate = all_in_shares("CHF")
   payment = pension(2 * million, day(1, 25))
-  var books = books_with(12 * million, [owed("CHF", 2 * million, day(1, 22))], [payment])
-  _ = run_on(day(1, 11), mandate, edit books)
-  outlook.fill_orders(mandate, at_par(mandate, day(1, 12)), edit books)
-  outlook.settle(edit books, day(1, 21), due => due)
+  receivables = [owed("CHF", 2 * million, day(1, 22))]
+  var fund = Fund.new(mandate, books_with(12 * million, receivables, [payment]))
+  fund.run_through(day(1, 21))
+  edit books = fund.books
   expect run_on(day(1, 22), mandate, edit books).deficits == []
 
   unpaid = run_on(day(1, 25), mandate, edit books)
@@ -296,19 +284,13 @@ test "a purchase isn't held back for francs that a pension needs" {
 
 test "a forecast ends at the first completion, though a later pension will force a sale" {
   mandate = mix([("shares", daily("CHF", 10_000))])
-  var books = books_with(10 * million, [], [pension(3 * million, day(4, 23))])
+  books = books_with(10 * million, [], [pension(3 * million, day(4, 23))])
   forecast = foreseen(mandate, books)
   expect forecast.ending == :completes(day(1, 12))
   expect forecast.lowest_francs == Balance { date: day(1, 11), amount: 10 * million }
 
-  var batches = Map<Date, Batch>()
-  for today in day(1, 11).through(day(4, 30)).filter(date => date.weekday() < 6) {
-    outlook.fill_orders(mandate, at_par(mandate, today), edit books)
-    outlook.settle(edit books, today, due => due)
-    outlook.pay_pensions(mandate, today, edit books)
-    batches[today] = run_on(today, mandate, edit books)
-  }
-
-  expect dated_trades(batches)
+  var fund = Fund.new(mandate, books)
+  fund.run_through(day(4, 30))
+  expect dated_trades(fund.batches)
     == [(day(1, 11), shares(100_000)), (day(1, 25), sell("shares", 30_000))]
 }

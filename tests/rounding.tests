@@ -1,13 +1,10 @@
 // Funds in which a single minor unit matters, such as those that count bonds by their face value.
 
 import sim
-import /pacer { forecast, release }
-import /src/batch { Batch, Status }
-import /src/books { Books }
+import ./fund { Fund }
+import /pacer { forecast }
 import /src/mandate { Asset, Mandate }
-import /src/market { Market }
 import /src/money { Quote }
-import /src/outlook
 import /src/samples { daily, day, flat_market, mix, opening }
 
 test "dollar bonds at par aren't bought and sold in turn for ever" {
@@ -33,8 +30,6 @@ test "a reserve that lacks one Rappen doesn't sell a unit a day for nothing" {
 const currencies: List<Text> = ["CHF", "USD", "JPY"]
 const scale = 100_000_000
 
-type Fund { mandate: Mandate, market: Market, books: Books }
-
 // A few minor units, or up to a hundred million.
 fn some_money() -> Int { Sim.below(sim.one_of([4, 100, 100_000_000])) }
 
@@ -43,7 +38,7 @@ fn near_one() -> Quote {
   Quote.units(sim.one_of([scale, scale - 1 - Sim.below(10_000), 10_000 + Sim.below(3 * scale)]))
 }
 
-fn Fund.new() -> Fund {
+fn Fund.in_minor_units() -> Fund {
   var mandate = mix([], reserve: some_money()), books = opening([], [])
   var market = flat_market(mandate, day(1, 4))
   mandate.cash_weight = sim.one_of([0, 100])
@@ -67,27 +62,9 @@ fn Fund.new() -> Fund {
   Fund { mandate, market, books }
 }
 
-// Runs the batch, and then lets a day pass as a forecast would.
-fn Fund.run_day(edit self) -> Batch {
-  batch = release(@mandate, @market, edit @books)
-  @market.today = @mandate.calendar.days_after(@market.today, 1)
-  outlook.fill_orders(@mandate, @market, edit @books)
-  outlook.settle(edit @books, @market.today, due => due)
-  batch
-}
-
-fn Fund.run_to_end(edit self) -> Status {
-  for _ in 0..100 {
-    status = @run_day().status
-    if status is :complete | :stalled { return status }
-  }
-
-  :under_way
-}
-
 test "at steady prices, every transition ends" (_seed: u8) {
-  var fund = Fund.new()
-  expect fund.run_to_end() is :complete | :stalled
+  var fund = Fund.in_minor_units()
+  expect fund.run_to_end(most_runs: 100).status is :complete | :stalled
 }
 
 // Returns whether some holding is over its target by a sale that would bring something.
@@ -102,8 +79,8 @@ fn Fund.could_sell(edit self) -> Bool {
 test "a fund that's on its mix stalls only if it has nothing to sell, however little it lacks" (
   _seed: u8,
 ) {
-  var fund = Fund.new()
-  _ = fund.run_to_end()
+  var fund = Fund.in_minor_units()
+  _ = fund.run_to_end(most_runs: 100)
 
   // Prices move within the tolerance, and the bank books a few minor units.
   for id in fund.market.prices.keys() {
@@ -113,12 +90,12 @@ test "a fund that's on its mix stalls only if it has nothing to sell, however li
   fund.books.payables = []
   for currency in currencies { fund.books.cash[currency] = Sim.below(7) - 3 }
   fund.books.cash["CHF"] += fund.mandate.pension_reserve
-  if fund.run_to_end() is :stalled { expect not fund.could_sell() }
+  if fund.run_to_end(most_runs: 100).status is :stalled { expect not fund.could_sell() }
 }
 
 // No trade gains anything, so a target that rose could only undo a sale.
 test "at steady prices, no target ever rises" (days: u8) {
-  var fund = Fund.new()
+  var fund = Fund.in_minor_units()
   var before = fund.run_day()
   for _ in 0..=days % 16 {
     after = fund.run_day()

@@ -1,12 +1,12 @@
 // Cash that's too small to convert never takes the place of cash that can be converted.
 
 import sim
+import ./fund { Fund }
 import /pacer { forecast, release }
 import /src/books { Books }
 import /src/mandate { Asset, Mandate }
 import /src/market { Market }
 import /src/order { Order }
-import /src/outlook
 import /src/samples {
   at_par, buy, convert, daily, day, foreseen, million, mix, opening, outlook_from, owed, schedule,
 }
@@ -88,20 +88,15 @@ test "pounds that are too few to convert never make a conversion smaller by comi
   }
 
   books.receivables.push(owed("USD", 200 * million, day(6, 1)))
-  var first = market_with(mandate, ["GBP", "USD", "EUR"])
-  var last = market_with(mandate, ["USD", "EUR", "GBP"])
-  while first.today < day(1, 25) {
-    var same_books = copy books
-    orders = release(mandate, first, edit books).orders
-    others = release(mandate, last, edit same_books).orders
+  var first = Fund { mandate, market: market_with(mandate, ["GBP", "USD", "EUR"]), books }
+  while first.market.today < day(1, 25) {
+    var last = copy first
+    last.market.rates = market_with(mandate, ["USD", "EUR", "GBP"]).rates
+    orders = first.run_day().orders
+    others = last.run_day().orders
     for currency in ["CHF", "USD", "EUR"] {
       expect converted_into(currency, orders) >= converted_into(currency, others)
     }
-
-    first.today = mandate.calendar.days_after(first.today, 1)
-    last.today = first.today
-    outlook.fill_orders(mandate, first, edit books)
-    outlook.settle(edit books, first.today, due => due)
   }
 }
 

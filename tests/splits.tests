@@ -2,7 +2,8 @@
 
 import sim
 import time { Date }
-import /pacer { release }
+import ./fund { Fund }
+import /pacer
 import /src/books { Books, Event }
 import /src/mandate { Asset, Mandate }
 import /src/money { Units }
@@ -118,18 +119,15 @@ fn has_split(asset: Asset, units: Int) -> Bool {
 }
 
 // Returns the books once a broker who fills orders bit by bit has seen the transition through.
-fn run_slowly(mandate: Mandate, take books: Books) -> Books {
-  var market = at_par(mandate, day(1, 11))
+fn run_slowly(mandate: Mandate, books: Books) -> Books {
+  var fund = Fund.new(mandate, books)
   for _ in 0..1000 {
-    outlook.settle(edit books, market.today, due => due)
-    if release(mandate, market, edit books).status is :complete | :stalled { return books }
-    for order in copy books.open_orders {
+    if fund.run_unfilled().status is :complete | :stalled { return fund.books }
+    for order in copy fund.books.open_orders {
       whole = order.trade.quantity()
       units = sim.one_of([whole, 1 + Sim.below(whole)])
-      report(mandate, Event.filled(order.id, units, units * price, order.settles), edit books)
+      report(mandate, Event.filled(order.id, units, units * price, order.settles), edit fund.books)
     }
-
-    market.today = mandate.calendar.days_after(market.today, 1)
   }
 
   panic("the transition didn't end")
