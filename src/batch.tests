@@ -49,7 +49,7 @@ test "a transition is complete on target, and nothing is decided at a weekend" {
   expect batch_on(day(1, 8), mandate, opening([("CHF", 1500)], [])).status == :under_way
 }
 
-test "it's stalled if the money is in a holding that can't be split" {
+test "a fund is stalled if the money is in a holding that can't be split" {
   reserve = each(0, 1000)
   mandate = mix(
     [("gold", Asset { ..daily("CHF", 5000), lot: 100 }), ("property", monthly("CHF", 5000))],

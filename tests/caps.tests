@@ -44,7 +44,7 @@ test "a sale goes out a cap at a time, in runs and in a forecast" {
   }
 }
 
-test "only what's filled makes room, even on the same day" {
+test "only what's filled makes room under a cap, even on the same day" {
   (mandate, start) = leaving_bonds()
   var books = copy start
   expect run_on(day(1, 11), mandate, edit books).holdings["bonds"].step == :on_order
@@ -205,7 +205,7 @@ test "a monthly fund has first call on no more than its next order can use" {
   ]
 }
 
-test "that order has the room that there will be by its cutoff" {
+test "cash is held for a capped monthly order by the room that there will be at its cutoff" {
   // February's cutoff is the 19th, and there's 4 million to share out.
   (today, deals, settles, for_shares) = each(
     (day(1, 21), day(1, 29), day(2, 2), 30_000),
@@ -357,7 +357,7 @@ test "a cut leaves a rest that can still be ordered, if there's a way to" {
     == parts.map(units => if is_sale { sell("fund", units) } else { bought("fund", units) })
 }
 
-test "the room that such a cut leaves isn't used by a second run" {
+test "a second run doesn't use the room that a cut left to spare the rest" {
   mandate = mix([("fund", Asset { ..capped("CHF", 10_000, 5 * million), min_order: million })])
   var books = in_cash(5_300_000_00)
   expect trades(run_on(day(1, 11), mandate, edit books)) == [bought("fund", 33_000)]

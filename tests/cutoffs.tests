@@ -58,7 +58,7 @@ test "foreign money counts if it can be converted before the cutoff" {
   }
 }
 
-test "foreign cash doesn't count if it's too little to convert" {
+test "foreign cash doesn't count toward a cutoff if it's too little to convert" {
   mandate = Mandate { ..halves("CHF", 5 * million), min_conversion: million + each(0, 1) }
   var books = awaiting_june(4 * million, 35 * million)
   books.cash["USD"] = million
@@ -79,7 +79,7 @@ test "cash isn't held for an order that would wait so as not to strand its rest"
     == [(11, shares(60_000))]
 }
 
-test "only what an order would take is held, if it's to leave a rest" {
+test "only what a monthly order would take is held, if it's to leave a rest" {
   expect january(11, halves("CHF", 5 * million), awaiting_june(14 * million, 20 * million))
     == [(11, shares(70_000)), (20, property(70_000))]
 }
@@ -93,7 +93,7 @@ test "cash is held for a part purchase if too little would come after it to wait
   expect january(11, mandate, books) == [(20, property(60_000))]
 }
 
-test "what the other purchases leave is still converted for it" {
+test "what other purchases leave is converted for a monthly fund that will miss its cutoff" {
   expect january(22, halves("USD", 0), awaiting_june(14 * million, 6 * million))
     == [(22, shares(100_000)), (22, convert("CHF", "USD", 4 * million))]
 }
@@ -105,7 +105,7 @@ test "a conversion that would come too late isn't put first, though cash in hand
   expect january(11, mandate, books) == [(11, shares(40_000)), (20, property(10_000, "USD"))]
 }
 
-test "that conversion is still made from what the other purchases leave" {
+test "a conversion that's too late for a cutoff is still made from what other purchases leave" {
   var mandate = halves("USD", 0), books = awaiting_june(14 * million, 5 * million)
   mandate.conversion_days = 9
   books.cash["USD"] = million
@@ -113,7 +113,7 @@ test "that conversion is still made from what the other purchases leave" {
     == [(11, shares(100_000)), (11, convert("CHF", "USD", 4 * million))]
 }
 
-test "cash that's short of one more lot is held too, since the price may fall" {
+test "cash that's short of a monthly fund's next lot is held, since the price may fall" {
   var mandate = halves("CHF", 0)
   mandate.assets["property"].lot = 30_000
   expect january(11, mandate, awaiting_june(5 * million, 15 * million))
@@ -134,7 +134,7 @@ test "francs that a pension needs don't count toward a cutoff" {
     == [(11, shares(10_000))]
 }
 
-test "they do count if later francs, or cash that's kept, will pay the pension" {
+test "francs count toward a cutoff if later francs, or cash that's kept, will pay the pension" {
   (mandate, start) = just_enough()
   var books = copy start
   if each(true, false) {
@@ -160,7 +160,7 @@ test "a sale's proceeds don't count toward a cutoff if they're to cure a deficit
   expect january(11, mandate, books)[1..] == [(11, buy("shares", 10_000, "USD", million))]
 }
 
-test "they do count if the cash for the pension is in hand" {
+test "a sale's proceeds count toward a cutoff if the cash for the pension is in hand" {
   var mandate = halves("CHF", 2 * million), books = awaiting_june(2 * million, 19 * million)
   mandate.assets["bonds"] = daily("CHF", 0)
   books.holdings["bonds"] = 10_000

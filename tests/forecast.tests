@@ -65,7 +65,7 @@ test "a pension is paid before the run on its pay day, or the next if it's due a
   expect outlook.ending == :completes(day(2, 1))
 }
 
-test "the lowest balance is the first of its kind, and only runs count" {
+test "the lowest balance has the first day with so few francs, and only runs count" {
   (mandate, start) = all_in_cash()
   pensions = [pension(100, day(2, 1)), pension(300, day(1, 25)), pension(500, day(2, 2))]
   books = Books { ..start, pensions: pensions[..] }

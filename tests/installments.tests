@@ -169,7 +169,9 @@ test "shares go without francs only for a monthly order that goes out by its cut
   fund.expect_no_cash_held_in_vain()
 }
 
-test "that holds when a sale's money comes just before the cutoff, or just too late" (_seed: u8) {
+test "no francs are held in vain for a sale that settles just before a cutoff, or too late" (
+  _seed: u8,
+) {
   set_time_limit(120s)
   var fund = Fund.with_monthly_property()
   calendar = fund.mandate.calendar

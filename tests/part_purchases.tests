@@ -28,13 +28,13 @@ test "a purchase that waits is under way, and awaits cash" {
   expect batch.holdings["fund"].step == :awaits_cash
 }
 
-test "the most is bought that leaves twice the smallest order" {
+test "a part purchase is the largest that leaves twice the smallest order" {
   books = awaiting_june(14 * million, 3 * million)
   expect schedule(foreseen(all_in_fund("CHF"), books))
     == [(day(1, 11), bought("fund", 70_000)), (day(6, 1), bought("fund", 100_000))]
 }
 
-test "that rest is measured at the latest price, and the purchase is in whole lots" {
+test "a part purchase is in whole lots, and its rest is measured at the latest price" {
   (lot, min_order, units) =
     each((1, 5 * million, 70_000), (1, 5 * million + 1, 69_999), (3000, 5 * million, 66_000))
   mandate = mix([("fund", Asset { ..daily("CHF", 10_000), lot, min_order, headroom: 100 })])
@@ -61,7 +61,7 @@ fn beside_gold(currency: Str) -> Mandate {
   mix([("fund", large(currency, 5000)), ("gold", Asset { ..daily("CHF", 5000), lot: 1_000_000 })])
 }
 
-test "it waits only if the money to come, in any currency, would pay for half of the rest" {
+test "a purchase waits only if the money to come, in any currency, would pay for half its rest" {
   short = each(0, 1)
   var books = opening([("CHF", 6 * million + short)], [("gold", 120_000)])
   books.receivables = [owed(each("CHF", "USD"), 2 * million - short, day(6, 1))]
@@ -76,21 +76,21 @@ test "a purchase waits for a conversion" {
   ]
 }
 
-test "it doesn't wait for cash that's too little to convert" {
+test "a purchase doesn't wait for cash that's too little to convert" {
   mandate = Mandate { ..all_in_fund("USD"), min_conversion: 3 * million + 1 }
   cash = each(7 * million, 14 * million)
   expect first_trades(mandate, opening([("USD", cash), ("CHF", 3 * million)], []))
     == [bought("fund", cash / 100_00, "USD")]
 }
 
-test "it waits for cash that's converted together with another purchase's" {
+test "a purchase waits for cash that's converted together with another's" {
   var mandate = mix([("first", large("USD", 6250)), ("fund", large("USD", 3750))])
   mandate.min_conversion = million
   expect first_trades(mandate, opening([("USD", 5_100_000_00), ("CHF", 10_900_000_00)], []))
     == [convert("CHF", "USD", 10_900_000_00)]
 }
 
-test "it doesn't wait for cash that another currency's purchase needs" {
+test "a purchase doesn't wait for cash that another currency's purchase needs" {
   var mandate = beside_gold("USD")
   mandate.assets["gold"].weight = 3000
   mandate.assets["swiss"] = daily("CHF", 2000)
@@ -99,7 +99,7 @@ test "it doesn't wait for cash that another currency's purchase needs" {
     == [bought("fund", 60_000, "USD"), buy("swiss", 40_000, "CHF", 4 * million)]
 }
 
-test "it doesn't wait if no order or money would be awaited" {
+test "a purchase doesn't wait if no order or money would be awaited" {
   // The francs could pay for one conversion, but are split into two that are each too small.
   var mandate = mix([
     ("fund", large("USD", 4000)),
@@ -112,7 +112,7 @@ test "it doesn't wait if no order or money would be awaited" {
     == [bought("fund", 70_000, "USD")]
 }
 
-test "other purchases use the cash that's left" {
+test "other purchases use the cash of one that's held back" {
   mandate = mix([("fund", large("CHF", 7500)), ("shares", daily("CHF", 2500))])
   outlook = foreseen(mandate, awaiting_june(6 * million, 6 * million))
   expect schedule(outlook) == [
@@ -129,7 +129,7 @@ fn short_of_its_mix(bonds: Asset) -> (Mandate, Books) {
   (Mandate { ..mandate, tolerance: 400 }, books)
 }
 
-test "it doesn't wait if the other purchases would leave it too little for any order" {
+test "a purchase doesn't wait if the others would leave it too little for any order" {
   (mandate, books) = short_of_its_mix(large("CHF", 4400))
   outlook = foreseen(mandate, books)
   expect schedule(outlook) == [
@@ -140,7 +140,7 @@ test "it doesn't wait if the other purchases would leave it too little for any o
   expect outlook.ending == :completes(day(1, 13))
 }
 
-test "it waits if a sale could make up for what they take" {
+test "a purchase waits if a sale could make up for what the others take" {
   (mandate, books) = short_of_its_mix(daily("CHF", 4400))
   outlook = foreseen(mandate, books)
   expect schedule(outlook).last() == (day(1, 14), bought("fund", 60_000))

@@ -44,7 +44,7 @@ test "cash is kept for the pensions in view, and they aren't awaited" {
   expect first_trades(Mandate { ..mandate, look_ahead_days: 13 }, books) == [shares(90_000)]
 }
 
-test "it's the pay day that has to be in view, and it may be past" {
+test "a pension is in view by its pay day, even if that's past" {
   (due, look_ahead_days, units) = each(
     (day(1, 24), 11, 70_000),
     (day(1, 24), 10, 90_000),
@@ -183,7 +183,7 @@ test "holdings within their tolerance are sold to their targets for a deficit" {
   expect batches[day(1, 13)].status == :complete
 }
 
-test "they're left alone if a sale that's still to be released will come in time" {
+test "holdings within their tolerance are kept if a later sale will cure the deficit in time" {
   (start, opening_books) = balanced()
   var mandate = copy start, books = copy opening_books
 
@@ -230,7 +230,7 @@ test "francs are in time if they're due before the pay day, or as soon as a conv
     == if is_in_time { shares(100_000, "USD") } else { convert("USD", "CHF", 2_020_000_00) }
 }
 
-test "only what the sales won't bring is converted, however little that is" {
+test "only what the sales won't bring for a deficit is converted, however little that is" {
   mandate = Mandate {
     ..mix([("bonds", daily("CHF", 5000)), ("shares", daily("USD", 5000))], 3 * million),
     tolerance: 1000,

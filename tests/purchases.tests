@@ -32,7 +32,7 @@ test "a purchase stops at the target, counting what's held and on order" {
   expect trades_on(day(1, 4), mandate, edit books) == [buy("shares", 34, "CHF", 3400)]
 }
 
-test "headroom is committed too, rounded up" {
+test "a purchase commits its headroom, rounded up" {
   mandate = mix([("shares", Asset { ..daily("CHF", 10_000), headroom: 15 })])
   var books = opening([("CHF", 1001)], [])
   expect trades_on(day(1, 4), mandate, edit books) == [buy("shares", 9, "CHF", 902)]

@@ -29,7 +29,7 @@ test "a few euros don't hold up a large purchase, nor do a few dollars" {
   ]
 }
 
-test "nor do they cost a monthly fund its cutoff" {
+test "a few euros or dollars don't cost a monthly fund its cutoff" {
   (large, small) = each(("USD", "EUR"), ("EUR", "USD"))
   (start, opened) = with_small_cash(large, small)
   var mandate = copy start, books = copy opened

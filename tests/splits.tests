@@ -50,7 +50,7 @@ test "a rest within the tolerance is sold if a pension or the reserve needs it" 
   expect forecast.ending == :completes(day(1, 14))
 }
 
-test "it's sold if a purchase needs it, and left if it would only be cash" {
+test "a rest within the tolerance is sold if a purchase needs it, and not if it would be cash" {
   (start, books) = tolerant_bonds(9420)
   (shares, sold) = each((580, 58_000), (501, 58_000), (500, 50_000), (0, 50_000))
   var mandate = Mandate { ..start, cash_weight: 580 - shares }
@@ -61,7 +61,7 @@ test "it's sold if a purchase needs it, and left if it would only be cash" {
   if shares == 0 { expect forecast.ending == :completes(day(1, 13)) }
 }
 
-test "a second run in a monthly fund's window doesn't strand the rest either" {
+test "a second run in a monthly fund's window doesn't strand the rest of a sale" {
   (start, opened) = tolerant_bonds(10_000)
   var mandate = copy start
   mandate.assets["bonds"].dealing = :monthly(day: 29, notice: 5)
@@ -79,7 +79,7 @@ test "a sale of 17 million goes out in three orders of 5 to 8 million" {
   expect forecast.ending == :completes(day(1, 18))
 }
 
-test "so does a purchase, and one that has no split goes out as far as it fits" {
+test "a purchase that has a split all goes out, and one that has none goes out as far as it fits" {
   (cash, cap, count, bought) = each((17, 8, 3, 170_000), (9, 8, 1, 80_000), (20, 6, 4, 200_000))
   mandate = mix([("fund", capped("CHF", 10_000, cap * million, 5 * million))])
   forecast = whole_forecast(mandate, opening([("CHF", cash * million)], []))
@@ -151,7 +151,7 @@ test "a trade that has a split all goes out, however it's filled and its cash co
   expect not has_split(asset, units) or traded == units - units % asset.lot
 }
 
-test "whether or not it has a split, as much is sold as any orders could sell" (_seed: u8) {
+test "whether or not a sale has a split, as much is sold as any orders could sell" (_seed: u8) {
   set_time_limit(120s)
   asset = some_capped(5000)
   units = Sim.below(300)
@@ -205,14 +205,14 @@ test "a purchase that the fund can't quite pay for is split by what it can" {
   expect parts(forecast, "fund") == [80_000, 80_000] and forecast.ending is :completes(_)
 }
 
-test "that's so even if the whole purchase has no split" {
+test "a purchase that has no split is split by what the fund can pay for" {
   var mandate = mix([("fund", capped("CHF", 1400, 6 * million, 5 * million))])
   mandate.assets["gold"] = Asset { ..daily("CHF", 8600), lot: 1_000_000 }
   forecast = whole_forecast(mandate, opening([("CHF", 10 * million)], [("gold", 900_000)]))
   expect parts(forecast, "fund") == [50_000, 50_000]
 }
 
-test "and if the rest would fit the cap, but for an open order" {
+test "a purchase that's cut only by an open order is split by what the fund can pay for" {
   fund = Asset {
     ..capped("CHF", 1300, 10 * million, 3 * million),
     dealing: :monthly(day: 29, notice: 5),

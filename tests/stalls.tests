@@ -27,7 +27,7 @@ test "a fund that lacks only the headroom on its last unit is complete" {
   expect outlook.ending == :completes(day(1, 6))
 }
 
-test "that last unit is too small to order, unless cash for it is there or on its way" {
+test "a last unit that lacks its headroom is too small to order, unless cash for it is coming" {
   shares = Asset { ..each(daily("CHF", 10_000), monthly("CHF", 10_000)), headroom: 50 }
   mandate = mix([("shares", shares)])
   market = at_par(mandate, day(1, 20))
@@ -43,7 +43,7 @@ test "that last unit is too small to order, unless cash for it is there or on it
   expect release(mandate, market, edit books).orders[0].trade == buy("shares", 1, "CHF", 100_50)
 }
 
-test "a gap that would pay for a unit and its headroom is still a stall" {
+test "a fund stalls if it has no cash for a gap that would pay for a unit and its headroom" {
   mandate = mix([
     ("gold", Asset { ..daily("CHF", 5000), lot: 10 }),
     ("shares", Asset { ..daily("CHF", 5000), headroom: 50 }),
@@ -163,13 +163,13 @@ test "a fund that lacks a ten-thousandth of its mix is complete" {
   expect batch.holdings["shares"].step == :too_small_to_order
 }
 
-test "a fund that lacks more is stalled, and awaits cash and not its window" {
+test "a fund that lacks over a ten-thousandth of its mix stalls, and awaits cash, not a window" {
   batch = gold_and_shares(today: each(11, 20), shares: 4998)
   expect batch.orders == [] and batch.status == :stalled
   expect batch.holdings["shares"].step == :awaits_cash
 }
 
-test "the gaps are valued in francs, and added up" {
+test "the gaps that make a stall are valued in francs, and added up" {
   mandate = mix([
     ("gold", Asset { ..daily("CHF", 5000), lot: 1000 }),
     ("europe", daily("EUR", 2500)),

@@ -12,7 +12,7 @@ test "holdings within the tolerance are left alone" {
   expect trades_on(day(1, 4), quarters(), edit books) == []
 }
 
-test "a holding outside it is sold all the way to its target" {
+test "a holding outside the tolerance is sold all the way to its target" {
   var books = opening([], [("a", 106), ("b", 104), ("c", 90), ("d", 100)])
   expect trades_on(day(1, 4), quarters(), edit books) == [sell("a", 6)]
 }

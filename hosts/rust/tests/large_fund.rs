@@ -43,7 +43,7 @@ fn a_large_fund_reaches_its_new_mix() {
 }
 
 #[test]
-fn it_does_so_with_100_000_pensions_on_its_schedule() {
+fn a_large_fund_reaches_its_new_mix_with_100_000_pensions_on_its_schedule() {
     let pension = |number: i64| Pension {
         reference: format!("pension {number}"),
         amount: 300_000,
@@ -53,6 +53,6 @@ fn it_does_so_with_100_000_pensions_on_its_schedule() {
 }
 
 #[test]
-fn it_does_so_with_a_cap_on_every_asset() {
+fn a_large_fund_reaches_its_new_mix_with_a_cap_on_every_asset() {
     reaches_its_new_mix(Vec::new(), Some(1_500_000_000));
 }
