@@ -97,3 +97,8 @@ fn day_after(TimeDate { year, month, day }: TimeDate) -> TimeDate {
         _ => TimeDate { year, month, day: day + 1 },
     }
 }
+
+/// Has `cargo test` run the example in the library's README.md.
+#[cfg(doctest)]
+#[doc = include_str!("../../../README.md")]
+struct Readme;
