@@ -86,7 +86,7 @@ These four settings are 0 by default, and a real fund should set them:
 - Each asset's `headroom` leaves room for fees in its limit.
 - Each asset's `min_order` should be well above the broker's fee, so that no sale is all fee.
 
-An asset has no cap unless you set its `cap`. `cargo doc` describes every field, and NOTES.md has the detailed rules.
+An asset has no cap unless you set its `cap`, and conversions never have one. `cargo doc` describes every field, and NOTES.md has the detailed rules.
 
 ## Limits
 
