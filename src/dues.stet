@@ -9,28 +9,33 @@ import ./reports { Reason }
 // An entry of the books that can be settled in parts.
 pub trait Owed {
   left(self) -> Money
-  set_left(edit self, amount: Money)
+  with_left(self, amount: Money) -> Self
 }
 
 pub Payment is Owed {
   fn left(self) -> Money { @amount }
-  fn set_left(edit self, amount: Money) { @amount = amount }
+  fn with_left(self, amount: Money) -> Payment { Payment { ..self, amount } }
 }
 
 pub Pension is Owed {
   fn left(self) -> Money { @amount }
-  fn set_left(edit self, amount: Money) { @amount = amount }
+  fn with_left(self, amount: Money) -> Pension { Pension { ..self, amount } }
 }
 
 // Takes an amount off the first entry that has a reference, which goes once nothing is left of it.
-pub fn take_off<T: Keyed<Text> + Owed + Copy>(
+pub fn take_off<T: Keyed<Text> + Owed + Copy + Owned>(
   edit entries: Pile<Text, T>,
   reference: Text,
   amount: Money,
 ) {
-  var first = copy (entries.first(reference) else fail Reason.unknown_payment)
-  first.set_left(Money.of(first.left() - amount) else fail Reason.overpaid)
-  if first.left() == 0 { entries.remove_first(reference) } else { entries.replace_first(first) }
+  first = entries.first(reference) else fail Reason.unknown_payment
+  left = Money.of(first.left() - amount) else fail Reason.overpaid
+  if left == 0 {
+    entries.remove_first(reference)
+  } else {
+    rest = first.with_left(left)
+    entries.replace_first(rest)
+  }
 }
 
 // The receivables, or the payables.

@@ -61,11 +61,11 @@ pub fn Pile.first(self, key: read K) -> read T? {
 pub fn Pile.all_with(self, key: read K, holds_for: pure fn(T) -> Bool) -> Bool {
   claim result == @items().all(item => item.key() != key or holds_for(item))
 
-  if not @index.has(key) {
-    return not @slots.any(slot => slot is some(item) and item.key() == key and not holds_for(item))
-  }
+  first = @index.get(key) else return not @slots.any(
+    slot => slot is some(item) and item.key() == key and not holds_for(item)
+  )
 
-  var place = @index[key]
+  var place = first
   while place is some(at) {
     invariant if place is some(current) { current < @slots.size and has_key(@slots[current], key) }
     invariant every earlier, slot in @slots {
