@@ -310,3 +310,11 @@ test "a sale is split into equal parts, even if a larger first one would help a 
 
   expect forecast.lowest_francs == Balance { date: day(1, 14), amount: -5_666_700_00 }
 }
+
+test "surpluses that are each too small to convert don't add up to replace a sale's rest" {
+  (start, _) = tolerant_bonds(9300)
+  var mandate = Mandate { ..start, cash_weight: 120, min_conversion: million }
+  mandate.assets["shares"] = daily("CHF", 580)
+  books = opening([("USD", 600_000_00), ("EUR", 600_000_00)], [("bonds", 988_000)])
+  expect parts(whole_forecast(mandate, books), "bonds") == [38_000, 20_000]
+}
